@@ -1,0 +1,109 @@
+// The machines, and what's running or booked on them. This file decides what may start, and
+// scheduler.stet decides what does.
+import ./jobs { Finished, Run }
+import ./machines { Machine, Stretch, machine_count }
+import ./minutes { Minute, Span, day }
+
+// Finished jobs are remembered for this long.
+pub const memory = day
+
+pub data Maintenance { machines: Stretch, span: Span }
+
+pub fn Maintenance.blocks(self, machine: Int, span: Span) -> Bool {
+  @machines.has(machine) and @span.overlaps(span)
+}
+
+pub fn Maintenance.crosses(self, run: Run) -> Bool {
+  run.machines.any(machine => @blocks(machine, run.span()))
+}
+
+pub type Cluster {
+  pub readonly now: Minute = 0,
+  pub readonly running: List<Run> = [],
+  pub readonly finished: List<Finished> = [],
+  pub readonly maintenance: List<Maintenance> = [],
+  pub readonly is_drained: [Bool; machine_count] = [false; machine_count],
+}
+  // No machine runs two jobs.
+  claim every i, a in @running {
+    every j, b in @running {
+      i == j or every machine in a.machines { not b.machines.has(machine) }
+    }
+  }
+  // No job's requested time crosses maintenance on one of its machines.
+  claim every run in @running {
+    every booking in @maintenance { not booking.crosses(run) }
+  }
+  // A job has as many machines as it asked for, and never outstays its request.
+  claim every run in @running { run.has_its_machines() and run.span().has(@now) }
+
+pub fn Cluster.new() -> Cluster { Cluster {} }
+
+// Whether a job could have this machine for all of `span`, if those that are running use all the
+// time that they asked for.
+pub fn Cluster.is_free(self, machine: Machine, span: Span) -> Bool {
+  not @is_drained[machine]
+    and not @running.any(run => span.from < run.span().to and run.machines.has(machine))
+    and not @maintenance.any(booking => booking.blocks(machine, span))
+}
+
+pub fn Cluster.run_on(self, machine: Machine) -> Run? {
+  @running.first_where(run => run.machines.has(machine))
+}
+
+pub fn Cluster.start(edit self, take run: Run) {
+  proved require run.start == @now and run.has_its_machines()
+  proved require every machine in run.machines { @is_free(machine, run.span()) }
+
+  @running.push(run)
+}
+
+// Lets one minute pass. Returns true if a job or some maintenance has ended.
+pub fn Cluster.tick(edit self) -> Bool {
+  now = @now + 1
+  ended = @running.filter(run => run.is_over(now)).map(run => Finished { run, end: now })
+  has_released = not ended.is_empty() or @maintenance.any(booking => booking.span.to <= now)
+
+  @now = now
+  @running.retain(run => not run.is_over(now))
+  @maintenance.retain(booking => now < booking.span.to)
+  @finished.retain(done => now - done.end < memory)
+  @finished.append(ended)
+  has_released
+}
+
+// A drained machine finishes the job that it has, and takes no other.
+pub fn Cluster.set_drained(edit self, machine: Machine, is_drained: Bool) {
+  @is_drained[machine] = is_drained
+}
+
+// Refuses, and returns false, if that would take away time that a running job was given.
+pub fn Cluster.book(edit self, booking: Maintenance) -> Bool {
+  claim result == not (old @running).any(run => booking.crosses(run))
+  claim if result {
+    @maintenance == old @maintenance + [booking]
+  } else {
+    identical(self, old self)
+  }
+
+  if @running.any(run => booking.crosses(run)) { return false }
+  @maintenance.push(booking)
+  true
+}
+
+pub fn Cluster.cancel(edit self, booking: Maintenance) {
+  @maintenance.retain(other => other != booking)
+}
+
+// A technician who opens a machine during its maintenance never finds a job on it.
+pub proof fn maintenance_finds_machines_empty(cluster: Cluster) {
+  claim every booking in cluster.maintenance {
+    if booking.span.from <= cluster.now < booking.span.to {
+      every run in cluster.running {
+        every machine in run.machines {
+          machine < booking.machines.first or booking.machines.last < machine
+        }
+      }
+    }
+  }
+}

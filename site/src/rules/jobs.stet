@@ -1,0 +1,57 @@
+// What researchers ask for, and what becomes of a job once it starts.
+import ./machines { Machine, are_distinct, machine_count }
+import ./minutes { Minute, Span, day }
+
+// Time is asked for in quarters of an hour.
+pub const request_step = 15
+pub const longest_request = day
+
+pub type Request = Int where request_step <= it <= longest_request and it % request_step == 0
+pub type Width = Int where 1 <= it <= machine_count
+
+pub table Lab  | title: Str {
+  astronomy    | "Astronomy"
+  climate      | "Climate"
+  genomics     | "Genomics"
+  materials    | "Materials"
+  neuroscience | "Neuroscience"
+}
+
+pub data Job {
+  key id: Int,
+  title: Text,
+  researcher: Text,
+  lab: Lab,
+  // How many machines it needs at once.
+  width: Width,
+  requested: Request,
+  // How long its work really takes. This ends the job, and is never used to schedule it.
+  needed: Minute,
+  submitted: Minute,
+  // This is 0 unless the administrator has boosted the job. A later boost has a higher number.
+  boost: Int = 0,
+}
+
+pub fn Job.name(self) -> Text { "#{@id} {@title}" }
+
+// How a job came to start: from the top of the queue, or in a gap ahead of the top job.
+pub type Entry = top(promised: Int) | gap(ahead_of: Int)
+
+pub data Run { job: Job, machines: List<Machine>, start: Minute, entry: Entry }
+
+// The time that the job asked for. It's stopped at the end of this, if it gets that far.
+pub fn Run.span(self) -> Span { Span { from: @start, to: @start + @job.requested } }
+
+pub fn Run.is_over(self, now: Int) -> Bool { now >= @start + min(@job.needed, @job.requested) }
+
+pub fn Run.machine_minutes(self, until: Minute) -> Int { @job.width * (until - @start) }
+
+pub spec fn Run.has_its_machines(self) -> Bool {
+  @machines.size == @job.width and are_distinct(@machines)
+}
+
+pub data Finished { run: Run, end: Minute }
+
+pub fn Finished.charge(self) -> Int { @run.machine_minutes(@end) }
+
+pub fn Finished.was_cut_off(self) -> Bool { @end - @run.start < @run.job.needed }
