@@ -1,8 +1,10 @@
 // The machines, and what's running or booked on them. This file decides what may start, and
 // scheduler.stet decides what does.
-import ./jobs { Finished, Run }
+import ./jobs { Finished, Lab, Run }
 import ./machines { Machine, Stretch, machine_count }
 import ./minutes { Minute, Span, day }
+
+part lemmas/cluster
 
 // Finished jobs are remembered for this long.
 pub const memory = day
@@ -23,6 +25,9 @@ pub type Cluster {
   pub readonly finished: List<Finished> = [],
   pub readonly maintenance: List<Maintenance> = [],
   pub readonly is_drained: [Bool; machine_count] = [false; machine_count],
+  charges: Map<Lab, Int> = Map(),
+  // Every job that has ever finished, which only the proofs need.
+  all_finished: ProofOnly<List<Finished>> = proof_only([]),
 }
   // No machine runs two jobs.
   claim every i, a in @running {
@@ -36,6 +41,16 @@ pub type Cluster {
   }
   // A job has as many machines as it asked for, and never outstays its request.
   claim every run in @running { run.has_its_machines() and run.span().has(@now) }
+  // A lab has been charged for each of its jobs' machines, from its start until its end or now.
+  claim every lab: Lab {
+    (@charges.get(lab) else 0)
+      == @all_finished.sum(done => used_by(lab, done.run, done.end))
+        + @running.sum(run => used_by(lab, run, @now))
+  }
+
+spec fn used_by(lab: Lab, run: Run, until: Int) -> Int {
+  if run.job.lab == lab { run.machines.size * (until - run.start) } else { 0 }
+}
 
 pub fn Cluster.new() -> Cluster { Cluster {} }
 
@@ -51,6 +66,20 @@ pub fn Cluster.run_on(self, machine: Machine) -> Run? {
   @running.first_where(run => run.machines.has(machine))
 }
 
+// The machine-minutes that the lab has used since the clock began.
+pub fn Cluster.charged(self, lab: Lab) -> Int { @charges.get(lab) else 0 }
+
+// The part of that which it has used in the last day.
+pub fn Cluster.recent_usage(self, lab: Lab) -> Int {
+  since = @now - memory
+  @running.sum(run => usage_between(lab, run, since, @now))
+    + @finished.sum(done => usage_between(lab, done.run, since, done.end))
+}
+
+fn usage_between(lab: Lab, run: Run, since: Int, until: Minute) -> Int {
+  if run.job.lab == lab { run.job.width * (until - max(since, run.start)) } else { 0 }
+}
+
 pub fn Cluster.start(edit self, take run: Run) {
   proved require run.start == @now and run.has_its_machines()
   proved require every machine in run.machines { @is_free(machine, run.span()) }
@@ -60,16 +89,41 @@ pub fn Cluster.start(edit self, take run: Run) {
 
 // Lets one minute pass. Returns true if a job or some maintenance has ended.
 pub fn Cluster.tick(edit self) -> Bool {
-  now = @now + 1
+  now: Minute = @now + 1
   ended = @running.filter(run => run.is_over(now)).map(run => Finished { run, end: now })
   has_released = not ended.is_empty() or @maintenance.any(booking => booking.span.to <= now)
+
+  prove every lab: Lab { a_minute_adds_up(lab, @running, now) } by {
+    minute_adds_up(lab, @running, now)
+  }
+
+  charge_one_minute(edit @charges, @running)
 
   @now = now
   @running.retain(run => not run.is_over(now))
   @maintenance.retain(booking => now < booking.span.to)
   @finished.retain(done => now - done.end < memory)
+  @all_finished = proof_only(@all_finished + ended)
   @finished.append(ended)
   has_released
+}
+
+fn charge_one_minute(edit charges: Map<Lab, Int>, running: [Run]) {
+  claim every lab: Lab {
+    (charges.get(lab) else 0) == ((old charges).get(lab) else 0) + held_by(lab, running)
+  }
+
+  for at, run in running {
+    invariant every lab: Lab {
+      (charges.get(lab) else 0) == ((old charges).get(lab) else 0) + held_by(lab, running[..at])
+    }
+
+    charges.get_or_insert(run.job.lab, 0) += run.machines.size
+  }
+}
+
+spec fn held_by(lab: Lab, running: [Run]) -> Int {
+  running.sum(run => if run.job.lab == lab { Int(run.machines.size) } else { 0 })
 }
 
 // A drained machine finishes the job that it has, and takes no other.

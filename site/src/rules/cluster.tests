@@ -46,3 +46,25 @@ test "a drained machine keeps its job, and is never free" {
   expect cluster.run_on(0)?.job.id == 1
   expect not cluster.is_free(0, Span { from: 600, to: 660 })
 }
+
+test "a lab is charged for the minutes that it used, and not those that it asked for" {
+  var cluster = Cluster()
+  start_on(edit cluster, job(1, 3, 8, lab: :genomics, needed: 50), [0, 1, 2])
+  start_on(edit cluster, job(2, 1, 1, lab: :climate, needed: 500), [3])
+  pass(edit cluster, 20)
+  expect cluster.charged(:genomics) == 60 and cluster.charged(:climate) == 20
+  pass(edit cluster, 200)
+  expect cluster.charged(:genomics) == 150 and cluster.charged(:climate) == 60
+  expect cluster.charged(:astronomy) == 0
+}
+
+test "usage stops being recent after a day, a minute at a time, and stays charged" {
+  var cluster = Cluster()
+  start_on(edit cluster, job(1, 2, 1), [0, 1])
+  pass(edit cluster, day)
+  expect cluster.recent_usage(:climate) == 120
+  pass(edit cluster, 59)
+  expect cluster.recent_usage(:climate) == 2
+  pass(edit cluster, 2)
+  expect cluster.recent_usage(:climate) == 0 and cluster.charged(:climate) == 120
+}

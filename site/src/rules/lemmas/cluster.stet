@@ -1,0 +1,15 @@
+part of cluster
+
+// What the jobs had used a minute ago, and a minute more for each of their machines, is what has
+// been used by those that end now and those that go on.
+spec fn a_minute_adds_up(lab: Lab, running: [Run], now: Minute) -> Bool {
+  running.sum(run => used_by(lab, run, now - 1)) + held_by(lab, running)
+    == running.filter(run => run.is_over(now)).sum(run => used_by(lab, run, now))
+      + running.filter(run => not run.is_over(now)).sum(run => used_by(lab, run, now))
+}
+
+proof fn minute_adds_up(lab: Lab, running: [Run], now: Minute) {
+  claim a_minute_adds_up(lab, running, now)
+
+  if running.size > 0 { minute_adds_up(lab, running[..running.size - 1], now) }
+}
