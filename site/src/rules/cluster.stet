@@ -62,6 +62,10 @@ pub fn Cluster.is_free(self, machine: Machine, span: Span) -> Bool {
     and not @maintenance.any(booking => booking.blocks(machine, span))
 }
 
+pub fn Cluster.is_idle(self, machine: Machine) -> Bool {
+  @is_free(machine, Span { from: @now, to: @now + 1 })
+}
+
 pub fn Cluster.run_on(self, machine: Machine) -> Run? {
   @running.first_where(run => run.machines.has(machine))
 }

@@ -1,10 +1,4 @@
-import ./helpers { job, maintenance }
-import ./jobs { Job }
-
-fn start_on(edit cluster: Cluster, started: Job, machines: List<Machine>) {
-  run = Run { job: started, machines, start: cluster.now, entry: :top(cluster.now) }
-  cluster.start(run)
-}
+import ./helpers { job, maintenance, start_on }
 
 fn pass(edit cluster: Cluster, count: Int) {
   for _ in 0..count { _ = cluster.tick() }

@@ -1,5 +1,5 @@
-import ./cluster { Maintenance }
-import ./jobs { Job, Lab, Width }
+import ./cluster { Cluster, Maintenance }
+import ./jobs { Job, Lab, Run, Width }
 import ./machines { Machine, Stretch }
 import ./minutes { Span, hour }
 
@@ -20,4 +20,9 @@ pub fn job(id: Int, width: Width, hours: Int, lab: Lab = :climate, needed: Int? 
 
 pub fn maintenance(first: Machine, last: Machine, from: Int, to: Int) -> Maintenance {
   Maintenance { machines: Stretch { first, last }, span: Span { from, to } }
+}
+
+pub fn start_on(edit cluster: Cluster, started: Job, machines: List<Machine>) {
+  run = Run { job: started, machines, start: cluster.now, entry: :top(cluster.now) }
+  cluster.start(run)
 }

@@ -34,13 +34,15 @@ pub data Job {
 
 pub fn Job.name(self) -> Text { "#{@id} {@title}" }
 
+pub fn Job.span_from(self, start: Minute) -> Span { Span { from: start, to: start + @requested } }
+
 // How a job came to start: from the top of the queue, or in a gap ahead of the top job.
 pub type Entry = top(promised: Int) | gap(ahead_of: Int)
 
 pub data Run { job: Job, machines: List<Machine>, start: Minute, entry: Entry }
 
 // The time that the job asked for. It's stopped at the end of this, if it gets that far.
-pub fn Run.span(self) -> Span { Span { from: @start, to: @start + @job.requested } }
+pub fn Run.span(self) -> Span { @job.span_from(@start) }
 
 pub fn Run.is_over(self, now: Int) -> Bool { now >= @start + min(@job.needed, @job.requested) }
 

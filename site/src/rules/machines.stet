@@ -7,6 +7,10 @@ const racks = ["A", "B"]
 
 pub type Machine = Int where 0 <= it < machine_count
 
+pub fn all_machines() -> List<Machine> {
+  List<Machine>.filled_by(machine_count, machine => machine)
+}
+
 // Machines that are next to each other, including both ends.
 pub data Stretch { first: Machine, last: Machine } where first <= last
 

@@ -1,0 +1,120 @@
+// Finds room for jobs: the earliest start for the top job, and the gaps that it leaves for others.
+import ./cluster { Cluster }
+import ./jobs { Job }
+import ./machines { Machine, all_machines, are_distinct }
+import ./minutes { Minute, Span }
+
+part lemmas/room
+
+// `promised` is the start that the job was first given. `start` moves up when other jobs end early.
+pub data Reservation { job: Job, machines: List<Machine>, start: Minute, promised: Minute }
+
+pub fn Reservation.span(self) -> Span { @job.span_from(@start) }
+
+// The job could really start then, on those machines, however long the running jobs take.
+pub spec fn Reservation.can_be_kept(self, cluster: Cluster) -> Bool {
+  cluster.now <= @start <= @promised
+    and @machines.size == @job.width
+    and are_distinct(@machines)
+    and every machine in @machines { cluster.is_free(machine, @span()) }
+}
+
+// Whether a job that had this machine for `span` would still be on it at the reserved start.
+pub fn Reservation.blocks(self, machine: Machine, span: Span) -> Bool {
+  @start < span.to and @machines.has(machine)
+}
+
+pub fn free_machines(cluster: Cluster, span: Span) -> List<Machine> {
+  claim every machine: Machine { result.has(machine) == cluster.is_free(machine, span) }
+  claim are_distinct(result)
+
+  all_machines().filter(machine => cluster.is_free(machine, span))
+}
+
+pub fn has_room(cluster: Cluster, job: Job, start: Minute) -> Bool {
+  free_machines(cluster, job.span_from(start)).size >= job.width
+}
+
+// This is none if too many machines are drained for the job ever to fit.
+pub fn earliest_start(cluster: Cluster, job: Job) -> Minute? {
+  claim if result is some(start) { start >= cluster.now and has_room(cluster, job, start) }
+  claim every other: Minute {
+    if other >= cluster.now and has_room(cluster, job, other) {
+      result is some(start) and start <= other
+    }
+  }
+
+  // Room only appears when a job or some maintenance ends, so those are the only minutes to try.
+  var start: Minute = cluster.now
+  while not has_room(cluster, job, start) {
+    invariant start >= cluster.now
+    invariant every other: Minute {
+      if cluster.now <= other < start { not has_room(cluster, job, other) }
+    }
+
+    prove every other: Minute {
+      if start <= other and nothing_ends(cluster, start, other) {
+        not has_room(cluster, job, other)
+      }
+    } by {
+      room_needs_an_end(cluster, job, start, other)
+    }
+
+    start = try next_end(cluster, start)
+  }
+
+  start
+}
+
+fn next_end(cluster: Cluster, after: Minute) -> Int? {
+  claim if result is some(end) { end > after }
+  claim every until: Minute {
+    if result is none or (result is some(end) and until < end) {
+      nothing_ends(cluster, after, until)
+    }
+  }
+
+  ends =
+    cluster.running.map(run => run.span().to) + cluster.maintenance.map(booking => booking.span.to)
+  ends.filter(end => end > after).min()
+}
+
+// Machines that are busy now are chosen first, which leaves the idle ones for other jobs.
+pub fn reserve(cluster: Cluster, take job: Job, start: Minute, promised: Minute) -> Reservation {
+  proved require cluster.now <= start <= promised and has_room(cluster, job, start)
+  claim result.can_be_kept(cluster)
+  claim result.job == old job and result.start == start and result.promised == promised
+
+  var chosen = free_machines(cluster, job.span_from(start))
+  chosen.sort_by(machine => cluster.is_idle(machine))
+  chosen.truncate(job.width)
+  Reservation { job, machines: chosen, start, promised }
+}
+
+// The machines that a job could have for `span` without delaying the reservation.
+pub fn gap(cluster: Cluster, reserved: Reservation, span: Span) -> List<Machine> {
+  claim every machine: Machine {
+    result.has(machine) == (cluster.is_free(machine, span) and not reserved.blocks(machine, span))
+  }
+
+  claim are_distinct(result)
+
+  free_machines(cluster, span).filter(machine => not reserved.blocks(machine, span))
+}
+
+// Reserved machines are chosen first, since only a short job can use those.
+pub fn place_in_gap(cluster: Cluster, reserved: Reservation, job: Job) -> List<Machine>? {
+  spec span = job.span_from(cluster.now)
+  claim (result is none) == (gap(cluster, reserved, span).size < job.width)
+  claim if result is some(chosen) {
+    chosen.size == job.width and are_distinct(chosen) and every machine in chosen {
+      cluster.is_free(machine, span) and not reserved.blocks(machine, span)
+    }
+  }
+
+  var chosen = gap(cluster, reserved, job.span_from(cluster.now))
+  if chosen.size < job.width { return none }
+  chosen.sort_by(machine => not reserved.machines.has(machine))
+  chosen.truncate(job.width)
+  chosen
+}
