@@ -16,3 +16,11 @@ proof fn room_needs_an_end(cluster: Cluster, job: Job, earlier: Minute, later: M
     free_machines(cluster, job.span_from(earlier)),
   )
 }
+
+pub proof fn kept_reservation_has_room(cluster: Cluster, top: Reservation) {
+  claim if top.can_be_kept(cluster) { has_room(cluster, top.job, top.start) }
+
+  if top.can_be_kept(cluster) {
+    pigeonhole(top.machines, machine => machine, free_machines(cluster, top.span()))
+  }
+}

@@ -1,0 +1,68 @@
+// One pass of the scheduler. It goes down the ranking and starts jobs until one doesn't fit,
+// reserves room for that one, and slips the rest into whatever gaps are left.
+import ./cluster { Cluster }
+import ./jobs { Job, Run }
+import ./minutes { Minute }
+import ./ranking { ranked }
+import ./room { Reservation }
+
+// The job that had this reservation has started in time, or has one that's no later.
+pub spec fn is_honored(held: Reservation, cluster: Cluster, reserved: Reservation?) -> Bool {
+  (reserved is some(top) and top.job == held.job and top.start <= held.start)
+    or any run in cluster.running { run.job == held.job and run.start <= held.start }
+}
+
+// Returns the new reservation. The job that `held` the last one goes first, whatever its rank is
+// now. Otherwise its own lab's gap jobs could raise that lab's usage, and so cost it its place.
+pub fn schedule(edit cluster: Cluster, edit queue: List<Job>, held: Reservation?) -> Reservation? {
+  claim cluster.now == old cluster.now
+  claim every run in old cluster.running { cluster.running.has(run) }
+  claim if result is some(top) { top.can_be_kept(cluster) and cluster.now < top.start }
+  claim if held is some(top) and top.can_be_kept(old cluster) { is_honored(top, cluster, result) }
+
+  line = ranked(cluster, queue)
+  queue.clear()
+
+  var reserved: Reservation? = none
+  if held is some(top) {
+    proof room.kept_reservation_has_room(cluster, top)
+    reserved = lead(edit cluster, edit queue, top.job, top.promised)
+  }
+
+  for job in line {
+    invariant if held is some(top) and top.can_be_kept(old cluster) {
+      is_honored(top, cluster, reserved)
+    }
+
+    if reserved is some(top) {
+      if not slip_in(edit cluster, top, job) { queue.push(job) }
+    } else {
+      reserved = lead(edit cluster, edit queue, job, 0)
+    }
+  }
+
+  reserved
+}
+
+// Starts the top job, or else reserves its earliest start. One that can never fit is passed over.
+fn lead(edit cluster: Cluster, edit queue: List<Job>, job: Job, promised: Minute) -> Reservation? {
+  start = room.earliest_start(cluster, job) else {
+    queue.push(job)
+    return none
+  }
+
+  top = room.reserve(cluster, job, start, max(start, promised))
+  if start > cluster.now { return top }
+  cluster.start(Run { job, machines: top.machines, start, entry: :top(top.promised) })
+  none
+}
+
+// Starts the job now if there's a gap for it, and returns whether there was.
+pub fn slip_in(edit cluster: Cluster, top: Reservation, job: Job) -> Bool {
+  // A job that's slipped into a gap never delays the reserved start of the top job.
+  claim if top.can_be_kept(old cluster) { top.can_be_kept(cluster) }
+
+  machines = room.place_in_gap(cluster, top, job) else return false
+  cluster.start(Run { job, machines, start: cluster.now, entry: :gap(top.job.id) })
+  true
+}
