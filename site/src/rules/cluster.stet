@@ -66,6 +66,8 @@ pub fn Cluster.is_idle(self, machine: Machine) -> Bool {
   @is_free(machine, Span { from: @now, to: @now + 1 })
 }
 
+pub fn Cluster.in_service(self) -> Int { @is_drained.count(is_drained => not is_drained) }
+
 pub fn Cluster.run_on(self, machine: Machine) -> Run? {
   @running.first_where(run => run.machines.has(machine))
 }

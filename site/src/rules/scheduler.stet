@@ -1,6 +1,7 @@
 // The queue, the top job's reservation, and everything that can change them.
-import ./cluster { Cluster }
+import ./cluster { Cluster, Maintenance }
 import ./jobs { Job }
+import ./machines { Machine }
 import ./pass { is_honored, schedule }
 import ./ranking { ranked }
 import ./room { Reservation }
@@ -45,3 +46,64 @@ pub fn Scheduler.tick(edit self) {
     @reserved = schedule(edit @cluster, edit @queue, @reserved)
   }
 }
+
+// The rest is what the administrator can do. Unlike a job in a gap, she may delay the top job.
+
+pub fn Scheduler.set_drained(edit self, machine: Machine, is_drained: Bool) {
+  held = @reserved.take()
+  @cluster.set_drained(machine, is_drained)
+  @replan(held)
+}
+
+// Refuses, and returns false, if a running job was given some of that time.
+pub fn Scheduler.book(edit self, booking: Maintenance) -> Bool {
+  held = @reserved.take()
+  is_booked = @cluster.book(booking)
+  if is_booked { @replan(held) } else { @reserved = held }
+  is_booked
+}
+
+pub fn Scheduler.cancel(edit self, booking: Maintenance) {
+  held = @reserved.take()
+  @cluster.cancel(booking)
+  @replan(held)
+}
+
+pub fn Scheduler.set_boosted(edit self, id: Int, is_boosted: Bool) {
+  @give_up_reservation(id)
+  latest = @waiting().map(job => job.boost).max() else 0
+  for edit job in @queue {
+    if job.id == id {
+      job.boost = if is_boosted { latest + 1 } else { 0 }
+    }
+  }
+
+  held = @reserved.take()
+  @replan(held)
+}
+
+pub fn Scheduler.withdraw(edit self, id: Int) {
+  @give_up_reservation(id)
+  @queue.retain(job => job.id != id)
+  held = @reserved.take()
+  @replan(held)
+}
+
+fn Scheduler.give_up_reservation(edit self, id: Int) {
+  if @reserved is some(top) and top.job.id == id {
+    @queue.push(top.job)
+    @reserved = none
+  }
+}
+
+// A job only loses its reservation to a later boost, and only if the boosted job can use it.
+fn Scheduler.replan(edit self, held: Reservation?) {
+  if held is some(top) and @queue.any(job => job.boost > top.job.boost and @can_ever_fit(job)) {
+    @queue.push(top.job)
+    @reserved = schedule(edit @cluster, edit @queue, none)
+  } else {
+    @reserved = schedule(edit @cluster, edit @queue, held)
+  }
+}
+
+pub fn Scheduler.can_ever_fit(self, job: Job) -> Bool { job.width <= @cluster.in_service() }

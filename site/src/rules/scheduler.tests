@@ -1,4 +1,4 @@
-import ./helpers { job, pass_time, started_at, with_a_gap }
+import ./helpers { job, maintenance, pass_time, started_at, with_a_gap }
 
 fn line(scheduler: Scheduler) -> List<Int> { scheduler.waiting().map(waiter => waiter.id) }
 
@@ -46,4 +46,51 @@ test "a gap job from the top job's own lab can't cost it its place" {
   scheduler.submit(job(4, 4, 12, lab: :astronomy))
   pass_time(edit scheduler, 240)
   expect started_at(scheduler, 2) == 240
+}
+
+test "a job that drains leave too wide is passed over until a machine returns" {
+  var scheduler = with_a_gap()
+  scheduler.submit(job(3, 2, 9))
+  scheduler.set_drained(15, true)
+  expect scheduler.reserved is none and started_at(scheduler, 3) == 0
+  scheduler.set_drained(15, false)
+  expect scheduler.reserved?.job.id == 2 and scheduler.reserved?.start == 540
+}
+
+test "maintenance pushes the reservation back, and canceling it brings that forward" {
+  var scheduler = with_a_gap()
+  expect not scheduler.book(maintenance(0, 0, 239, 400))
+  expect scheduler.reserved?.start == 240
+  expect scheduler.book(maintenance(0, 0, 359, 400))
+  expect scheduler.reserved?.start == 400
+  scheduler.cancel(maintenance(0, 0, 359, 400))
+  expect scheduler.reserved?.start == 240
+}
+
+test "the latest boost takes the reservation, and gives it back when it's removed" {
+  var scheduler = with_a_gap()
+  scheduler.submit(job(3, 16, 1))
+  scheduler.submit(job(4, 16, 1))
+  scheduler.set_boosted(3, true)
+  scheduler.set_boosted(4, true)
+  expect line(scheduler) == [4, 3, 2]
+  scheduler.set_boosted(4, false)
+  expect line(scheduler) == [3, 2, 4]
+}
+
+test "a boosted job takes the reservation only once it can fit" {
+  var scheduler = Scheduler()
+  scheduler.set_drained(15, true)
+  for id, width in [12, 15, 16] { scheduler.submit(job(id, width, 1)) }
+  scheduler.set_boosted(2, true)
+  expect scheduler.reserved?.job.id == 1
+  scheduler.set_drained(15, false)
+  expect scheduler.reserved?.job.id == 2
+}
+
+test "withdrawing the top job frees the machines that were held for it" {
+  var scheduler = with_a_gap()
+  scheduler.submit(job(3, 4, 9))
+  scheduler.withdraw(2)
+  expect line(scheduler) == [] and started_at(scheduler, 3) == 0
 }
