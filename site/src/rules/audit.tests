@@ -1,6 +1,7 @@
 // An auditor watches random days on the cluster. It keeps its own books, machine by machine and
 // minute by minute, and shares none of the scheduler's arithmetic.
 import random
+import ./explain { explain }
 import ./helpers { job, maintenance }
 import ./jobs { Job, Lab }
 import ./machines { machine_count }
@@ -21,7 +22,7 @@ test "the books balance through a day of random jobs and meddling" (seed: u32) {
 
 fn act_at_random(edit scheduler: Scheduler, edit books: Books, edit rng: random.Rng, id: Int) {
   someone = rng.choice(scheduler.waiting())?.id else -1
-  match rng.below(14) {
+  match rng.below(16) {
     0 | 1 => scheduler.set_drained(rng.below(4), rng.chance(0.6))
     2 | 3 => {
       (first, from) = (rng.below(machine_count), scheduler.cluster.now + rng.below(200))
@@ -35,12 +36,21 @@ fn act_at_random(edit scheduler: Scheduler, edit books: Books, edit rng: random.
       scheduler.withdraw(someone)
       books.submitted.retain(other => other != someone)
     }
+    7 => take_an_offer(edit scheduler)
     else => {
       width = rng.between(1, if rng.chance(0.4) { machine_count } else { 3 })
       lab = Lab.all[rng.below(Lab.all.size)]
       scheduler.submit(job(id, width, rng.between(1, 4), lab: lab, needed: rng.between(1, 200)))
       books.submitted.push(id)
     }
+  }
+}
+
+fn take_an_offer(edit scheduler: Scheduler) {
+  for waiter in scheduler.waiting() {
+    offer = explain(scheduler, waiter).shorter else continue
+    expect scheduler.start_shortened(waiter, offer)
+    return
   }
 }
 

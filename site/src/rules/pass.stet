@@ -61,6 +61,10 @@ fn lead(edit cluster: Cluster, edit queue: List<Job>, job: Job, promised: Minute
 pub fn slip_in(edit cluster: Cluster, top: Reservation, job: Job) -> Bool {
   // A job that's slipped into a gap never delays the reserved start of the top job.
   claim if top.can_be_kept(old cluster) { top.can_be_kept(cluster) }
+  claim result == (room.gap(old cluster, top, job.span_from(old cluster.now)).size >= job.width)
+  claim if result {
+    any run in cluster.running { run.job == job }
+  }
 
   machines = room.place_in_gap(cluster, top, job) else return false
   cluster.start(Run { job, machines, start: cluster.now, entry: :gap(top.job.id) })

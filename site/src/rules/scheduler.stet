@@ -1,8 +1,8 @@
 // The queue, the top job's reservation, and everything that can change them.
 import ./cluster { Cluster, Maintenance }
-import ./jobs { Job }
+import ./jobs { Job, Request }
 import ./machines { Machine }
-import ./pass { is_honored, schedule }
+import ./pass { is_honored, schedule, slip_in }
 import ./ranking { ranked }
 import ./room { Reservation }
 
@@ -46,6 +46,46 @@ pub fn Scheduler.tick(edit self) {
     @reserved = schedule(edit @cluster, edit @queue, @reserved)
   }
 }
+
+// The machines that a waiting job could start on this minute.
+pub fn Scheduler.open_to(self, job: Job) -> List<Machine> {
+  span = job.span_from(@cluster.now)
+  if @reserved is some(top) and top.job.id != job.id { return room.gap(@cluster, top, span) }
+  room.free_machines(@cluster, span)
+}
+
+// Whether a waiting job would start this minute if it asked for this long. With no reservation,
+// the only jobs that wait are those that can never fit.
+pub fn Scheduler.would_start(self, job: Job, requested: Request) -> Bool {
+  @reserved is not none and @open_to(Job { ..job, requested }).size >= job.width
+}
+
+// Starts a waiting job with a new request. If there's no room for that, it changes nothing and
+// returns false.
+pub fn Scheduler.start_shortened(edit self, job: Job, requested: Request) -> Bool {
+  claim result == old (@is_waiting(job) and @would_start(job, requested))
+  claim if not result { identical(self, old self) }
+  claim if result {
+    any run in @cluster.running { run.job == Job { ..job, requested } }
+  }
+
+  claim if old @reserved?.job.id != job.id { @does_not_delay(old self) }
+
+  if not (@is_waiting(job) and @would_start(job, requested)) { return false }
+  shortened = Job { ..job, requested }
+  var top = @reserved.take() else panic("no job can start without a reservation")
+  if top.job.id == job.id {
+    top = room.reserve(@cluster, shortened, @cluster.now, top.promised)
+  } else {
+    @queue.retain(other => other.id != job.id)
+    _ = slip_in(edit @cluster, top, shortened)
+  }
+
+  @reserved = schedule(edit @cluster, edit @queue, top)
+  true
+}
+
+pub fn Scheduler.is_waiting(self, job: Job) -> Bool { @reserved?.job == job or @queue.has(job) }
 
 // The rest is what the administrator can do. Unlike a job in a gap, she may delay the top job.
 
