@@ -24,6 +24,8 @@ pub fn Scheduler.waiting(self) -> List<Job> {
   line
 }
 
+pub fn Scheduler.waiting_count(self) -> Int { @queue.size + Int(@reserved is not none) }
+
 pub spec fn Scheduler.does_not_delay(self, before: Scheduler) -> Bool {
   if before.reserved is some(top) { is_honored(top, @cluster, @reserved) } else { true }
 }

@@ -1,0 +1,44 @@
+// A scheduler, and the researchers who keep it busy.
+import random { Rng }
+import ../rules/jobs { Job }
+import ../rules/scheduler { Scheduler }
+import ./opening
+import ./workload { Submission }
+
+pub type Simulation { pub scheduler: Scheduler = Scheduler(), rng: Rng, next_id: Int = 101 }
+
+// The seed decides which jobs arrive once the scripted morning is over.
+pub fn Simulation.new(seed: Int) -> Simulation {
+  var simulation = Simulation { rng: random.new(seed) }
+  _ = simulation.scheduler.book(opening.maintenance)
+  simulation.take_arrival()
+  simulation.advance(opening.curtain_up)
+  simulation
+}
+
+pub fn Simulation.advance(edit self, minutes: Int) {
+  for _ in 0..minutes {
+    @scheduler.tick()
+    @take_arrival()
+  }
+}
+
+fn Simulation.take_arrival(edit self) {
+  now = @scheduler.cluster.now
+  arrival = if now < opening.script_end {
+    opening.arrival(now)
+  } else {
+    workload.arrival(edit @rng, @scheduler.waiting_count())
+  }
+
+  if arrival is some(submission) { _ = @submit(submission) }
+}
+
+// Returns the new job's id.
+pub fn Simulation.submit(edit self, take submission: Submission) -> Int {
+  Submission { lab, title, width, requested, needed } = take submission
+  (id, researcher, submitted) = (@next_id, workload.researcher(lab), @scheduler.cluster.now)
+  @scheduler.submit(Job { id, title, researcher, lab, width, requested, needed, submitted })
+  @next_id += 1
+  id
+}

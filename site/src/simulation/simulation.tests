@@ -1,0 +1,32 @@
+import ../rules/explain { explain }
+import ../rules/jobs { Lab }
+import ../rules/machines { machine_count }
+import ../rules/minutes { day, hour }
+
+test "the page opens with a job waiting for each of the usual reasons" {
+  scheduler = Simulation(1).scheduler
+  expect scheduler.reserved?.start == 13 * hour + 40
+  expect scheduler.waiting().map(job => (job.id, explain(scheduler, job).reason)) == [
+    (107, :too_few_idle),
+    (111, :crosses_maintenance),
+    (110, :would_delay_top),
+    (113, :too_few_idle),
+    (112, :too_few_idle),
+  ]
+}
+
+test "a week keeps the machines busy, and most jobs ask for more than they need" {
+  var simulation = Simulation(each(1..=4))
+  simulation.advance(7 * day)
+  cluster = simulation.scheduler.cluster
+  expect Lab.all.sum(lab => cluster.charged(lab)) * 100 / (cluster.now * machine_count) >= 70
+  padded = cluster.finished.count(done => done.run.job.needed < done.run.job.requested)
+  expect padded * 100 / cluster.finished.size >= 80
+}
+
+test "the queue stops growing when every machine is drained" {
+  var simulation = Simulation(1)
+  for machine in 0..machine_count { simulation.scheduler.set_drained(machine, true) }
+  simulation.advance(7 * day)
+  expect simulation.scheduler.waiting().size == 14
+}
