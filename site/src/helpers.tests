@@ -1,0 +1,27 @@
+import test_tabs { BrowserTab, css, open_tab }
+
+// The page as it opens, on Monday at 09:00. simulation/opening.stet has its jobs.
+pub fn open_paused() -> BrowserTab {
+  tab = open_tab("/")
+  tab.click("Pause")
+  tab
+}
+
+pub fn skip_quarters(tab: BrowserTab, count: Int) {
+  for _ in 0..count { tab.click("+15 min") }
+}
+
+// Measures where something is drawn on the 12-hour timeline, in rows and in minutes from now.
+pub fn drawn_at(tab: BrowserTab, selector: Str) -> Text {
+  style = tab.attribute(css(".area:has({selector})"), "style") else panic("an area has a style")
+  from = share_of(720, style, "left") - 240
+  first = share_of(16, style, "top")
+  last = first + share_of(16, style, "height") - 1
+  "rows {first} to {last}, minutes {from} to {from + share_of(720, style, "width")}"
+}
+
+fn share_of(whole: Int, style: Str, property: Str) -> Int {
+  rest = style.cut_text("{property}:").1 else panic("the style lacks a property")
+  percent = rest.cut('%').0.trim().to_float() else panic("that isn't a percentage")
+  (percent * F64(whole) / 100.0).round().to_int() else panic("that isn't a finite number")
+}

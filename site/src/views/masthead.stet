@@ -1,0 +1,38 @@
+// The page's title, and the clock with its controls.
+import icons { Icon }
+import ../rules/minutes
+import ../session { Speed }
+
+pub view Masthead() {
+  <header>
+    <img src="/icon.svg" alt="" width="40" height="40"/>
+    <hgroup>
+      <h1>"Why is my job waiting?"</h1>
+      <p>
+        "A simulated cluster slips small jobs into gaps, and never delays the top one to do it."
+      </p>
+    </hgroup>
+    <div class="controls" role="group" aria-label="Clock">
+      <p class="clock">
+        <span>"{minutes.weekday(session.now)} "</span>{minutes.time_of_day(session.now)}
+      </p>
+      <button class="play" class.primary={not session.is_playing} on.click={session.toggle_play()}>
+        if session.is_playing {
+          <Icon name={icons.pause}/>
+          "Pause"
+        } else {
+          <Icon name={icons.play}/>
+          "Play"
+        }
+      </button>
+      <button on.click={session.step(15)}>"+15 min"</button>
+      <div class="segmented" role="group" aria-label="Speed">
+        for speed in Speed.all {
+          <button aria-pressed={speed == session.speed} on.click={session.play_at(speed)}>
+            {speed.label}
+          </button>
+        }
+      </div>
+    </div>
+  </header>
+}

@@ -1,0 +1,34 @@
+// The panel round the timeline, with its zoom and its legend.
+import icons { Icon }
+import ../session
+import ./frame { Frame, Zoom }
+import ./timeline { Timeline }
+
+pub view Schedule() {
+  var zoom = Zoom.close
+
+  <section class="panel" aria-label="Schedule">
+    <header>
+      <h2>"Schedule"</h2>
+      <div class="segmented" role="group" aria-label="Hours in view">
+        for choice in Zoom.all {
+          <button class="small" aria-pressed={choice == @zoom} on.click={@zoom = choice}>
+            "{choice.hours} h"
+          </button>
+        }
+      </div>
+    </header>
+    <Timeline frame={Frame(session.now, @zoom)}/>
+    <Legend/>
+  </section>
+}
+
+view Legend() {
+  <ul class="legend" data-lab="climate" aria-label="Legend">
+    <li><i class="used"></i>"Used"</li>
+    <li><i class="requested"></i>"Still requested"</li>
+    <li><i class="held"></i>"Reserved for the top job"</li>
+    <li><Icon name={icons.zap}/>"Slipped into a gap"</li>
+    <li><i class="booked"></i>"Maintenance"</li>
+  </ul>
+}

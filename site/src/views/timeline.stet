@@ -1,0 +1,117 @@
+// Draws what each machine has run, is running, and has ahead of it.
+import icons { Icon }
+import ../rules/cluster { Maintenance }
+import ../rules/jobs { Job, Run }
+import ../rules/machines { Machine, Stretch, all_machines, stretches }
+import ../rules/minutes { Span, day }
+import ../rules/room { Reservation }
+import ../session
+import ./frame { Frame, percent_through }
+
+pub view Timeline(frame: Frame) {
+  <div class="timeline">
+    <div class="machines">
+      for machine in all_machines() { <span>{machines.name(machine)}</span> }
+    </div>
+    <div class="plot">
+      <Hours frame={frame}/>
+      for index, booking in session.cluster.maintenance key index {
+        <MaintenanceBlock frame={frame} booking={booking}/>
+      }
+      for done in session.cluster.finished key done.run.job.id {
+        <RunBlocks frame={frame} run={done.run} end={done.end}/>
+      }
+      for run in session.cluster.running key run.job.id {
+        <RunBlocks frame={frame} run={run} end={run.span().to}/>
+      }
+      if session.scheduler.reserved is some(top) { <ReservedBlocks frame={frame} top={top}/> }
+      <div class="now" style.left="{frame.x(session.now)}%"><span>"Now"</span></div>
+    </div>
+  </div>
+}
+
+view Hours(frame: Frame) {
+  for mark in frame.marks() {
+    is_midnight = mark % day == 0
+    <div
+      class="mark"
+      class.midnight={is_midnight}
+      class.minor={mark / frame.mark_every % 2 == 1}
+      style.left="{frame.x(mark)}%"
+      aria-hidden="true"
+    >
+      <span>
+        if is_midnight { {minutes.weekday(mark)} } else { {minutes.time_of_day(mark)} }
+      </span>
+    </div>
+  }
+}
+
+// Places its children over some machines for some time, unless that's out of view.
+pub view Area(frame: Frame, rows: Stretch, span: Span, children: view()) {
+  if span.overlaps(frame.span) {
+    <div
+      class="area"
+      style.left="{frame.x(span.from)}%"
+      style.width="{frame.x(span.to) - frame.x(span.from)}%"
+      style.top="{row_percent(rows.first)}%"
+      style.height="{row_percent(rows.count())}%"
+    >
+      children()
+    </div>
+  }
+}
+
+fn row_percent(rows: Int) -> F64 { F64(rows) * 100.0 / F64(machines.machine_count) }
+
+view RunBlocks(frame: Frame, run: Run, end: Int) {
+  shown = Span { from: max(run.start, frame.span.from), to: min(end, frame.span.to) }
+
+  for rows in stretches(run.machines) key rows.first {
+    <Area frame={frame} rows={rows} span={shown}>
+      <JobBlock
+        job={run.job}
+        rows={rows}
+        stage={if end <= session.now { :finished } else { :running }}
+      >
+        <i class="elapsed" style.width="{percent_through(shown, session.now)}%"></i>
+        <b>
+          if run.entry is :gap(_) { <Icon name={icons.zap}/> }
+          {run.job.name()}
+        </b>
+        if rows.count() > 1 { <small>{run.job.lab.title}</small> }
+      </JobBlock>
+    </Area>
+  }
+}
+
+view ReservedBlocks(frame: Frame, top: Reservation) {
+  for rows in stretches(top.machines) key rows.first {
+    <Area frame={frame} rows={rows} span={top.span()}>
+      <JobBlock job={top.job} rows={rows} stage={:reserved}>
+        <b>{top.job.name()}</b>
+        if rows.count() > 1 {
+          <small>"Reserved for {minutes.moment(top.start, session.now)}"</small>
+        }
+      </JobBlock>
+    </Area>
+  }
+}
+
+type Stage = reserved | running | finished
+
+view JobBlock(job: Job, rows: Stretch, stage: Stage, children: view()) {
+  <button
+    class="plain block {stage.name}"
+    data-lab={job.lab}
+    aria-label="{job.name()}, {stage.name} on {rows.name()}"
+  >
+    children()
+  </button>
+}
+
+view MaintenanceBlock(frame: Frame, booking: Maintenance) {
+  <Area frame={frame} rows={booking.machines} span={booking.span}>
+    <div class="block maintenance"><b><Icon name={icons.wrench}/>"Maintenance"</b></div>
+  </Area>
+}
