@@ -1,5 +1,7 @@
 // A cluster's live schedule, which explains every wait.
+import widgets/tooltips
 import ./views/masthead { Masthead }
+import ./views/queue { Queue }
 import ./views/schedule { Schedule }
 
 view Page() {
@@ -7,6 +9,8 @@ view Page() {
     <Masthead/>
     <main>
       <Schedule/>
+      <section class="panel" aria-label="Jobs"><Queue/></section>
     </main>
+    <tooltips.Tooltips/>
   </div>
 }

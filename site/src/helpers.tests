@@ -25,3 +25,8 @@ fn share_of(whole: Int, style: Str, property: Str) -> Int {
   percent = rest.cut('%').0.trim().to_float() else panic("that isn't a percentage")
   (percent * F64(whole) / 100.0).round().to_int() else panic("that isn't a finite number")
 }
+
+pub fn table_rows(tab: BrowserTab, selector: Str) -> List<Text> {
+  cells = tab.texts(css("{selector} tbody tr > *"))
+  cells.chunks(tab.count(css("{selector} thead th"))).map(row => row.join(" | "))
+}

@@ -1,4 +1,5 @@
 // The running simulation, and its clock. Views read it here, and change it only by these functions.
+import ./simulation/opening
 import ./simulation/simulation { Simulation }
 
 pub table Speed | label: Str | minutes_a_second: F64 {
@@ -14,10 +15,12 @@ var simulation = Simulation(1)
 
 pub var is_playing = true
 pub var speed = Speed.slow
+pub var selected: Int? = opening.featured_job
 
 pub live scheduler = @simulation.scheduler
 pub live cluster = @scheduler.cluster
 pub live now = @cluster.now
+pub live waiting = @scheduler.waiting()
 
 task run_clock {
   run while @is_playing
@@ -42,3 +45,6 @@ pub fn step(minutes: Int) {
   @is_playing = false
   @simulation.advance(minutes)
 }
+
+// This pauses the clock, so that the job's explanation holds still while it's read.
+pub fn select(id: Int) { (@selected, @is_playing) = (id, false) }

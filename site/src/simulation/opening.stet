@@ -10,6 +10,9 @@ import ./workload { Submission }
 pub const curtain_up = 9 * hour
 pub const script_end = 10 * hour
 
+// This job is selected at first, since a shorter request would start it.
+pub const featured_job = 110
+
 pub const maintenance = Maintenance {
   machines: Stretch { first: 14, last: 15 },
   span: Span { from: 12 * hour, to: 15 * hour },

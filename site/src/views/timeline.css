@@ -70,6 +70,8 @@
 .block :global(svg) { display: inline; width: 1em; height: 1em; margin-inline-end: 3px; vertical-align: -2px }
 button.block { pointer-events: auto }
 
+.block.selected { z-index: 1; outline: 2px solid var(--foreground); outline-offset: -1px }
+
 .elapsed { position: absolute; inset: 0 auto 0 0; z-index: -1; background: var(--lab) }
 .reserved { border: 2px dashed var(--lab); background: color-mix(in oklab, var(--lab-soft) 60%, transparent) }
 .maintenance { border-color: var(--warning-mark); background: var(--hazard); color: var(--foreground) }

@@ -103,7 +103,10 @@ type Stage = reserved | running | finished
 view JobBlock(job: Job, rows: Stretch, stage: Stage, children: view()) {
   <button
     class="plain block {stage.name}"
+    class.selected={session.selected == job.id}
     data-lab={job.lab}
+    data-tip="{job.name()} · {job.lab.title}"
+    on.click={session.select(job.id)}
     aria-label="{job.name()}, {stage.name} on {rows.name()}"
   >
     children()

@@ -1,0 +1,92 @@
+// The waiting jobs, in the order of their turns, each with a few words on why it waits.
+import fields
+import extra/data_table { column }
+import ../rules/explain { Reason, explain }
+import ../rules/jobs { Job, Lab }
+import ../rules/minutes
+import ../rules/scheduler { Scheduler }
+import ../session
+import ./labels { JobLink, LabName }
+
+data Row {
+  id: Int,
+  place: Int,
+  name: Text,
+  lab: Lab,
+  width: Int,
+  requested: Int,
+  waited: Int,
+  why: Text,
+  shorter: Int?,
+}
+
+Row is fields.Fields
+
+fn row_for(scheduler: Scheduler, job: Job, place: Int) -> Row {
+  explanation = explain(scheduler, job)
+  why = if scheduler.reserved is some(top) and top.job.id == job.id {
+    "Reserved for {minutes.moment(top.start, scheduler.cluster.now)}"
+  } else {
+    "{in_brief(explanation.reason)}"
+  }
+
+  Row {
+    id: job.id,
+    place,
+    name: job.name(),
+    lab: job.lab,
+    width: job.width,
+    requested: job.requested,
+    waited: scheduler.cluster.now - job.submitted,
+    why,
+    shorter: explanation.shorter,
+  }
+}
+
+table in_brief(reason: Reason) -> Str {
+  :too_wide            => "Too many machines drained"
+  :too_few_idle        => "Too few machines idle"
+  :crosses_maintenance => "Would cross maintenance"
+  :would_delay_top     => "Would delay the top job"
+}
+
+pub view Queue() {
+  live rows = List.filled_by(
+    session.waiting.size,
+    at => row_for(session.scheduler, session.waiting[at], at + 1),
+  )
+  live columns = [
+    column("place", "Rank"),
+    column("name", "Job"),
+    column("lab", "Lab"),
+    column("width", "Machines", numeric: true),
+    column("requested", "Asks for", numeric: true),
+    column("waited", "Waited", numeric: true),
+    column("why", "Why it waits"),
+  ]
+  live table = data_table.table(@rows, row => "{row.id}", @columns, default_sort: "place")
+
+  <data_table.Table table={@table} label="Waiting jobs" empty="Nobody is waiting." class="queue">
+    view cell(row, field) {
+      match field {
+        "name" => <JobLink id={row.id} name={row.name}/>
+        "lab" => <LabName lab={row.lab}/>
+        "requested" => "{minutes.length(row.requested)}"
+        "waited" => "{minutes.length(row.waited)}"
+        "why" => <Why row={row}/>
+        else => "{@table.cell_text(row, field)}"
+      }
+    }
+  </data_table.Table>
+  if @table.page_count > 1 { <data_table.Footer table={@table}/> }
+}
+
+view Why(row: Row) {
+  <span>
+    {row.why}
+    if row.shorter is some(offer) {
+      " "
+      <span class="badge success">"{minutes.length(offer)} would fit"</span>
+    }
+  </span>
+}

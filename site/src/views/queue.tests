@@ -1,0 +1,26 @@
+import test_tabs { css }
+import ../helpers { open_paused, table_rows }
+
+with test_tabs
+
+// By 09:00 Neuroscience has used 295 machine-minutes, Genomics 780, Materials 1,640 and Climate
+// 4,320, so rank isn't the order of arrival.
+test "the queue is ranked by recent usage, and says why each job waits" {
+  tab = open_paused()
+  expect table_rows(tab, ".queue") == [
+    "1 | #107 galaxy-merger | Astronomy | 14 | 5 h | 2 h | Reserved for 13:40",
+    "2 | #111 cortex-model | Neuroscience | 4 | 6 h | 40 min | Would cross maintenance 3 h would fit",
+    "3 | #110 call-variants | Genomics | 2 | 8 h | 50 min | Would delay the top job 4 h 30 min would fit",
+    "4 | #113 crack-growth | Materials | 8 | 3 h | 15 min | Too few machines idle",
+    "5 | #112 sea-ice | Climate | 6 | 4 h | 30 min | Too few machines idle",
+  ]
+}
+
+test "selecting a job marks it in the queue and on the timeline, and pauses the clock" {
+  tab = open_paused()
+  tab.click("Play")
+  tab.click("#107 galaxy-merger")
+  expect tab.texts(css(".queue [aria-current]")) == ["#107 galaxy-merger"]
+  expect tab.texts(css(".block.selected b")) == ["#107 galaxy-merger"]
+  expect tab.is_visible("Play")
+}
