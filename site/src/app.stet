@@ -1,5 +1,6 @@
 // A cluster's live schedule, which explains every wait.
 import widgets/tooltips
+import ./views/inspector { Inspector }
 import ./views/masthead { Masthead }
 import ./views/queue { Queue }
 import ./views/schedule { Schedule }
@@ -8,8 +9,11 @@ view Page() {
   <div class="app">
     <Masthead/>
     <main>
-      <Schedule/>
-      <section class="panel" aria-label="Jobs"><Queue/></section>
+      <div class="column">
+        <Schedule/>
+        <section class="panel" aria-label="Jobs"><Queue/></section>
+      </div>
+      <Inspector/>
     </main>
     <tooltips.Tooltips/>
   </div>

@@ -1,4 +1,5 @@
 // The running simulation, and its clock. Views read it here, and change it only by these functions.
+import ./selection { look_up }
 import ./simulation/opening
 import ./simulation/simulation { Simulation }
 
@@ -21,6 +22,7 @@ pub live scheduler = @simulation.scheduler
 pub live cluster = @scheduler.cluster
 pub live now = @cluster.now
 pub live waiting = @scheduler.waiting()
+pub live inspected = look_up(@scheduler, @selected)
 
 task run_clock {
   run while @is_playing
@@ -47,4 +49,7 @@ pub fn step(minutes: Int) {
 }
 
 // This pauses the clock, so that the job's explanation holds still while it's read.
-pub fn select(id: Int) { (@selected, @is_playing) = (id, false) }
+pub fn select(id: Int) {
+  (@selected, @is_playing) = (id, false)
+  Window.scroll_into_view("inspector")
+}

@@ -1,0 +1,50 @@
+// Tells a waiting job's researcher what blocks it.
+import ../rules/explain { Explanation, Obstacle }
+import ../rules/jobs { Job }
+import ../rules/machines { all_machines }
+import ../session
+import ./wording
+
+pub view Waiting(job: Job, why: Explanation) {
+  <div class="answer">
+    <p class="headline">{wording.headline(session.scheduler, job, why)}</p>
+    <p class="detail">{wording.detail(session.scheduler, job, why)}</p>
+  </div>
+  <Obstacles why={why}/>
+  <PlaceInLine job={job}/>
+}
+
+table shade(obstacle: Obstacle) -> Literal {
+  :nothing                                       => "free"
+  :drained                                       => "drained"
+  :busy(_)                                       => "busy"
+  :under_maintenance(_) or :maintenance_ahead(_) => "booked"
+  :reservation_ahead(_)                          => "held"
+}
+
+view Obstacles(why: Explanation) {
+  <div class="machine-strip" aria-hidden="true">
+    for machine in all_machines() {
+      <i class={shade(why.obstacles[machine])}>{machines.name(machine)}</i>
+    }
+  </div>
+  <ul class="obstacles" aria-label="What each machine is doing">
+    for group in wording.groups(why, session.now) {
+      <li>
+        <i class={shade(group.obstacle)}></i>
+        <span><b>"{machines.names(group.machines)} "</b>{group.words}</span>
+      </li>
+    }
+  </ul>
+}
+
+view PlaceInLine(job: Job) {
+  ahead = session.waiting.find_where(other => other.id == job.id) else return
+
+  <section class="topic place">
+    <h3>"Ranked {ahead + 1} of {session.waiting.size}"</h3>
+    <ul>
+      for line in wording.place_in_line(session.scheduler, job) { <li>{line}</li> }
+    </ul>
+  </section>
+}

@@ -1,0 +1,47 @@
+import test_tabs { css }
+import ../helpers { open_paused }
+
+with test_tabs
+
+test "the page opens on a job that would delay the top one" {
+  tab = open_paused()
+  expect tab.texts(css(".byline")) == ["Genomics · Priya asked for 2 machines for 8 h"]
+  expect tab.texts(css(".answer p")) == [
+    "It would delay the top job.",
+    "It needs 2 machines, and 5 are idle. But its 8 h would last until 17:00, and #107 galaxy-merger has reserved 3 of them from 13:40.",
+  ]
+  expect tab.texts(css(".obstacles li")) == [
+    "A1–B3 Running #104, #106, #108",
+    "B4–B6 Idle until the reservation at 13:40",
+    "B7–B8 Idle until maintenance at 12:00",
+  ]
+  expect tab.texts(css(".machine-strip .held")) == ["B4", "B5", "B6"]
+}
+
+test "a job that maintenance blocks is told so" {
+  tab = open_paused()
+  tab.click("#111 cortex-model")
+  expect tab.texts(css(".answer p")) == [
+    "It would run into maintenance.",
+    "It needs 4 machines, and 5 are idle. But its 6 h would last until 15:00, and maintenance takes 2 of them before then.",
+  ]
+}
+
+test "a job that's short of machines is told who's ahead of it" {
+  tab = open_paused()
+  tab.click("#112 sea-ice")
+  expect tab.texts(css(".answer p"))
+    == ["Too few machines are idle.", "It needs 6 machines, and 5 are idle."]
+  expect tab.texts(css(".place h3, .place li")) == [
+    "Ranked 5 of 5",
+    "Holds the reservation: #107",
+    "From a lab that has used less than Climate: #111, #110, #113",
+  ]
+}
+
+test "the top job is told its reserved start" {
+  tab = open_paused()
+  tab.click("#107 galaxy-merger, reserved on A1–B6")
+  expect tab.texts(css(".headline")) == ["It's the top job, with room reserved for 13:40."]
+  expect tab.texts(css(".machine-strip .free")) == ["B4", "B5", "B6"]
+}

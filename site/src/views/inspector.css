@@ -1,0 +1,8 @@
+.inspector { outline: none; scroll-margin: 1rem }
+.inspector > header { row-gap: 0.125rem }
+.byline { flex-basis: 100%; color: var(--muted-foreground); font-size: 0.8125rem }
+
+.inspector :global(.answer) { display: grid; gap: 0.25rem }
+.inspector :global(.headline) { font-size: 1.25rem; font-weight: 700; letter-spacing: -0.01em; line-height: 1.25 }
+.inspector :global(.topic) { display: grid; gap: 0.375rem; padding-top: 0.75rem; border-top: 1px solid var(--border) }
+.inspector :global(h3) { font-size: 0.875rem }

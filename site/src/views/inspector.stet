@@ -1,0 +1,33 @@
+// The panel about the selected job.
+import ../rules/jobs { Job }
+import ../rules/minutes { length }
+import ../session
+import ./explanation { Waiting }
+import ./labels { LabName }
+import ./wording { count_machines }
+
+pub view Inspector() {
+  <section id="inspector" class="panel inspector" aria-label="Selected job" tabindex="-1">
+    match session.inspected {
+      :waiting(job, why) => {
+        <Title job={job} stage="Waiting"/>
+        <Waiting job={job} why={why}/>
+      }
+      :nothing => {
+        <h2>"Why is my job waiting?"</h2>
+        <p class="muted">"Select a job in the queue or on the schedule to find out."</p>
+      }
+    }
+  </section>
+}
+
+view Title(job: Job, stage: Str) {
+  <header>
+    <h2>{job.name()}</h2>
+    <span class="badge">{stage}</span>
+    <p class="byline">
+      <LabName lab={job.lab}/>
+      " · {job.researcher} asked for {count_machines(job.width)} for {length(job.requested)}"
+    </p>
+  </header>
+}
