@@ -40,3 +40,9 @@ h1, h2, h3, p { margin: 0 }
 }
 .panel > header { display: flex; flex-wrap: wrap; align-items: center; gap: 0.5rem }
 .panel h2 { margin-inline-end: auto; font-size: 1rem }
+
+/* The data tables are made denser, so that a whole row fits beside the inspector. */
+.panel table { --background: var(--card); font-size: 0.8125rem }
+@media (width >= 44rem) {
+  .panel :is(td, th) { height: auto; padding: 0.4rem 0.5rem }
+}

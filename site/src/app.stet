@@ -1,4 +1,5 @@
 // A cluster's live schedule, which explains every wait.
+import widgets/toasts
 import widgets/tooltips
 import ./views/inspector { Inspector }
 import ./views/masthead { Masthead }
@@ -15,6 +16,7 @@ view Page() {
       </div>
       <Inspector/>
     </main>
+    <toasts.ToastList/>
     <tooltips.Tooltips/>
   </div>
 }

@@ -1,4 +1,6 @@
 // The running simulation, and its clock. Views read it here, and change it only by these functions.
+import widgets/toasts
+import ./rules/jobs { Job, Request }
 import ./selection { look_up }
 import ./simulation/opening
 import ./simulation/simulation { Simulation }
@@ -17,6 +19,9 @@ var simulation = Simulation(1)
 pub var is_playing = true
 pub var speed = Speed.slow
 pub var selected: Int? = opening.featured_job
+
+// The request that's being tried out for the selected job.
+pub var trial: Request? = none
 
 pub live scheduler = @simulation.scheduler
 pub live cluster = @scheduler.cluster
@@ -50,6 +55,14 @@ pub fn step(minutes: Int) {
 
 // This pauses the clock, so that the job's explanation holds still while it's read.
 pub fn select(id: Int) {
-  (@selected, @is_playing) = (id, false)
+  (@selected, @trial, @is_playing) = (id, none, false)
   Window.scroll_into_view("inspector")
+}
+
+pub fn try_request(requested: Request) { (@trial, @is_playing) = (requested, false) }
+
+pub fn start_shortened(job: Job, requested: Request) {
+  if not @simulation.scheduler.start_shortened(job, requested) {
+    toasts.show("That gap has just closed.", kind: :warning)
+  }
 }

@@ -49,7 +49,9 @@ fn act_at_random(edit scheduler: Scheduler, edit books: Books, edit rng: random.
 fn take_an_offer(edit scheduler: Scheduler) {
   for waiter in scheduler.waiting() {
     offer = explain(scheduler, waiter).shorter else continue
+    shown = scheduler.placement(waiter, offer)
     expect scheduler.start_shortened(waiter, offer)
+    expect scheduler.cluster.running.first_where(run => run.job.id == waiter.id)?.machines == shown
     return
   }
 }

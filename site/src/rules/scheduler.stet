@@ -62,6 +62,14 @@ pub fn Scheduler.would_start(self, job: Job, requested: Request) -> Bool {
   @reserved is not none and @open_to(Job { ..job, requested }).size >= job.width
 }
 
+// The machines that it would then get.
+pub fn Scheduler.placement(self, job: Job, requested: Request) -> List<Machine>? {
+  (top, shortened) = (try @reserved, Job { ..job, requested })
+  if top.job.id != job.id { return room.place_in_gap(@cluster, top, shortened) }
+  if not room.has_room(@cluster, shortened, @cluster.now) { return none }
+  room.reserve(@cluster, shortened, @cluster.now, top.promised).machines
+}
+
 // Starts a waiting job with a new request. If there's no room for that, it changes nothing and
 // returns false.
 pub fn Scheduler.start_shortened(edit self, job: Job, requested: Request) -> Bool {

@@ -3,6 +3,7 @@ import ../rules/explain { Explanation, Obstacle }
 import ../rules/jobs { Job }
 import ../rules/machines { all_machines }
 import ../session
+import ./offer { ShorterRequest }
 import ./wording
 
 pub view Waiting(job: Job, why: Explanation) {
@@ -11,6 +12,7 @@ pub view Waiting(job: Job, why: Explanation) {
     <p class="detail">{wording.detail(session.scheduler, job, why)}</p>
   </div>
   <Obstacles why={why}/>
+  <ShorterRequest job={job} why={why}/>
   <PlaceInLine job={job}/>
 }
 

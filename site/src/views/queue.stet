@@ -82,7 +82,7 @@ pub view Queue() {
 }
 
 view Why(row: Row) {
-  <span>
+  <span class="why">
     {row.why}
     if row.shorter is some(offer) {
       " "

@@ -7,6 +7,7 @@ import ../rules/minutes { Span, day }
 import ../rules/room { Reservation }
 import ../session
 import ./frame { Frame, percent_through }
+import ./offer { TrialBlocks }
 
 pub view Timeline(frame: Frame) {
   <div class="timeline">
@@ -25,6 +26,9 @@ pub view Timeline(frame: Frame) {
         <RunBlocks frame={frame} run={run} end={run.span().to}/>
       }
       if session.scheduler.reserved is some(top) { <ReservedBlocks frame={frame} top={top}/> }
+      if session.inspected is :waiting(job, why) and why.shorter is some(longest) {
+        <TrialBlocks frame={frame} job={job} longest={longest}/>
+      }
       <div class="now" style.left="{frame.x(session.now)}%"><span>"Now"</span></div>
     </div>
   </div>

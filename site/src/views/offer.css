@@ -1,0 +1,31 @@
+.trial { display: grid; grid-template-columns: minmax(0, 1fr) 9.5rem; align-items: center; gap: 0.5rem }
+.trial span, .risk { font-size: 0.8125rem }
+.trial span { font-weight: 600; text-align: end }
+
+/* The track is green as far as a request fits. The view sets how far that is. */
+input {
+  width: 100%;
+  height: 1.5rem;
+  margin: 0;
+  appearance: none;
+  background:
+    linear-gradient(var(--success-mark) 0 0) no-repeat left,
+    linear-gradient(color-mix(in oklab, var(--destructive) 35%, var(--card)) 0 0) no-repeat left;
+}
+
+.outline {
+  z-index: 1;
+  flex: 1;
+  align-content: center;
+  min-width: 0;
+  overflow: hidden;
+  border: 2px dotted;
+  border-radius: 5px;
+  font-weight: 600;
+  line-height: 1rem;
+  text-align: center;
+  text-overflow: ellipsis;
+  white-space: nowrap;
+}
+.fits { background: var(--success-soft); color: var(--success) }
+.overrun { background: color-mix(in oklab, var(--destructive-soft) 70%, transparent); color: var(--destructive) }

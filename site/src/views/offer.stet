@@ -1,0 +1,79 @@
+// Whether a shorter request would start now, with a slider for trying one out on the timeline.
+import icons { Icon }
+import ../rules/explain { Explanation }
+import ../rules/jobs { Job, Request, request_step }
+import ../rules/machines { stretches }
+import ../rules/minutes { Span, length }
+import ../session
+import ./frame { Frame, percent_through }
+import ./timeline { Area }
+
+pub view ShorterRequest(job: Job, why: Explanation) {
+  <section class="topic offer">
+    <h3>"Would a shorter request start now?"</h3>
+    if why.shorter is some(longest) {
+      <p><b class="success">"Yes."</b>" Anything up to {length(longest)} fits."</p>
+      <Trial job={job} longest={longest}/>
+    } else if why.reason is :too_wide | :too_few_idle {
+      <p><b>"No."</b>" It's short of machines, and asking for less time won't free any."</p>
+    } else {
+      <p>
+        <b>"No."</b>" Even the shortest request, {length(request_step)}, is too long for the gap."
+      </p>
+    }
+  </section>
+}
+
+view Trial(job: Job, longest: Request) {
+  tried = session.trial else job.requested
+  chosen = min(tried, longest)
+  fits = percent_through(Span { from: request_step, to: job.requested }, longest)
+
+  <div class="trial">
+    <input
+      type="range"
+      aria-label="Try a shorter request"
+      aria-valuetext={length(tried)}
+      min={request_step}
+      max={job.requested}
+      step={request_step}
+      value={tried}
+      key={job.id}
+      style.background-size="calc(8px + (100% - 16px) * {fits / 100.0}) 6px, 100% 6px"
+      on.input={session.try_request(value)}
+    />
+    <span class.success={tried <= longest} class.danger={tried > longest}>
+      if tried <= longest { "{length(tried)} fits" } else { "{length(tried)} is too long" }
+    </span>
+  </div>
+  <button class="primary" on.click={session.start_shortened(job, chosen)}>
+    <Icon name={icons.zap}/>
+    "Ask for {length(chosen)} and start now"
+  </button>
+  if job.needed <= chosen {
+    <p class="risk muted">"That's enough, since its work really takes {length(job.needed)}."</p>
+  } else {
+    <p class="risk warning">
+      "Its work really takes {length(job.needed)}, so it would be cut off."
+    </p>
+  }
+}
+
+// Shows on the timeline where the job would go, and how much of its request doesn't fit there.
+pub view TrialBlocks(frame: Frame, job: Job, longest: Request) {
+  tried = session.trial else job.requested
+  chosen = min(tried, longest)
+  placed = session.scheduler.placement(job, chosen) else return
+  edge = session.now + chosen
+
+  for rows in stretches(placed) key rows.first {
+    <Area frame={frame} rows={rows} span={Span { from: session.now, to: edge }}>
+      <div class="outline fits">"#{job.id} would fit in {length(chosen)}"</div>
+    </Area>
+    if tried > chosen {
+      <Area frame={frame} rows={rows} span={Span { from: edge, to: session.now + tried }}>
+        <div class="outline overrun">"{length(tried - chosen)} too long"</div>
+      </Area>
+    }
+  }
+}
