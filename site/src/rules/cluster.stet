@@ -132,6 +132,10 @@ spec fn held_by(lab: Lab, running: [Run]) -> Int {
   running.sum(run => if run.job.lab == lab { Int(run.machines.size) } else { 0 })
 }
 
+pub fn Cluster.assume_full_requests(edit self) {
+  @running = @running.map(run => Run { ..run, job: run.job.using_full_request() })
+}
+
 // A drained machine finishes the job that it has, and takes no other.
 pub fn Cluster.set_drained(edit self, machine: Machine, is_drained: Bool) {
   @is_drained[machine] = is_drained

@@ -36,6 +36,8 @@ pub fn Job.name(self) -> Text { "#{@id} {@title}" }
 
 pub fn Job.span_from(self, start: Minute) -> Span { Span { from: start, to: start + @requested } }
 
+pub fn Job.using_full_request(self) -> Job { Job { ..self, needed: @requested } }
+
 // How a job came to start: from the top of the queue, or in a gap ahead of the top job.
 pub type Entry = top(promised: Int) | gap(ahead_of: Int)
 

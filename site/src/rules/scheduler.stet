@@ -97,6 +97,13 @@ pub fn Scheduler.start_shortened(edit self, job: Job, requested: Request) -> Boo
 
 pub fn Scheduler.is_waiting(self, job: Job) -> Bool { @reserved?.job == job or @queue.has(job) }
 
+// This is for forecasts, which mustn't know how long the jobs really take.
+pub fn Scheduler.assume_full_requests(edit self) {
+  @cluster.assume_full_requests()
+  @queue = @queue.map(job => job.using_full_request())
+  @reserved = @reserved.map(top => Reservation { ..top, job: top.job.using_full_request() })
+}
+
 // The rest is what the administrator can do. Unlike a job in a gap, she may delay the top job.
 
 pub fn Scheduler.set_drained(edit self, machine: Machine, is_drained: Bool) {

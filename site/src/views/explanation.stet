@@ -45,7 +45,8 @@ view PlaceInLine(job: Job) {
 
   <section class="topic place">
     <h3>"Ranked {ahead + 1} of {session.waiting.size}"</h3>
-    <ul>
+    <p class="outlook">{wording.outlook(session.scheduler, job)}</p>
+    <ul aria-label="Jobs ahead of it">
       for line in wording.place_in_line(session.scheduler, job) { <li>{line}</li> }
     </ul>
   </section>

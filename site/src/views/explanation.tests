@@ -45,3 +45,13 @@ test "the top job is told its reserved start" {
   expect tab.texts(css(".headline")) == ["It's the top job, with room reserved for 13:40."]
   expect tab.texts(css(".machine-strip .free")) == ["B4", "B5", "B6"]
 }
+
+// B7 and B8 come out of maintenance at 15:00. The top job doesn't need them, and #111 needs more.
+test "a waiting job is told when to expect its start" {
+  tab = open_paused()
+  expect tab.texts(css(".outlook"))
+    == ["As it is, it would start at 15:00, if no other job arrived and each used all its hours."]
+  tab.click("#107 galaxy-merger")
+  expect tab.texts(css(".outlook"))
+    == ["It will start by 13:40. Only the administrator can delay it."]
+}

@@ -1,0 +1,17 @@
+// Estimates when a waiting job will start, by running a copy of the scheduler ahead.
+import ./jobs { Job }
+import ./minutes { Minute }
+import ./scheduler { Scheduler }
+
+// Supposes that no other job arrives, and that each uses all the time that it asked for. Returns
+// none for a job that would wait forever.
+pub fn expected_start(scheduler: Scheduler, job: Job) -> Minute? {
+  if not scheduler.is_waiting(job) or not scheduler.can_ever_fit(job) { return none }
+
+  var ahead = copy scheduler
+  ahead.assume_full_requests()
+  loop {
+    ahead.tick()
+    if ahead.cluster.running.any(run => run.job.id == job.id) { return ahead.cluster.now }
+  }
+}
