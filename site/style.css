@@ -46,3 +46,6 @@ h1, h2, h3, p { margin: 0 }
 @media (width >= 44rem) {
   .panel :is(td, th) { height: auto; padding: 0.4rem 0.5rem }
 }
+
+.bar { height: 0.5rem; overflow: hidden; border-radius: 1rem; background: var(--lab-soft) }
+.bar > i { display: block; height: 100%; background: var(--lab) }

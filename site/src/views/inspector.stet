@@ -4,6 +4,7 @@ import ../rules/minutes { length }
 import ../session
 import ./explanation { Waiting }
 import ./labels { LabName }
+import ./receipt { Ended, Running }
 import ./wording { count_machines }
 
 pub view Inspector() {
@@ -12,6 +13,14 @@ pub view Inspector() {
       :waiting(job, why) => {
         <Title job={job} stage="Waiting"/>
         <Waiting job={job} why={why}/>
+      }
+      :running(run) => {
+        <Title job={run.job} stage="Running"/>
+        <Running run={run}/>
+      }
+      :finished(done) => {
+        <Title job={done.run.job} stage="Ended"/>
+        <Ended done={done}/>
       }
       :nothing => {
         <h2>"Why is my job waiting?"</h2>

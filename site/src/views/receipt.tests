@@ -1,0 +1,40 @@
+import test_tabs { css }
+import ../helpers { open_paused, skip_quarters }
+
+with test_tabs
+
+test "a shortened job is followed to its end, and is charged only for what it used" {
+  tab = open_paused()
+  tab.click("Ask for 4 h 30 min and start now")
+  skip_quarters(tab, 2)
+  expect tab.texts(css(".answer p, .receipt p")) == [
+    "It slipped into a gap ahead of #107.",
+    "It got B4–B5 at 09:00, after waiting 50 min. It has until 13:30.",
+    "2 machines × 30 min = 60 machine-minutes",
+    "Genomics pays for the 30 min used, out of 4 h 30 min requested.",
+  ]
+
+  skip_quarters(tab, 9)
+  expect tab.texts(css(".answer p, .receipt b")) == [
+    "It finished with 2 h to spare.",
+    "It got B4–B5 at 09:00, after waiting 50 min. It ended at 11:30.",
+    "300 machine-minutes",
+  ]
+}
+
+test "a job that's shortened too far is cut off, as the warning said" {
+  tab = open_paused()
+  tab.type("Try a shorter request", "30")
+  tab.click("Ask for 30 min and start now")
+  skip_quarters(tab, 3)
+  expect tab.texts(css(".headline, .receipt b"))
+    == ["It was cut off, 2 h short.", "60 machine-minutes"]
+}
+
+// Job 104 was promised 08:00, and job 101 made way for it at 06:40.
+test "a running job can be selected on the timeline" {
+  tab = open_paused()
+  tab.click("#104 storm-ensemble, running on A1–A8")
+  expect tab.texts(css(".headline, .receipt b"))
+    == ["It started 1 h 20 min sooner than promised.", "1,120 machine-minutes"]
+}
