@@ -3,16 +3,18 @@ import widgets/toasts
 import widgets/tooltips
 import ./views/inspector { Inspector }
 import ./views/masthead { Masthead }
-import ./views/queue { Queue }
+import ./views/lists { Lists }
+import ./views/fair_share { FairShare }
 import ./views/schedule { Schedule }
 
 view Page() {
   <div class="app">
     <Masthead/>
+    <FairShare/>
     <main>
       <div class="column">
         <Schedule/>
-        <section class="panel" aria-label="Jobs"><Queue/></section>
+        <Lists/>
       </div>
       <Inspector/>
     </main>

@@ -56,6 +56,4 @@ pub spec fn Run.has_its_machines(self) -> Bool {
 
 pub data Finished { run: Run, end: Minute }
 
-pub fn Finished.charge(self) -> Int { @run.machine_minutes(@end) }
-
 pub fn Finished.was_cut_off(self) -> Bool { @end - @run.start < @run.job.needed }

@@ -78,7 +78,7 @@ pub view Queue() {
       }
     }
   </data_table.Table>
-  if @table.page_count > 1 { <data_table.Footer table={@table}/> }
+  if @rows.size > (data_table.Query {}).page_size { <data_table.Footer table={@table}/> }
 }
 
 view Why(row: Row) {

@@ -1,0 +1,45 @@
+import test_tabs { css }
+import ../helpers { open_paused, skip_quarters, table_rows }
+
+with test_tabs
+
+test "every job that has started is listed with its charge, the latest first" {
+  tab = open_paused()
+  tab.click("Started")
+  expect table_rows(tab, ".history") == [
+    "#109 assemble | Genomics | Finished | 07:20 | 2 | 2 h | 1 h 20 min | 160",
+    "#108 fit-scans | Neuroscience | Running | 07:15 | 1 | 5 h | 1 h 45 min | 105",
+    "#104 storm-ensemble | Climate | Running | 06:40 | 8 | 7 h | 2 h 20 min | 1,120",
+    "#106 phonons | Materials | Running | 06:00 | 2 | 6 h | 3 h | 360",
+    "#105 spike-sort | Neuroscience | Finished | 05:30 | 2 | 2 h | 1 h 35 min | 190",
+    "#103 align-reads | Genomics | Finished | 02:00 | 2 | 6 h | 5 h 10 min | 620",
+    "#102 alloy-relax | Materials | Finished | 00:30 | 4 | 8 h | 5 h 20 min | 1,280",
+    "#101 ocean-spinup | Climate | Finished | 00:00 | 8 | 8 h | 6 h 40 min | 3,200",
+  ]
+}
+
+test "each lab's charge is the sum of its jobs'" {
+  tab = open_paused()
+  tab.click("Charges")
+  expect table_rows(tab, ".charges") == [
+    "Climate | 8 | 4,320 | 4,320",
+    "Materials | 2 | 1,640 | 1,640",
+    "Genomics | 0 | 780 | 780",
+    "Neuroscience | 1 | 295 | 295",
+    "Astronomy | 0 | 0 | 0",
+  ]
+  expect tab.texts(css(".total"))
+    == ["The labs have been charged 7,035 of the cluster's 8,640 machine-minutes, or 81%."]
+}
+
+test "a lab drops down the fair share as it uses more" {
+  tab = open_paused()
+  expect tab.texts(css(".fair-share li"))
+    == ["Astronomy 0.0", "Neuroscience 4.9", "Genomics 13.0", "Materials 27.3", "Climate 72.0"]
+
+  // By 11:00 Neuroscience has added 480 machine-minutes for this job, and 95 for job 108.
+  tab.click("#111 cortex-model")
+  tab.click("Ask for 3 h and start now")
+  skip_quarters(tab, 8)
+  expect tab.texts(css(".fair-share li"))[1..3] == ["Genomics 13.0", "Neuroscience 14.5"]
+}
