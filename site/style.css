@@ -49,3 +49,6 @@ h1, h2, h3, p { margin: 0 }
 
 .bar { height: 0.5rem; overflow: hidden; border-radius: 1rem; background: var(--lab-soft) }
 .bar > i { display: block; height: 100%; background: var(--lab) }
+
+/* Toasts keep to the left, clear of the inspector's buttons. */
+.toasts { --toasts-inset: auto auto 1rem 1rem }

@@ -1,6 +1,9 @@
 // The running simulation, and its clock. Views read it here, and change it only by these functions.
 import widgets/toasts
 import ./rules/jobs { Job, Request }
+import ./consequence { consequences }
+import ./rules/machines { Machine }
+import ./rules/scheduler { Scheduler }
 import ./selection { look_up }
 import ./simulation/opening
 import ./simulation/simulation { Simulation }
@@ -65,4 +68,28 @@ pub fn start_shortened(job: Job, requested: Request) {
   if not @simulation.scheduler.start_shortened(job, requested) {
     toasts.show("That gap has just closed.", kind: :warning)
   }
+}
+
+pub fn set_drained(machine: Machine, is_drained: Bool) {
+  state = if is_drained { "will take no more jobs" } else { "is back in service" }
+  administer("{machines.name(machine)} {state}.", (edit it) => it.set_drained(machine, is_drained))
+}
+
+pub fn set_boosted(id: Int, is_boosted: Bool) {
+  state = if is_boosted { "boosted" } else { "no longer boosted" }
+  administer("#{id} is {state}.", (edit it) => it.set_boosted(id, is_boosted))
+}
+
+pub fn withdraw(id: Int) {
+  administer("#{id} is withdrawn.", (edit it) => it.withdraw(id))
+}
+
+// Makes a change, and reports it along with what it did to the schedule.
+fn administer(summary: Str, change: fn(edit Scheduler)) {
+  var changed = copy @scheduler
+  change(edit changed)
+  var sentences = consequences(@scheduler, changed)
+  sentences.insert(0, summary)
+  @simulation.scheduler = changed
+  toasts.show(sentences.join(" "), duration: 7s)
 }

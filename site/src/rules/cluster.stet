@@ -68,6 +68,8 @@ pub fn Cluster.is_idle(self, machine: Machine) -> Bool {
 
 pub fn Cluster.in_service(self) -> Int { @is_drained.count(is_drained => not is_drained) }
 
+pub fn Cluster.is_running(self, id: Int) -> Bool { @running.any(run => run.job.id == id) }
+
 pub fn Cluster.run_on(self, machine: Machine) -> Run? {
   @running.first_where(run => run.machines.has(machine))
 }

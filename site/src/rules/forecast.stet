@@ -12,6 +12,6 @@ pub fn expected_start(scheduler: Scheduler, job: Job) -> Minute? {
   ahead.assume_full_requests()
   loop {
     ahead.tick()
-    if ahead.cluster.running.any(run => run.job.id == job.id) { return ahead.cluster.now }
+    if ahead.cluster.is_running(job.id) { return ahead.cluster.now }
   }
 }

@@ -34,6 +34,8 @@ pub data Job {
 
 pub fn Job.name(self) -> Text { "#{@id} {@title}" }
 
+pub fn Job.is_boosted(self) -> Bool { @boost > 0 }
+
 pub fn Job.span_from(self, start: Minute) -> Span { Span { from: start, to: start + @requested } }
 
 pub fn Job.using_full_request(self) -> Job { Job { ..self, needed: @requested } }

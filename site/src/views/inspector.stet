@@ -1,4 +1,5 @@
 // The panel about the selected job.
+import icons { Icon }
 import ../rules/jobs { Job }
 import ../rules/minutes { length }
 import ../session
@@ -13,6 +14,7 @@ pub view Inspector() {
       :waiting(job, why) => {
         <Title job={job} stage="Waiting"/>
         <Waiting job={job} why={why}/>
+        <Actions job={job}/>
       }
       :running(run) => {
         <Title job={run.job} stage="Running"/>
@@ -39,4 +41,14 @@ view Title(job: Job, stage: Str) {
       " · {job.researcher} asked for {count_machines(job.width)} for {length(job.requested)}"
     </p>
   </header>
+}
+
+view Actions(job: Job) {
+  <div class="row">
+    <button on.click={session.set_boosted(job.id, not job.is_boosted())}>
+      <Icon name={icons.chevrons_up}/>
+      if job.is_boosted() { "Remove boost" } else { "Boost" }
+    </button>
+    <button class="ghost" on.click={session.withdraw(job.id)}>"Withdraw"</button>
+  </div>
 }

@@ -18,6 +18,7 @@ data Row {
   waited: Int,
   why: Text,
   shorter: Int?,
+  is_boosted: Bool,
 }
 
 Row is fields.Fields
@@ -40,6 +41,7 @@ fn row_for(scheduler: Scheduler, job: Job, place: Int) -> Row {
     waited: scheduler.cluster.now - job.submitted,
     why,
     shorter: explanation.shorter,
+    is_boosted: job.is_boosted(),
   }
 }
 
@@ -83,6 +85,10 @@ pub view Queue() {
 
 view Why(row: Row) {
   <span class="why">
+    if row.is_boosted {
+      <span class="badge primary">"Boosted"</span>
+      " "
+    }
     {row.why}
     if row.shorter is some(offer) {
       " "

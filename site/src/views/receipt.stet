@@ -35,6 +35,7 @@ pub view Ended(done: Finished) {
 fn how_it_started(run: Run) -> Text {
   match run.entry {
     :gap(top) => "It slipped into a gap ahead of #{top}."
+    :top(_) if run.job.is_boosted() => "The administrator boosted it to the top."
     :top(promised) if promised > run.start =>
       "It started {length(promised - run.start)} sooner than promised."
     :top(_) => "It started when its turn came."

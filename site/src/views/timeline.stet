@@ -6,16 +6,18 @@ import ../rules/machines { Machine, Stretch, all_machines, stretches }
 import ../rules/minutes { Span, day }
 import ../rules/room { Reservation }
 import ../session
+import ./drains { DrainSwitch, DrainedRows }
 import ./frame { Frame, percent_through }
 import ./offer { TrialBlocks }
 
 pub view Timeline(frame: Frame) {
   <div class="timeline">
     <div class="machines">
-      for machine in all_machines() { <span>{machines.name(machine)}</span> }
+      for machine in all_machines() { <DrainSwitch machine={machine}/> }
     </div>
     <div class="plot">
       <Hours frame={frame}/>
+      <DrainedRows frame={frame}/>
       for index, booking in session.cluster.maintenance key index {
         <MaintenanceBlock frame={frame} booking={booking}/>
       }

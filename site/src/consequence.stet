@@ -1,0 +1,29 @@
+// Tells the administrator what a change of hers does to the schedule.
+import ./rules/minutes { moment }
+import ./rules/scheduler { Scheduler }
+
+pub fn consequences(before: Scheduler, after: Scheduler) -> List<Text> {
+  var sentences = List<Text>()
+  started = before.waiting().filter(job => after.cluster.is_running(job.id)).map(job => "#{job.id}")
+  if not started.is_empty() {
+    sentences.push(
+      "{started.join(" and ")} {if started.size == 1 { "starts" } else { "start" }} now."
+    )
+  }
+
+  if for_top_job(before, after) is some(sentence) { sentences.push(sentence) }
+  sentences
+}
+
+fn for_top_job(before: Scheduler, after: Scheduler) -> Text? {
+  held = try before.reserved
+  if after.cluster.is_running(held.job.id) { return none }
+
+  (name, was) = ("#{held.job.id}", moment(held.start, after.cluster.now))
+  if after.reserved is some(top) and top.job.id == held.job.id {
+    if top.start == held.start { return "{name} keeps its reservation for {was}." }
+    return "{name}'s reservation moves from {was} to {moment(top.start, after.cluster.now)}."
+  }
+
+  "{name} loses its reservation for {was}."
+}

@@ -1,0 +1,61 @@
+import test_tabs { css }
+import ./helpers { drawn_at, open_paused }
+
+with test_tabs
+
+test "a drained machine finishes its job, and the reservation waits for another" {
+  tab = open_paused()
+  tab.click("Drain A1")
+  expect tab.is_visible("A1 will take no more jobs. #107's reservation moves from 13:40 to 15:00.")
+  expect drawn_at(tab, ".out") == "rows 0 to 0, minutes 280 to 480"
+  expect tab.is_visible("#104 storm-ensemble, running on A1–A8")
+  tab.click("Drain A1")
+  expect tab.is_visible("A1 is back in service. #107's reservation moves from 15:00 to 13:40.")
+  expect tab.count(css(".out")) == 0
+}
+
+test "a job that's too wide for what's left in service is told so" {
+  tab = open_paused()
+  for name in ["A1", "A2", "A3"] { tab.click("Drain {name}") }
+  tab.click("#107 galaxy-merger")
+  expect tab.texts(css(".answer p, .outlook")) == [
+    "Too many machines are drained.",
+    "It needs 14 machines, and 13 are in service. It's passed over until enough return.",
+    "It can't start while so many machines are drained.",
+  ]
+}
+
+test "a boost takes the reservation, and removing it gives that back" {
+  tab = open_paused()
+  tab.click("#113 crack-growth")
+  tab.click("Boost")
+  expect tab.texts(css(".queue .row-link"))[..2] == ["#113 crack-growth", "#107 galaxy-merger"]
+  expect tab.has_text(css(".toast"), "#107 loses its reservation for 13:40.")
+  expect tab.texts(css(".queue .badge.primary")) == ["Boosted"]
+  tab.click("Remove boost")
+  expect tab.texts(css(".queue .row-link"))[0] == "#107 galaxy-merger"
+}
+
+test "a boosted job that fits starts at once, and the administrator is told the cost" {
+  tab = open_paused()
+  tab.click("Boost")
+  expect tab.is_visible(
+    "#110 is boosted. #110 starts now. #107's reservation moves from 13:40 to 15:00."
+  )
+  expect tab.texts(css(".headline")) == ["The administrator boosted it to the top."]
+}
+
+test "withdrawing every job leaves an empty queue" {
+  tab = open_paused()
+  for name in [
+    "#110 call-variants", "#111 cortex-model", "#112 sea-ice", "#113 crack-growth",
+    "#107 galaxy-merger",
+  ] {
+    tab.click(css(".row-link", text: name))
+    tab.click("Withdraw")
+  }
+
+  expect tab.is_visible("Nobody is waiting.") and tab.is_visible("Waiting (0)")
+  expect tab.is_visible("Select a job in the queue or on the schedule to find out.")
+  expect tab.count(css(".reserved")) == 0
+}

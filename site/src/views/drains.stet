@@ -1,0 +1,37 @@
+// The machines' names down the side of the timeline, each of which is a switch that drains it.
+import icons { Icon }
+import ../rules/machines { Machine, Stretch, all_machines }
+import ../rules/minutes { Span }
+import ../session
+import ./frame { Frame }
+import ./timeline { Area }
+
+pub view DrainSwitch(machine: Machine) {
+  is_drained = session.cluster.is_drained[machine]
+  name = machines.name(machine)
+
+  <button
+    class="plain switch"
+    aria-label="Drain {name}"
+    aria-pressed={is_drained}
+    data-tip={if is_drained { "Return {name} to service" } else { "Drain {name}" }}
+    on.click={session.set_drained(machine, not is_drained)}
+  >
+    <Icon name={icons.power}/>
+    {name}
+  </button>
+}
+
+// A drained machine's row is struck out from the end of its last job.
+pub view DrainedRows(frame: Frame) {
+  for machine in all_machines() {
+    if not session.cluster.is_drained[machine] { continue }
+    run = session.cluster.run_on(machine)
+    span = Span { from: run?.span().to else session.now, to: frame.span.to }
+    <Area frame={frame} rows={Stretch { first: machine, last: machine }} span={span}>
+      <div class="out">
+        if run is none { "Drained" } else { "Draining" }
+      </div>
+    </Area>
+  }
+}
