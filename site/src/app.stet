@@ -4,6 +4,7 @@ import widgets/tooltips
 import ./views/inspector { Inspector }
 import ./views/masthead { Masthead }
 import ./views/lists { Lists }
+import ./views/booking { Booking }
 import ./views/fair_share { FairShare }
 import ./views/schedule { Schedule }
 
@@ -16,7 +17,10 @@ view Page() {
         <Schedule/>
         <Lists/>
       </div>
-      <Inspector/>
+      <div class="column beside">
+        if booking.is_open { <Booking/> }
+        <Inspector/>
+      </div>
     </main>
     <toasts.ToastList/>
     <tooltips.Tooltips/>

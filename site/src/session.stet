@@ -1,5 +1,6 @@
 // The running simulation, and its clock. Views read it here, and change it only by these functions.
 import widgets/toasts
+import ./rules/cluster { Maintenance }
 import ./rules/jobs { Job, Request }
 import ./consequence { consequences }
 import ./rules/machines { Machine }
@@ -47,6 +48,8 @@ task run_clock {
   }
 }
 
+pub fn pause() { @is_playing = false }
+
 pub fn toggle_play() { @is_playing = not @is_playing }
 
 pub fn play_at(chosen: Speed) { (@speed, @is_playing) = (chosen, true) }
@@ -82,6 +85,19 @@ pub fn set_boosted(id: Int, is_boosted: Bool) {
 
 pub fn withdraw(id: Int) {
   administer("#{id} is withdrawn.", (edit it) => it.withdraw(id))
+}
+
+pub fn book(booking: Maintenance) {
+  administer("Maintenance is booked on {booking.name(@now)}.", (edit it) => {
+    if not it.book(booking) { panic("the form only sends maintenance that can be booked") }
+  })
+}
+
+pub fn cancel(booking: Maintenance) {
+  administer(
+    "Maintenance on {booking.machines.name()} is canceled.",
+    (edit it) => it.cancel(booking),
+  )
 }
 
 // Makes a change, and reports it along with what it did to the schedule.

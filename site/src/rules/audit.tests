@@ -94,7 +94,7 @@ fn usable_machines(scheduler: Scheduler, waiter: Job) -> Int {
   }
 
   for booking in scheduler.cluster.maintenance {
-    if booking.span.from >= end { continue }
+    if booking.span.from >= end or booking.span.to <= scheduler.cluster.now { continue }
     for machine in booking.machines.first..=booking.machines.last { is_taken[machine] = true }
   }
 

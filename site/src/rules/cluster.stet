@@ -2,14 +2,18 @@
 // scheduler.stet decides what does.
 import ./jobs { Finished, Lab, Run }
 import ./machines { Machine, Stretch, machine_count }
-import ./minutes { Minute, Span, day }
+import ./minutes { Minute, Span, day, moment }
 
 part lemmas/cluster
 
-// Finished jobs are remembered for this long.
+// Finished jobs and past maintenance are remembered for this long.
 pub const memory = day
 
 pub data Maintenance { machines: Stretch, span: Span }
+
+pub fn Maintenance.name(self, now: Int) -> Text {
+  "{@machines.name()} from {moment(@span.from, now)} to {moment(@span.to, now)}"
+}
 
 pub fn Maintenance.blocks(self, machine: Int, span: Span) -> Bool {
   @machines.has(machine) and @span.overlaps(span)
@@ -99,7 +103,7 @@ pub fn Cluster.start(edit self, take run: Run) {
 pub fn Cluster.tick(edit self) -> Bool {
   now: Minute = @now + 1
   ended = @running.filter(run => run.is_over(now)).map(run => Finished { run, end: now })
-  has_released = not ended.is_empty() or @maintenance.any(booking => booking.span.to <= now)
+  has_released = not ended.is_empty() or @maintenance.any(booking => booking.span.to == now)
 
   prove every lab: Lab { a_minute_adds_up(lab, @running, now) } by {
     minute_adds_up(lab, @running, now)
@@ -109,7 +113,7 @@ pub fn Cluster.tick(edit self) -> Bool {
 
   @now = now
   @running.retain(run => not run.is_over(now))
-  @maintenance.retain(booking => now < booking.span.to)
+  @maintenance.retain(booking => now - booking.span.to < memory)
   @finished.retain(done => now - done.end < memory)
   @all_finished = proof_only(@all_finished + ended)
   @finished.append(ended)
@@ -141,6 +145,12 @@ pub fn Cluster.assume_full_requests(edit self) {
 // A drained machine finishes the job that it has, and takes no other.
 pub fn Cluster.set_drained(edit self, machine: Machine, is_drained: Bool) {
   @is_drained[machine] = is_drained
+}
+
+// The first minute at which these machines are sure to have none of the running jobs on them.
+pub fn Cluster.first_empty(self, wanted: Stretch) -> Int {
+  in_the_way = @running.filter(run => run.machines.any(machine => wanted.has(machine)))
+  in_the_way.map(run => run.span().to).max() else @now
 }
 
 // Refuses, and returns false, if that would take away time that a running job was given.

@@ -1,6 +1,7 @@
 // The panel round the timeline, with its zoom and its legend.
 import icons { Icon }
 import ../session
+import ./booking
 import ./frame { Frame, Zoom }
 import ./timeline { Timeline }
 
@@ -10,6 +11,15 @@ pub view Schedule() {
   <section class="panel" aria-label="Schedule">
     <header>
       <h2>"Schedule"</h2>
+      <button
+        id="open-booking"
+        class="small"
+        aria-expanded={booking.is_open}
+        on.click={booking.open()}
+      >
+        <Icon name={icons.wrench}/>
+        "Book maintenance"
+      </button>
       <div class="segmented" role="group" aria-label="Hours in view">
         for choice in Zoom.all {
           <button class="small" aria-pressed={choice == @zoom} on.click={@zoom = choice}>

@@ -6,6 +6,7 @@ import ../rules/machines { Machine, Stretch, all_machines, stretches }
 import ../rules/minutes { Span, day }
 import ../rules/room { Reservation }
 import ../session
+import ./booking
 import ./drains { DrainSwitch, DrainedRows }
 import ./frame { Frame, percent_through }
 import ./offer { TrialBlocks }
@@ -18,8 +19,8 @@ pub view Timeline(frame: Frame) {
     <div class="plot">
       <Hours frame={frame}/>
       <DrainedRows frame={frame}/>
-      for index, booking in session.cluster.maintenance key index {
-        <MaintenanceBlock frame={frame} booking={booking}/>
+      for index, work in session.cluster.maintenance key index {
+        <MaintenanceBlock frame={frame} work={work}/>
       }
       for done in session.cluster.finished key done.run.job.id {
         <RunBlocks frame={frame} run={done.run} end={done.end}/>
@@ -119,8 +120,17 @@ view JobBlock(job: Job, rows: Stretch, stage: Stage, children: view()) {
   </button>
 }
 
-view MaintenanceBlock(frame: Frame, booking: Maintenance) {
-  <Area frame={frame} rows={booking.machines} span={booking.span}>
-    <div class="block maintenance"><b><Icon name={icons.wrench}/>"Maintenance"</b></div>
+view MaintenanceBlock(frame: Frame, work: Maintenance) {
+  label = "Maintenance on {work.name(session.now)}"
+
+  <Area frame={frame} rows={work.machines} span={work.span}>
+    <button
+      class="plain block maintenance"
+      aria-label={label}
+      data-tip={label}
+      on.click={booking.open()}
+    >
+      <b><Icon name={icons.wrench}/>"Maintenance"</b>
+    </button>
   </Area>
 }

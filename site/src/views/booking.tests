@@ -1,0 +1,48 @@
+import test_tabs { css }
+import ../helpers { drawn_at, open_paused, skip_quarters }
+
+with test_tabs
+
+test "the form suggests the first free time, and says what booking it would do" {
+  tab = open_paused()
+  tab.click("Book maintenance")
+  expect tab.texts(css(".verdict"))
+    == ["No running job is in the way. #107's reservation moves from 13:40 to 16:00."]
+  expect tab.texts(css(".reserved small")) == ["Reserved for 13:40"]
+  tab.click("Book it")
+  expect drawn_at(tab, ".maintenance[aria-label*='A1']") == "rows 0 to 7, minutes 300 to 420"
+  expect tab.texts(css(".reserved small"))[0] == "Reserved for 16:00"
+  expect not tab.is_visible("Book it")
+}
+
+test "time that a running job was given is refused, and a later time is offered" {
+  tab = open_paused()
+  tab.click("Book maintenance")
+  tab.type("From", "13:30")
+  expect tab.texts(css(".verdict")) == ["#104 storm-ensemble was given A1–A8 until 13:40."]
+  expect tab.is_disabled("Book it")
+  tab.click("Move it to 14:00")
+  expect not tab.is_disabled("Book it")
+}
+
+test "the same maintenance can't be booked twice, and can be canceled" {
+  tab = open_paused()
+  tab.click("Book maintenance")
+  tab.click("Book it")
+  tab.click("Book maintenance")
+  expect tab.is_visible("That's already booked.") and tab.is_disabled("Book it")
+  tab.click("Cancel A1–A8 from 14:00 to 16:00")
+  expect tab.texts(css(".bookings span")) == ["B7–B8 from 12:00 to 15:00"]
+  expect tab.texts(css(".reserved small")) == ["Reserved for 13:40"]
+}
+
+test "a draft that the clock has overtaken is refused" {
+  tab = open_paused()
+  tab.click("Book maintenance")
+  tab.type("Last machine", "15")
+  tab.type("First machine", "15")
+  tab.type("From", "09:00")
+  expect not tab.is_disabled("Book it")
+  skip_quarters(tab, 1)
+  expect tab.is_visible("That time has passed.") and tab.is_disabled("Book it")
+}
