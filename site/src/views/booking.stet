@@ -37,7 +37,12 @@ fn close() {
   Window.focus("open-booking")
 }
 
-fn next_slot(minute: Int) -> Int { minute.ceil_div(slot) * slot }
+pub fn set_draft(wanted: Stretch, span: Span) {
+  @rows = Range { low: wanted.first, high: wanted.last }
+  (@from, @length) = (span.from, span.to - span.from)
+}
+
+pub fn next_slot(minute: Int) -> Int { minute.ceil_div(slot) * slot }
 
 fn move_to_earliest() { @from = next_slot(@earliest) }
 
@@ -56,6 +61,7 @@ pub view Booking() {
     on.keydown.escape={close()}
   >
     <h2>"Book maintenance"</h2>
+    <p class="muted">"Drag across the schedule, or choose here."</p>
     <form on.submit={book()}>
       <Fields/>
       <Verdict/>

@@ -10,6 +10,7 @@ import ./booking
 import ./drains { DrainSwitch, DrainedRows }
 import ./frame { Frame, percent_through }
 import ./offer { TrialBlocks }
+import ./sketch { Sketch }
 
 pub view Timeline(frame: Frame) {
   <div class="timeline">
@@ -32,6 +33,7 @@ pub view Timeline(frame: Frame) {
       if session.inspected is :waiting(job, why) and why.shorter is some(longest) {
         <TrialBlocks frame={frame} job={job} longest={longest}/>
       }
+      if booking.is_open { <Sketch frame={frame}/> }
       <div class="now" style.left="{frame.x(session.now)}%"><span>"Now"</span></div>
     </div>
   </div>
