@@ -8,6 +8,7 @@ import ./rules/scheduler { Scheduler }
 import ./selection { look_up }
 import ./simulation/opening
 import ./simulation/simulation { Simulation }
+import ./simulation/workload { Submission }
 
 pub table Speed | label: Str | minutes_a_second: F64 {
   slow          | "2 min/s"  | 2.0
@@ -64,6 +65,8 @@ pub fn select(id: Int) {
   (@selected, @trial, @is_playing) = (id, none, false)
   Window.scroll_into_view("inspector")
 }
+
+pub fn submit(submission: Submission) { select(@simulation.submit(submission)) }
 
 pub fn try_request(requested: Request) { (@trial, @is_playing) = (requested, false) }
 

@@ -3,6 +3,7 @@ import icons { Icon }
 import ../session
 import ./booking
 import ./frame { Frame, Zoom }
+import ./submit { SubmitButton }
 import ./timeline { Timeline }
 
 pub view Schedule() {
@@ -11,6 +12,7 @@ pub view Schedule() {
   <section class="panel" aria-label="Schedule">
     <header>
       <h2>"Schedule"</h2>
+      <SubmitButton/>
       <button
         id="open-booking"
         class="small"

@@ -1,0 +1,42 @@
+import test_tabs { css }
+import ../helpers { open_paused, skip_quarters }
+
+with test_tabs
+
+test "a submitted job is selected, and waits behind its lab's older job" {
+  tab = open_paused()
+  tab.click("Submit a job")
+  tab.type("Name", " thesis ")
+  tab.type("Lab to charge", "Genomics")
+  tab.type("Machines needed", "3")
+  tab.click("Submit")
+  expect tab.texts(css(".inspector h2, .byline, .place h3, .place li")) == [
+    "#114 thesis",
+    "Genomics · Priya asked for 3 machines for 8 h",
+    "Ranked 4 of 6",
+    "Holds the reservation: #107",
+    "From a lab that has used less than Genomics: #111",
+    "Submitted earlier: #110",
+  ]
+}
+
+test "a short job goes straight into the gap, and ends when its work does" {
+  tab = open_paused()
+  tab.click("Submit a job")
+  tab.type("Time to ask for", "60")
+  tab.type("Time it really takes", "15")
+  tab.click("Submit")
+  expect tab.is_visible("It got B4–B5 at 09:00, with no wait. It has until 10:00.")
+  skip_quarters(tab, 1)
+  expect tab.is_visible("It finished with 45 min to spare.")
+}
+
+test "a job needs a name, and canceling submits nothing" {
+  tab = open_paused()
+  tab.click("Submit a job")
+  tab.type("Name", "  ")
+  expect tab.is_disabled("Submit")
+  tab.press_in("Name", "enter")
+  tab.click("Cancel")
+  expect tab.is_visible("Waiting (5)")
+}
