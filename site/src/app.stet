@@ -1,6 +1,8 @@
 // A cluster's live schedule, which explains every wait.
+import widgets/dialog
 import widgets/toasts
 import widgets/tooltips
+import ./views/help
 import ./views/inspector { Inspector }
 import ./views/masthead { Masthead }
 import ./views/lists { Lists }
@@ -9,7 +11,7 @@ import ./views/fair_share { FairShare }
 import ./views/schedule { Schedule }
 
 view Page() {
-  <div class="app">
+  <div class="app" on.keydown={help.press(event)}>
     <Masthead/>
     <FairShare/>
     <main>
@@ -22,6 +24,7 @@ view Page() {
         <Inspector/>
       </div>
     </main>
+    <dialog.ConfirmDialog/>
     <toasts.ToastList/>
     <tooltips.Tooltips/>
   </div>

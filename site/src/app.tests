@@ -1,4 +1,5 @@
 import test_tabs { css, open_tab, wait }
+import ./helpers { open_paused }
 
 with test_tabs
 
@@ -19,4 +20,32 @@ test "a step pauses the clock" {
   tab.click("+15 min")
   wait(5s)
   expect tab.texts(css(".clock")) == ["Mon 09:15"] and tab.is_visible("Play")
+}
+
+test "the keys step the clock and go round the queue" {
+  tab = open_paused()
+  tab.press("j")
+  expect tab.texts(css(".inspector h2")) == ["#113 crack-growth"]
+  for _ in 0..4 { tab.press("k") }
+  expect tab.texts(css(".inspector h2")) == ["#112 sea-ice"]
+  tab.press("s")
+  tab.press("p")
+  expect tab.texts(css(".clock")) == ["Mon 09:15"] and tab.is_visible("Pause")
+  tab.press("?")
+  expect tab.is_visible("Step 15 minutes")
+}
+
+test "starting over undoes the administrator's changes" {
+  tab = open_paused()
+  tab.click("Drain B8")
+  tab.click("+15 min")
+  expect tab.count(css(".out")) == 1
+  tab.click("Start over")
+  tab.click("Go back")
+  expect tab.texts(css(".clock")) == ["Mon 09:00"] and tab.count(css(".out")) == 0
+}
+
+test "the page survives random use" {
+  set_time_limit(120s)
+  open_paused().run_random_steps(150)
 }

@@ -60,10 +60,23 @@ pub fn step(minutes: Int) {
   @simulation.advance(minutes)
 }
 
+// The morning is the same each time, and what follows it isn't.
+pub fn start_over() {
+  @simulation = Simulation(Random.below(1 << 32))
+  (@selected, @trial) = (opening.featured_job, none)
+}
+
 // This pauses the clock, so that the job's explanation holds still while it's read.
 pub fn select(id: Int) {
   (@selected, @trial, @is_playing) = (id, none, false)
   Window.scroll_into_view("inspector")
+}
+
+// Goes round the queue, or to its top if the selected job isn't in it.
+pub fn select_neighbor(offset: Int) {
+  place = @waiting.find_where(job => job.id == @selected)
+  next = place.map(at => (at + offset).floor_mod(@waiting.size)) else 0
+  if @waiting.get(next) is some(job) { select(job.id) }
 }
 
 pub fn submit(submission: Submission) { select(@simulation.submit(submission)) }

@@ -1,7 +1,9 @@
 // The page's title, and the clock with its controls.
 import icons { Icon }
+import widgets/dialog
 import ../rules/minutes
 import ../session { Speed }
+import ./help { HelpButton }
 
 pub view Masthead() {
   <header>
@@ -33,6 +35,23 @@ pub view Masthead() {
           </button>
         }
       </div>
+      <StartOverButton/>
+      <HelpButton/>
     </div>
   </header>
+}
+
+view StartOverButton() {
+  action ask() {
+    skip if running
+
+    detail = "The clock goes back to Monday at 09:00, and your changes are lost."
+    if await dialog.confirm("Start over?", detail: detail, accept: "Go back") {
+      session.start_over()
+    }
+  }
+
+  <button class="ghost icon" aria-label="Start over" data-tip="Start over" on.click={ask()}>
+    <Icon name={icons.rotate_ccw}/>
+  </button>
 }
