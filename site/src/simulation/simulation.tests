@@ -30,3 +30,16 @@ test "the queue stops growing when every machine is drained" {
   simulation.advance(7 * day)
   expect simulation.scheduler.waiting().size == 14
 }
+
+test "a visitor can often find a job that a shorter request would start" {
+  var simulation = Simulation(each(1..=4)), hours_with_an_offer = 0
+  for _ in 0..200 {
+    simulation.advance(hour)
+    scheduler = simulation.scheduler
+    if scheduler.waiting().any(job => explain(scheduler, job).shorter is not none) {
+      hours_with_an_offer += 1
+    }
+  }
+
+  expect hours_with_an_offer >= 60
+}

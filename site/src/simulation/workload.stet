@@ -30,13 +30,17 @@ fn titles(lab: Lab) -> List<Text> {
 // The job, if any, that's submitted in one minute while this many are waiting.
 pub fn arrival(edit rng: Rng, waiting: Int) -> Submission? {
   if waiting < queue_that_deters_large_jobs and rng.below(30) == 0 {
-    width = [4, 4, 6, 6, 8, 8, 10, 12, 14][rng.below(9)]
+    width = [4, 6, 6, 8, 10, 12, 14, 16, 16][rng.below(9)]
     return invent(edit rng, width, 60, 4 * hour)
   }
 
-  if waiting < queue_that_deters_all_jobs and rng.below(35) == 0 {
+  if waiting < queue_that_deters_all_jobs and rng.below(40) == 0 {
     width = [1, 1, 2, 2, 2, 3][rng.below(6)]
-    return invent(edit rng, width, 30, 150)
+    var submission = invent(edit rng, width, 30, 150)
+
+    // Nobody thinks hard about a small job, so most just ask for the usual half day.
+    if rng.below(5) < 3 { submission.requested = 12 * hour }
+    return submission
   }
 
   none
