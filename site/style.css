@@ -39,12 +39,22 @@ h1, h2, h3, p { margin: 0 }
   background: var(--card);
 }
 .panel > header { display: flex; flex-wrap: wrap; align-items: center; gap: 0.5rem }
+dialog h2 { margin-bottom: 0.75rem }
 .panel h2 { margin-inline-end: auto; font-size: 1rem }
 
 /* The data tables are made denser, so that a whole row fits beside the inspector. */
-.panel table { --background: var(--card); font-size: 0.8125rem }
+.panel tr:not(:hover, :has([aria-current])) { --row-background: var(--card) }
+.panel thead th { background: var(--card) }
+.panel table { font-size: 0.8125rem }
 @media (width >= 44rem) {
   .panel :is(td, th) { height: auto; padding: 0.4rem 0.5rem }
+  .panel thead th { padding-block: 0.125rem }
+}
+
+/* A phone's queue has just the rank, the job and why it waits. The inspector has the rest. */
+@media (width < 44rem) {
+  .queue tr > :nth-child(n + 3):nth-child(-n + 6) { display: none }
+  .queue :is(td, th) { padding-inline: 0.25rem }
 }
 
 .bar { height: 0.5rem; overflow: hidden; border-radius: 1rem; background: var(--lab-soft) }

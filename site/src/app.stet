@@ -13,16 +13,14 @@ import ./views/schedule { Schedule }
 view Page() {
   <div class="app" on.keydown={help.press(event)}>
     <Masthead/>
-    <FairShare/>
     <main>
-      <div class="column">
-        <Schedule/>
-        <Lists/>
-      </div>
-      <div class="column beside">
+      <Schedule/>
+      <div class="beside">
         if booking.is_open { <Booking/> }
         <Inspector/>
       </div>
+      <Lists/>
+      <FairShare/>
     </main>
     <dialog.ConfirmDialog/>
     <toasts.ToastList/>

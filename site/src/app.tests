@@ -45,6 +45,22 @@ test "starting over undoes the administrator's changes" {
   expect tab.texts(css(".clock")) == ["Mon 09:00"] and tab.count(css(".out")) == 0
 }
 
+test "the inspector leads on from a job that has started to the top of the queue" {
+  tab = open_paused()
+  tab.click("Ask for 4 h 30 min and start now")
+  tab.click("Next in line")
+  expect tab.texts(css(".inspector h2")) == ["#107 galaxy-merger"]
+}
+
+test "the page and its queue fit a phone, a tablet and a small laptop" {
+  tab = open_paused()
+  for width in [360, 800, 1160] {
+    tab.resize(width, 800)
+    expect not tab.overflows_horizontally(css("html"))
+    expect not tab.overflows_horizontally(css(".queue"))
+  }
+}
+
 test "the page survives random use" {
   set_time_limit(120s)
   open_paused().run_random_steps(150)

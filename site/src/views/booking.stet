@@ -145,13 +145,13 @@ view Booked() {
     for index, booking in session.cluster.maintenance key index {
       if booking.span.to <= session.now { continue }
       <li>
-        <span>{booking.name(session.now)}</span>
+        <span>"Booked: {booking.name(session.now)}"</span>
         <button
           class="small"
-          aria-label="Cancel {booking.name(session.now)}"
+          aria-label="Call off {booking.name(session.now)}"
           on.click={session.cancel(booking)}
         >
-          "Cancel"
+          "Call off"
         </button>
       </li>
     }

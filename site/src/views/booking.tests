@@ -31,8 +31,8 @@ test "the same maintenance can't be booked twice, and can be canceled" {
   tab.click("Book it")
   tab.click("Book maintenance")
   expect tab.is_visible("That's already booked.") and tab.is_disabled("Book it")
-  tab.click("Cancel A1–A8 from 14:00 to 16:00")
-  expect tab.texts(css(".bookings span")) == ["B7–B8 from 12:00 to 15:00"]
+  tab.click("Call off A1–A8 from 14:00 to 16:00")
+  expect tab.texts(css(".bookings span")) == ["Booked: B7–B8 from 12:00 to 15:00"]
   expect tab.texts(css(".reserved small")) == ["Reserved for 13:40"]
 }
 

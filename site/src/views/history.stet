@@ -59,6 +59,7 @@ pub view History() {
     table={@table}
     label="Started jobs"
     empty="No job has run in the last 24 hours."
+    cards={false}
     class="history"
   >
     view cell(row, field) {

@@ -14,7 +14,6 @@ pub view Inspector() {
       :waiting(job, why) => {
         <Title job={job} stage="Waiting"/>
         <Waiting job={job} why={why}/>
-        <Actions job={job}/>
       }
       :running(run) => {
         <Title job={run.job} stage="Running"/>
@@ -29,6 +28,17 @@ pub view Inspector() {
         <p class="muted">"Select a job in the queue or on the schedule to find out."</p>
       }
     }
+    <div class="row">
+      if session.inspected is :waiting(job, _) { <Actions job={job}/> }
+      <button
+        class="ghost end"
+        disabled={session.waiting.is_empty()}
+        on.click={session.select_neighbor(1)}
+      >
+        "Next in line"
+        <Icon name={icons.arrow_right}/>
+      </button>
+    </div>
   </section>
 }
 
@@ -44,11 +54,9 @@ view Title(job: Job, stage: Str) {
 }
 
 view Actions(job: Job) {
-  <div class="row">
-    <button on.click={session.set_boosted(job.id, not job.is_boosted())}>
-      <Icon name={icons.chevrons_up}/>
-      if job.is_boosted() { "Remove boost" } else { "Boost" }
-    </button>
-    <button class="ghost" on.click={session.withdraw(job.id)}>"Withdraw"</button>
-  </div>
+  <button on.click={session.set_boosted(job.id, not job.is_boosted())}>
+    <Icon name={icons.chevrons_up}/>
+    if job.is_boosted() { "Remove boost" } else { "Boost" }
+  </button>
+  <button class="ghost" on.click={session.withdraw(job.id)}>"Withdraw"</button>
 }

@@ -9,4 +9,4 @@
   background: var(--lab);
 }
 
-.row-link { font-weight: 600; white-space: nowrap }
+.row-link { font-weight: 600; text-align: start; white-space: normal }

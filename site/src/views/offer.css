@@ -12,6 +12,9 @@ input {
     linear-gradient(var(--success-mark) 0 0) no-repeat left,
     linear-gradient(color-mix(in oklab, var(--destructive) 35%, var(--card)) 0 0) no-repeat left;
 }
+input::-webkit-slider-runnable-track { background: none }
+input::-webkit-slider-thumb { border-image: none; background: var(--primary) }
+input::-moz-range-track, input::-moz-range-progress { background: none }
 
 .outline {
   z-index: 1;
@@ -24,8 +27,6 @@ input {
   font-weight: 600;
   line-height: 1rem;
   text-align: center;
-  text-overflow: ellipsis;
-  white-space: nowrap;
 }
 .fits { background: var(--success-soft); color: var(--success) }
 .overrun { background: color-mix(in oklab, var(--destructive-soft) 70%, transparent); color: var(--destructive) }

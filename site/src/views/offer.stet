@@ -68,7 +68,7 @@ pub view TrialBlocks(frame: Frame, job: Job, longest: Request) {
 
   for rows in stretches(placed) key rows.first {
     <Area frame={frame} rows={rows} span={Span { from: session.now, to: edge }}>
-      <div class="outline fits">"#{job.id} would fit in {length(chosen)}"</div>
+      <div class="outline fits">"#{job.id} fits if it asks for {length(chosen)}"</div>
     </Area>
     if tried > chosen {
       <Area frame={frame} rows={rows} span={Span { from: edge, to: session.now + tried }}>

@@ -1,1 +1,1 @@
-.why { white-space: normal }
+.why, .badge { white-space: normal }

@@ -68,7 +68,13 @@ pub view Queue() {
   ]
   live table = data_table.table(@rows, row => "{row.id}", @columns, default_sort: "place")
 
-  <data_table.Table table={@table} label="Waiting jobs" empty="Nobody is waiting." class="queue">
+  <data_table.Table
+    table={@table}
+    label="Waiting jobs"
+    empty="Nobody is waiting."
+    cards={false}
+    class="queue"
+  >
     view cell(row, field) {
       match field {
         "name" => <JobLink id={row.id} name={row.name}/>

@@ -1,5 +1,5 @@
 .timeline {
-  --row: 1.5rem;
+  --row: clamp(1.375rem, 2.45dvh, 2rem);
   display: grid;
   grid-template-columns: 2.75rem minmax(0, 1fr);
   padding-block: 1.25rem;
@@ -47,7 +47,7 @@
   gap: 0;
   min-width: 0;
   min-height: 0;
-  padding: 2px 0;
+  padding: 1px 0;
   overflow: hidden;
   border: 1px solid var(--lab);
   border-radius: 5px;
@@ -63,7 +63,7 @@
   overflow: hidden;
   color: inherit;
   font-size: inherit;
-  text-overflow: ellipsis;
+  mask-image: linear-gradient(to left, transparent, black 8px);
   white-space: nowrap;
 }
 .block b { font-weight: 600 }
@@ -74,7 +74,7 @@ button.block { pointer-events: auto }
 
 .elapsed { position: absolute; inset: 0 auto 0 0; z-index: -1; background: var(--lab) }
 .reserved { border: 2px dashed var(--lab); background: color-mix(in oklab, var(--lab-soft) 60%, transparent) }
-.maintenance { border-color: var(--warning-mark); background: var(--hazard); color: var(--foreground) }
+.maintenance { border: 1px solid var(--warning-mark); background: var(--hazard); color: var(--foreground) }
 
 @media (width < 44rem) {
   .mark.minor span { display: none }
