@@ -23,7 +23,9 @@ pub fn time_of_day(minute: Int) -> Text {
 // Names the day too, unless it's the day of `now`.
 pub fn moment(minute: Int, now: Int) -> Text {
   if minute / day == now / day { return time_of_day(minute) }
-  "{weekday(minute)} {time_of_day(minute)}"
+  days_ahead = minute / day - now / day
+  named = "{weekday(minute)} {time_of_day(minute)}"
+  if days_ahead < 7 { named } else { "{named} (in {days_ahead} days)" }
 }
 
 pub fn length(minutes: Int) -> Text {
@@ -37,3 +39,4 @@ expect not Span { from: 0, to: 60 }.overlaps(Span { from: 60, to: 90 })
 expect moment(545, 0) == "09:05" and moment(day, day - 1) == "Tue 00:00"
 expect moment(7 * day + 30, 6 * day) == "Mon 00:30"
 expect length(45) == "45 min" and length(120) == "2 h" and length(135) == "2 h 15 min"
+expect moment(8 * day, 600) == "Tue 00:00 (in 8 days)"

@@ -14,6 +14,7 @@ pub view Inspector() {
       :waiting(job, why) => {
         <Title job={job} stage="Waiting"/>
         <Waiting job={job} why={why}/>
+        <div class="row"><Actions job={job}/></div>
       }
       :running(run) => {
         <Title job={run.job} stage="Running"/>
@@ -24,21 +25,10 @@ pub view Inspector() {
         <Ended done={done}/>
       }
       :nothing => {
-        <h2>"Why is my job waiting?"</h2>
+        <header><h2>"Why is my job waiting?"</h2><NextButton/></header>
         <p class="muted">"Select a job in the queue or on the schedule to find out."</p>
       }
     }
-    <div class="row">
-      if session.inspected is :waiting(job, _) { <Actions job={job}/> }
-      <button
-        class="ghost end"
-        disabled={session.waiting.is_empty()}
-        on.click={session.select_neighbor(1)}
-      >
-        "Next in line"
-        <Icon name={icons.arrow_right}/>
-      </button>
-    </div>
   </section>
 }
 
@@ -46,6 +36,7 @@ view Title(job: Job, stage: Str) {
   <header>
     <h2>{job.name()}</h2>
     <span class="badge">{stage}</span>
+    <NextButton/>
     <p class="byline">
       <LabName lab={job.lab}/>
       " · {job.researcher} asked for {count_machines(job.width)} for {length(job.requested)}"
@@ -59,4 +50,17 @@ view Actions(job: Job) {
     if job.is_boosted() { "Remove boost" } else { "Boost" }
   </button>
   <button class="ghost" on.click={session.withdraw(job.id)}>"Withdraw"</button>
+}
+
+// This is in the heading so that it stays under the pointer from one job to the next.
+view NextButton() {
+  <button
+    class="small"
+    aria-label="Next in line"
+    disabled={session.waiting.is_empty()}
+    on.click={session.select_neighbor(1)}
+  >
+    "Next"
+    <Icon name={icons.arrow_right}/>
+  </button>
 }
