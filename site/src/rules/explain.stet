@@ -75,3 +75,20 @@ fn shorter_request(scheduler: Scheduler, job: Job) -> Request? {
 
   none
 }
+
+// The page says that anything up to the offer fits.
+pub proof fn asking_for_less_never_hurts(
+  scheduler: Scheduler,
+  job: Job,
+  less: Request,
+  more: Request,
+) {
+  require less <= more
+  claim if scheduler.would_start(job, more) { scheduler.would_start(job, less) }
+
+  pigeonhole(
+    scheduler.open_to(Job { ..job, requested: more }),
+    machine => machine,
+    scheduler.open_to(Job { ..job, requested: less }),
+  )
+}

@@ -9,6 +9,12 @@ fn priority(cluster: Cluster, job: Job) -> (Int, Int, Int) {
 
 pub fn ranked(cluster: Cluster, queue: [Job]) -> List<Job> {
   claim is_permutation(result, queue)
+  claim every i in 1..result.size {
+    (ahead, behind) = (result[i - 1], result[i])
+    ahead.boost > behind.boost
+      or (ahead.boost == behind.boost
+        and cluster.recent_usage(ahead.lab) <= cluster.recent_usage(behind.lab))
+  }
 
   queue.sorted_by(job => priority(cluster, job))
 }

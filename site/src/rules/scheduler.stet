@@ -164,3 +164,15 @@ fn Scheduler.replan(edit self, held: Reservation?) {
 }
 
 pub fn Scheduler.can_ever_fit(self, job: Job) -> Bool { job.width <= @cluster.in_service() }
+
+// The promise from the top job's side, without the helpers that the scheduler itself uses: any job
+// that's on one of its machines will have been stopped by its reserved start.
+pub proof fn reserved_machines_clear_in_time(scheduler: Scheduler) {
+  claim if scheduler.reserved is some(top) {
+    every run in scheduler.cluster.running {
+      every machine in top.machines {
+        if run.machines.has(machine) { run.start + run.job.requested <= top.start }
+      }
+    }
+  }
+}

@@ -1,4 +1,4 @@
-import test_tabs { css }
+import test_tabs { css, wait }
 import ../helpers { drawn_at, open_paused }
 
 with test_tabs
@@ -40,4 +40,20 @@ test "a job that's short of machines gets no offer" {
   tab.click("#112 sea-ice")
   expect tab.texts(css(".offer p, .offer button"))
     == ["No. It's short of machines, and asking for less time won't free any."]
+}
+
+test "the offer shrinks with the gap, until there's none" {
+  tab = open_paused()
+  tab.click("#111 cortex-model")
+  tab.click("Book maintenance")
+  tab.type("Last machine", "15")
+  tab.type("First machine", "14")
+  tab.type("From", "09:30")
+  tab.click("Book it")
+  expect tab.is_visible("Yes. Anything up to 30 min fits.")
+  tab.click("+15 min")
+  expect tab.is_visible("Yes. Anything up to 15 min fits.")
+  tab.click("Play")
+  wait(1s)
+  expect tab.is_visible("No. Even the shortest request, 15 min, is too long for the gap.")
 }
