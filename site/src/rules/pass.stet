@@ -30,6 +30,7 @@ pub fn schedule(edit cluster: Cluster, edit queue: List<Job>, held: Reservation?
   }
 
   for job in line {
+    // No job further down the line can undo the promise to the one that held the reservation.
     invariant if held is some(top) and top.can_be_kept(old cluster) {
       is_honored(top, cluster, reserved)
     }

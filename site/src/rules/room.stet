@@ -47,7 +47,6 @@ pub fn earliest_start(cluster: Cluster, job: Job) -> Minute? {
   // Room only appears when a job or some maintenance ends, so those are the only minutes to try.
   var start: Minute = cluster.now
   while not has_room(cluster, job, start) {
-    invariant start >= cluster.now
     invariant every other: Minute {
       if cluster.now <= other < start { not has_room(cluster, job, other) }
     }

@@ -113,13 +113,12 @@ fn slots(first: Int, extent: Int, chosen: Int) -> List<Int> {
 }
 
 view Verdict() {
-  in_the_way =
-    session.cluster.running.filter(run => @draft.crosses(run)).max_by(run => run.span().to)
+  in_the_way = session.cluster.running.filter(run => @draft.crosses(run))
 
   <p class="verdict" class.danger={not @can_book} role="status">
     if @is_repeat {
       "That's already booked."
-    } else if in_the_way is some(run) {
+    } else if in_the_way.max_by(other => other.span().to) is some(run) {
       "{run.job.name()} was given {machines.names(run.machines)} until {moment(run.span().to, session.now)}."
     } else if @from < session.now {
       "That time has passed."
