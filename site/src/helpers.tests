@@ -20,6 +20,11 @@ pub fn drawn_at(tab: BrowserTab, selector: Str) -> Text {
   "rows {first} to {last}, minutes {from} to {from + share_of(720, style, "width")}"
 }
 
+pub fn percent_filled(tab: BrowserTab, selector: Str) -> Int {
+  style = tab.attribute(css("{selector} .bar i"), "style") else panic("a bar has a style")
+  share_of(100, style, "width")
+}
+
 fn share_of(whole: Int, style: Str, property: Str) -> Int {
   rest = style.cut_text("{property}:").1 else panic("the style lacks a property")
   percent = rest.cut('%').0.trim().to_float() else panic("that isn't a percentage")

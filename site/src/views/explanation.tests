@@ -55,3 +55,15 @@ test "a waiting job is told when to expect its start" {
   expect tab.texts(css(".outlook"))
     == ["It will start by 13:40. Only the administrator can delay it."]
 }
+
+test "a job is told when a boost has gone ahead of it" {
+  tab = open_paused()
+  for name in ["#112 sea-ice", "#107 galaxy-merger"] {
+    tab.click(name)
+    tab.click("Boost")
+  }
+
+  tab.click("#113 crack-growth")
+  expect tab.texts(css(".place li"))[..2]
+    == ["Holds the reservation: #107", "Boosted by the administrator: #112"]
+}

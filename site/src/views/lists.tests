@@ -1,5 +1,5 @@
-import test_tabs { css }
-import ../helpers { open_paused, skip_quarters, table_rows }
+import test_tabs { css, wait }
+import ../helpers { open_paused, percent_filled, skip_quarters, table_rows }
 
 with test_tabs
 
@@ -42,4 +42,43 @@ test "a lab drops down the fair share as it uses more" {
   tab.click("Ask for 3 h and start now")
   skip_quarters(tab, 8)
   expect tab.texts(css(".fair-share li"))[1..3] == ["Genomics 13.0", "Neuroscience 14.5"]
+}
+
+test "each lab's bar is measured against the heaviest user's" {
+  tab = open_paused()
+  expect percent_filled(tab, ".fair-share [data-lab=climate]") == 100
+  expect percent_filled(tab, ".fair-share [data-lab=genomics]") == 18
+}
+
+test "a job that ran out of time is listed as cut off" {
+  tab = open_paused()
+  tab.type("Try a shorter request", "15")
+  tab.click("Ask for 15 min and start now")
+  skip_quarters(tab, 1)
+  tab.click("Started")
+  expect table_rows(tab, ".history")[1]
+    == "#110 call-variants | Genomics | Cut off | 09:00 | 2 | 15 min | 15 min | 30"
+}
+
+test "after an idle day the fair share is level, and the charges remain" {
+  tab = open_paused()
+  for rack in ["A", "B"] {
+    for number in 1..=8 { tab.click("Drain {rack}{number}") }
+  }
+
+  tab.set_frame_rate(4)
+  tab.click("1 h/s")
+  wait(30s)
+  tab.click("Charges")
+  expect tab.texts(css(".fair-share li")).count(lab => lab.ends_with(" 0.0")) == 5
+  expect table_rows(tab, ".charges") == [
+    "Climate | 0 | 0 | 5,840",
+    "Materials | 0 | 0 | 1,900",
+    "Genomics | 0 | 0 | 780",
+    "Neuroscience | 0 | 0 | 390",
+    "Astronomy | 0 | 0 | 0",
+  ]
+
+  tab.click("Started")
+  expect tab.is_visible("No job has run in the last 24 hours.")
 }

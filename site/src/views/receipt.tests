@@ -1,5 +1,5 @@
 import test_tabs { css }
-import ../helpers { open_paused, skip_quarters }
+import ../helpers { open_paused, percent_filled, skip_quarters }
 
 with test_tabs
 
@@ -37,4 +37,10 @@ test "a running job can be selected on the timeline" {
   tab.click("#104 storm-ensemble, running on A1–A8")
   expect tab.texts(css(".headline, .receipt b"))
     == ["It started 1 h 20 min sooner than promised.", "1,120 machine-minutes"]
+}
+
+test "a finished job's bar shows how much of its request it used" {
+  tab = open_paused()
+  tab.click("#109 assemble, finished on B4–B5")
+  expect percent_filled(tab, ".receipt") == 67
 }
