@@ -60,5 +60,7 @@ dialog h2 { margin-bottom: 0.75rem }
 .bar { height: 0.5rem; overflow: hidden; border-radius: 1rem; background: var(--lab-soft) }
 .bar > i { display: block; height: 100%; background: var(--lab) }
 
-/* Toasts keep to the left, clear of the inspector's buttons. */
-.toasts { --toasts-inset: auto auto 1rem 1rem }
+/* Toasts keep clear of both the drain switches and the inspector's buttons. */
+@media (width >= 72rem) {
+  .toasts { --toasts-inset: auto max(28rem, 50vw - 27rem) 1rem auto }
+}

@@ -29,4 +29,10 @@ input::-moz-range-track, input::-moz-range-progress { background: none }
   text-align: center;
 }
 .fits { background: var(--success-soft); color: var(--success) }
-.overrun { background: color-mix(in oklab, var(--destructive-soft) 70%, transparent); color: var(--destructive) }
+
+/* The blur keeps the words of the block underneath from showing through. */
+.overrun {
+  background: color-mix(in oklab, var(--destructive-soft) 75%, transparent);
+  color: var(--destructive);
+  backdrop-filter: blur(6px);
+}
