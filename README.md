@@ -48,8 +48,8 @@ nothing of a call that panics or never ends.
 | No running job's requested time crosses maintenance on its machines, and none runs past its request. | cluster.stet |
 | Each lab's total charge is exactly its jobs' machines times the minutes that they've run. | cluster.stet |
 | The search for the top job's start finds the earliest minute that has room for it. | room.stet |
-| A shorter request is offered whenever one would start now. The offer is the longest such request, anything less fits too, and taking it starts the job. | explain.stet, scheduler.stet |
-| Behind the reservation, jobs are sorted by boost and then by their lab's recent usage. Adding up that usage is only tested. | ranking.stet |
+| The search for a shorter request finds the longest that the scheduler would start now, if there is one. Anything less fits too, and taking it starts the job. That the scheduler doesn't refuse too much is only tested. | explain.stet, scheduler.stet |
+| The ranking sorts jobs by boost, and then by their lab's recent usage. Adding up that usage, and giving jobs their turns in that order, are only tested. | ranking.stet |
 
 These are only tested:
 
