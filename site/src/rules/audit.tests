@@ -1,106 +1,125 @@
-// An auditor watches random days on the cluster. It keeps its own books, machine by machine and
-// minute by minute, and shares none of the scheduler's arithmetic.
+// An auditor watches random runs of the cluster, and after every event and every minute it compares
+// the scheduler with its own books.
 import random
-import ./explain { explain }
-import ./helpers { job, maintenance }
+import ./books { Books, a_day }
+import ./events { Event, Pace, apply, random_act }
 import ./jobs { Job, Lab }
-import ./machines { machine_count }
 import ./scheduler { Scheduler }
 
-data Books { submitted: List<Int> = [], used: Map<Lab, Int> = Map() }
-
-test "the books balance through a day of random jobs and meddling" (seed: u32) {
+test "the books balance through hours of random jobs and meddling" (seed: u32) {
   set_time_limit(120s)
+  _ = watch(seed, :hectic)
+}
+
+test "the books balance when everything happens on the hour" (seed: u32) {
+  set_time_limit(120s)
+  _ = watch(seed, :on_the_hour)
+}
+
+test "the books balance over days, as usage ages and the past is forgotten" (seed: u32) {
+  set_time_limit(120s)
+  _ = watch(seed, :days_long)
+}
+
+test "a long run goes on until jobs and maintenance have been over for a day" {
+  books = watch(each(1..=5), :days_long)
+  expect books.finished.any(done => done.end + a_day < books.now)
+  expect books.bookings.any(booking => booking.span.to + a_day < books.now)
+}
+
+fn watch(seed: Int, pace: Pace) -> Books {
   var rng = random.new(seed), scheduler = Scheduler(), books = Books {}
-  for id in 0..30 {
-    act_at_random(edit scheduler, edit books, edit rng, id)
-    audit(scheduler, books)
-    for _ in 0..rng.below(30) { watch_a_minute(edit scheduler, edit books) }
-    audit(scheduler, books)
+  for id in 0..pace.acts {
+    audit(edit scheduler, edit books, random_act(scheduler, edit rng, pace, id))
+    for _ in 0..pace.draw(edit rng, 0, pace.pause) { audit(edit scheduler, edit books, :minute) }
+  }
+
+  books
+}
+
+fn audit(edit scheduler: Scheduler, edit books: Books, event: Event) {
+  (held, bookings) = (books.reserved.take(), books.bookings.size)
+  apply(edit scheduler, event)
+  books.record(event)
+
+  var line = books.ranking()
+  if held is some(top) and keeps_its_place(books, top.job, event) { put_first(edit line, top.job) }
+  is_protected = held is some(top) and not may_delay(books, top.job, event)
+  for job in line { audit_turn(scheduler, edit books, job) }
+
+  if event is :book(_) and books.bookings.size == bookings { expect scheduler.reserved == held }
+  if is_protected and held is some(top) {
+    expect books.running.any(run => run.job.id == top.job.id)
+      or (books.reserved is some(kept) and kept.job.id == top.job.id and kept.start <= top.start)
+  }
+
+  audit_records(scheduler, books)
+}
+
+fn put_first(edit line: List<Job>, first: Job) { line.sort_by(job => job.id != first.id) }
+
+fn keeps_its_place(books: Books, top: Job, event: Event) -> Bool {
+  is_outranked = books.waiting.any(
+    job => books.boost(job) > books.boost(top) and job.width <= books.in_service()
+  )
+  not is_outranked and event != :boost(top.id, false)
+}
+
+fn may_delay(books: Books, top: Job, event: Event) -> Bool {
+  match event {
+    :drain(_, true) | :book(_) => true
+    :drain(_, false) | :boost(_, _) => not keeps_its_place(books, top, event)
+    :withdraw(id) => id == top.id
+    :minute | :submit(_) | :shorten(_, _) | :cancel(_) => false
   }
 }
 
-fn act_at_random(edit scheduler: Scheduler, edit books: Books, edit rng: random.Rng, id: Int) {
-  someone = rng.choice(scheduler.waiting())?.id else -1
-  match rng.below(16) {
-    0 | 1 => scheduler.set_drained(rng.below(4), rng.chance(0.6))
-    2 | 3 => {
-      (first, from) = (rng.below(machine_count), scheduler.cluster.now + rng.below(200))
-      _ = scheduler.book(
-        maintenance(first, rng.between(first, 15), from, from + rng.between(1, 90))
-      )
+// When its turn comes, a job starts if there's room for it. The first that has to wait, and could
+// ever fit, gets the reservation. Only the choice of machines is left to the scheduler.
+fn audit_turn(scheduler: Scheduler, edit books: Books, job: Job) {
+  open = books.open_to(job)
+  started = scheduler.cluster.running.first_where(run => run.job.id == job.id)
+  expect (started is not none) == (open.size >= job.width)
+
+  if started is some(run) {
+    expect Job { ..run.job, boost: 0 } == job and run.start == books.now
+    expect open.count(machine => run.machines.has(machine)) == job.width
+    if books.reserved is some(top) {
+      expect run.entry == :gap(top.job.id)
+    } else {
+      expect run.entry is :top(_)
     }
-    4 => if rng.choice(scheduler.cluster.maintenance) is some(booking) { scheduler.cancel(booking) }
-    5 => scheduler.set_boosted(someone, rng.chance(0.7))
-    6 => {
-      scheduler.withdraw(someone)
-      books.submitted.retain(other => other != someone)
-    }
-    7 => take_an_offer(edit scheduler)
-    else => {
-      width = rng.between(1, if rng.chance(0.4) { machine_count } else { 3 })
-      lab = Lab.all[rng.below(Lab.all.size)]
-      scheduler.submit(job(id, width, rng.between(1, 4), lab: lab, needed: rng.between(1, 200)))
-      books.submitted.push(id)
-    }
+
+    books.waiting.retain(other => other.id != job.id)
+    books.running.push(run)
+  } else if books.reserved is none and job.width <= books.in_service() {
+    top = scheduler.reserved else panic("the top job has no reservation")
+    expect Job { ..top.job, boost: 0 } == job
+    expect books.free(top.start, job.requested).count(machine => top.machines.has(machine))
+      == job.width
+    expect books.free(top.start - 1, job.requested).size < job.width
+    books.reserved = top
   }
 }
 
-fn take_an_offer(edit scheduler: Scheduler) {
-  for waiter in scheduler.waiting() {
-    offer = explain(scheduler, waiter).shorter else continue
-    shown = scheduler.placement(waiter, offer)
-    expect scheduler.start_shortened(waiter, offer)
-    expect scheduler.cluster.running.first_where(run => run.job.id == waiter.id)?.machines == shown
-    return
-  }
-}
-
-fn watch_a_minute(edit scheduler: Scheduler, edit books: Books) {
-  for machine in 0..machine_count {
-    if scheduler.cluster.run_on(machine) is some(run) {
-      books.used.get_or_insert(run.job.lab, 0) += 1
-    }
-  }
-
-  scheduler.tick()
-}
-
-fn audit(scheduler: Scheduler, books: Books) {
+fn audit_records(scheduler: Scheduler, books: Books) {
   cluster = scheduler.cluster
   for lab in Lab.all {
-    expect cluster.charged(lab) == (books.used.get(lab) else 0)
-    expect cluster.recent_usage(lab) == (books.used.get(lab) else 0)
+    expect cluster.charged(lab) == books.charged(lab)
+    expect cluster.recent_usage(lab) == books.recent_usage(lab)
   }
 
-  // No job is lost, or is in two places.
-  ids = scheduler.waiting().map(waiter => waiter.id)
-    + cluster.running.map(run => run.job.id)
-    + cluster.finished.map(done => done.run.job.id)
-  expect ids.sorted() == books.submitted
+  // No job is lost or is in two places, and the queue is shown in the order of its turns.
+  var line = books.ranking()
+  if books.reserved is some(top) { put_first(edit line, top.job) }
+  expect scheduler.waiting().map(job => (job.id, job.is_boosted()))
+    == line.map(job => (job.id, books.boost(job) > 0))
+  expect scheduler.waiting_count() == line.size
+  expect scheduler.reserved == books.reserved
+  expect cluster.running == books.running
 
-  // No job waits while there's a gap that would hold it.
-  for waiter in scheduler.waiting() {
-    expect usable_machines(scheduler, waiter) < waiter.width
-    expect scheduler.reserved is not none or waiter.width > cluster.in_service()
-  }
-}
-
-fn usable_machines(scheduler: Scheduler, waiter: Job) -> Int {
-  end = scheduler.cluster.now + waiter.requested
-  var is_taken = copy scheduler.cluster.is_drained
-  for run in scheduler.cluster.running {
-    for machine in run.machines { is_taken[machine] = true }
-  }
-
-  for booking in scheduler.cluster.maintenance {
-    if booking.span.from >= end or booking.span.to <= scheduler.cluster.now { continue }
-    for machine in booking.machines.first..=booking.machines.last { is_taken[machine] = true }
-  }
-
-  if scheduler.reserved is some(top) and top.start < end {
-    for machine in top.machines { is_taken[machine] = true }
-  }
-
-  is_taken.count(taken => not taken)
+  // What's over is listed for a day, to the minute.
+  expect cluster.finished == books.finished.filter(done => done.end + a_day > books.now)
+  expect cluster.maintenance
+    == books.bookings.filter(booking => booking.span.to + a_day > books.now)
 }
