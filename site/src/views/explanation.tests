@@ -8,7 +8,7 @@ test "the page opens on a job that would delay the top one" {
   expect tab.texts(css(".byline")) == ["Genomics · Priya asked for 2 machines for 8 h"]
   expect tab.texts(css(".answer p")) == [
     "It would delay the top job.",
-    "It needs 2 machines, and 5 are idle. But its 8 h would last until 17:00, and #107 galaxy-merger has reserved 3 of them from 13:40.",
+    "It needs 2 machines, and 5 are idle. But its 8 h would last until 17:00, and #107 galaxy-merger has reserved 3 of them from 13:40. Maintenance takes 2 more before 17:00.",
   ]
   expect tab.texts(css(".obstacles li")) == [
     "A1–B3 Running #104, #106, #108",

@@ -40,7 +40,12 @@ pub fn detail(scheduler: Scheduler, job: Job, why: Explanation) -> Text {
     :would_delay_top => {
       top = scheduler.reserved else panic("only a reservation can be delayed")
       held = top.machines.count(machine => cluster.is_idle(machine))
-      "{overrun}, and {top.job.name()} has reserved {part_of(held, why.idle)} from {moment(top.start, cluster.now)}."
+      delay = "{overrun}, and {top.job.name()} has reserved {part_of(held, why.idle)} from {moment(top.start, cluster.now)}."
+
+      // Without these, the machines that aren't reserved could seem to be enough.
+      booked = why.idle - held - scheduler.open_to(job).size
+      if booked == 0 { return delay }
+      "{delay} Maintenance takes {booked} more before {moment(span.to, cluster.now)}."
     }
   }
 }
