@@ -1,4 +1,5 @@
 // Works out why a job is waiting, and whether a shorter request would start now.
+import ./cluster { Cluster }
 import ./jobs { Job, Request, request_step }
 import ./machines { Machine, all_machines }
 import ./room
@@ -57,7 +58,18 @@ fn obstacle(scheduler: Scheduler, job: Job, machine: Machine) -> Obstacle {
   }
 
   work = soonest else return :nothing
-  if work.from <= cluster.now { :under_maintenance(work.to) } else { :maintenance_ahead(work.from) }
+  if work.from > cluster.now { return :maintenance_ahead(work.from) }
+  :under_maintenance(end_of_maintenance(cluster, machine))
+}
+
+// Bookings may overlap or follow one another, and the machine is only back after the last of them.
+fn end_of_maintenance(cluster: Cluster, machine: Machine) -> Int {
+  spans = cluster.maintenance
+    .filter(booking => booking.machines.has(machine))
+    .map(booking => booking.span)
+  var end: Int = cluster.now
+  while spans.first_where(span => span.has(end)) is some(span) { end = span.to }
+  end
 }
 
 // The longest request, short of the job's own, with which it would start now.

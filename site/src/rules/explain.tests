@@ -51,3 +51,13 @@ test "each machine shows the obstacle that comes first" {
     == [:under_maintenance(30), :maintenance_ahead(60), :reservation_ahead(240)]
   expect why.idle == 3 and why.shorter == 60
 }
+
+test "a machine is in maintenance until the last of the bookings that run together" {
+  var scheduler = with_a_gap()
+  for (from, to) in [(90, 120), (0, 60), (30, 90), (121, 150)] {
+    expect scheduler.book(maintenance(12, 12, from, to))
+  }
+
+  expect scheduler.book(maintenance(13, 13, 0, 200))
+  expect explain(scheduler, job(3, 3, 9)).obstacles[12] == :under_maintenance(120)
+}
