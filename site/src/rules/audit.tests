@@ -28,10 +28,17 @@ test "a long run goes on until jobs and maintenance have been over for a day" {
 }
 
 fn watch(seed: Int, pace: Pace) -> Books {
+  watch_with(seed, pace, (_, _) => {})
+}
+
+// Calls `inspect` after each act, and again after the minutes that follow it.
+pub fn watch_with(seed: Int, pace: Pace, inspect: fn(Scheduler, Books)) -> Books {
   var rng = random.new(seed), scheduler = Scheduler(), books = Books {}
   for id in 0..pace.acts {
     audit(edit scheduler, edit books, random_act(scheduler, edit rng, pace, id))
+    inspect(scheduler, books)
     for _ in 0..pace.draw(edit rng, 0, pace.pause) { audit(edit scheduler, edit books, :minute) }
+    inspect(scheduler, books)
   }
 
   books
