@@ -27,7 +27,7 @@ test "a long run goes on until jobs and maintenance have been over for a day" {
   expect books.bookings.any(booking => booking.span.to + a_day < books.now)
 }
 
-fn watch(seed: Int, pace: Pace) -> Books {
+pub fn watch(seed: Int, pace: Pace) -> Books {
   watch_with(seed, pace, (_, _) => {})
 }
 

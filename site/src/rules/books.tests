@@ -9,6 +9,7 @@ pub const a_day = 1440
 
 pub data Books {
   now: Int = 0,
+  events: List<Event> = [],
   // The oldest is first.
   waiting: List<Job> = [],
   // The ids of boosted jobs. The latest is last.
@@ -23,6 +24,7 @@ pub data Books {
 }
 
 pub fn Books.record(edit self, event: Event) {
+  @events.push(event)
   match event {
     :minute => @pass_a_minute()
     :submit(job) => @waiting.push(job)

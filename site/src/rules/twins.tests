@@ -1,0 +1,69 @@
+// The scheduler never goes by how long a job really takes. So two that are given the same events,
+// but different amounts of work, have to agree until that makes a job end.
+import random { Rng }
+import ./audit { watch }
+import ./books { Books, a_day }
+import ./events { Event, Pace, apply }
+import ./explain { explain }
+import ./forecast { expected_start }
+import ./jobs { Job }
+import ./scheduler { Scheduler }
+
+test "twins that differ only in the work that's left make the same decisions" (
+  seed: u32,
+  pace: Pace,
+) {
+  set_time_limit(120s)
+  books = watch(seed, pace)
+  var rng = random.new(seed), first = Scheduler(), second = Scheduler()
+  until = rng.between(0, books.now)
+  for event in books.events {
+    if event == :minute and first.cluster.now == until { break }
+    apply(edit first, event)
+    apply(edit second, match event {
+      :submit(job) => :submit(Job { ..job, needed: other_work(books, job, until, edit rng) })
+      :shorten(job, requested) => :shorten(twin_of(job, second), requested)
+      else => event
+    })
+
+    compare_schedules(first, second)
+    if event != :minute { compare_explanations(first, second) }
+  }
+
+  for job in first.waiting() {
+    expect expected_start(first, job) == expected_start(second, twin_of(job, second))
+  }
+}
+
+// Any amount of work that can't have shown by `until`. Knowing how the run goes lets the twins stay
+// together for days, where work that was drawn blindly would part them at the first job's end.
+fn other_work(books: Books, job: Job, until: Int, edit rng: Rng) -> Int {
+  done = books.finished.first_where(done => done.run.job.id == job.id)
+  if done is some(ended) and ended.end <= until { return job.needed }
+
+  start =
+    done?.run.start else books.running.first_where(run => run.job.id == job.id)?.start else until
+  max(0, until - start) + if rng.chance(0.3) { 1 } else { rng.between(1, a_day) }
+}
+
+fn twin_of(job: Job, scheduler: Scheduler) -> Job {
+  scheduler.waiting().first_where(other => other.id == job.id) else panic("its twin isn't waiting")
+}
+
+fn compare_schedules(first: Scheduler, second: Scheduler) {
+  expect first.cluster.running.map(run => (run.job.id, run.machines, run.span(), run.entry))
+    == second.cluster.running.map(run => (run.job.id, run.machines, run.span(), run.entry))
+  expect first.reserved.map(top => (top.job.id, top.machines, top.start, top.promised))
+    == second.reserved.map(top => (top.job.id, top.machines, top.start, top.promised))
+}
+
+fn compare_explanations(first: Scheduler, second: Scheduler) {
+  expect first.waiting().map(job => job.id) == second.waiting().map(job => job.id)
+  for job in first.waiting() {
+    (twin, why) = (twin_of(job, second), explain(first, job))
+    expect why == explain(second, twin)
+    if why.shorter is some(offer) {
+      expect first.placement(job, offer) == second.placement(twin, offer)
+    }
+  }
+}
