@@ -2,13 +2,21 @@
 import widgets/dialog
 import widgets/toasts
 import widgets/tooltips
+import ./rules/cluster { Cluster }
+import ./rules/jobs { Finished }
+import ./rules/work { Work }
 import ./views/help
 import ./views/inspector { Inspector }
 import ./views/masthead { Masthead }
 import ./views/lists { Lists }
 import ./views/booking { Booking }
 import ./views/fair_share { FairShare }
+import ./views/offer
+import ./views/receipt
 import ./views/schedule { Schedule }
+
+// How long a job really takes is only looked up to end the job, or to tell the visitor.
+claim never uses Work.minutes except [Cluster.tick, Finished.was_cut_off, offer.Risk, receipt.Ended]
 
 view Page() {
   <div class="app" on.keydown={help.press(event)}>

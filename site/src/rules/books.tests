@@ -54,7 +54,7 @@ fn Books.pass_a_minute(edit self) {
   @now += 1
   for run in take replace(edit @running, []) {
     age = @now - run.start
-    if age == run.job.needed or age == run.job.requested {
+    if age == run.job.needed.minutes() or age == run.job.requested {
       @finished.push(Finished { run, end: @now })
     } else {
       @running.push(run)

@@ -4,6 +4,7 @@ import ./jobs { Job, Request, request_step }
 import ./machines { Machine, all_machines }
 import ./room
 import ./scheduler { Scheduler }
+import ./work { Work }
 
 // What keeps a waiting job off one machine.
 pub type Obstacle =
@@ -26,6 +27,8 @@ pub data Explanation {
 }
 
 pub fn explain(scheduler: Scheduler, job: Job) -> Explanation {
+  claim never uses Work.minutes
+
   cluster = scheduler.cluster
   idle = all_machines().count(machine => cluster.is_idle(machine))
   reason: Reason = if not scheduler.can_ever_fit(job) {
@@ -57,8 +60,8 @@ fn obstacle(scheduler: Scheduler, job: Job, machine: Machine) -> Obstacle {
     if top.start < (soonest?.from else span.to) { return :reservation_ahead(top.start) }
   }
 
-  work = soonest else return :nothing
-  if work.from > cluster.now { return :maintenance_ahead(work.from) }
+  booked = soonest else return :nothing
+  if booked.from > cluster.now { return :maintenance_ahead(booked.from) }
   :under_maintenance(end_of_maintenance(cluster, machine))
 }
 

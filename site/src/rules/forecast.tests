@@ -1,6 +1,7 @@
 import random
 import ./events { Pace, apply, random_act }
 import ./helpers { job, pass_time, started_at, with_a_gap }
+import ./work { Work }
 
 test "the forecast goes by what jobs ask for, and can't see what they need" {
   var scheduler = Scheduler()
@@ -22,7 +23,7 @@ test "every forecast comes true if no job arrives and none ends early" (seed: u3
   var rng = random.new(seed), scheduler = Scheduler()
   for id in 0..30 {
     apply(edit scheduler, match random_act(scheduler, edit rng, pace, id) {
-      :submit(arrival) => :submit(Job { ..arrival, needed: 9999 })
+      :submit(arrival) => :submit(Job { ..arrival, needed: Work(9999) })
       other => other
     })
 

@@ -3,6 +3,7 @@ import ./jobs { Job, Lab, Run, Width }
 import ./machines { Machine, Stretch }
 import ./minutes { Span, hour }
 import ./scheduler { Scheduler }
+import ./work { Work }
 
 // A job that uses all the hours that it asks for, unless it's told how many minutes it needs.
 pub fn job(id: Int, width: Width, hours: Int, lab: Lab = :climate, needed: Int? = none) -> Job {
@@ -14,7 +15,7 @@ pub fn job(id: Int, width: Width, hours: Int, lab: Lab = :climate, needed: Int? 
     lab,
     width,
     requested,
-    needed: needed else requested,
+    needed: Work(needed else requested),
     submitted: 0,
   }
 }

@@ -1,6 +1,7 @@
 // What researchers ask for, and what becomes of a job once it starts.
 import ./machines { Machine, are_distinct, machine_count }
 import ./minutes { Minute, Span, day }
+import ./work { Work }
 
 // Time is asked for in quarters of an hour.
 pub const request_step = 15
@@ -26,7 +27,7 @@ pub data Job {
   width: Width,
   requested: Request,
   // How long its work really takes. This ends the job, and is never used to schedule it.
-  needed: Minute,
+  needed: Work,
   submitted: Minute,
   // This is 0 unless the administrator has boosted the job. A later boost has a higher number.
   boost: Int = 0,
@@ -38,7 +39,7 @@ pub fn Job.is_boosted(self) -> Bool { @boost > 0 }
 
 pub fn Job.span_from(self, start: Minute) -> Span { Span { from: start, to: start + @requested } }
 
-pub fn Job.using_full_request(self) -> Job { Job { ..self, needed: @requested } }
+pub fn Job.using_full_request(self) -> Job { Job { ..self, needed: Work(@requested) } }
 
 // How a job came to start: from the top of the queue, or in a gap ahead of the top job.
 pub type Entry = top(promised: Int) | gap(ahead_of: Int)
@@ -48,7 +49,9 @@ pub data Run { job: Job, machines: List<Machine>, start: Minute, entry: Entry }
 // The time that the job asked for. It's stopped at the end of this, if it gets that far.
 pub fn Run.span(self) -> Span { @job.span_from(@start) }
 
-pub fn Run.is_over(self, now: Int) -> Bool { now >= @start + min(@job.needed, @job.requested) }
+pub fn Run.is_over(self, now: Int) -> Bool {
+  now >= @start + min(@job.needed.minutes(), @job.requested)
+}
 
 pub fn Run.machine_minutes(self, until: Minute) -> Int { @job.width * (until - @start) }
 
@@ -58,4 +61,4 @@ pub spec fn Run.has_its_machines(self) -> Bool {
 
 pub data Finished { run: Run, end: Minute }
 
-pub fn Finished.was_cut_off(self) -> Bool { @end - @run.start < @run.job.needed }
+pub fn Finished.was_cut_off(self) -> Bool { @end - @run.start < @run.job.needed.minutes() }

@@ -5,6 +5,7 @@ import ./jobs { Job, Run }
 import ./minutes { Minute }
 import ./ranking { ranked }
 import ./room { Reservation }
+import ./work { Work }
 
 // The job that had this reservation has started in time, or has one that's no later.
 pub spec fn is_honored(held: Reservation, cluster: Cluster, reserved: Reservation?) -> Bool {
@@ -15,6 +16,7 @@ pub spec fn is_honored(held: Reservation, cluster: Cluster, reserved: Reservatio
 // Returns the new reservation. The job that `held` the last one goes first, whatever its rank is
 // now. Otherwise its own lab's gap jobs could raise that lab's usage, and so cost it its place.
 pub fn schedule(edit cluster: Cluster, edit queue: List<Job>, held: Reservation?) -> Reservation? {
+  claim never uses Work.minutes
   claim cluster.now == old cluster.now
   claim every run in old cluster.running { cluster.running.has(run) }
   claim if result is some(top) { top.can_be_kept(cluster) and cluster.now < top.start }

@@ -5,6 +5,7 @@ import ./machines { Machine }
 import ./pass { is_honored, schedule, slip_in }
 import ./ranking { ranked }
 import ./room { Reservation }
+import ./work { Work }
 
 pub type Scheduler {
   pub readonly cluster: Cluster = Cluster(),
@@ -99,6 +100,11 @@ pub fn Scheduler.is_waiting(self, job: Job) -> Bool { @reserved?.job == job or @
 
 // This is for forecasts, which mustn't know how long the jobs really take.
 pub fn Scheduler.assume_full_requests(edit self) {
+  claim every run in @cluster.running { run.job.needed == Work(run.job.requested) }
+  claim every job: Job {
+    if @is_waiting(job) { job.needed == Work(job.requested) }
+  }
+
   @cluster.assume_full_requests()
   @queue = @queue.map(job => job.using_full_request())
   @reserved = @reserved.map(top => Reservation { ..top, job: top.job.using_full_request() })

@@ -8,6 +8,7 @@ import ./explain { explain }
 import ./forecast { expected_start }
 import ./jobs { Job }
 import ./scheduler { Scheduler }
+import ./work { Work }
 
 test "twins that differ only in the work that's left make the same decisions" (
   seed: u32,
@@ -21,7 +22,7 @@ test "twins that differ only in the work that's left make the same decisions" (
     if event == :minute and first.cluster.now == until { break }
     apply(edit first, event)
     apply(edit second, match event {
-      :submit(job) => :submit(Job { ..job, needed: other_work(books, job, until, edit rng) })
+      :submit(job) => :submit(Job { ..job, needed: Work(other_work(books, job, until, edit rng)) })
       :shorten(job, requested) => :shorten(twin_of(job, second), requested)
       else => event
     })
@@ -39,7 +40,7 @@ test "twins that differ only in the work that's left make the same decisions" (
 // together for days, where work that was drawn blindly would part them at the first job's end.
 fn other_work(books: Books, job: Job, until: Int, edit rng: Rng) -> Int {
   done = books.finished.first_where(done => done.run.job.id == job.id)
-  if done is some(ended) and ended.end <= until { return job.needed }
+  if done is some(ended) and ended.end <= until { return job.needed.minutes() }
 
   start =
     done?.run.start else books.running.first_where(run => run.job.id == job.id)?.start else until

@@ -2,6 +2,7 @@
 import random { Rng }
 import ../rules/jobs { Job }
 import ../rules/scheduler { Scheduler }
+import ../rules/work { Work }
 import ./opening
 import ./workload { Submission }
 
@@ -38,7 +39,17 @@ fn Simulation.take_arrival(edit self) {
 pub fn Simulation.submit(edit self, take submission: Submission) -> Int {
   Submission { lab, title, width, requested, needed } = take submission
   (id, researcher, submitted) = (@next_id, workload.researcher(lab), @scheduler.cluster.now)
-  @scheduler.submit(Job { id, title, researcher, lab, width, requested, needed, submitted })
+  @scheduler.submit(Job {
+    id,
+    title,
+    researcher,
+    lab,
+    width,
+    requested,
+    needed: Work(needed),
+    submitted,
+  })
+
   @next_id += 1
   id
 }

@@ -20,7 +20,7 @@ test "a week keeps the machines busy, and most jobs ask for more than they need"
   simulation.advance(7 * day)
   cluster = simulation.scheduler.cluster
   expect Lab.all.sum(lab => cluster.charged(lab)) * 100 / (cluster.now * machine_count) >= 70
-  padded = cluster.finished.count(done => done.run.job.needed < done.run.job.requested)
+  padded = cluster.finished.count(done => done.run.job.needed.minutes() < done.run.job.requested)
   expect padded * 100 / cluster.finished.size >= 80
 }
 

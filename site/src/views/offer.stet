@@ -50,12 +50,16 @@ view Trial(job: Job, longest: Request) {
     <Icon name={icons.zap}/>
     "Ask for {length(chosen)} and start now"
   </button>
-  if job.needed <= chosen {
-    <p class="risk muted">"That's enough, since its work really takes {length(job.needed)}."</p>
+  <Risk job={job} chosen={chosen}/>
+}
+
+view Risk(job: Job, chosen: Int) {
+  needed = job.needed.minutes()
+
+  if needed <= chosen {
+    <p class="risk muted">"That's enough, since its work really takes {length(needed)}."</p>
   } else {
-    <p class="risk warning">
-      "Its work really takes {length(job.needed)}, so it would be cut off."
-    </p>
+    <p class="risk warning">"Its work really takes {length(needed)}, so it would be cut off."</p>
   }
 }
 

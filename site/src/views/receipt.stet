@@ -20,7 +20,7 @@ pub view Ended(done: Finished) {
   <div class="answer">
     <p class="headline">
       if done.was_cut_off() {
-        "It was cut off, {length(done.run.job.needed - done.run.job.requested)} short."
+        "It was cut off, {length(done.run.job.needed.minutes() - done.run.job.requested)} short."
       } else if spare > 0 {
         "It finished with {length(spare)} to spare."
       } else {
