@@ -18,6 +18,8 @@ pub spec fn is_honored(held: Reservation, cluster: Cluster, reserved: Reservatio
 pub fn schedule(edit cluster: Cluster, edit queue: List<Job>, held: Reservation?) -> Reservation? {
   claim never uses Work.minutes
   claim cluster.now == old cluster.now
+  claim cluster.maintenance == old cluster.maintenance
+    and cluster.is_drained == old cluster.is_drained
   claim every run in old cluster.running { cluster.running.has(run) }
   claim if result is some(top) { top.can_be_kept(cluster) and cluster.now < top.start }
   claim if held is some(top) and top.can_be_kept(old cluster) { is_honored(top, cluster, result) }

@@ -31,6 +31,10 @@ pub spec fn Scheduler.does_not_delay(self, before: Scheduler) -> Bool {
   if before.reserved is some(top) { is_honored(top, @cluster, @reserved) } else { true }
 }
 
+spec fn Scheduler.has_later_boost(self) -> Bool {
+  @reserved is some(top) and any job in @queue { job.boost > top.job.boost }
+}
+
 pub fn Scheduler.submit(edit self, take job: Job) {
   claim @does_not_delay(old self)
 
@@ -110,9 +114,13 @@ pub fn Scheduler.assume_full_requests(edit self) {
   @reserved = @reserved.map(top => Reservation { ..top, job: top.job.using_full_request() })
 }
 
-// The rest is what the administrator can do. Unlike a job in a gap, she may delay the top job.
+// The rest is what the administrator can do. Unlike a job in a gap, she may delay the top job, but
+// only by a drain, maintenance or a boost.
 
 pub fn Scheduler.set_drained(edit self, machine: Machine, is_drained: Bool) {
+  // A machine's return can only cost the top job by making room for a job with a later boost.
+  claim if not is_drained and not old @has_later_boost() { @does_not_delay(old self) }
+
   held = @reserved.take()
   @cluster.set_drained(machine, is_drained)
   @replan(held)
@@ -120,6 +128,10 @@ pub fn Scheduler.set_drained(edit self, machine: Machine, is_drained: Bool) {
 
 // Refuses, and returns false, if a running job was given some of that time.
 pub fn Scheduler.book(edit self, booking: Maintenance) -> Bool {
+  claim result == not (old @cluster.running).any(run => booking.crosses(run))
+  claim if result { @cluster.maintenance == old @cluster.maintenance + [booking] }
+  claim if not result { identical(self, old self) }
+
   held = @reserved.take()
   is_booked = @cluster.book(booking)
   if is_booked { @replan(held) } else { @reserved = held }
@@ -127,9 +139,12 @@ pub fn Scheduler.book(edit self, booking: Maintenance) -> Bool {
 }
 
 pub fn Scheduler.cancel(edit self, booking: Maintenance) {
+  claim @does_not_delay(old self)
+  claim @cluster.maintenance == (old @cluster.maintenance).filter(other => other != booking)
+
   held = @reserved.take()
   @cluster.cancel(booking)
-  @replan(held)
+  @reserved = schedule(edit @cluster, edit @queue, held)
 }
 
 pub fn Scheduler.set_boosted(edit self, id: Int, is_boosted: Bool) {
@@ -146,10 +161,11 @@ pub fn Scheduler.set_boosted(edit self, id: Int, is_boosted: Bool) {
 }
 
 pub fn Scheduler.withdraw(edit self, id: Int) {
+  claim if old @reserved?.job.id != id { @does_not_delay(old self) }
+
   @give_up_reservation(id)
   @queue.retain(job => job.id != id)
-  held = @reserved.take()
-  @replan(held)
+  @reserved = schedule(edit @cluster, edit @queue, @reserved)
 }
 
 fn Scheduler.give_up_reservation(edit self, id: Int) {
