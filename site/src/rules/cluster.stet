@@ -45,6 +45,11 @@ pub type Cluster {
   }
   // A job has as many machines as it asked for, and never outstays its request.
   claim every run in @running { run.has_its_machines() and run.span().has(@now) }
+  // A job ends when its work is done or its request runs out, and at no other time.
+  claim every run in @running { @now < due(run) }
+  claim every done in @all_finished { done.end == due(done.run) and done.run.has_its_machines() }
+  // The jobs that are remembered are just those that ended in the last 24 hours.
+  claim identical(@finished, @all_finished.filter(done => done.end > @now - 24 * 60))
   // A lab has been charged for each of its jobs' machines, from its start until its end or now.
   claim every lab: Lab {
     (@charges.get(lab) else 0)
@@ -54,6 +59,19 @@ pub type Cluster {
 
 spec fn used_by(lab: Lab, run: Run, until: Int) -> Int {
   if run.job.lab == lab { run.machines.size * (until - run.start) } else { 0 }
+}
+
+// Even a job with no work has its machines for a minute.
+spec fn due(run: Run) -> Int {
+  run.start + max(1, min(run.job.needed.minutes(), run.job.requested))
+}
+
+spec fn used_between(lab: Lab, run: Run, since: Int, until: Int) -> Int {
+  if run.job.lab == lab and until > since {
+    run.machines.size * (until - max(since, run.start))
+  } else {
+    0
+  }
 }
 
 pub fn Cluster.new() -> Cluster { Cluster {} }
@@ -83,6 +101,10 @@ pub fn Cluster.charged(self, lab: Lab) -> Int { @charges.get(lab) else 0 }
 
 // The part of that which it has used in the last day.
 pub fn Cluster.recent_usage(self, lab: Lab) -> Int {
+  claim result
+    == @running.sum(run => used_between(lab, run, @now - 24 * 60, @now))
+      + @all_finished.sum(done => used_between(lab, done.run, @now - 24 * 60, done.end))
+
   since = @now - memory
   @running.sum(run => usage_between(lab, run, since, @now))
     + @finished.sum(done => usage_between(lab, done.run, since, done.end))
@@ -101,6 +123,9 @@ pub fn Cluster.start(edit self, take run: Run) {
 
 // Lets one minute pass. Returns true if a job or some maintenance has ended.
 pub fn Cluster.tick(edit self) -> Bool {
+  // Maintenance is only forgotten a day after it's over, so no job can start across it unnoticed.
+  claim @maintenance == (old @maintenance).filter(booking => booking.span.to > @now - 24 * 60)
+
   now: Minute = @now + 1
   ended = @running.filter(run => run.is_over(now)).map(run => Finished { run, end: now })
   has_released = not ended.is_empty() or @maintenance.any(booking => booking.span.to == now)
@@ -114,7 +139,9 @@ pub fn Cluster.tick(edit self) -> Bool {
   @now = now
   @running.retain(run => not run.is_over(now))
   @maintenance.retain(booking => now - booking.span.to < memory)
+  proof forgetting_adds_up(@all_finished, now)
   @finished.retain(done => now - done.end < memory)
+  prove identical(ended.filter(done => done.end > now - 24 * 60), ended)
   @all_finished = proof_only(@all_finished + ended)
   @finished.append(ended)
   has_released

@@ -13,3 +13,13 @@ proof fn minute_adds_up(lab: Lab, running: [Run], now: Minute) {
 
   if running.size > 0 { minute_adds_up(lab, running[..running.size - 1], now) }
 }
+
+// Forgetting a minute at a time leaves the same jobs as forgetting all at once.
+proof fn forgetting_adds_up(all: [Finished], now: Minute) {
+  claim identical(
+    all.filter(done => done.end > now - 1 - 24 * 60).filter(done => now - done.end < memory),
+    all.filter(done => done.end > now - 24 * 60),
+  )
+
+  if all.size > 0 { forgetting_adds_up(all[..all.size - 1], now) }
+}
