@@ -92,6 +92,10 @@ pub fn Cluster.in_service(self) -> Int { @is_drained.count(is_drained => not is_
 
 pub fn Cluster.is_running(self, id: Int) -> Bool { @running.any(run => run.job.id == id) }
 
+pub spec fn Cluster.times_started(self, id: Int) -> Int {
+  @running.count(run => run.job.id == id) + @all_finished.count(done => done.run.job.id == id)
+}
+
 pub fn Cluster.run_on(self, machine: Machine) -> Run? {
   @running.first_where(run => run.machines.has(machine))
 }
@@ -125,6 +129,7 @@ pub fn Cluster.start(edit self, take run: Run) {
 pub fn Cluster.tick(edit self) -> Bool {
   // Maintenance is only forgotten a day after it's over, so no job can start across it unnoticed.
   claim @maintenance == (old @maintenance).filter(booking => booking.span.to > @now - 24 * 60)
+  claim every id: Int { @times_started(id) == (old self).times_started(id) }
 
   now: Minute = @now + 1
   ended = @running.filter(run => run.is_over(now)).map(run => Finished { run, end: now })
@@ -134,6 +139,7 @@ pub fn Cluster.tick(edit self) -> Bool {
     minute_adds_up(lab, @running, now)
   }
 
+  proof each_ends_or_goes_on(@running, now)
   charge_one_minute(edit @charges, @running)
 
   @now = now

@@ -13,6 +13,11 @@ pub spec fn is_honored(held: Reservation, cluster: Cluster, reserved: Reservatio
     or any run in cluster.running { run.job == held.job and run.start <= held.start }
 }
 
+// The places that a job is in: the queue, the reservation, and each run that it has ever had.
+pub spec fn places(id: Int, cluster: Cluster, queue: [Job], reserved: Reservation?) -> Int {
+  queue.count(job => job.id == id) + Int(reserved?.job.id == id) + cluster.times_started(id)
+}
+
 // Returns the new reservation. The job that `held` the last one goes first, whatever its rank is
 // now. Otherwise its own lab's gap jobs could raise that lab's usage, and so cost it its place.
 pub fn schedule(edit cluster: Cluster, edit queue: List<Job>, held: Reservation?) -> Reservation? {
@@ -23,6 +28,9 @@ pub fn schedule(edit cluster: Cluster, edit queue: List<Job>, held: Reservation?
   claim every run in old cluster.running { cluster.running.has(run) }
   claim if result is some(top) { top.can_be_kept(cluster) and cluster.now < top.start }
   claim if held is some(top) and top.can_be_kept(old cluster) { is_honored(top, cluster, result) }
+  claim every id: Int {
+    places(id, cluster, queue, result) == places(id, old cluster, old queue, held)
+  }
 
   line = ranked(cluster, queue)
   queue.clear()
@@ -33,10 +41,14 @@ pub fn schedule(edit cluster: Cluster, edit queue: List<Job>, held: Reservation?
     reserved = lead(edit cluster, edit queue, top.job, top.promised)
   }
 
-  for job in line {
+  for at, job in line {
     // No job further down the line can undo the promise to the one that held the reservation.
     invariant if held is some(top) and top.can_be_kept(old cluster) {
       is_honored(top, cluster, reserved)
+    }
+
+    invariant every id: Int {
+      places(id, cluster, queue, reserved) == places(id, old cluster, line[..at], held)
     }
 
     if reserved is some(top) {
@@ -49,8 +61,25 @@ pub fn schedule(edit cluster: Cluster, edit queue: List<Job>, held: Reservation?
   reserved
 }
 
+// A pass after the administrator's change. A job only loses its reservation to a later boost, and
+// only if the boosted job can use it.
+pub fn replan(edit cluster: Cluster, edit queue: List<Job>, held: Reservation?) -> Reservation? {
+  if held is some(top)
+      and queue.any(job => job.boost > top.job.boost and job.width <= cluster.in_service()) {
+    queue.push(top.job)
+    return schedule(edit cluster, edit queue, none)
+  }
+
+  schedule(edit cluster, edit queue, held)
+}
+
 // Starts the top job, or else reserves its earliest start. One that can never fit is passed over.
 fn lead(edit cluster: Cluster, edit queue: List<Job>, job: Job, promised: Minute) -> Reservation? {
+  claim every id: Int {
+    places(id, cluster, queue, result)
+      == places(id, old cluster, old queue, none) + Int(job.id == id)
+  }
+
   start = room.earliest_start(cluster, job) else {
     queue.push(job)
     return none
@@ -69,6 +98,10 @@ pub fn slip_in(edit cluster: Cluster, top: Reservation, job: Job) -> Bool {
   claim result == (room.gap(old cluster, top, job.span_from(old cluster.now)).size >= job.width)
   claim if result {
     any run in cluster.running { run.job == job }
+  }
+
+  claim every id: Int {
+    cluster.times_started(id) == (old cluster).times_started(id) + Int(result and job.id == id)
   }
 
   machines = room.place_in_gap(cluster, top, job) else return false

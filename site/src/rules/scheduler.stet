@@ -2,19 +2,30 @@
 import ./cluster { Cluster, Maintenance }
 import ./jobs { Job, Request }
 import ./machines { Machine }
-import ./pass { is_honored, schedule, slip_in }
+import ./pass { is_honored, places, replan, schedule, slip_in }
 import ./ranking { ranked }
 import ./room { Reservation }
 import ./work { Work }
+
+part lemmas/scheduler
 
 pub type Scheduler {
   pub readonly cluster: Cluster = Cluster(),
   pub readonly reserved: Reservation? = none,
   // The waiting jobs, apart from the one that has the reservation.
   queue: List<Job> = [],
+  // Ids rise as jobs are submitted, so the older of two jobs has the lower one.
+  pub readonly next_id: Int = 0,
+  // Every job that has been submitted and not withdrawn, which only the proofs need.
+  accepted: ProofOnly<List<Int>> = proof_only([]),
 }
   // Whatever has been started, the top job's machines will all be free at its reserved start.
   claim if @reserved is some(top) { top.can_be_kept(@cluster) and @cluster.now < top.start }
+  // No job is lost or starts twice: each is either waiting, or has started just once.
+  claim every id: Int {
+    places(id, @cluster, @queue, @reserved) == Int(@accepted.has(id))
+  }
+  claim every id in @accepted { id < @next_id }
 
 pub fn Scheduler.new() -> Scheduler { Scheduler {} }
 
@@ -36,8 +47,12 @@ spec fn Scheduler.has_later_boost(self) -> Bool {
 }
 
 pub fn Scheduler.submit(edit self, take job: Job) {
+  proved require job.id >= @next_id
+  claim @accepted == old @accepted + [old job.id]
   claim @does_not_delay(old self)
 
+  @next_id = job.id + 1
+  @accepted = proof_only(@accepted + [job.id])
   @queue.push(job)
   @reserved = schedule(edit @cluster, edit @queue, @reserved)
 }
@@ -92,10 +107,14 @@ pub fn Scheduler.start_shortened(edit self, job: Job, requested: Request) -> Boo
   if top.job.id == job.id {
     top = room.reserve(@cluster, shortened, @cluster.now, top.promised)
   } else {
+    prove places(job.id, @cluster, @queue, top) <= 1
+    prove @queue.count(other => other.id == job.id) == 1
+    proof removal_leaves_the_rest(@queue, job.id)
     @queue.retain(other => other.id != job.id)
     _ = slip_in(edit @cluster, top, shortened)
   }
 
+  prove every id: Int { places(id, @cluster, @queue, top) == Int(@accepted.has(id)) }
   @reserved = schedule(edit @cluster, edit @queue, top)
   true
 }
@@ -121,9 +140,8 @@ pub fn Scheduler.set_drained(edit self, machine: Machine, is_drained: Bool) {
   // A machine's return can only cost the top job by making room for a job with a later boost.
   claim if not is_drained and not old @has_later_boost() { @does_not_delay(old self) }
 
-  held = @reserved.take()
   @cluster.set_drained(machine, is_drained)
-  @replan(held)
+  @reserved = replan(edit @cluster, edit @queue, @reserved)
 }
 
 // Refuses, and returns false, if a running job was given some of that time.
@@ -132,57 +150,42 @@ pub fn Scheduler.book(edit self, booking: Maintenance) -> Bool {
   claim if result { @cluster.maintenance == old @cluster.maintenance + [booking] }
   claim if not result { identical(self, old self) }
 
-  held = @reserved.take()
-  is_booked = @cluster.book(booking)
-  if is_booked { @replan(held) } else { @reserved = held }
-  is_booked
+  if not @cluster.book(booking) { return false }
+  @reserved = replan(edit @cluster, edit @queue, @reserved)
+  true
 }
 
 pub fn Scheduler.cancel(edit self, booking: Maintenance) {
   claim @does_not_delay(old self)
   claim @cluster.maintenance == (old @cluster.maintenance).filter(other => other != booking)
 
-  held = @reserved.take()
   @cluster.cancel(booking)
-  @reserved = schedule(edit @cluster, edit @queue, held)
-}
-
-pub fn Scheduler.set_boosted(edit self, id: Int, is_boosted: Bool) {
-  @give_up_reservation(id)
-  latest = @waiting().map(job => job.boost).max() else 0
-  for edit job in @queue {
-    if job.id == id {
-      job.boost = if is_boosted { latest + 1 } else { 0 }
-    }
-  }
-
-  held = @reserved.take()
-  @replan(held)
-}
-
-pub fn Scheduler.withdraw(edit self, id: Int) {
-  claim if old @reserved?.job.id != id { @does_not_delay(old self) }
-
-  @give_up_reservation(id)
-  @queue.retain(job => job.id != id)
   @reserved = schedule(edit @cluster, edit @queue, @reserved)
 }
 
-fn Scheduler.give_up_reservation(edit self, id: Int) {
+pub fn Scheduler.set_boosted(edit self, id: Int, is_boosted: Bool) {
+  latest = @waiting().map(job => job.boost).max() else 0
+  boost = if is_boosted { latest + 1 } else { 0 }
   if @reserved is some(top) and top.job.id == id {
     @queue.push(top.job)
     @reserved = none
   }
+
+  spec unboosted = @queue
+  @queue = @queue.map(job => if job.id == id { Job { ..job, boost } } else { job })
+  proof same_ids_count_alike(@queue, unboosted)
+  @reserved = replan(edit @cluster, edit @queue, @reserved)
 }
 
-// A job only loses its reservation to a later boost, and only if the boosted job can use it.
-fn Scheduler.replan(edit self, held: Reservation?) {
-  if held is some(top) and @queue.any(job => job.boost > top.job.boost and @can_ever_fit(job)) {
-    @queue.push(top.job)
-    @reserved = schedule(edit @cluster, edit @queue, none)
-  } else {
-    @reserved = schedule(edit @cluster, edit @queue, held)
-  }
+pub fn Scheduler.withdraw(edit self, id: Int) {
+  claim if old @reserved?.job.id != id { @does_not_delay(old self) }
+  claim every other in old @accepted { other == id or @accepted.has(other) }
+  claim @accepted.has(id) == ((old @cluster).times_started(id) > 0)
+
+  if @reserved?.job.id == id { @reserved = none }
+  @queue.retain(job => job.id != id)
+  @accepted = proof_only(@accepted.filter(other => other != id or @cluster.times_started(id) > 0))
+  @reserved = schedule(edit @cluster, edit @queue, @reserved)
 }
 
 pub fn Scheduler.can_ever_fit(self, job: Job) -> Bool { job.width <= @cluster.in_service() }

@@ -6,7 +6,9 @@ import ../rules/work { Work }
 import ./opening
 import ./workload { Submission }
 
-pub type Simulation { pub scheduler: Scheduler = Scheduler(), rng: Rng, next_id: Int = 101 }
+const first_id = 101
+
+pub type Simulation { pub scheduler: Scheduler = Scheduler(), rng: Rng }
 
 // The seed decides which jobs arrive once the scripted morning is over.
 pub fn Simulation.new(seed: Int) -> Simulation {
@@ -38,7 +40,8 @@ fn Simulation.take_arrival(edit self) {
 // Returns the new job's id.
 pub fn Simulation.submit(edit self, take submission: Submission) -> Int {
   Submission { lab, title, width, requested, needed } = take submission
-  (id, researcher, submitted) = (@next_id, workload.researcher(lab), @scheduler.cluster.now)
+  id = max(first_id, @scheduler.next_id)
+  (researcher, submitted) = (workload.researcher(lab), @scheduler.cluster.now)
   @scheduler.submit(Job {
     id,
     title,
@@ -50,6 +53,5 @@ pub fn Simulation.submit(edit self, take submission: Submission) -> Int {
     submitted,
   })
 
-  @next_id += 1
   id
 }

@@ -23,3 +23,13 @@ proof fn forgetting_adds_up(all: [Finished], now: Minute) {
 
   if all.size > 0 { forgetting_adds_up(all[..all.size - 1], now) }
 }
+
+proof fn each_ends_or_goes_on(running: [Run], now: Minute) {
+  claim every id: Int {
+    running.count(run => run.job.id == id)
+      == running.filter(run => run.is_over(now)).count(run => run.job.id == id)
+        + running.filter(run => not run.is_over(now)).count(run => run.job.id == id)
+  }
+
+  if running.size > 0 { each_ends_or_goes_on(running[..running.size - 1], now) }
+}
