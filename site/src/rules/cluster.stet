@@ -103,11 +103,14 @@ pub fn Cluster.run_on(self, machine: Machine) -> Run? {
 // The machine-minutes that the lab has used since the clock began.
 pub fn Cluster.charged(self, lab: Lab) -> Int { @charges.get(lab) else 0 }
 
-// The part of that which it has used in the last day.
+pub spec fn Cluster.used_in_last_day(self, lab: Lab) -> Int {
+  @running.sum(run => used_between(lab, run, @now - 24 * 60, @now))
+    + @all_finished.sum(done => used_between(lab, done.run, @now - 24 * 60, done.end))
+}
+
+// The part of its charge that the lab has used in the last day.
 pub fn Cluster.recent_usage(self, lab: Lab) -> Int {
-  claim result
-    == @running.sum(run => used_between(lab, run, @now - 24 * 60, @now))
-      + @all_finished.sum(done => used_between(lab, done.run, @now - 24 * 60, done.end))
+  claim result == @used_in_last_day(lab)
 
   since = @now - memory
   @running.sum(run => usage_between(lab, run, since, @now))

@@ -47,5 +47,13 @@ pub spec fn are_distinct(machines: [Machine]) -> Bool {
   }
 }
 
+pub proof fn no_fewer_machines(narrow: fn(Machine) -> Bool, wide: fn(Machine) -> Bool) {
+  require every machine: Machine {
+    if narrow(machine) { wide(machine) }
+  }
+
+  claim all_machines().count(narrow) <= all_machines().count(wide)
+}
+
 expect names([15, 0, 2, 1, 7, 8]) == "A1–A3, A8–B1, B8"
 expect names([]) == ""

@@ -2,10 +2,13 @@
 // reserves room for that one, and slips the rest into whatever gaps are left.
 import ./cluster { Cluster }
 import ./jobs { Job, Run }
+import ./machines { Machine, all_machines, no_fewer_machines }
 import ./minutes { Minute }
-import ./ranking { ranked }
-import ./room { Reservation }
+import ./ranking { outranks, ranked }
+import ./room { Reservation, fits_now, is_open, is_too_wide }
 import ./work { Work }
+
+part lemmas/pass
 
 // The job that had this reservation has started in time, or has one that's no later.
 pub spec fn is_honored(held: Reservation, cluster: Cluster, reserved: Reservation?) -> Bool {
@@ -18,9 +21,60 @@ pub spec fn places(id: Int, cluster: Cluster, queue: [Job], reserved: Reservatio
   queue.count(job => job.id == id) + Int(reserved?.job.id == id) + cluster.times_started(id)
 }
 
+// No waiting job could start now, and unless all are too wide, one of them has the reservation.
+pub spec fn is_settled(cluster: Cluster, queue: [Job], reserved: Reservation?) -> Bool {
+  (if reserved is some(top) { not fits_now(cluster, none, top.job) } else { true })
+    and every job in queue {
+      is_too_wide(cluster, job) or (reserved is not none and not fits_now(cluster, reserved, job))
+    }
+}
+
+// How things stood as a pass began, which decides the order of its turns.
+spec data Turns { cluster: Cluster, held: Reservation? }
+
+spec fn Turns.is_ahead(self, job: Job, other: Job) -> Bool {
+  @held?.job != other and outranks(@cluster, job, other)
+}
+
+// The machine was open to the job, and wasn't taken by any that was due to go before it.
+spec fn Turns.was_open(
+  self,
+  running: [Run],
+  reserved: Reservation?,
+  job: Job,
+  machine: Machine,
+) -> Bool {
+  is_open(@cluster, reserved, job, machine)
+    and running.all(run => not run.machines.has(machine) or @is_ahead(job, run.job))
+}
+
+spec fn Turns.had_room(self, running: [Run], reserved: Reservation?, job: Job) -> Bool {
+  opaque
+  all_machines().count(machine => @was_open(running, reserved, job, machine)) >= job.width
+}
+
+// Nobody has jumped the queue.
+spec fn Turns.were_kept(self, running: [Run], queue: [Job], reserved: Reservation?) -> Bool {
+  top = reserved else return every job in queue { is_too_wide(@cluster, job) }
+
+  // The top job would wait even without the jobs behind it, which have only started in its gaps.
+  not @had_room(running, none, top.job)
+    and (every run in running {
+      @cluster.running.has(run) or not @is_ahead(top.job, run.job) or run.entry == :gap(top.job.id)
+    })
+    // The others rank behind it, and each would wait even without the jobs behind itself.
+    and every job in queue {
+      is_too_wide(@cluster, job)
+        or not (@is_ahead(job, top.job) or @had_room(running, reserved, job))
+    }
+}
+
 // Returns the new reservation. The job that `held` the last one goes first, whatever its rank is
 // now. Otherwise its own lab's gap jobs could raise that lab's usage, and so cost it its place.
 pub fn schedule(edit cluster: Cluster, edit queue: List<Job>, held: Reservation?) -> Reservation? {
+  spec turns = Turns { cluster: old cluster, held }
+  claim turns.were_kept(cluster.running, queue, result)
+  claim is_settled(cluster, queue, result)
   claim never uses Work.minutes
   claim cluster.now == old cluster.now
   claim cluster.maintenance == old cluster.maintenance
@@ -38,6 +92,7 @@ pub fn schedule(edit cluster: Cluster, edit queue: List<Job>, held: Reservation?
   var reserved: Reservation? = none
   if held is some(top) {
     proof room.kept_reservation_has_room(cluster, top)
+    proof turn_finds_its_room(turns, cluster, none, top.job)
     reserved = lead(edit cluster, edit queue, top.job, top.promised)
   }
 
@@ -51,13 +106,27 @@ pub fn schedule(edit cluster: Cluster, edit queue: List<Job>, held: Reservation?
       places(id, cluster, queue, reserved) == places(id, old cluster, line[..at], held)
     }
 
+    invariant only_started(old cluster, cluster)
+    invariant turns.were_kept(cluster.running, queue, reserved)
+    invariant every next in at..line.size {
+      (if reserved is some(top) { not turns.is_ahead(line[next], top.job) } else { true })
+        and every run in cluster.running {
+          turns.cluster.running.has(run) or not turns.is_ahead(line[next], run.job)
+        }
+    }
+
+    spec running = cluster.running
+    proof turn_finds_its_room(turns, cluster, reserved, job)
     if reserved is some(top) {
       if not slip_in(edit cluster, top, job) { queue.push(job) }
     } else {
       reserved = lead(edit cluster, edit queue, job, 0)
     }
+
+    proof starts_make_no_room(turns, running, cluster.running)
   }
 
+  proof room_left_was_there_before(turns, cluster)
   reserved
 }
 
@@ -75,6 +144,13 @@ pub fn replan(edit cluster: Cluster, edit queue: List<Job>, held: Reservation?) 
 
 // Starts the top job, or else reserves its earliest start. One that can never fit is passed over.
 fn lead(edit cluster: Cluster, edit queue: List<Job>, job: Job, promised: Minute) -> Reservation? {
+  claim only_started(old cluster, cluster)
+  claim every run in cluster.running { (old cluster.running).has(run) or run.job == job }
+  claim identical(queue, if is_too_wide(old cluster, job) { old queue + [job] } else { old queue })
+  claim if result is some(top) {
+    top.job == job and identical(cluster, old cluster) and not fits_now(cluster, none, job)
+  }
+
   claim every id: Int {
     places(id, cluster, queue, result)
       == places(id, old cluster, old queue, none) + Int(job.id == id)
@@ -95,6 +171,12 @@ fn lead(edit cluster: Cluster, edit queue: List<Job>, job: Job, promised: Minute
 pub fn slip_in(edit cluster: Cluster, top: Reservation, job: Job) -> Bool {
   // A job that's slipped into a gap never delays the reserved start of the top job.
   claim if top.can_be_kept(old cluster) { top.can_be_kept(cluster) }
+  claim only_started(old cluster, cluster)
+  claim every run in cluster.running {
+    (old cluster.running).has(run) or (run.job == job and run.entry == :gap(top.job.id))
+  }
+
+  claim result == fits_now(old cluster, top, job)
   claim result == (room.gap(old cluster, top, job.span_from(old cluster.now)).size >= job.width)
   claim if result {
     any run in cluster.running { run.job == job }

@@ -7,13 +7,17 @@ fn priority(cluster: Cluster, job: Job) -> (Int, Int, Int) {
   (-job.boost, cluster.recent_usage(job.lab), job.id)
 }
 
+// The rule as README.md gives it. The older of two jobs has the lower id (scheduler.stet).
+pub spec fn outranks(cluster: Cluster, job: Job, other: Job) -> Bool {
+  if job.boost != other.boost { return job.boost > other.boost }
+  (used, other_used) = (cluster.used_in_last_day(job.lab), cluster.used_in_last_day(other.lab))
+  if used != other_used { used < other_used } else { job.id < other.id }
+}
+
 pub fn ranked(cluster: Cluster, queue: [Job]) -> List<Job> {
   claim is_permutation(result, queue)
-  claim every i in 1..result.size {
-    (ahead, behind) = (result[i - 1], result[i])
-    ahead.boost > behind.boost
-      or (ahead.boost == behind.boost
-        and cluster.recent_usage(ahead.lab) <= cluster.recent_usage(behind.lab))
+  claim every later in 0..result.size {
+    every earlier in 0..later { not outranks(cluster, result[later], result[earlier]) }
   }
 
   queue.sorted_by(job => priority(cluster, job))

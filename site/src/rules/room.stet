@@ -1,7 +1,7 @@
 // Finds room for jobs: the earliest start for the top job, and the gaps that it leaves for others.
 import ./cluster { Cluster }
 import ./jobs { Job }
-import ./machines { Machine, all_machines, are_distinct }
+import ./machines { Machine, all_machines, are_distinct, no_fewer_machines }
 import ./minutes { Minute, Span }
 
 part lemmas/room
@@ -24,6 +24,20 @@ pub fn Reservation.blocks(self, machine: Machine, span: Span) -> Bool {
   @start < span.to and @machines.has(machine)
 }
 
+// The job could have this machine from now, without delaying the reservation if there is one.
+pub spec fn is_open(cluster: Cluster, reserved: Reservation?, job: Job, machine: Machine) -> Bool {
+  span = job.span_from(cluster.now)
+  cluster.is_free(machine, span) and not (reserved is some(top) and top.blocks(machine, span))
+}
+
+pub spec fn fits_now(cluster: Cluster, reserved: Reservation?, job: Job) -> Bool {
+  all_machines().count(machine => is_open(cluster, reserved, job, machine)) >= job.width
+}
+
+pub spec fn is_too_wide(cluster: Cluster, job: Job) -> Bool {
+  all_machines().count(machine => not cluster.is_drained[machine]) < job.width
+}
+
 pub fn free_machines(cluster: Cluster, span: Span) -> List<Machine> {
   claim every machine: Machine { result.has(machine) == cluster.is_free(machine, span) }
   claim are_distinct(result)
@@ -32,11 +46,25 @@ pub fn free_machines(cluster: Cluster, span: Span) -> List<Machine> {
 }
 
 pub fn has_room(cluster: Cluster, job: Job, start: Minute) -> Bool {
+  claim if start == cluster.now { result == fits_now(cluster, none, job) }
+
+  prove if start == cluster.now {
+    all_machines().count(machine => cluster.is_free(machine, job.span_from(start)))
+      == all_machines().count(machine => is_open(cluster, none, job, machine))
+  } by {
+    count_same(
+      all_machines(),
+      machine => cluster.is_free(machine, job.span_from(start)),
+      machine => is_open(cluster, none, job, machine),
+    )
+  }
+
   free_machines(cluster, job.span_from(start)).size >= job.width
 }
 
 // This is none if too many machines are drained for the job ever to fit.
 pub fn earliest_start(cluster: Cluster, job: Job) -> Minute? {
+  claim (result is none) == is_too_wide(cluster, job)
   claim if result is some(start) { start >= cluster.now and has_room(cluster, job, start) }
   claim every other: Minute {
     if other >= cluster.now and has_room(cluster, job, other) {
@@ -59,9 +87,11 @@ pub fn earliest_start(cluster: Cluster, job: Job) -> Minute? {
       room_needs_an_end(cluster, job, start, other)
     }
 
+    proof only_drains_are_forever(cluster, job, start)
     start = try next_end(cluster, start)
   }
 
+  proof only_drains_are_forever(cluster, job, start)
   start
 }
 
@@ -105,12 +135,14 @@ pub fn gap(cluster: Cluster, reserved: Reservation, span: Span) -> List<Machine>
 pub fn place_in_gap(cluster: Cluster, reserved: Reservation, job: Job) -> List<Machine>? {
   spec span = job.span_from(cluster.now)
   claim (result is none) == (gap(cluster, reserved, span).size < job.width)
+  claim (result is none) == not fits_now(cluster, reserved, job)
   claim if result is some(chosen) {
     chosen.size == job.width and are_distinct(chosen) and every machine in chosen {
       cluster.is_free(machine, span) and not reserved.blocks(machine, span)
     }
   }
 
+  proof gap_is_what_is_open(cluster, reserved, job)
   var chosen = gap(cluster, reserved, job.span_from(cluster.now))
   if chosen.size < job.width { return none }
   chosen.sort_by(machine => not reserved.machines.has(machine))

@@ -24,3 +24,32 @@ pub proof fn kept_reservation_has_room(cluster: Cluster, top: Reservation) {
     pigeonhole(top.machines, machine => machine, free_machines(cluster, top.span()))
   }
 }
+
+// Once everything has ended, a job has room unless too many machines are drained.
+proof fn only_drains_are_forever(cluster: Cluster, job: Job, start: Minute) {
+  spec is_all_over = (every run in cluster.running { run.span().to <= start })
+    and every booking in cluster.maintenance { booking.span.to <= start }
+  claim if has_room(cluster, job, start) { not is_too_wide(cluster, job) }
+  claim if is_all_over and not has_room(cluster, job, start) { is_too_wide(cluster, job) }
+
+  span = job.span_from(start)
+  no_fewer_machines(
+    machine => cluster.is_free(machine, span),
+    machine => not cluster.is_drained[machine],
+  )
+  if is_all_over {
+    no_fewer_machines(
+      machine => not cluster.is_drained[machine],
+      machine => cluster.is_free(machine, span),
+    )
+  }
+}
+
+proof fn gap_is_what_is_open(cluster: Cluster, top: Reservation, job: Job) {
+  spec found = gap(cluster, top, job.span_from(cluster.now))
+  claim found.size == all_machines().count(machine => is_open(cluster, top, job, machine))
+
+  open = all_machines().filter(machine => is_open(cluster, top, job, machine))
+  pigeonhole(found, machine => machine, open)
+  pigeonhole(open, machine => machine, found)
+}
