@@ -4,6 +4,8 @@ import widgets/toasts
 import widgets/tooltips
 import ./rules/cluster { Cluster }
 import ./rules/jobs { Finished }
+import ./rules/pass
+import ./rules/scheduler { Scheduler }
 import ./rules/work { Work }
 import ./views/help
 import ./views/inspector { Inspector }
@@ -17,6 +19,9 @@ import ./views/schedule { Schedule }
 
 // How long a job really takes is only looked up to end the job, or to tell the visitor.
 claim never uses Work.minutes except [Cluster.tick, Finished.was_cut_off, offer.Risk, receipt.Ended]
+
+// A job only starts in its turn, or by taking an offer.
+claim never uses Cluster.start except [pass.schedule, Scheduler.start_shortened]
 
 view Page() {
   <div class="app" on.keydown={help.press(event)}>

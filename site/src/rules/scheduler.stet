@@ -1,10 +1,11 @@
 // The queue, the top job's reservation, and everything that can change them.
 import ./cluster { Cluster, Maintenance }
 import ./jobs { Job, Request }
-import ./machines { Machine }
-import ./pass { is_honored, places, replan, schedule, slip_in }
-import ./ranking { ranked }
-import ./room { Reservation }
+import ./machines { Machine, no_fewer_machines }
+import ./minutes { Span }
+import ./pass { is_honored, is_settled, places, replan, schedule, slip_in }
+import ./ranking { outranks, ranked }
+import ./room { Reservation, fits_now, is_open }
 import ./work { Work }
 
 part lemmas/scheduler
@@ -21,6 +22,8 @@ pub type Scheduler {
 }
   // Whatever has been started, the top job's machines will all be free at its reserved start.
   claim if @reserved is some(top) { top.can_be_kept(@cluster) and @cluster.now < top.start }
+  // No job waits while there's a gap that would hold it.
+  claim is_settled(@cluster, @queue, @reserved)
   // No job is lost or starts twice: each is either waiting, or has started just once.
   claim every id: Int {
     places(id, @cluster, @queue, @reserved) == Int(@accepted.has(id))
@@ -31,6 +34,13 @@ pub fn Scheduler.new() -> Scheduler { Scheduler {} }
 
 // Every waiting job, in the order of their turns.
 pub fn Scheduler.waiting(self) -> List<Job> {
+  spec first_ranked = Int(@reserved is not none)
+  claim result.size == first_ranked + @queue.size and is_permutation(result[first_ranked..], @queue)
+  claim if @reserved is some(top) { result[0] == top.job }
+  claim every at in first_ranked + 1..result.size {
+    not outranks(@cluster, result[at], result[at - 1])
+  }
+
   var line = ranked(@cluster, @queue)
   if @reserved is some(top) { line.insert(0, top.job) }
   line
@@ -64,6 +74,7 @@ pub fn Scheduler.tick(edit self) {
 
   // Until something ends, the gaps only shrink, so there's nothing new to start.
   has_released = @cluster.tick()
+  proof gaps_only_shrink(old @cluster, @cluster)
   if has_released or @reserved?.start == @cluster.now {
     @reserved = schedule(edit @cluster, edit @queue, @reserved)
   }
@@ -131,6 +142,8 @@ pub fn Scheduler.assume_full_requests(edit self) {
   @cluster.assume_full_requests()
   @queue = @queue.map(job => job.using_full_request())
   @reserved = @reserved.map(top => Reservation { ..top, job: top.job.using_full_request() })
+  proof work_makes_no_room(old @cluster, old @reserved, @cluster, @reserved)
+  proof work_makes_no_room(old @cluster, none, @cluster, none)
 }
 
 // The rest is what the administrator can do. Unlike a job in a gap, she may delay the top job, but

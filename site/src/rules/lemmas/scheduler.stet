@@ -15,3 +15,52 @@ proof fn same_ids_count_alike(a: [Job], b: [Job]) {
 
   if a.size > 0 { same_ids_count_alike(a[..a.size - 1], b[..b.size - 1]) }
 }
+
+spec fn is_quiet_minute(before: Cluster, after: Cluster) -> Bool {
+  after.now == before.now + 1
+    and after.is_drained == before.is_drained
+    and (every run in before.running { after.running.has(run) })
+    and every booking in before.maintenance {
+      booking.span.to < after.now
+        or (booking.span.to > after.now and after.maintenance.has(booking))
+    }
+}
+
+proof fn gaps_only_shrink(before: Cluster, after: Cluster) {
+  claim every reserved: Reservation? {
+    every job: Job {
+      if is_quiet_minute(before, after) and fits_now(after, reserved, job) {
+        fits_now(before, reserved, job)
+      }
+    }
+  } by {
+    no_fewer_machines(
+      machine => is_open(after, reserved, job, machine),
+      machine => is_open(before, reserved, job, machine),
+    )
+  }
+}
+
+proof fn work_makes_no_room(
+  before: Cluster,
+  held: Reservation?,
+  after: Cluster,
+  reserved: Reservation?,
+) {
+  require after.now == before.now
+  require every machine: Machine {
+    every span: Span {
+      if after.is_free(machine, span) { before.is_free(machine, span) }
+    }
+  }
+
+  require held?.start == reserved?.start and held?.machines == reserved?.machines
+  claim every job: Job {
+    if fits_now(after, reserved, job.using_full_request()) { fits_now(before, held, job) }
+  } by {
+    no_fewer_machines(
+      machine => is_open(after, reserved, job.using_full_request(), machine),
+      machine => is_open(before, held, job, machine),
+    )
+  }
+}
