@@ -1,7 +1,7 @@
 // The machines, and what's running or booked on them. This file decides what may start, and
 // scheduler.stet decides what does.
 import ./jobs { Finished, Lab, Run }
-import ./machines { Machine, Stretch, machine_count }
+import ./machines { Machine, Stretch, all_machines, machine_count }
 import ./minutes { Minute, Span, day, moment }
 
 part lemmas/cluster
@@ -88,7 +88,7 @@ pub fn Cluster.is_idle(self, machine: Machine) -> Bool {
   @is_free(machine, Span { from: @now, to: @now + 1 })
 }
 
-pub fn Cluster.in_service(self) -> Int { @is_drained.count(is_drained => not is_drained) }
+pub fn Cluster.in_service(self) -> Int { all_machines().count(machine => not @is_drained[machine]) }
 
 pub fn Cluster.is_running(self, id: Int) -> Bool { @running.any(run => run.job.id == id) }
 

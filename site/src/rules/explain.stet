@@ -1,9 +1,9 @@
 // Works out why a job is waiting, and whether a shorter request would start now.
 import ./cluster { Cluster }
 import ./jobs { Job, Request, request_step }
-import ./machines { Machine, all_machines }
-import ./room
-import ./scheduler { Scheduler }
+import ./machines { Machine, all_machines, machine_count, no_fewer_machines }
+import ./room { fits_now, is_too_wide }
+import ./scheduler { Scheduler, no_waiting_job_fits }
 import ./work { Work }
 
 // What keeps a waiting job off one machine.
@@ -26,11 +26,76 @@ pub data Explanation {
   shorter: Request?,
 }
 
+spec fn is_booked_at(cluster: Cluster, machine: Machine, minute: Int) -> Bool {
+  any booking in cluster.maintenance { booking.machines.has(machine) and booking.span.has(minute) }
+}
+
+spec fn stands_idle(cluster: Cluster, machine: Machine) -> Bool {
+  not cluster.is_drained[machine]
+    and not is_booked_at(cluster, machine, cluster.now)
+    and every run in cluster.running { not run.machines.has(machine) }
+}
+
+// What each reason tells the researcher.
+spec fn Reason.is_true(self, scheduler: Scheduler, job: Job) -> Bool {
+  cluster = scheduler.cluster
+  idle = all_machines().count(machine => stands_idle(cluster, machine))
+  match self {
+    :too_wide => is_too_wide(cluster, job)
+    :too_few_idle => idle < job.width and not is_too_wide(cluster, job)
+    :crosses_maintenance => idle >= job.width and not fits_now(cluster, none, job)
+    :would_delay_top =>
+      fits_now(cluster, none, job) and not fits_now(cluster, scheduler.reserved_against(job), job)
+  }
+}
+
+// What each obstacle tells the researcher.
+spec fn Obstacle.is_true(self, scheduler: Scheduler, job: Job, machine: Machine) -> Bool {
+  cluster = scheduler.cluster
+  match self {
+    :nothing => room.is_open(cluster, scheduler.reserved_against(job), job, machine)
+    :drained => cluster.is_drained[machine]
+    :busy(id) => any run in cluster.running { run.job.id == id and run.machines.has(machine) }
+    :under_maintenance(until) => until > cluster.now and is_booked_until(cluster, machine, until)
+    :maintenance_ahead(from) => is_idle_until(cluster, job, machine, from)
+      and any booking in cluster.maintenance {
+        booking.machines.has(machine) and booking.span.from == from
+      }
+    :reservation_ahead(from) => is_idle_until(cluster, job, machine, from)
+      and scheduler.reserved_against(job) is some(top)
+      and top.start == from
+      and top.machines.has(machine)
+  }
+}
+
+spec fn is_booked_until(cluster: Cluster, machine: Machine, until: Int) -> Bool {
+  not is_booked_at(cluster, machine, until)
+    and every minute in cluster.now..until { is_booked_at(cluster, machine, minute) }
+}
+
+// The machine has nothing on it before `until`, which comes partway through the job's request.
+spec fn is_idle_until(cluster: Cluster, job: Job, machine: Machine, until: Int) -> Bool {
+  stands_idle(cluster, machine)
+    and cluster.now < until < cluster.now + job.requested
+    and every minute in cluster.now..until { not is_booked_at(cluster, machine, minute) }
+}
+
 pub fn explain(scheduler: Scheduler, job: Job) -> Explanation {
+  claim if scheduler.is_waiting(job) { result.reason.is_true(scheduler, job) }
+  claim result.idle == all_machines().count(machine => stands_idle(scheduler.cluster, machine))
+  claim result.obstacles.size == machine_count
+  claim every machine: Machine { result.obstacles[machine].is_true(scheduler, job, machine) }
+  claim result.shorter == shorter_request(scheduler, job)
   claim never uses Work.minutes
 
   cluster = scheduler.cluster
   idle = all_machines().count(machine => cluster.is_idle(machine))
+  proof count_same(
+    all_machines(),
+    machine => cluster.is_idle(machine),
+    machine => stands_idle(cluster, machine),
+  )
+  proof no_waiting_job_fits(scheduler, job)
   reason: Reason = if not scheduler.can_ever_fit(job) {
     :too_wide
   } else if idle < job.width {
@@ -47,6 +112,7 @@ pub fn explain(scheduler: Scheduler, job: Job) -> Explanation {
 
 // Of several obstacles, this gives the one that the job would meet first.
 fn obstacle(scheduler: Scheduler, job: Job, machine: Machine) -> Obstacle {
+  claim result.is_true(scheduler, job, machine)
   claim (result == :nothing) == scheduler.open_to(job).has(machine)
 
   cluster = scheduler.cluster
@@ -67,11 +133,19 @@ fn obstacle(scheduler: Scheduler, job: Job, machine: Machine) -> Obstacle {
 
 // Bookings may overlap or follow one another, and the machine is only back after the last of them.
 fn end_of_maintenance(cluster: Cluster, machine: Machine) -> Int {
+  claim result >= cluster.now and is_booked_until(cluster, machine, result)
+
   spans = cluster.maintenance
     .filter(booking => booking.machines.has(machine))
     .map(booking => booking.span)
   var end: Int = cluster.now
-  while spans.first_where(span => span.has(end)) is some(span) { end = span.to }
+  while spans.first_where(span => span.has(end)) is some(span) {
+    invariant end >= cluster.now
+    invariant every minute in cluster.now..end { is_booked_at(cluster, machine, minute) }
+
+    end = span.to
+  }
+
   end
 }
 
@@ -105,5 +179,23 @@ pub proof fn asking_for_less_never_hurts(
     scheduler.open_to(Job { ..job, requested: more }),
     machine => machine,
     scheduler.open_to(Job { ..job, requested: less }),
+  )
+}
+
+// The page says that asking for less time won't help a job that's short of machines.
+pub proof fn less_time_frees_no_machine(scheduler: Scheduler, job: Job, requested: Request) {
+  require scheduler.is_waiting(job)
+  claim if Reason.too_wide.is_true(scheduler, job) or Reason.too_few_idle.is_true(scheduler, job) {
+    not scheduler.would_start(job, requested)
+  }
+
+  (cluster, against) = (scheduler.cluster, scheduler.reserved_against(job))
+  no_fewer_machines(
+    machine => room.is_open(cluster, against, Job { ..job, requested }, machine),
+    machine => stands_idle(cluster, machine),
+  )
+  no_fewer_machines(
+    machine => stands_idle(cluster, machine),
+    machine => not cluster.is_drained[machine],
   )
 }

@@ -10,7 +10,15 @@ pub type Minute = Int where 0 <= it <= 1 << 48
 // A span includes `from` and leaves out `to`, so one may begin at the minute that another ends.
 pub data Span { from: Int, to: Int }
 
-pub fn Span.overlaps(self, other: Span) -> Bool { @from < other.to and other.from < @to }
+pub fn Span.overlaps(self, other: Span) -> Bool {
+  claim if @from < @to and other.from < other.to {
+    result == any minute: Int { @has(minute) and other.has(minute) }
+  }
+
+  spec first = max(@from, other.from)
+  prove (@has(first) and other.has(first)) == (first < min(@to, other.to))
+  @from < other.to and other.from < @to
+}
 
 pub fn Span.has(self, minute: Int) -> Bool { @from <= minute < @to }
 

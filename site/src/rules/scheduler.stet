@@ -5,7 +5,7 @@ import ./machines { Machine, no_fewer_machines }
 import ./minutes { Span }
 import ./pass { is_honored, is_settled, places, replan, schedule, slip_in }
 import ./ranking { outranks, ranked }
-import ./room { Reservation, fits_now, is_open }
+import ./room { Reservation, fits_now, is_open, is_too_wide }
 import ./work { Work }
 
 part lemmas/scheduler
@@ -80,6 +80,11 @@ pub fn Scheduler.tick(edit self) {
   }
 }
 
+// The top job isn't in its own way.
+pub spec fn Scheduler.reserved_against(self, job: Job) -> Reservation? {
+  if @reserved?.job.id == job.id { none } else { @reserved }
+}
+
 // The machines that a waiting job could start on this minute.
 pub fn Scheduler.open_to(self, job: Job) -> List<Machine> {
   span = job.span_from(@cluster.now)
@@ -90,6 +95,11 @@ pub fn Scheduler.open_to(self, job: Job) -> List<Machine> {
 // Whether a waiting job would start this minute if it asked for this long. With no reservation,
 // the only jobs that wait are those that can never fit.
 pub fn Scheduler.would_start(self, job: Job, requested: Request) -> Bool {
+  claim if @is_waiting(job) {
+    result == fits_now(@cluster, @reserved_against(job), Job { ..job, requested })
+  }
+
+  proof open_to_is_what_is_open(self, Job { ..job, requested })
   @reserved is not none and @open_to(Job { ..job, requested }).size >= job.width
 }
 

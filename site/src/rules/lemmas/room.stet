@@ -45,7 +45,7 @@ proof fn only_drains_are_forever(cluster: Cluster, job: Job, start: Minute) {
   }
 }
 
-proof fn gap_is_what_is_open(cluster: Cluster, top: Reservation, job: Job) {
+pub proof fn gap_is_what_is_open(cluster: Cluster, top: Reservation, job: Job) {
   spec found = gap(cluster, top, job.span_from(cluster.now))
   claim found.size == all_machines().count(machine => is_open(cluster, top, job, machine))
 

@@ -64,3 +64,30 @@ proof fn work_makes_no_room(
     )
   }
 }
+
+proof fn open_to_is_what_is_open(scheduler: Scheduler, job: Job) {
+  spec fits = fits_now(scheduler.cluster, scheduler.reserved_against(job), job)
+  claim fits == (scheduler.open_to(job).size >= job.width)
+  claim if fits { not is_too_wide(scheduler.cluster, job) }
+
+  (cluster, against) = (scheduler.cluster, scheduler.reserved_against(job))
+  no_fewer_machines(
+    machine => is_open(cluster, against, job, machine),
+    machine => not cluster.is_drained[machine],
+  )
+  if against is some(top) {
+    room.gap_is_what_is_open(cluster, top, job)
+  } else {
+    prove fits == room.has_room(cluster, job, cluster.now)
+  }
+}
+
+pub proof fn no_waiting_job_fits(scheduler: Scheduler, job: Job) {
+  claim if scheduler.is_waiting(job) {
+    not fits_now(scheduler.cluster, scheduler.reserved_against(job), job)
+  }
+
+  open_to_is_what_is_open(scheduler, job)
+  prove places(job.id, scheduler.cluster, scheduler.queue, scheduler.reserved) <= 1
+  prove if scheduler.queue.has(job) { scheduler.queue.count(other => other.id == job.id) >= 1 }
+}
