@@ -140,7 +140,6 @@ fn end_of_maintenance(cluster: Cluster, machine: Machine) -> Int {
     .map(booking => booking.span)
   var end: Int = cluster.now
   while spans.first_where(span => span.has(end)) is some(span) {
-    invariant end >= cluster.now
     invariant every minute in cluster.now..end { is_booked_at(cluster, machine, minute) }
 
     end = span.to

@@ -15,8 +15,6 @@ pub fn Span.overlaps(self, other: Span) -> Bool {
     result == any minute: Int { @has(minute) and other.has(minute) }
   }
 
-  spec first = max(@from, other.from)
-  prove (@has(first) and other.has(first)) == (first < min(@to, other.to))
   @from < other.to and other.from < @to
 }
 

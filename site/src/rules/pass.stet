@@ -107,6 +107,8 @@ pub fn schedule(edit cluster: Cluster, edit queue: List<Job>, held: Reservation?
     }
 
     invariant only_started(old cluster, cluster)
+
+    // Nobody has jumped the queue so far, nor gone before a job whose turn is still to come.
     invariant turns.were_kept(cluster.running, queue, reserved)
     invariant every next in at..line.size {
       (if reserved is some(top) { not turns.is_ahead(line[next], top.job) } else { true })

@@ -51,12 +51,6 @@ pub fn has_room(cluster: Cluster, job: Job, start: Minute) -> Bool {
   prove if start == cluster.now {
     all_machines().count(machine => cluster.is_free(machine, job.span_from(start)))
       == all_machines().count(machine => is_open(cluster, none, job, machine))
-  } by {
-    count_same(
-      all_machines(),
-      machine => cluster.is_free(machine, job.span_from(start)),
-      machine => is_open(cluster, none, job, machine),
-    )
   }
 
   free_machines(cluster, job.span_from(start)).size >= job.width
@@ -75,6 +69,7 @@ pub fn earliest_start(cluster: Cluster, job: Job) -> Minute? {
   // Room only appears when a job or some maintenance ends, so those are the only minutes to try.
   var start: Minute = cluster.now
   while not has_room(cluster, job, start) {
+    // No earlier minute has room.
     invariant every other: Minute {
       if cluster.now <= other < start { not has_room(cluster, job, other) }
     }

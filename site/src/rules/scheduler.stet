@@ -153,7 +153,6 @@ pub fn Scheduler.assume_full_requests(edit self) {
   @queue = @queue.map(job => job.using_full_request())
   @reserved = @reserved.map(top => Reservation { ..top, job: top.job.using_full_request() })
   proof work_makes_no_room(old @cluster, old @reserved, @cluster, @reserved)
-  proof work_makes_no_room(old @cluster, none, @cluster, none)
 }
 
 // The rest is what the administrator can do. Unlike a job in a gap, she may delay the top job, but

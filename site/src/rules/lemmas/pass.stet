@@ -29,11 +29,6 @@ proof fn starts_make_no_room(turns: Turns, earlier: [Run], later: [Run]) {
     every job: Job {
       if turns.had_room(later, reserved, job) { turns.had_room(earlier, reserved, job) }
     }
-  } by {
-    no_fewer_machines(
-      machine => turns.was_open(later, reserved, job, machine),
-      machine => turns.was_open(earlier, reserved, job, machine),
-    )
   }
 }
 

@@ -48,8 +48,4 @@ proof fn only_drains_are_forever(cluster: Cluster, job: Job, start: Minute) {
 pub proof fn gap_is_what_is_open(cluster: Cluster, top: Reservation, job: Job) {
   spec found = gap(cluster, top, job.span_from(cluster.now))
   claim found.size == all_machines().count(machine => is_open(cluster, top, job, machine))
-
-  open = all_machines().filter(machine => is_open(cluster, top, job, machine))
-  pigeonhole(found, machine => machine, open)
-  pigeonhole(open, machine => machine, found)
 }

@@ -57,11 +57,6 @@ proof fn work_makes_no_room(
   require held?.start == reserved?.start and held?.machines == reserved?.machines
   claim every job: Job {
     if fits_now(after, reserved, job.using_full_request()) { fits_now(before, held, job) }
-  } by {
-    no_fewer_machines(
-      machine => is_open(after, reserved, job.using_full_request(), machine),
-      machine => is_open(before, held, job, machine),
-    )
   }
 }
 
@@ -71,10 +66,6 @@ proof fn open_to_is_what_is_open(scheduler: Scheduler, job: Job) {
   claim if fits { not is_too_wide(scheduler.cluster, job) }
 
   (cluster, against) = (scheduler.cluster, scheduler.reserved_against(job))
-  no_fewer_machines(
-    machine => is_open(cluster, against, job, machine),
-    machine => not cluster.is_drained[machine],
-  )
   if against is some(top) {
     room.gap_is_what_is_open(cluster, top, job)
   } else {
@@ -89,5 +80,4 @@ pub proof fn no_waiting_job_fits(scheduler: Scheduler, job: Job) {
 
   open_to_is_what_is_open(scheduler, job)
   prove places(job.id, scheduler.cluster, scheduler.queue, scheduler.reserved) <= 1
-  prove if scheduler.queue.has(job) { scheduler.queue.count(other => other.id == job.id) >= 1 }
 }
