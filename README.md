@@ -41,23 +41,34 @@ The brief is silent on these, so each is a decision that its owner may want to c
 These are proved, for every order in which the scheduler's operations can be called. A proof says
 nothing of a call that panics or never ends.
 
-| Rule | Claims in site/src/rules |
-|-|-|
-| A job slipped into a gap never delays the reserved start of the top job. As time passes, jobs arrive and other jobs are shortened, that start can only move earlier, and the job starts by then. | pass.stet, scheduler.stet |
-| No machine runs two jobs. | cluster.stet |
-| No running job's requested time crosses maintenance on its machines, and none runs past its request. | cluster.stet |
-| Each lab's total charge is exactly its jobs' machines times the minutes that they've run. | cluster.stet |
-| The search for the top job's start finds the earliest minute that has room for it. | room.stet |
-| The search for a shorter request finds the longest that the scheduler would start now, if there is one. Anything less fits too, and taking it starts the job. That the scheduler doesn't refuse too much is only tested. | explain.stet, scheduler.stet |
-| The ranking sorts jobs by boost, and then by their lab's recent usage. Adding up that usage, and giving jobs their turns in that order, are only tested. | ranking.stet |
+| Rule | Claims in site/src/rules | Where the proof stops, and tests take over |
+|-|-|-|
+| A job slipped into a gap never delays the reserved start of the top job. As time passes, jobs arrive, other jobs are shortened or withdrawn and maintenance is called off, that start can only move earlier, and the job starts by then. A refused booking changes nothing. | pass.stet, scheduler.stet | Who has the reservation after a drain, a booking or a boost. A machine's return is only proved harmless if no job with a later boost is waiting. |
+| No machine runs two jobs. | cluster.stet | |
+| No running job's requested time crosses maintenance on its machines. A job ends just when its work is done or its request runs out. | cluster.stet | |
+| Each lab's total charge is exactly its jobs' machines times the minutes that they've run, and its recent usage is the part of that in the last 24 hours. | cluster.stet | The charge that's shown for a single job. |
+| As time passes, finished jobs and past maintenance are forgotten after exactly 24 hours. | cluster.stet | |
+| No job is lost or starts twice. Unless it's withdrawn, it's waiting in one place or has started once. | scheduler.stet | Jobs are counted by id, so that each keeps its lab, width and request is tested. |
+| No job waits while there's a gap that would hold it. | scheduler.stet | Which machines a reservation or a job gets, and that a waiting job starts in the end. |
+| Jobs are listed, and get their turns, by boost, then recent usage, then age, after the one that holds the reservation. In no pass over the queue does a job lose its turn to one behind it. | ranking.stet, pass.stet, scheduler.stet | That the latest boost counts most. Taking an offer needs no turn. |
+| The search for the top job's start finds the earliest minute that has room for it. | room.stet | That the reservation is kept at that minute. |
+| A waiting job's reason is true, and so are the count of idle machines and what's said to keep it off each machine, with its time. | explain.stet | The sentences, and the other numbers in them. |
+| A waiting job is offered the longest shorter request that has room now, if there is one. Anything less fits too, and taking it starts the job. | explain.stet, scheduler.stet | That it gets the machines that were shown. |
+| How long a job really takes is only looked up to end the job, or to tell the visitor. A forecast first replaces it with the request. | ../app.stet, forecast.stet, scheduler.stet | Code could still learn of it by comparing jobs, or by running a copy ahead. So that it changes no decision is tested. |
 
-These are only tested:
+No rule relies on a check at run time. These tests cover the last column, and the rest of the page:
 
-- No job is lost, and none waits while there's a gap that would hold it. An auditor with its own
-  books checks that through random jobs, drains, bookings and boosts (audit.tests).
-- Which reason a wait is given, its words, and its forecast.
-- All that the page draws, including each job's own charge. Page tests read back its sentences,
-  tables and blocks, and compare them with answers worked out by hand.
+- **An auditor** with its own books watches random jobs, offers, drains, bookings, boosts and
+  withdrawals, in runs of up to about six days. After every event and minute it checks each job's
+  turn, the reservation, the charges and what's remembered (rules/audit.tests). The choice of
+  machines has only examples (rules/room.tests).
+- **The words of a wait** are compared with those books: the reason, its numbers, each machine's
+  state, the offer and who's ahead (views/wording.tests).
+- **Twin schedulers** that differ only in how long their jobs really take have to give the same
+  starts, reservation, offers and forecasts until that ends a job (rules/twins.tests).
+- **Forecasts** have to come true when no job arrives and none ends early (rules/forecast.tests).
+- **All that the page draws** is only tested. Page tests read back its sentences, tables and blocks,
+  and compare them with answers worked out by hand.
 
 ## Smaller rules
 
@@ -70,7 +81,9 @@ These are only tested:
   the others.
 - The latest boost goes first, and takes the reservation.
 - A drained machine finishes its job and takes no other. A job that needs more machines than are in
-  service is passed over, even if it's boosted.
+  service is passed over, even if it's boosted. If it has the latest boost, it takes the reservation
+  once enough return.
+- Bookings may overlap. A machine is said to be in maintenance until none of them covers it.
 - A forecast supposes that no job arrives and that each uses its whole request. It isn't a promise.
 - Finished jobs are listed for a day, and their charges stay. The simulated researchers stop
   submitting while 14 jobs wait.

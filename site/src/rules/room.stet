@@ -6,7 +6,8 @@ import ./minutes { Minute, Span }
 
 part lemmas/room
 
-// `promised` is the start that the job was first given. `start` moves up when other jobs end early.
+// `start` moves up when other jobs end early. `promised` is the latest that it has been, which is
+// the first unless the administrator has delayed the job.
 pub data Reservation { job: Job, machines: List<Machine>, start: Minute, promised: Minute }
 
 pub fn Reservation.span(self) -> Span { @job.span_from(@start) }
