@@ -106,6 +106,7 @@ pub fn schedule(edit cluster: Cluster, edit queue: List<Job>, held: Reservation?
       places(id, cluster, queue, reserved) == places(id, old cluster, line[..at], held)
     }
 
+    invariant if reserved is some(top) { top.can_be_kept(cluster) and cluster.now < top.start }
     invariant only_started(old cluster, cluster)
 
     // Nobody has jumped the queue so far, nor gone before a job whose turn is still to come.
@@ -149,6 +150,7 @@ fn lead(edit cluster: Cluster, edit queue: List<Job>, job: Job, promised: Minute
   claim only_started(old cluster, cluster)
   claim every run in cluster.running { (old cluster.running).has(run) or run.job == job }
   claim identical(queue, if is_too_wide(old cluster, job) { old queue + [job] } else { old queue })
+  claim if result is some(top) { top.can_be_kept(cluster) and cluster.now < top.start }
   claim if result is some(top) {
     top.job == job and identical(cluster, old cluster) and not fits_now(cluster, none, job)
   }

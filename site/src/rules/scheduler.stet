@@ -159,6 +159,11 @@ pub fn Scheduler.assume_full_requests(edit self) {
 // only by a drain, maintenance or a boost.
 
 pub fn Scheduler.set_drained(edit self, machine: Machine, is_drained: Bool) {
+  claim every other: Machine {
+    @cluster.is_drained[other]
+      == if other == machine { is_drained } else { old @cluster.is_drained[other] }
+  }
+
   // A machine's return can only cost the top job by making room for a job with a later boost.
   claim if not is_drained and not old @has_later_boost() { @does_not_delay(old self) }
 
