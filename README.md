@@ -39,7 +39,8 @@ The brief is silent on these, so each is a decision that its owner may want to c
 ## The rules
 
 These are proved, for every order in which the scheduler's operations can be called. A proof says
-nothing of a call that panics or never ends.
+nothing of a call that panics or never ends. The claims share a few definitions with the code, such
+as `Cluster.is_free` and `Reservation.blocks`, and the auditor below checks those against its own.
 
 | Rule | Claims in site/src/rules | Where the proof stops, and tests take over |
 |-|-|-|
