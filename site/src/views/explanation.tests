@@ -67,3 +67,15 @@ test "a job is told when a boost has gone ahead of it" {
   expect tab.texts(css(".place li"))[..2]
     == ["Holds the reservation: #107", "Boosted by the administrator: #112"]
 }
+
+// Without A1, #107 needs 14 of the 15 machines at 15:00. B7 and B8 are back from maintenance by
+// then, so it can spare one of B4 to B6 for as long as anyone likes.
+test "a job isn't told that it would delay the top job when that could use other machines" {
+  tab = open_paused()
+  tab.click("Drain A1")
+  tab.click("Submit a job")
+  tab.type("Machines needed", "1")
+  tab.click("Submit")
+  expect tab.texts(css(".headline")) == ["It slipped into a gap ahead of #107."]
+  expect tab.texts(css(".reserved small"))[0] == "Reserved for 15:00"
+}
