@@ -87,6 +87,7 @@ fn audit_turn(scheduler: Scheduler, edit books: Books, job: Job) {
   open = books.open_to(job)
   started = scheduler.cluster.running.first_where(run => run.job.id == job.id)
   expect (started is not none) == (open.size >= job.width)
+  expect (started is not none) == books.has_room_for(job)
 
   if started is some(run) {
     expect Job { ..run.job, boost: 0 } == job and run.start == books.now

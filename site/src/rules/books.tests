@@ -106,6 +106,18 @@ pub fn Books.ranking(self) -> List<Job> {
   @waiting.sorted_by(job => @recent_usage(job.lab)).sorted_by(job => -@boost(job))
 }
 
+// Whether a job could start now, with the top job on any machines that still let it start in time.
+pub fn Books.has_room_for(self, job: Job) -> Bool {
+  free = @free(@now, job.requested)
+  if free.size < job.width { return false }
+  top = @reserved else return true
+  if top.job.id == job.id or @now + job.requested <= top.start { return true }
+
+  // The job first takes the machines that are no use to the top job.
+  wanted = @free(top.start, top.job.requested)
+  wanted.size - (job.width - free.count(machine => not wanted.has(machine))) >= top.job.width
+}
+
 // The machines that a job could start on now without delaying another's reservation.
 pub fn Books.open_to(self, job: Job) -> List<Int> {
   var open = @free(@now, job.requested)

@@ -2,8 +2,8 @@
 import ./cluster { Cluster }
 import ./jobs { Job, Request, request_step }
 import ./machines { Machine, all_machines, machine_count, no_fewer_machines }
-import ./room { fits_now, is_too_wide }
-import ./scheduler { Scheduler, no_waiting_job_fits }
+import ./room { fits_now, is_room_for_both, is_too_wide }
+import ./scheduler { Scheduler, no_waiting_job_fits, reservation_wastes_no_room }
 import ./work { Work }
 
 // What keeps a waiting job off one machine.
@@ -44,8 +44,10 @@ spec fn Reason.is_true(self, scheduler: Scheduler, job: Job) -> Bool {
     :too_wide => is_too_wide(cluster, job)
     :too_few_idle => idle < job.width and not is_too_wide(cluster, job)
     :crosses_maintenance => idle >= job.width and not fits_now(cluster, none, job)
-    :would_delay_top =>
-      fits_now(cluster, none, job) and not fits_now(cluster, scheduler.reserved_against(job), job)
+    :would_delay_top => fits_now(cluster, none, job)
+      and scheduler.reserved_against(job) is some(top)
+      and not fits_now(cluster, top, job)
+      and not is_room_for_both(cluster, top, job)
   }
 }
 
@@ -96,6 +98,7 @@ pub fn explain(scheduler: Scheduler, job: Job) -> Explanation {
     machine => stands_idle(cluster, machine),
   )
   proof no_waiting_job_fits(scheduler, job)
+  proof reservation_wastes_no_room(scheduler, job)
   reason: Reason = if not scheduler.can_ever_fit(job) {
     :too_wide
   } else if idle < job.width {

@@ -81,6 +81,7 @@ pub fn schedule(edit cluster: Cluster, edit queue: List<Job>, held: Reservation?
     and cluster.is_drained == old cluster.is_drained
   claim every run in old cluster.running { cluster.running.has(run) }
   claim if result is some(top) { top.can_be_kept(cluster) and cluster.now < top.start }
+  claim if result is some(top) { top.spares_the_best(cluster) }
   claim if held is some(top) and top.can_be_kept(old cluster) { is_honored(top, cluster, result) }
   claim every id: Int {
     places(id, cluster, queue, result) == places(id, old cluster, old queue, held)
@@ -107,6 +108,7 @@ pub fn schedule(edit cluster: Cluster, edit queue: List<Job>, held: Reservation?
     }
 
     invariant if reserved is some(top) { top.can_be_kept(cluster) and cluster.now < top.start }
+    invariant if reserved is some(top) { top.spares_the_best(cluster) }
     invariant only_started(old cluster, cluster)
 
     // Nobody has jumped the queue so far, nor gone before a job whose turn is still to come.
@@ -151,6 +153,7 @@ fn lead(edit cluster: Cluster, edit queue: List<Job>, job: Job, promised: Minute
   claim every run in cluster.running { (old cluster.running).has(run) or run.job == job }
   claim identical(queue, if is_too_wide(old cluster, job) { old queue + [job] } else { old queue })
   claim if result is some(top) { top.can_be_kept(cluster) and cluster.now < top.start }
+  claim if result is some(top) { top.spares_the_best(cluster) }
   claim if result is some(top) {
     top.job == job and identical(cluster, old cluster) and not fits_now(cluster, none, job)
   }
@@ -175,6 +178,10 @@ fn lead(edit cluster: Cluster, edit queue: List<Job>, job: Job, promised: Minute
 pub fn slip_in(edit cluster: Cluster, top: Reservation, job: Job) -> Bool {
   // A job that's slipped into a gap never delays the reserved start of the top job.
   claim if top.can_be_kept(old cluster) { top.can_be_kept(cluster) }
+  claim if top.can_be_kept(old cluster) and top.spares_the_best(old cluster) {
+    top.spares_the_best(cluster)
+  }
+
   claim only_started(old cluster, cluster)
   claim every run in cluster.running {
     (old cluster.running).has(run) or (run.job == job and run.entry == :gap(top.job.id))

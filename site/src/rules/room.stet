@@ -20,6 +20,19 @@ pub spec fn Reservation.can_be_kept(self, cluster: Cluster) -> Bool {
     and every machine in @machines { cluster.is_free(machine, @span()) }
 }
 
+// If a job could have a reserved machine from now until after the reserved start, it could as well
+// have any that the top job has left over. So no exchange of machines would make more room.
+pub spec fn Reservation.spares_the_best(self, cluster: Cluster) -> Bool {
+  every until: Int {
+    span = Span { from: cluster.now, to: until }
+    if until > @start and any taken in @machines { cluster.is_free(taken, span) } {
+      every spare: Machine {
+        @machines.has(spare) or not cluster.is_free(spare, @span()) or cluster.is_free(spare, span)
+      }
+    }
+  }
+}
+
 // Whether a job that had this machine for `span` would still be on it at the reserved start.
 pub fn Reservation.blocks(self, machine: Machine, span: Span) -> Bool {
   @start < span.to and @machines.has(machine)
@@ -33,6 +46,14 @@ pub spec fn is_open(cluster: Cluster, reserved: Reservation?, job: Job, machine:
 
 pub spec fn fits_now(cluster: Cluster, reserved: Reservation?, job: Job) -> Bool {
   all_machines().count(machine => is_open(cluster, reserved, job, machine)) >= job.width
+}
+
+// The job could start now and the top job at its reserved start, whichever machines are reserved.
+pub spec fn is_room_for_both(cluster: Cluster, top: Reservation, job: Job) -> Bool {
+  span = job.span_from(cluster.now)
+  usable = all_machines()
+    .count(machine => cluster.is_free(machine, span) or cluster.is_free(machine, top.span()))
+  fits_now(cluster, none, job) and (span.to <= top.start or usable >= job.width + top.job.width)
 }
 
 pub spec fn is_too_wide(cluster: Cluster, job: Job) -> Bool {
@@ -108,6 +129,7 @@ fn next_end(cluster: Cluster, after: Minute) -> Int? {
 pub fn reserve(cluster: Cluster, take job: Job, start: Minute, promised: Minute) -> Reservation {
   proved require cluster.now <= start <= promised and has_room(cluster, job, start)
   claim result.can_be_kept(cluster)
+  claim if start > cluster.now { result.spares_the_best(cluster) }
   claim result.job == old job and result.start == start and result.promised == promised
 
   var chosen = free_machines(cluster, job.span_from(start))
@@ -135,6 +157,12 @@ pub fn place_in_gap(cluster: Cluster, reserved: Reservation, job: Job) -> List<M
   claim if result is some(chosen) {
     chosen.size == job.width and are_distinct(chosen) and every machine in chosen {
       cluster.is_free(machine, span) and not reserved.blocks(machine, span)
+    }
+  }
+
+  claim if result is some(chosen) and any machine in chosen { not reserved.machines.has(machine) } {
+    every machine in reserved.machines {
+      chosen.has(machine) or not cluster.is_free(machine, span) or reserved.blocks(machine, span)
     }
   }
 

@@ -5,7 +5,7 @@ import ./machines { Machine, no_fewer_machines }
 import ./minutes { Span }
 import ./pass { is_honored, is_settled, places, replan, schedule, slip_in }
 import ./ranking { outranks, ranked }
-import ./room { Reservation, fits_now, is_open, is_too_wide }
+import ./room { Reservation, fits_now, is_open, is_room_for_both, is_too_wide }
 import ./work { Work }
 
 part lemmas/scheduler
@@ -22,6 +22,8 @@ pub type Scheduler {
 }
   // Whatever has been started, the top job's machines will all be free at its reserved start.
   claim if @reserved is some(top) { top.can_be_kept(@cluster) and @cluster.now < top.start }
+  // No other choice of its machines would leave more room.
+  claim if @reserved is some(top) { top.spares_the_best(@cluster) }
   // No job waits while there's a gap that would hold it.
   claim is_settled(@cluster, @queue, @reserved)
   // No job is lost or starts twice: each is either waiting, or has started just once.
@@ -227,4 +229,14 @@ pub proof fn reserved_machines_clear_in_time(scheduler: Scheduler) {
       }
     }
   }
+}
+
+// The promise from the other jobs' side: the reservation only keeps a job out, or shortens its
+// offer, if there's no way to run it and still start the top job in time.
+pub proof fn reservation_wastes_no_room(scheduler: Scheduler, job: Job) {
+  claim if scheduler.reserved is some(top) and is_room_for_both(scheduler.cluster, top, job) {
+    fits_now(scheduler.cluster, top, job)
+  }
+
+  if scheduler.reserved is some(top) { room.spare_machines_suffice(scheduler.cluster, top, job) }
 }

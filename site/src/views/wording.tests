@@ -116,7 +116,7 @@ fn in_the_way(books: Books) -> Text {
 fn longest_that_fits(books: Books, job: Job) -> Int? {
   var longest: Int? = none
   for requested in 15..job.requested by 15 {
-    if books.open_to(Job { ..job, requested }).size < job.width { break }
+    if not books.has_room_for(Job { ..job, requested }) { break }
     longest = requested
   }
 

@@ -49,3 +49,26 @@ pub proof fn gap_is_what_is_open(cluster: Cluster, top: Reservation, job: Job) {
   spec found = gap(cluster, top, job.span_from(cluster.now))
   claim found.size == all_machines().count(machine => is_open(cluster, top, job, machine))
 }
+
+pub proof fn spare_machines_suffice(cluster: Cluster, top: Reservation, job: Job) {
+  require top.can_be_kept(cluster) and top.spares_the_best(cluster)
+  claim if is_room_for_both(cluster, top, job) { fits_now(cluster, top, job) }
+
+  span = job.span_from(cluster.now)
+  if span.to > top.start and any taken in top.machines { cluster.is_free(taken, span) } {
+    no_fewer_machines(
+      machine => cluster.is_free(machine, span) or cluster.is_free(machine, top.span()),
+      machine => is_open(cluster, top, job, machine) or top.machines.has(machine),
+    )
+    pigeonhole(
+      all_machines().filter(machine => top.machines.has(machine)),
+      machine => machine,
+      top.machines,
+    )
+  } else {
+    no_fewer_machines(
+      machine => is_open(cluster, none, job, machine),
+      machine => is_open(cluster, top, job, machine),
+    )
+  }
+}
