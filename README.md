@@ -50,7 +50,7 @@ as `Cluster.is_free` and `Reservation.blocks`, and the auditor below checks thos
 | Each lab's total charge is exactly its jobs' machines times the minutes that they've run, and its recent usage is the part of that in the last 24 hours. | cluster.stet | The charge that's shown for a single job. |
 | As time passes, finished jobs and past maintenance are forgotten after exactly 24 hours. | cluster.stet | |
 | No job is lost or starts twice. Unless it's withdrawn, it's waiting in one place or has started once. | scheduler.stet | Jobs are counted by id, so that each keeps its lab, width and request is tested. |
-| No job waits while there's a gap that would hold it. | scheduler.stet | Which machines a reservation or a job gets, and that a waiting job starts in the end. |
+| No job waits while there's a gap that would hold it, or would if the top job reserved other machines. | scheduler.stet | Which machines a job starts on, and that a waiting job starts in the end. |
 | Jobs are listed, and get their turns, by boost, then recent usage, then age, after the one that holds the reservation. In no pass over the queue does a job lose its turn to one behind it. | ranking.stet, pass.stet, scheduler.stet | That the latest boost counts most. Taking an offer needs no turn. |
 | The search for the top job's start finds the earliest minute that has room for it. | room.stet | That the reservation is kept at that minute. |
 | A waiting job's reason is true, and so are the count of idle machines and what's said to keep it off each machine, with its time. | explain.stet | The sentences, and the other numbers in them. |
@@ -61,8 +61,8 @@ No rule relies on a check at run time. These tests cover the last column, and th
 
 - **An auditor** with its own books watches random jobs, offers, drains, bookings, boosts and
   withdrawals, in runs of up to about six days. After every event and minute it checks each job's
-  turn, the reservation, the charges and what's remembered (rules/audit.tests). The choice of
-  machines has only examples (rules/room.tests).
+  turn, the reservation, the charges and what's remembered (rules/audit.tests). Which
+  machines a job starts on has only examples (rules/room.tests).
 - **The words of a wait** are compared with those books: the reason, its numbers, each machine's
   state, the offer and who's ahead (views/wording.tests).
 - **Twin schedulers** that differ only in how long their jobs really take have to give the same
@@ -78,8 +78,8 @@ No rule relies on a check at run time. These tests cover the last column, and th
   is cut off, and is charged for that time.
 - The scheduler never goes by how long a job really takes. The page shows that beside an offer, so
   that you can tell whether it's safe.
-- A reservation names its machines, preferring those that are busy now. A job of any length may use
-  the others.
+- A reservation names its machines: those that are busy now, and then those with the soonest
+  maintenance. Other jobs may run past its start on the rest.
 - The latest boost goes first, and takes the reservation.
 - A drained machine finishes its job and takes no other. A job that needs more machines than are in
   service is passed over, even if it's boosted. If it has the latest boost, it takes the reservation

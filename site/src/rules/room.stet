@@ -125,7 +125,8 @@ fn next_end(cluster: Cluster, after: Minute) -> Int? {
   ends.filter(end => end > after).min()
 }
 
-// Machines that are busy now are chosen first, which leaves the idle ones for other jobs.
+// A job that has to wait reserves the machines that are busy now, and then those with the soonest
+// maintenance. That leaves other jobs the ones that they could have for longest.
 pub fn reserve(cluster: Cluster, take job: Job, start: Minute, promised: Minute) -> Reservation {
   proved require cluster.now <= start <= promised and has_room(cluster, job, start)
   claim result.can_be_kept(cluster)
@@ -133,9 +134,24 @@ pub fn reserve(cluster: Cluster, take job: Job, start: Minute, promised: Minute)
   claim result.job == old job and result.start == start and result.promised == promised
 
   var chosen = free_machines(cluster, job.span_from(start))
-  chosen.sort_by(machine => cluster.is_idle(machine))
+  if start > cluster.now { chosen.sort_by(machine => idle_until(cluster, machine)) }
   chosen.truncate(job.width)
   Reservation { job, machines: chosen, start, promised }
+}
+
+// A job that started on this machine now would have to end by then.
+fn idle_until(cluster: Cluster, machine: Machine) -> Int {
+  claim every until: Int {
+    if until > cluster.now {
+      cluster.is_free(machine, Span { from: cluster.now, to: until }) == (until <= result)
+    }
+  }
+
+  if not cluster.is_idle(machine) { return cluster.now }
+  ahead = cluster.maintenance.filter(
+    booking => booking.machines.has(machine) and booking.span.to > cluster.now
+  )
+  ahead.map(booking => booking.span.from).min() else Int.max_value()
 }
 
 // The machines that a job could have for `span` without delaying the reservation.

@@ -3,11 +3,13 @@ import ../helpers { drawn_at, open_paused, skip_quarters }
 
 with test_tabs
 
+// At 16:00 #107 can use B7 and B8, which leaves two idle machines for #110.
 test "the form suggests the first free time, and says what booking it would do" {
   tab = open_paused()
   tab.click("Book maintenance")
-  expect tab.texts(css(".verdict"))
-    == ["No running job is in the way. #107's reservation moves from 13:40 to 16:00."]
+  expect tab.texts(css(".verdict")) == [
+    "No running job is in the way. #110 starts now. #107's reservation moves from 13:40 to 16:00.",
+  ]
   expect tab.texts(css(".reserved small")) == ["Reserved for 13:40"]
   tab.click("Book it")
   expect drawn_at(tab, ".maintenance[aria-label*='A1']") == "rows 0 to 7, minutes 300 to 420"
@@ -33,7 +35,9 @@ test "the same maintenance can't be booked twice, and can be canceled" {
   expect tab.is_visible("That's already booked.") and tab.is_disabled("Book it")
   tab.click("Call off A1–A8 from 14:00 to 16:00")
   expect tab.texts(css(".bookings span")) == ["Booked: B7–B8 from 12:00 to 15:00"]
-  expect tab.texts(css(".reserved small")) == ["Reserved for 13:40"]
+
+  // The booking let #110 start, so #107 still needs B7 and B8. It's drawn on both sides of #110.
+  expect tab.texts(css(".reserved small")) == ["Reserved for 15:00", "Reserved for 15:00"]
 }
 
 test "a draft that the clock has overtaken is refused" {
