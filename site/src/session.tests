@@ -1,5 +1,5 @@
 import test_tabs { css }
-import ./helpers { drawn_at, open_paused }
+import ./helpers { drawn_at, open_paused, skip_quarters }
 
 with test_tabs
 
@@ -34,6 +34,21 @@ test "a boost takes the reservation, and removing it gives that back" {
   expect tab.texts(css(".queue .badge.primary")) == ["Boosted"]
   tab.click("Remove boost")
   expect tab.texts(css(".queue .row-link"))[0] == "#107 galaxy-merger"
+}
+
+// By 11:00 the gap job has taken Astronomy's usage past that of Neuroscience, whose job is #111.
+test "removing a boost gives the reservation back, though usage has shifted since it was made" {
+  tab = open_paused()
+  tab.click("Submit a job")
+  tab.type("Machines needed", "3")
+  tab.type("Time to ask for", "240")
+  tab.type("Time it really takes", "240")
+  tab.click("Submit")
+  skip_quarters(tab, 8)
+  tab.click("#113 crack-growth")
+  tab.click("Boost")
+  tab.click("Remove boost")
+  expect tab.texts(css(".queue .row-link"))[..2] == ["#107 galaxy-merger", "#111 cortex-model"]
 }
 
 test "a boosted job that fits starts at once, and the administrator is told the cost" {

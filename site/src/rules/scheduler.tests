@@ -48,6 +48,48 @@ test "a gap job from the top job's own lab can't cost it its place" {
   expect started_at(scheduler, 2) == 240
 }
 
+// Job 2 still has the reservation, but its lab's gap job has put its rank below job 4's.
+fn with_usage_shifted() -> Scheduler {
+  var scheduler = with_a_gap()
+  scheduler.submit(job(3, 2, 1, lab: :genomics))
+  scheduler.submit(job(4, 12, 12, lab: :astronomy))
+  scheduler.tick()
+  scheduler
+}
+
+test "a boosted job that starts at once doesn't hand the reservation to a third job" {
+  var scheduler = with_usage_shifted()
+  scheduler.submit(job(5, 1, 4))
+  scheduler.set_boosted(5, true)
+  expect started_at(scheduler, 5) == 1
+  expect scheduler.reserved?.job.id == 2 and scheduler.reserved?.start == 241
+}
+
+test "the top job is next after a boosted job that took its reservation" {
+  var scheduler = with_usage_shifted()
+  scheduler.submit(job(5, 16, 1))
+  scheduler.set_boosted(5, true)
+  pass_time(edit scheduler, 299)
+  expect started_at(scheduler, 2) == 300
+}
+
+test "a boost that's given and removed leaves the top job where it was" {
+  var scheduler = with_usage_shifted()
+  scheduler.submit(job(5, 16, 1))
+  boosted = each(2, 4, 5)
+  scheduler.set_boosted(boosted, true)
+  scheduler.set_boosted(boosted, false)
+  expect line(scheduler) == [2, 4, 5] and scheduler.reserved?.start == 240
+}
+
+test "a top job that was passed over for a drain is next once the machine returns" {
+  var scheduler = with_usage_shifted()
+  scheduler.submit(job(5, 12, 1, lab: :materials))
+  scheduler.set_drained(15, true)
+  scheduler.set_drained(15, false)
+  expect line(scheduler) == [4, 2, 5]
+}
+
 test "a job that drains leave too wide is passed over until a machine returns" {
   var scheduler = with_a_gap()
   scheduler.submit(job(3, 2, 9))
