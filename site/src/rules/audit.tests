@@ -106,7 +106,7 @@ fn audit_turn(scheduler: Scheduler, edit books: Books, job: Job) {
     expect books.free(top.start, job.requested).count(machine => top.machines.has(machine))
       == job.width
     expect books.free(top.start - 1, job.requested).size < job.width
-    books.reserved = top
+    books.reserve(top)
   }
 }
 

@@ -14,6 +14,8 @@ pub data Books {
   waiting: List<Job> = [],
   // The ids of boosted jobs. The latest is last.
   boosts: List<Int> = [],
+  // The ids of jobs that have had the reservation without a boost. The latest is last.
+  holders: List<Int> = [],
   reserved: Reservation? = none,
   running: List<Run> = [],
   finished: List<Finished> = [],
@@ -101,9 +103,23 @@ pub fn Books.recent_usage(self, lab: Lab) -> Int {
 // This is 0 for a job with no boost, and highest for the one with the latest.
 pub fn Books.boost(self, job: Job) -> Int { @boosts.find(job.id).map(at => Int(at) + 1) else 0 }
 
+// This is 0 for a job that has never had the reservation without a boost, and highest for the
+// latest.
+pub fn Books.standing(self, job: Job) -> Int { @holders.find(job.id).map(at => Int(at) + 1) else 0 }
+
+pub fn Books.reserve(edit self, top: Reservation) {
+  @reserved = top
+  if @boost(top.job) > 0 { return }
+  @holders.retain(other => other != top.job.id)
+  @holders.push(top.job.id)
+}
+
 // The sorts are stable, so the last one counts most, and the older job wins a tie.
 pub fn Books.ranking(self) -> List<Job> {
-  @waiting.sorted_by(job => @recent_usage(job.lab)).sorted_by(job => -@boost(job))
+  @waiting
+    .sorted_by(job => @recent_usage(job.lab))
+    .sorted_by(job => -@standing(job))
+    .sorted_by(job => -@boost(job))
 }
 
 // Whether a job could start now, with the top job on any machines that still let it start in time.

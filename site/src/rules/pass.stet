@@ -29,6 +29,21 @@ pub spec fn is_settled(cluster: Cluster, queue: [Job], reserved: Reservation?) -
     }
 }
 
+// If this job is in the queue, either it's too wide or a job with a later boost has the
+// reservation.
+pub spec fn waits_only_for_a_boost(
+  id: Int,
+  cluster: Cluster,
+  queue: [Job],
+  reserved: Reservation?,
+) -> Bool {
+  every job in queue {
+    job.id != id
+      or is_too_wide(cluster, job)
+      or (reserved is some(top) and top.job.boost > job.boost)
+  }
+}
+
 // How things stood as a pass began, which decides the order of its turns.
 spec data Turns { cluster: Cluster, held: Reservation? }
 

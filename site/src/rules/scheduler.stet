@@ -3,7 +3,7 @@ import ./cluster { Cluster, Maintenance }
 import ./jobs { Job, Request }
 import ./machines { Machine, no_fewer_machines }
 import ./minutes { Span }
-import ./pass { is_honored, is_settled, places, replan, schedule, slip_in }
+import ./pass { is_honored, is_settled, places, replan, schedule, slip_in, waits_only_for_a_boost }
 import ./ranking { outranks, ranked }
 import ./room { Reservation, fits_now, is_open, is_room_for_both, is_too_wide }
 import ./work { Work }
@@ -52,6 +52,12 @@ pub fn Scheduler.waiting_count(self) -> Int { @queue.size + Int(@reserved is not
 
 pub spec fn Scheduler.does_not_delay(self, before: Scheduler) -> Bool {
   if before.reserved is some(top) { is_honored(top, @cluster, @reserved) } else { true }
+}
+
+// Whatever the administrator does, the top job isn't passed over for one that she hasn't boosted.
+spec fn Scheduler.only_a_boost_overtakes(self, before: Scheduler) -> Bool {
+  held = before.reserved else return true
+  held.job.is_boosted() or waits_only_for_a_boost(held.job.id, @cluster, @queue, @reserved)
 }
 
 spec fn Scheduler.has_later_boost(self) -> Bool {
@@ -168,6 +174,7 @@ pub fn Scheduler.set_drained(edit self, machine: Machine, is_drained: Bool) {
 
   // A machine's return can only cost the top job by making room for a job with a later boost.
   claim if not is_drained and not old @has_later_boost() { @does_not_delay(old self) }
+  claim @only_a_boost_overtakes(old self)
 
   @cluster.set_drained(machine, is_drained)
   @reserved = replan(edit @cluster, edit @queue, @reserved)
@@ -178,6 +185,7 @@ pub fn Scheduler.book(edit self, booking: Maintenance) -> Bool {
   claim result == not (old @cluster.running).any(run => booking.crosses(run))
   claim if result { @cluster.maintenance == old @cluster.maintenance + [booking] }
   claim if not result { identical(self, old self) }
+  claim @only_a_boost_overtakes(old self)
 
   if not @cluster.book(booking) { return false }
   @reserved = replan(edit @cluster, edit @queue, @reserved)
@@ -193,6 +201,8 @@ pub fn Scheduler.cancel(edit self, booking: Maintenance) {
 }
 
 pub fn Scheduler.set_boosted(edit self, id: Int, is_boosted: Bool) {
+  claim @only_a_boost_overtakes(old self)
+
   latest = @waiting().map(job => job.boost).max() else 0
   boost = if is_boosted { latest + 1 } else { 0 }
   if @reserved is some(top) and top.job.id == id {
