@@ -31,7 +31,8 @@ The brief is silent on these, so each is a decision that its owner may want to c
 
 - **Can the top job lose its place when usage shifts?** Here it can't. It keeps its reservation
   until it starts, since otherwise a gap job from its own lab could delay it by lowering its rank.
-  The administrator can still delay it, by a drain, maintenance or a boost.
+  The administrator can still delay it, by a drain, maintenance or a boost. If that costs it the
+  reservation, it's next in line after any boosted jobs.
 - **What if maintenance is booked over a running job's requested time?** It's refused, and the form
   offers the first half hour that's clear.
 - **Does a job gain rank as it waits?** It doesn't, so a heavy lab's large job can wait for days.
@@ -44,14 +45,15 @@ as `Cluster.is_free` and `Reservation.blocks`, and the auditor below checks thos
 
 | Rule | Claims in site/src/rules | Where the proof stops, and tests take over |
 |-|-|-|
-| A job slipped into a gap never delays the reserved start of the top job. As time passes, jobs arrive, other jobs are shortened or withdrawn and maintenance is called off, that start can only move earlier, and the job starts by then. A refused booking changes nothing. | pass.stet, scheduler.stet | Who has the reservation after a drain, a booking or a boost. A machine's return is only proved harmless if no job with a later boost is waiting. |
+| A job slipped into a gap never delays the reserved start of the top job. As time passes, jobs arrive, other jobs are shortened or withdrawn and maintenance is called off, that start can only move earlier, and the job starts by then. A refused booking changes nothing. | pass.stet, scheduler.stet | A machine's return is only proved harmless if no job with a later boost is waiting. |
+| After a drain, a booking or a boost, a top job that has no boost only loses the reservation to a boosted job, or because it's too wide. | scheduler.stet | That it's then next in line until it starts, and who has the reservation if the top job was itself boosted. |
 | No machine runs two jobs. | cluster.stet | |
 | No running job's requested time crosses maintenance on its machines. A job ends just when its work is done or its request runs out. | cluster.stet | |
 | Each lab's total charge is exactly its jobs' machines times the minutes that they've run, and its recent usage is the part of that in the last 24 hours. | cluster.stet | The charge that's shown for a single job. |
 | As time passes, finished jobs and past maintenance are forgotten after exactly 24 hours. | cluster.stet | |
 | No job is lost or starts twice. Unless it's withdrawn, it's waiting in one place or has started once. | scheduler.stet | Jobs are counted by id, so that each keeps its lab, width and request is tested. |
 | No job waits while there's a gap that would hold it, or would if the top job reserved other machines. | scheduler.stet | Which machines a job starts on, and that a waiting job starts in the end. |
-| Jobs are listed, and get their turns, by boost, then recent usage, then age, after the one that holds the reservation. In no pass over the queue does a job lose its turn to one behind it. | ranking.stet, pass.stet, scheduler.stet | That the latest boost counts most. Taking an offer needs no turn. |
+| Jobs are listed, and get their turns, in this order: the one that holds the reservation, boosted jobs, any that had to give it up, and then by recent usage and age. In no pass over the queue does a job lose its turn to one behind it. | ranking.stet, pass.stet, scheduler.stet | That the latest boost counts most. Taking an offer needs no turn. |
 | The search for the top job's start finds the earliest minute that has room for it. | room.stet | That the reservation is kept at that minute. |
 | A waiting job's reason is true, and so are the count of idle machines and what's said to keep it off each machine, with its time. | explain.stet | The sentences, and the other numbers in them. |
 | A waiting job is offered the longest shorter request that has room now, if there is one. Anything less fits too, and taking it starts the job. | explain.stet, scheduler.stet | That it gets the machines that were shown. |
@@ -80,7 +82,8 @@ No rule relies on a check at run time. These tests cover the last column, and th
   that you can tell whether it's safe.
 - A reservation names its machines: those that are busy now, and then those with the soonest
   maintenance. Other jobs may run past its start on the rest.
-- The latest boost goes first, and takes the reservation.
+- The latest boost goes first, and takes the reservation. If several jobs have had to give that up,
+  the last to do so goes first. One that only had it by a boost has no such place.
 - A drained machine finishes its job and takes no other. A job that needs more machines than are in
   service is passed over, even if it's boosted. If it has the latest boost, it takes the reservation
   once enough return.

@@ -90,7 +90,7 @@ fn audit_turn(scheduler: Scheduler, edit books: Books, job: Job) {
   expect (started is not none) == books.has_room_for(job)
 
   if started is some(run) {
-    expect Job { ..run.job, boost: 0 } == job and run.start == books.now
+    expect Job { ..run.job, boost: 0, displaced: 0 } == job and run.start == books.now
     expect open.count(machine => run.machines.has(machine)) == job.width
     if books.reserved is some(top) {
       expect run.entry == :gap(top.job.id)
@@ -102,7 +102,7 @@ fn audit_turn(scheduler: Scheduler, edit books: Books, job: Job) {
     books.running.push(run)
   } else if books.reserved is none and job.width <= books.in_service() {
     top = scheduler.reserved else panic("the top job has no reservation")
-    expect Job { ..top.job, boost: 0 } == job
+    expect Job { ..top.job, boost: 0, displaced: 0 } == job
     expect books.free(top.start, job.requested).count(machine => top.machines.has(machine))
       == job.width
     expect books.free(top.start - 1, job.requested).size < job.width

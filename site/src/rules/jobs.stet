@@ -31,6 +31,9 @@ pub data Job {
   submitted: Minute,
   // This is 0 unless the administrator has boosted the job. A later boost has a higher number.
   boost: Int = 0,
+  // This is 0 unless the job has had to give up a reservation that it got without a boost. The
+  // last to do so has the highest number.
+  displaced: Int = 0,
 }
 
 pub fn Job.name(self) -> Text { "#{@id} {@title}" }

@@ -44,6 +44,20 @@ pub spec fn waits_only_for_a_boost(
   }
 }
 
+// A pass changes no waiting job, and only sends the top one back to the queue if it's too wide.
+spec fn are_from(
+  before: [Job],
+  held: Reservation?,
+  cluster: Cluster,
+  queue: [Job],
+  reserved: Reservation?,
+) -> Bool {
+  (if reserved is some(top) { before.has(top.job) or held?.job == top.job } else { true })
+    and every job in queue {
+      before.has(job) or (held?.job == job and is_too_wide(cluster, job))
+    }
+}
+
 // How things stood as a pass began, which decides the order of its turns.
 spec data Turns { cluster: Cluster, held: Reservation? }
 
@@ -90,6 +104,7 @@ pub fn schedule(edit cluster: Cluster, edit queue: List<Job>, held: Reservation?
   spec turns = Turns { cluster: old cluster, held }
   claim turns.were_kept(cluster.running, queue, result)
   claim is_settled(cluster, queue, result)
+  claim are_from(old queue, held, cluster, queue, result)
   claim never uses Work.minutes
   claim cluster.now == old cluster.now
   claim cluster.maintenance == old cluster.maintenance
@@ -125,6 +140,7 @@ pub fn schedule(edit cluster: Cluster, edit queue: List<Job>, held: Reservation?
     invariant if reserved is some(top) { top.can_be_kept(cluster) and cluster.now < top.start }
     invariant if reserved is some(top) { top.spares_the_best(cluster) }
     invariant only_started(old cluster, cluster)
+    invariant are_from(old queue, held, cluster, queue, reserved)
 
     // Nobody has jumped the queue so far, nor gone before a job whose turn is still to come.
     invariant turns.were_kept(cluster.running, queue, reserved)
@@ -150,16 +166,69 @@ pub fn schedule(edit cluster: Cluster, edit queue: List<Job>, held: Reservation?
   reserved
 }
 
-// A pass after the administrator's change. A job only loses its reservation to a later boost, and
-// only if the boosted job can use it.
+// A pass after the administrator's change. A job only gives up its reservation if it no longer fits
+// in the cluster, or to a later boost of a job that does.
 pub fn replan(edit cluster: Cluster, edit queue: List<Job>, held: Reservation?) -> Reservation? {
+  claim is_settled(cluster, queue, result)
+  claim cluster.maintenance == old cluster.maintenance
+    and cluster.is_drained == old cluster.is_drained
+  claim if result is some(top) {
+    top.can_be_kept(cluster) and cluster.now < top.start and top.spares_the_best(cluster)
+  }
+
+  claim every id: Int {
+    places(id, cluster, queue, result) == places(id, old cluster, old queue, held)
+  }
+
+  claim if held is some(top)
+      and top.can_be_kept(old cluster)
+      and every job in old queue { job.boost <= top.job.boost } {
+    is_honored(top, cluster, result)
+  }
+
+  claim if held is some(top)
+      and not top.job.is_boosted()
+      and places(top.job.id, old cluster, old queue, held) == 1 {
+    waits_only_for_a_boost(top.job.id, cluster, queue, result)
+  }
+
+  claim every id: Int {
+    if held is none
+        and is_last_displaced(id, old queue)
+        and places(id, old cluster, old queue, held) == 1 {
+      waits_only_for_a_boost(id, cluster, queue, result)
+    }
+  }
+
+  if held is some(top) {
+    proof room.kept_reservation_fits(cluster, top)
+  }
+
+  in_service = cluster.in_service()
   if held is some(top)
-      and queue.any(job => job.boost > top.job.boost and job.width <= cluster.in_service()) {
-    queue.push(top.job)
+      and (top.job.width > in_service
+        or queue.any(job => job.boost > top.job.boost and job.width <= in_service)) {
+    requeue(edit queue, top.job)
     return schedule(edit cluster, edit queue, none)
   }
 
   schedule(edit cluster, edit queue, held)
+}
+
+// Puts back the job that had the reservation. Unless it owed that to a boost, it stays ahead of
+// every job that has none, whatever has happened to its lab's usage.
+pub fn requeue(edit queue: List<Job>, job: Job) {
+  claim if not job.is_boosted() and not (old queue).any(other => other.id == job.id) {
+    is_last_displaced(job.id, queue)
+  }
+
+  claim every id: Int {
+    queue.count(other => other.id == id)
+      == (old queue).count(other => other.id == id) + Int(job.id == id)
+  }
+
+  latest = queue.map(other => other.displaced).max() else 0
+  queue.push(if job.is_boosted() { job } else { Job { ..job, displaced: latest + 1 } })
 }
 
 // Starts the top job, or else reserves its earliest start. One that can never fit is passed over.

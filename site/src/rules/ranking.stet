@@ -2,14 +2,16 @@
 import ./cluster { Cluster }
 import ./jobs { Job }
 
-// The latest boost comes first. Between labs that have used the same, the older job does.
-fn priority(cluster: Cluster, job: Job) -> (Int, Int, Int) {
-  (-job.boost, cluster.recent_usage(job.lab), job.id)
+// The latest boost comes first, and then the job that last had to give up the reservation. Between
+// labs that have used the same, the older job does.
+fn priority(cluster: Cluster, job: Job) -> (Int, Int, Int, Int) {
+  (-job.boost, -job.displaced, cluster.recent_usage(job.lab), job.id)
 }
 
 // The rule as README.md gives it. The older of two jobs has the lower id (scheduler.stet).
 pub spec fn outranks(cluster: Cluster, job: Job, other: Job) -> Bool {
   if job.boost != other.boost { return job.boost > other.boost }
+  if job.displaced != other.displaced { return job.displaced > other.displaced }
   (used, other_used) = (cluster.used_in_last_day(job.lab), cluster.used_in_last_day(other.lab))
   if used != other_used { used < other_used } else { job.id < other.id }
 }

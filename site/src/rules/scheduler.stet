@@ -3,7 +3,9 @@ import ./cluster { Cluster, Maintenance }
 import ./jobs { Job, Request }
 import ./machines { Machine, no_fewer_machines }
 import ./minutes { Span }
-import ./pass { is_honored, is_settled, places, replan, schedule, slip_in, waits_only_for_a_boost }
+import ./pass {
+  is_honored, is_settled, places, replan, requeue, schedule, slip_in, waits_only_for_a_boost,
+}
 import ./ranking { outranks, ranked }
 import ./room { Reservation, fits_now, is_open, is_room_for_both, is_too_wide }
 import ./work { Work }
@@ -187,6 +189,10 @@ pub fn Scheduler.book(edit self, booking: Maintenance) -> Bool {
   claim if not result { identical(self, old self) }
   claim @only_a_boost_overtakes(old self)
 
+  if @reserved is some(top) {
+    prove places(top.job.id, @cluster, @queue, top) == 1
+  }
+
   if not @cluster.book(booking) { return false }
   @reserved = replan(edit @cluster, edit @queue, @reserved)
   true
@@ -203,16 +209,27 @@ pub fn Scheduler.cancel(edit self, booking: Maintenance) {
 pub fn Scheduler.set_boosted(edit self, id: Int, is_boosted: Bool) {
   claim @only_a_boost_overtakes(old self)
 
+  if @reserved is some(top) {
+    prove places(top.job.id, @cluster, @queue, top) == 1
+  }
+
   latest = @waiting().map(job => job.boost).max() else 0
   boost = if is_boosted { latest + 1 } else { 0 }
   if @reserved is some(top) and top.job.id == id {
-    @queue.push(top.job)
+    prove @queue.count(job => job.id == id) == 0
+    requeue(edit @queue, top.job)
+    prove top.job.is_boosted() or pass.is_last_displaced(id, @queue)
     @reserved = none
   }
 
   spec unboosted = @queue
   @queue = @queue.map(job => if job.id == id { Job { ..job, boost } } else { job })
   proof same_ids_count_alike(@queue, unboosted)
+  prove if pass.is_last_displaced(id, unboosted) { pass.is_last_displaced(id, @queue) }
+  prove every other: Int {
+    places(other, @cluster, @queue, @reserved) == Int(@accepted.has(other))
+  }
+
   @reserved = replan(edit @cluster, edit @queue, @reserved)
 }
 

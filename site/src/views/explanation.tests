@@ -68,6 +68,15 @@ test "a job is told when a boost has gone ahead of it" {
     == ["Holds the reservation: #107", "Boosted by the administrator: #112"]
 }
 
+test "a job is told when the one that gave way to a boost is still ahead of it" {
+  tab = open_paused()
+  tab.click("#112 sea-ice")
+  tab.click("Boost")
+  tab.click("#113 crack-growth")
+  expect tab.texts(css(".place li"))[..2]
+    == ["Holds the reservation: #112", "Had to give up the reservation: #107"]
+}
+
 // Without A1, #107 needs 14 of the 15 machines at 15:00. B7 and B8 are back from maintenance by
 // then, so it can spare one of B4 to B6 for as long as anyone likes.
 test "a job isn't told that it would delay the top job when that could use other machines" {

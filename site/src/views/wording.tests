@@ -131,11 +131,14 @@ fn who_is_ahead(books: Books, job: Job) -> List<Text> {
   holders = books.waiting.filter(other => other.id == books.reserved?.job.id)
   rest = books.ranking().filter(other => other.id != books.reserved?.job.id)
   boosted = rest.filter(other => books.boost(other) > books.boost(job))
-  peers = rest.filter(other => books.boost(other) == books.boost(job))
+  level = rest.filter(other => books.boost(other) == books.boost(job))
+  displaced = level.filter(other => books.standing(other) > books.standing(job))
+  peers = level.filter(other => books.standing(other) == books.standing(job))
   lighter = peers.filter(other => books.recent_usage(other.lab) < usage)
   older = peers.filter(other => books.recent_usage(other.lab) == usage and other.id < job.id)
   listed("Holds the reservation", holders)
     + listed("Boosted by the administrator", boosted)
+    + listed("Had to give up the reservation", displaced)
     + listed("From a lab that has used less than {job.lab.title}", lighter)
     + listed("Submitted earlier", older)
 }

@@ -45,3 +45,11 @@ proof fn room_left_was_there_before(turns: Turns, after: Cluster) {
     )
   }
 }
+
+pub spec fn is_last_displaced(id: Int, queue: [Job]) -> Bool {
+  every job in queue {
+    every other in queue {
+      job.id != id or other.id == id or other.displaced < job.displaced
+    }
+  }
+}

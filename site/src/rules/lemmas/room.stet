@@ -72,3 +72,10 @@ pub proof fn spare_machines_suffice(cluster: Cluster, top: Reservation, job: Job
     )
   }
 }
+
+pub proof fn kept_reservation_fits(cluster: Cluster, top: Reservation) {
+  claim if top.can_be_kept(cluster) { not is_too_wide(cluster, top.job) }
+
+  kept_reservation_has_room(cluster, top)
+  only_drains_are_forever(cluster, top.job, top.start)
+}
