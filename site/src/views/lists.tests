@@ -1,4 +1,4 @@
-import test_tabs { css, wait }
+import test_tabs { becomes_true, css, wait }
 import ../helpers { open_paused, percent_filled, skip_quarters, table_rows }
 
 with test_tabs
@@ -58,6 +58,28 @@ test "a job that ran out of time is listed as cut off" {
   tab.click("Started")
   expect table_rows(tab, ".history")[1]
     == "#110 call-variants | Genomics | Cut off | 09:00 | 2 | 15 min | 15 min | 30"
+}
+
+test "started jobs can be paged to the last of them, as the old ones are forgotten" {
+  tab = open_paused()
+  tab.set_frame_rate(4)
+  tab.click("Started")
+  tab.click("1 h/s")
+  wait(24s)
+  tab.type("Rows per page", "10")
+  for rack in ["A", "B"] {
+    for number in 1..=8 { tab.click("Drain {rack}{number}") }
+  }
+
+  // The list only goes without its pager once all that's left of it is on one page.
+  expect becomes_true(48s, () => not tab.is_visible("Rows per page"))
+  rows = table_rows(tab, ".history")
+  tab.click("Pause")
+
+  // Leaving the tab and coming back gives pages of 25 again.
+  tab.click("Charges")
+  tab.click("Started")
+  expect table_rows(tab, ".history").size == rows.size
 }
 
 test "after an idle day the fair share is level, and the charges remain" {

@@ -24,3 +24,15 @@ test "selecting a job marks it in the queue and on the timeline, and pauses the 
   expect tab.texts(css(".block.selected b")) == ["#107 galaxy-merger"]
   expect tab.is_visible("Play")
 }
+
+test "a queue that shrinks can still be paged to its end" {
+  tab = open_paused()
+  for _ in 0..21 {
+    tab.click("Submit a job")
+    tab.click("Submit")
+  }
+
+  tab.type("Rows per page", "10")
+  tab.click("Withdraw")
+  expect tab.is_visible("Waiting (25)") and tab.is_visible("1–10 of 25")
+}
