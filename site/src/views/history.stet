@@ -5,7 +5,7 @@ import ../rules/cluster { Cluster }
 import ../rules/jobs { Lab, Run }
 import ../rules/minutes { Minute }
 import ../session
-import ./labels { JobLink, LabName }
+import ./labels { JobLink, LabName, Pager }
 
 data Row {
   id: Int,
@@ -74,5 +74,5 @@ pub view History() {
       }
     }
   </data_table.Table>
-  if @rows.size > (data_table.Query {}).page_size { <data_table.Footer table={@table}/> }
+  <Pager table={@table}/>
 }

@@ -1,4 +1,6 @@
 // Small pieces that several panels share.
+import fields
+import extra/data_table
 import ../rules/jobs { Lab }
 import ../session
 
@@ -15,4 +17,11 @@ pub view JobLink(id: Int, name: Str) {
   >
     {name}
   </button>
+}
+
+// A long table keeps this even on one large page, so that smaller pages can be chosen again.
+pub view Pager<T: fields.Fields + Owned + Copy>(table: data_table.table<T>) {
+  if table.page_count > 1 or table.records.size > (data_table.Query {}).page_size {
+    <data_table.Footer table={table}/>
+  }
 }

@@ -6,7 +6,7 @@ import ../rules/jobs { Job, Lab }
 import ../rules/minutes
 import ../rules/scheduler { Scheduler }
 import ../session
-import ./labels { JobLink, LabName }
+import ./labels { JobLink, LabName, Pager }
 
 data Row {
   id: Int,
@@ -86,7 +86,7 @@ pub view Queue() {
       }
     }
   </data_table.Table>
-  if @rows.size > (data_table.Query {}).page_size { <data_table.Footer table={@table}/> }
+  <Pager table={@table}/>
 }
 
 view Why(row: Row) {
