@@ -60,6 +60,17 @@ test "a boosted job that fits starts at once, and the administrator is told the 
   expect tab.texts(css(".headline")) == ["The administrator boosted it to the top."]
 }
 
+test "the administrator is told when a machine's return gives a job the reservation" {
+  tab = open_paused()
+  for name in ["#110 call-variants", "#111 cortex-model", "#112 sea-ice", "#113 crack-growth"] {
+    tab.click(css(".row-link", text: name))
+    tab.click("Withdraw")
+  }
+
+  for name in ["A1", "A2", "A3", "A3"] { tab.click("Drain {name}") }
+  expect tab.is_visible("A3 is back in service. #107 gets the reservation, for 15:00.")
+}
+
 test "withdrawing every job leaves an empty queue" {
   tab = open_paused()
   for name in [
