@@ -12,6 +12,12 @@ pub fn consequences(before: Scheduler, after: Scheduler) -> List<Text> {
   }
 
   if for_top_job(before, after) is some(sentence) { sentences.push(sentence) }
+  if after.reserved is some(top) and top.job.id != before.reserved?.job.id {
+    sentences.push(
+      "#{top.job.id} gets the reservation, for {moment(top.start, after.cluster.now)}."
+    )
+  }
+
   sentences
 }
 
