@@ -61,6 +61,15 @@ test "the page and its queue fit a phone, a tablet and a small laptop" {
   }
 }
 
+test "a job with a long name doesn't push the queue's reasons off a phone" {
+  tab = open_paused()
+  tab.resize(360, 800)
+  tab.click("Submit a job")
+  tab.type("Name", "protein_folding_batch_02")
+  tab.click("Submit")
+  expect not tab.overflows_horizontally(css(".queue"))
+}
+
 test "the page survives random use" {
   set_time_limit(120s)
   open_paused().run_random_steps(150)
