@@ -70,6 +70,34 @@ test "a job with a long name doesn't push the queue's reasons off a phone" {
   expect not tab.overflows_horizontally(css(".queue"))
 }
 
+test "the widest name fits in each panel that shows it" {
+  set_time_limit(120s)
+  (tab, widest) = (open_paused(), "W".repeat(24))
+  tab.resize(each(360, 1160), 800)
+
+  // The first of these starts on B4, and the second is boosted to the top.
+  for machines in ["1", "14"] {
+    tab.click("Submit a job")
+    tab.type("Name", widest)
+    tab.type("Machines needed", machines)
+    tab.type("Time to ask for", "240")
+    tab.click("Submit")
+  }
+
+  tab.click("Boost")
+  tab.click("Book maintenance")
+  tab.type("Last machine", "11")
+  tab.type("First machine", "11")
+  tab.type("From", "09:00")
+  for (name, place) in [("#115 {widest}", ".inspector h2"), ("#110 call-variants", ".detail")] {
+    tab.click(css(".row-link", text: name))
+    expect tab.has_text(css(place), widest) and tab.has_text(css(".verdict"), widest)
+    for panel in ["html", ".queue", ".inspector", "#booking"] {
+      expect not tab.overflows_horizontally(css(panel))
+    }
+  }
+}
+
 test "the page survives random use" {
   set_time_limit(120s)
   open_paused().run_random_steps(150)
