@@ -8,6 +8,7 @@
 }
 
 main, .beside { display: grid; grid-template-columns: minmax(0, 1fr); gap: 1rem; align-items: start }
+.beside { overflow-wrap: anywhere }
 
 /* On a wide screen, the explanation is beside the schedule, and stays in sight as that scrolls. */
 @media (width >= 72rem) {

@@ -9,4 +9,5 @@
   background: var(--lab);
 }
 
-.row-link { font-weight: 600; text-align: start; white-space: normal }
+/* A name may be one long word. The least width keeps ordinary names from being broken. */
+.row-link { min-width: 7.5em; font-weight: 600; overflow-wrap: anywhere; text-align: start; white-space: normal }
