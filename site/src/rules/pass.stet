@@ -137,6 +137,7 @@ pub fn schedule(edit cluster: Cluster, edit queue: List<Job>, held: Reservation?
       places(id, cluster, queue, reserved) == places(id, old cluster, line[..at], held)
     }
 
+    // The reservation stays good, and on the right machines, while jobs start round it.
     invariant if reserved is some(top) { top.can_be_kept(cluster) and cluster.now < top.start }
     invariant if reserved is some(top) { top.spares_the_best(cluster) }
     invariant only_started(old cluster, cluster)

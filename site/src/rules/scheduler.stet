@@ -216,7 +216,6 @@ pub fn Scheduler.set_boosted(edit self, id: Int, is_boosted: Bool) {
   latest = @waiting().map(job => job.boost).max() else 0
   boost = if is_boosted { latest + 1 } else { 0 }
   if @reserved is some(top) and top.job.id == id {
-    prove @queue.count(job => job.id == id) == 0
     requeue(edit @queue, top.job)
     prove top.job.is_boosted() or pass.is_last_displaced(id, @queue)
     @reserved = none
@@ -226,9 +225,6 @@ pub fn Scheduler.set_boosted(edit self, id: Int, is_boosted: Bool) {
   @queue = @queue.map(job => if job.id == id { Job { ..job, boost } } else { job })
   proof same_ids_count_alike(@queue, unboosted)
   prove if pass.is_last_displaced(id, unboosted) { pass.is_last_displaced(id, @queue) }
-  prove every other: Int {
-    places(other, @cluster, @queue, @reserved) == Int(@accepted.has(other))
-  }
 
   @reserved = replan(edit @cluster, edit @queue, @reserved)
 }

@@ -46,6 +46,7 @@ proof fn room_left_was_there_before(turns: Turns, after: Cluster) {
   }
 }
 
+// Of the jobs in the queue, this one was the last to give up the reservation.
 pub spec fn is_last_displaced(id: Int, queue: [Job]) -> Bool {
   every job in queue {
     every other in queue {

@@ -56,6 +56,7 @@ pub proof fn spare_machines_suffice(cluster: Cluster, top: Reservation, job: Job
 
   span = job.span_from(cluster.now)
   if span.to > top.start and any taken in top.machines { cluster.is_free(taken, span) } {
+    // The job can have all that the top job left over, so each usable machine is open or reserved.
     no_fewer_machines(
       machine => cluster.is_free(machine, span) or cluster.is_free(machine, top.span()),
       machine => is_open(cluster, top, job, machine) or top.machines.has(machine),
@@ -66,6 +67,7 @@ pub proof fn spare_machines_suffice(cluster: Cluster, top: Reservation, job: Job
       top.machines,
     )
   } else {
+    // The reservation takes nothing that the job could have had.
     no_fewer_machines(
       machine => is_open(cluster, none, job, machine),
       machine => is_open(cluster, top, job, machine),
