@@ -36,6 +36,15 @@ The brief is silent on these, so each is a decision that its owner may want to c
 - **What if maintenance is booked over a running job's requested time?** It's refused, and the form
   offers the first half hour that's clear.
 - **Does a job gain rank as it waits?** It doesn't, so a heavy lab's large job can wait for days.
+- **Should returning a machine undo its drain?** It doesn't. A top job that the drain made too wide
+  waits behind whichever job got the reservation meanwhile. And a return can cost the top job its
+  reservation, if it lets in a boosted job that was too wide.
+- **Does taking an offer need a turn?** It doesn't, so it can use up the gap that a job further up
+  the queue was offered too. Only the top job is protected.
+- **Should a short job leave the best machines for longer ones?** It takes reserved machines first,
+  and then the lowest numbers. So the next job may be left with those that have maintenance soon.
+- **Which promise is "sooner than promised" measured from?** It's the latest start that the
+  reservation ever had, even if that came from a delay that the administrator then undid.
 
 ## The rules
 
@@ -67,6 +76,8 @@ No rule relies on a check at run time. These tests cover the last column, and th
   machines a job starts on has only examples (rules/room.tests).
 - **The words of a wait** are compared with those books: the reason, its numbers, each machine's
   state, the offer and who's ahead (views/wording.tests).
+- **What the administrator is told** has to name the job that had the reservation and the one that
+  has it now, after random changes (consequence.tests).
 - **Twin schedulers** that differ only in how long their jobs really take have to give the same
   starts, reservation, offers and forecasts until that ends a job (rules/twins.tests).
 - **Forecasts** have to come true when no job arrives and none ends early (rules/forecast.tests).
@@ -89,8 +100,9 @@ No rule relies on a check at run time. These tests cover the last column, and th
   once enough return.
 - Bookings may overlap. A machine is said to be in maintenance until none of them covers it.
 - A forecast supposes that no job arrives and that each uses its whole request. It isn't a promise.
-- Finished jobs are listed for a day, and their charges stay. The simulated researchers stop
-  submitting while 14 jobs wait.
+- Finished jobs are listed for a day, and their charges stay. The simulated researchers submit no
+  large job while 7 jobs wait, and none at all while 14 do. Jobs that drains leave too wide count,
+  so after a drain of several days only small jobs may be arriving.
 
 ## The code
 
