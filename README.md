@@ -29,20 +29,8 @@ Nothing is saved. Each visit begins on the same Monday morning.
 
 The brief is silent on these, so each is a decision that its owner may want to change.
 
-- **Can the top job lose its place when usage shifts?** Here it can't. It keeps its reservation
-  until it starts, since otherwise a gap job from its own lab could delay it by lowering its rank.
-  The administrator can still delay it, by a drain, maintenance or a boost. If that costs it the
-  reservation, it's next in line after any boosted jobs.
-- **What if maintenance is booked over a running job's requested time?** It's refused, and the form
-  offers the first half hour that's clear.
-- **Does a job gain rank as it waits?** It doesn't, so a heavy lab's large job can wait for days.
 - **Should returning a machine undo its drain?** It doesn't. A top job that the drain made too wide
-  waits behind whichever job got the reservation meanwhile. And a return can cost the top job its
-  reservation, if it lets in a boosted job that was too wide.
-- **Does taking an offer need a turn?** It doesn't, so it can use up the gap that a job further up
-  the queue was offered too. Only the top job is protected.
-- **Should a short job leave the best machines for longer ones?** It takes reserved machines first,
-  and then the lowest numbers. So the next job may be left with those that have maintenance soon.
+  waits behind whichever job got the reservation meanwhile.
 - **Which promise is "sooner than promised" measured from?** It's the latest start that the
   reservation ever had, even if that came from a delay that the administrator then undid.
 
@@ -86,18 +74,27 @@ No rule relies on a check at run time. These tests cover the last column, and th
 
 ## Smaller rules
 
-- Recent usage is a lab's machine-minutes in the last 24 hours. The older job wins a tie.
+- Recent usage is a lab's machine-minutes in the last 24 hours. The older job wins a tie. Waiting
+  earns no rank, so a heavy lab's large job can wait for days.
+- The top job keeps its place when usage shifts, since otherwise a gap job from its own lab could
+  delay it by lowering its rank. Only the administrator can delay it.
 - Requests are in quarters of an hour, up to 24 hours. A job that reaches the end of its request
   is cut off, and is charged for that time.
 - The scheduler never goes by how long a job really takes. The page shows that beside an offer, so
   that you can tell whether it's safe.
 - A reservation names its machines: those that are busy now, and then those with the soonest
   maintenance. Other jobs may run past its start on the rest.
+- A short job takes reserved machines first, and then the lowest numbers, even if that leaves the
+  next job those that have maintenance soon.
+- Taking an offer needs no turn, so it can use up the gap that a job further up the queue was
+  offered too. Only the top job is protected.
 - The latest boost goes first, and takes the reservation. If several jobs have had to give that up,
   the last to do so goes first. One that only had it by a boost has no such place.
 - A drained machine finishes its job and takes no other. A job that needs more machines than are in
   service is passed over, even if it's boosted. If it has the latest boost, it takes the reservation
-  once enough return.
+  from the top job once enough return.
+- Maintenance over a running job's requested time is refused, and the form offers the first half
+  hour that's clear.
 - Bookings may overlap. A machine is said to be in maintenance until none of them covers it.
 - A forecast supposes that no job arrives and that each uses its whole request. It isn't a promise.
 - Finished jobs are listed for a day, and their charges stay. The simulated researchers submit no
