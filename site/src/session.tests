@@ -1,4 +1,4 @@
-import test_tabs { css }
+import test_tabs { BrowserTab, css }
 import ./helpers { drawn_at, open_paused, skip_quarters }
 
 with test_tabs
@@ -23,6 +23,35 @@ test "a job that's too wide for what's left in service is told so" {
     "It needs 14 machines, and 13 are in service. It's passed over until enough return.",
     "It can't start while so many machines are drained.",
   ]
+}
+
+fn queue(tab: BrowserTab) -> Text {
+  tab.texts(css(".queue .row-link")).map(name => "{name.cut(' ').0}").join(" ")
+}
+
+fn reserved(tab: BrowserTab) -> Text { tab.texts(css(".queue .why"))[0] }
+
+test "a job that drains made too wide takes the reservation back when the machines return" {
+  tab = open_paused()
+  for name in ["A1", "A2", "A3"] { tab.click("Drain {name}") }
+  expect queue(tab).starts_with("#111") and reserved(tab).starts_with("Reserved for 12:00")
+  tab.click("Drain A3")
+  expect tab.is_visible(
+    "A3 is back in service. #111 loses its reservation for 12:00. #107 gets the reservation, for 15:00."
+  )
+  for name in ["A2", "A1"] { tab.click("Drain {name}") }
+  expect queue(tab) == "#107 #111 #110 #113 #112" and reserved(tab) == "Reserved for 13:40"
+}
+
+test "a boosted job keeps the reservation from one that had it earlier, until the boost is removed" {
+  tab = open_paused()
+  for name in ["A1", "A2", "A3"] { tab.click("Drain {name}") }
+  tab.click("#111 cortex-model")
+  tab.click("Boost")
+  tab.click("Drain A3")
+  expect queue(tab).starts_with("#111 #107") and reserved(tab).contains("Reserved for 12:00")
+  tab.click("Remove boost")
+  expect queue(tab).starts_with("#107 #111") and reserved(tab) == "Reserved for 15:00"
 }
 
 test "a boost takes the reservation, and removing it gives that back" {
