@@ -21,6 +21,27 @@ test "the books balance over days, as usage ages and the past is forgotten" (see
   _ = watch(seed, :days_long)
 }
 
+test "the books balance as machines are drained and returned" (seed: u32) {
+  set_time_limit(120s)
+  _ = watch(seed, :many_drains)
+}
+
+test "returning a machine at once undoes any drain that started no job" (seed: u32, pace: Pace) {
+  set_time_limit(120s)
+  var rng = random.new(seed)
+  _ = watch_with(seed, pace, (scheduler, _) => {
+    machine = rng.below(16)
+    if scheduler.cluster.is_drained[machine] { return }
+
+    var changed = copy scheduler
+    changed.set_drained(machine, true)
+    if changed.cluster.running != scheduler.cluster.running { return }
+    changed.set_drained(machine, false)
+    expect changed.reserved.map(top => (top.job.id, top.start))
+      == scheduler.reserved.map(top => (top.job.id, top.start))
+  })
+}
+
 test "a long run goes on until jobs and maintenance have been over for a day" {
   books = watch(each(1..=5), :days_long)
   expect books.finished.any(done => done.end + a_day < books.now)
@@ -60,15 +81,30 @@ fn audit(edit scheduler: Scheduler, edit books: Books, event: Event) {
       or (books.reserved is some(kept) and kept.job.id == top.job.id and kept.start <= top.start)
   }
 
+  if held is some(top) { audit_loss(books, top.job, event) }
   audit_records(scheduler, books)
+}
+
+// An unboosted top job that still fits only loses the reservation to a boosted job, or to one that
+// had it earlier and that a machine's return has just made room for.
+fn audit_loss(books: Books, loser: Job, event: Event) {
+  if loser.is_boosted() or loser.width > books.in_service() { return }
+  if not books.waiting.any(job => job.id == loser.id) { return }
+
+  winner = books.reserved?.job else panic("a job that fits is waiting, so one has the reservation")
+  if winner.id == loser.id or books.boost(winner) > 0 { return }
+  expect event is :drain(_, false) and winner.width == books.in_service()
+  expect books.standing(winner) > books.standing(loser)
 }
 
 fn put_first(edit line: List<Job>, first: Job) { line.sort_by(job => job.id != first.id) }
 
 fn keeps_its_place(books: Books, top: Job, event: Event) -> Bool {
-  is_outranked = books.waiting.any(
-    job => books.boost(job) > books.boost(top) and job.width <= books.in_service()
-  )
+  is_outranked = books.waiting.any(job => {
+    (books.boost(job), books.standing(job)) > (books.boost(top), books.standing(top))
+      and job.width <= books.in_service()
+  })
+
   not is_outranked and event != :boost(top.id, false)
 }
 

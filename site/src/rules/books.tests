@@ -14,7 +14,7 @@ pub data Books {
   waiting: List<Job> = [],
   // The ids of boosted jobs. The latest is last.
   boosts: List<Int> = [],
-  // The ids of jobs that have had the reservation without a boost. The latest is last.
+  // The ids of jobs that have had the reservation without a boost, in the order that they first did.
   holders: List<Int> = [],
   reserved: Reservation? = none,
   running: List<Run> = [],
@@ -104,14 +104,14 @@ pub fn Books.recent_usage(self, lab: Lab) -> Int {
 pub fn Books.boost(self, job: Job) -> Int { @boosts.find(job.id).map(at => Int(at) + 1) else 0 }
 
 // This is 0 for a job that has never had the reservation without a boost, and highest for the
-// latest.
-pub fn Books.standing(self, job: Job) -> Int { @holders.find(job.id).map(at => Int(at) + 1) else 0 }
+// first that did.
+pub fn Books.standing(self, job: Job) -> Int {
+  @holders.find(job.id).map(at => Int(@holders.size) - at) else 0
+}
 
 pub fn Books.reserve(edit self, top: Reservation) {
   @reserved = top
-  if @boost(top.job) > 0 { return }
-  @holders.retain(other => other != top.job.id)
-  @holders.push(top.job.id)
+  if @boost(top.job) == 0 and not @holders.has(top.job.id) { @holders.push(top.job.id) }
 }
 
 // The sorts are stable, so the last one counts most, and the older job wins a tie.

@@ -4,7 +4,7 @@ import ./cluster { Cluster, Maintenance }
 import ./explain { explain }
 import ./helpers { job, maintenance }
 import ./jobs { Job, Lab, Request }
-import ./machines { Machine, Stretch, machine_count }
+import ./machines { Machine, Stretch, machine_count, rack_size }
 import ./minutes { day, hour }
 import ./scheduler { Scheduler }
 
@@ -24,6 +24,7 @@ pub table Pace | acts: Int | pause: Int | longest: Int | grain: Int {
   hectic       | 60        | 30         | 4 * hour     | 1
   on_the_hour  | 60        | hour       | 4 * hour     | hour
   days_long    | 100       | 3 * hour   | day          | 1
+  many_drains  | 100       | 10         | 4 * hour     | 1
 }
 
 pub fn Pace.draw(self, edit rng: Rng, least: Int, most: Int) -> Int {
@@ -50,6 +51,9 @@ pub fn apply(edit scheduler: Scheduler, event: Event) {
 
 // If it's a new job, that gets this `id`.
 pub fn random_act(scheduler: Scheduler, edit rng: Rng, pace: Pace, id: Int) -> Event {
+  // These leave one top job after another too wide, and then make room for them again.
+  if pace == :many_drains and rng.chance(0.5) { return :drain(rng.below(rack_size), rng.chance(0.5)) }
+
   // Now and then this is a job that has started or gone, or never was.
   someone = if rng.chance(0.1) {
     rng.below(id + 1)
