@@ -29,8 +29,6 @@ Nothing is saved. Each visit begins on the same Monday morning.
 
 The brief is silent on these, so each is a decision that its owner may want to change.
 
-- **Should returning a machine undo its drain?** It doesn't. A top job that the drain made too wide
-  waits behind whichever job got the reservation meanwhile.
 - **Which promise is "sooner than promised" measured from?** It's the latest start that the
   reservation ever had, even if that came from a delay that the administrator then undid.
 
@@ -88,8 +86,11 @@ No rule relies on a check at run time. These tests cover the last column, and th
   next job those that have maintenance soon.
 - Taking an offer needs no turn, so it can use up the gap that a job further up the queue was
   offered too. Only the top job is protected.
-- The latest boost goes first, and takes the reservation. If several jobs have had to give that up,
-  the last to do so goes first. One that only had it by a boost has no such place.
+- The latest boost goes first, and takes the reservation.
+- A job that has had to give up the reservation takes it back as soon as it fits, for the earliest
+  start that has room, unless a boosted job has it. The job that loses it has then given it up too.
+  Such jobs rank in the order that they first gave it up. One that only had it by a boost has no
+  such place.
 - A drained machine finishes its job and takes no other. A job that needs more machines than are in
   service is passed over, even if it's boosted. If it has the latest boost, it takes the reservation
   from the top job once enough return.

@@ -31,14 +31,18 @@ pub data Job {
   submitted: Minute,
   // This is 0 unless the administrator has boosted the job. A later boost has a higher number.
   boost: Int = 0,
-  // This is 0 unless the job has had to give up a reservation that it got without a boost. The
-  // last to do so has the highest number.
+  // This is 0 unless the job has had to give up a reservation that it got without a boost. Of
+  // the waiting jobs, the first to do so has the lowest number.
   displaced: Int = 0,
 }
 
 pub fn Job.name(self) -> Text { "#{@id} {@title}" }
 
 pub fn Job.is_boosted(self) -> Bool { @boost > 0 }
+
+// The job for which this is less goes first, and takes the reservation from the other. That's the
+// one with the later boost, or else the one that first had to give the reservation up.
+pub fn Job.precedence(self) -> (Int, Bool, Int) { (-@boost, @displaced == 0, @displaced) }
 
 pub fn Job.span_from(self, start: Minute) -> Span { Span { from: start, to: start + @requested } }
 

@@ -168,7 +168,7 @@ pub fn schedule(edit cluster: Cluster, edit queue: List<Job>, held: Reservation?
 }
 
 // A pass after the administrator's change. A job only gives up its reservation if it no longer fits
-// in the cluster, or to a later boost of a job that does.
+// in the cluster, or to one that does, and that has a later boost or had the reservation earlier.
 pub fn replan(edit cluster: Cluster, edit queue: List<Job>, held: Reservation?) -> Reservation? {
   claim is_settled(cluster, queue, result)
   claim cluster.maintenance == old cluster.maintenance
@@ -208,7 +208,7 @@ pub fn replan(edit cluster: Cluster, edit queue: List<Job>, held: Reservation?) 
   in_service = cluster.in_service()
   if held is some(top)
       and (top.job.width > in_service
-        or queue.any(job => job.boost > top.job.boost and job.width <= in_service)) {
+        or queue.any(job => job.precedence() < top.job.precedence() and job.width <= in_service)) {
     requeue(edit queue, top.job)
     return schedule(edit cluster, edit queue, none)
   }
@@ -217,7 +217,7 @@ pub fn replan(edit cluster: Cluster, edit queue: List<Job>, held: Reservation?) 
 }
 
 // Puts back the job that had the reservation. Unless it owed that to a boost, it stays ahead of
-// every job that has none, whatever has happened to its lab's usage.
+// every unboosted job that hasn't had it before, whatever happens to its lab's usage.
 pub fn requeue(edit queue: List<Job>, job: Job) {
   claim if not job.is_boosted() and not (old queue).any(other => other.id == job.id) {
     is_last_displaced(job.id, queue)
@@ -229,7 +229,8 @@ pub fn requeue(edit queue: List<Job>, job: Job) {
   }
 
   latest = queue.map(other => other.displaced).max() else 0
-  queue.push(if job.is_boosted() { job } else { Job { ..job, displaced: latest + 1 } })
+  gains_a_place = job.displaced == 0 and not job.is_boosted()
+  queue.push(if gains_a_place { Job { ..job, displaced: latest + 1 } } else { job })
 }
 
 // Starts the top job, or else reserves its earliest start. One that can never fit is passed over.

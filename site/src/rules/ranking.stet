@@ -2,18 +2,22 @@
 import ./cluster { Cluster }
 import ./jobs { Job }
 
-// The latest boost comes first, and then the job that last had to give up the reservation. Between
-// labs that have used the same, the older job does.
-fn priority(cluster: Cluster, job: Job) -> (Int, Int, Int, Int) {
-  (-job.boost, -job.displaced, cluster.recent_usage(job.lab), job.id)
+// Between labs that have used the same, the older job comes first.
+fn priority(cluster: Cluster, job: Job) -> ((Int, Bool, Int), Int, Int) {
+  (job.precedence(), cluster.recent_usage(job.lab), job.id)
 }
 
 // The rule as README.md gives it. The older of two jobs has the lower id (scheduler.stet).
 pub spec fn outranks(cluster: Cluster, job: Job, other: Job) -> Bool {
   if job.boost != other.boost { return job.boost > other.boost }
-  if job.displaced != other.displaced { return job.displaced > other.displaced }
+  if job.displaced != other.displaced { return gave_up_first(job, other) }
   (used, other_used) = (cluster.used_in_last_day(job.lab), cluster.used_in_last_day(other.lab))
   if used != other_used { used < other_used } else { job.id < other.id }
+}
+
+// The job has had to give up the reservation, and the other did so later or never has.
+pub spec fn gave_up_first(job: Job, other: Job) -> Bool {
+  job.displaced != 0 and (other.displaced == 0 or job.displaced < other.displaced)
 }
 
 pub fn ranked(cluster: Cluster, queue: [Job]) -> List<Job> {

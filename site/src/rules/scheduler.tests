@@ -82,12 +82,35 @@ test "a boost that's given and removed leaves the top job where it was" {
   expect line(scheduler) == [2, 4, 5] and scheduler.reserved?.start == 240
 }
 
-test "a top job that was passed over for a drain is next once the machine returns" {
+test "a top job that was passed over for a drain takes the reservation back on the return" {
   var scheduler = with_usage_shifted()
   scheduler.submit(job(5, 12, 1, lab: :materials))
   scheduler.set_drained(15, true)
   scheduler.set_drained(15, false)
-  expect line(scheduler) == [4, 2, 5]
+  expect line(scheduler) == [2, 4, 5] and scheduler.reserved?.start == 240
+}
+
+test "jobs that have given up the reservation keep the order in which they first did" {
+  var scheduler = with_a_gap()
+  for (id, width) in [(3, 15), (4, 14)] { scheduler.submit(job(id, width, 1)) }
+  for machine in [15, 14] { scheduler.set_drained(machine, true) }
+  expect line(scheduler) == [4, 2, 3]
+  scheduler.set_drained(14, false)
+  expect line(scheduler) == [3, 2, 4]
+  scheduler.set_drained(14, true)
+  expect line(scheduler) == [4, 2, 3]
+}
+
+test "a job that only had the reservation by a boost doesn't take it back" {
+  var scheduler = with_a_gap()
+  scheduler.submit(job(3, 15, 1))
+  scheduler.submit(job(4, 16, 1))
+  scheduler.set_boosted(4, true)
+  scheduler.withdraw(2)
+  scheduler.set_drained(15, true)
+  scheduler.set_boosted(4, false)
+  scheduler.set_drained(15, false)
+  expect line(scheduler) == [3, 4]
 }
 
 test "a job that drains leave too wide is passed over until a machine returns" {

@@ -121,7 +121,7 @@ pub fn place_in_line(scheduler: Scheduler, job: Job) -> List<Text> {
 fn why_ahead(scheduler: Scheduler, other: Job, job: Job) -> Text {
   if scheduler.reserved?.job.id == other.id { return "Holds the reservation" }
   if other.is_boosted() { return "Boosted by the administrator" }
-  if other.displaced > job.displaced { return "Had to give up the reservation" }
+  if other.displaced > 0 { return "Had to give up the reservation" }
   if scheduler.cluster.recent_usage(other.lab) < scheduler.cluster.recent_usage(job.lab) {
     return "From a lab that has used less than {job.lab.title}"
   }
