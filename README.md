@@ -16,9 +16,9 @@ only been tried in Chromium.
 - **Select a waiting job** to see what keeps it off each machine, who's ahead of it, when it might
   start, and whether a shorter request would start now. If one would, try it with the slider and
   take it. A running or finished job shows its charge.
-- **Be the administrator.** Click a machine's name to drain it. Choose *Book maintenance* and drag
-  across the schedule. Boost or withdraw the selected job. You're told what each does to the
-  reservation.
+- **Be the administrator.** Click a machine's name to drain it, and again to return it. Choose
+  *Book maintenance* and drag across the schedule. Boost or withdraw the selected job. You're told
+  what each does to the reservation.
 - **Be a researcher** with *Submit a job*.
 - **Run the clock** at up to an hour a second. Selecting a job or opening a form pauses it, and `?`
   lists the keys.
@@ -94,6 +94,8 @@ No rule relies on a check at run time. These tests cover the last column, and th
 - A drained machine finishes its job and takes no other. A job that needs more machines than are in
   service is passed over, even if it's boosted. If it has the latest boost, it takes the reservation
   from the top job once enough return.
+- A drain that would start a job asks first, since a start can't be called back. That pauses the
+  clock, which stays paused whatever the answer.
 - Maintenance over a running job's requested time is refused, and the form offers the first half
   hour that's clear.
 - Bookings may overlap. A machine is said to be in maintenance until none of them covers it.

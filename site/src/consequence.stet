@@ -1,10 +1,11 @@
 // Tells the administrator what a change of hers does to the schedule.
+import ./rules/jobs { Job }
 import ./rules/minutes { moment }
 import ./rules/scheduler { Scheduler }
 
 pub fn consequences(before: Scheduler, after: Scheduler) -> List<Text> {
   var sentences = List<Text>()
-  started = before.waiting().filter(job => after.cluster.is_running(job.id)).map(job => "#{job.id}")
+  started = started_jobs(before, after).map(job => "#{job.id}")
   if not started.is_empty() {
     sentences.push(
       "{started.join(" and ")} {if started.size == 1 { "starts" } else { "start" }} now."
@@ -19,6 +20,10 @@ pub fn consequences(before: Scheduler, after: Scheduler) -> List<Text> {
   }
 
   sentences
+}
+
+pub fn started_jobs(before: Scheduler, after: Scheduler) -> List<Job> {
+  before.waiting().filter(job => after.cluster.is_running(job.id))
 }
 
 fn for_top_job(before: Scheduler, after: Scheduler) -> Text? {

@@ -1,8 +1,9 @@
 // The running simulation, and its clock. Views read it here, and change it only by these functions.
+import widgets/dialog
 import widgets/toasts
 import ./rules/cluster { Maintenance }
 import ./rules/jobs { Job, Request }
-import ./consequence { consequences }
+import ./consequence { consequences, started_jobs }
 import ./rules/machines { Machine }
 import ./rules/scheduler { Scheduler }
 import ./selection { look_up }
@@ -89,9 +90,27 @@ pub fn start_shortened(job: Job, requested: Request) {
   }
 }
 
-pub fn set_drained(machine: Machine, is_drained: Bool) {
-  state = if is_drained { "will take no more jobs" } else { "is back in service" }
-  administer("{machines.name(machine)} {state}.", (edit it) => it.set_drained(machine, is_drained))
+// A job that has started can't be called back, so a drain that would start one asks first.
+pub action drain(machine: Machine) {
+  skip if running
+
+  name = machines.name(machine)
+  var drained = copy @scheduler
+  drained.set_drained(machine, true)
+  if not started_jobs(@scheduler, drained).is_empty() {
+    pause()
+    detail = consequences(@scheduler, drained).join(" ")
+    if not await dialog.confirm("Drain {name}?", detail: detail, accept: "Drain it") { return }
+  }
+
+  administer("{name} will take no more jobs.", (edit it) => it.set_drained(machine, true))
+}
+
+pub fn return_to_service(machine: Machine) {
+  administer(
+    "{machines.name(machine)} is back in service.",
+    (edit it) => it.set_drained(machine, false),
+  )
 }
 
 pub fn set_boosted(id: Int, is_boosted: Bool) {

@@ -1,4 +1,4 @@
-import test_tabs { BrowserTab, css }
+import test_tabs { BrowserTab, css, open_tab, wait }
 import ./helpers { drawn_at, open_paused, skip_quarters }
 
 with test_tabs
@@ -52,6 +52,57 @@ test "a boosted job keeps the reservation from one that had it earlier, until th
   expect queue(tab).starts_with("#111 #107") and reserved(tab).contains("Reserved for 12:00")
   tab.click("Remove boost")
   expect queue(tab).starts_with("#107 #111") and reserved(tab) == "Reserved for 15:00"
+}
+
+// With #111 gone, the drain that leaves #107 too wide would let #110 start.
+fn about_to_start_a_job() -> BrowserTab {
+  tab = open_paused()
+  tab.click("#111 cortex-model")
+  tab.click("Withdraw")
+  for name in ["A1", "A2"] {
+    tab.click("Drain {name}")
+    expect not tab.is_visible("Drain it")
+  }
+
+  tab
+}
+
+test "a drain that would start a job asks first, and changes nothing if it's declined" {
+  tab = about_to_start_a_job()
+  tab.click("Drain A3")
+  expect tab.is_visible("Drain A3?")
+    and tab.is_visible(
+      "#110 starts now. #107 loses its reservation for 15:00. #113 gets the reservation, for 13:40."
+    )
+  if each(true, false) { tab.click("Cancel") } else { tab.press("escape") }
+  expect not tab.is_visible("Drain it") and tab.attribute("Drain A3", "aria-pressed") == "false"
+  expect queue(tab) == "#107 #110 #113 #112" and reserved(tab) == "Reserved for 15:00"
+}
+
+test "a job that a drain started runs on, and the reservation is taken back for after it" {
+  tab = about_to_start_a_job()
+  tab.click("Drain A3")
+  tab.click("Drain it")
+  expect tab.is_visible("#110 call-variants, running on B4–B5")
+  tab.click("Drain A3")
+  expect queue(tab) == "#107 #113 #112" and reserved(tab) == "Reserved for 17:00"
+}
+
+test "the clock stands still while a drain asks, so that what it says stays true" {
+  tab = about_to_start_a_job()
+  tab.click("Play")
+  tab.click("Drain A3")
+  for key in ["s", "p"] { tab.press(key) }
+  wait(5s)
+  expect tab.is_visible("Drain it")
+  tab.click("Cancel")
+  expect tab.texts(css(".clock")) == ["Mon 09:00"] and tab.is_visible("Play")
+}
+
+test "a drain that starts no job leaves the clock running" {
+  tab = open_tab("/")
+  tab.click("Drain A1")
+  expect tab.count(css(".out")) == 1 and tab.is_visible("Pause")
 }
 
 test "a boost takes the reservation, and removing it gives that back" {

@@ -15,7 +15,7 @@ pub view DrainSwitch(machine: Machine) {
     aria-label="Drain {name}"
     aria-pressed={is_drained}
     data-tip={if is_drained { "Return {name} to service" } else { "Drain {name}" }}
-    on.click={session.set_drained(machine, not is_drained)}
+    on.click={if is_drained { session.return_to_service(machine) } else { session.drain(machine) }}
   >
     <Icon name={icons.power}/>
     {name}
