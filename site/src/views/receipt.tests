@@ -39,6 +39,28 @@ test "a running job can be selected on the timeline" {
     == ["It started 1 h 20 min sooner than promised.", "1,120 machine-minutes"]
 }
 
+// Job 107 was promised 13:40, which the drain moves to 15:00.
+test "a delay that was undone isn't counted as time saved" {
+  tab = open_paused()
+  for _ in 0..2 { tab.click("Drain A1") }
+  tab.click("#107 galaxy-merger")
+  skip_quarters(tab, 16)
+  expect tab.texts(css(".answer p")) == [
+    "It started 1 h 30 min sooner than promised.",
+    "It got A1–B6 at 12:10, after waiting 5 h 10 min. It has until 17:10.",
+  ]
+}
+
+test "a job that the administrator delayed says how late it started" {
+  tab = open_paused()
+  tab.click("Drain A1")
+  tab.click("#107 galaxy-merger")
+  skip_quarters(tab, 28)
+  expect tab.texts(css(".headline"))
+    == ["It started 1 h 20 min later than promised, after a change by the administrator."]
+  expect tab.has_text(css(".answer"), "at 15:00, after waiting 8 h.")
+}
+
 test "a finished job's bar shows how much of its request it used" {
   tab = open_paused()
   tab.click("#109 assemble, finished on B4–B5")
