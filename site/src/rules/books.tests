@@ -17,6 +17,8 @@ pub data Books {
   // The ids of jobs that have had the reservation without a boost, in the order that they first did.
   holders: List<Int> = [],
   reserved: Reservation? = none,
+  // For each job's id, the first start that was ever reserved for it.
+  promises: Map<Int, Int> = Map(),
   running: List<Run> = [],
   finished: List<Finished> = [],
   bookings: List<Maintenance> = [],
@@ -111,6 +113,7 @@ pub fn Books.standing(self, job: Job) -> Int {
 
 pub fn Books.reserve(edit self, top: Reservation) {
   @reserved = top
+  if not @promises.has(top.job.id) { @promises[top.job.id] = top.start }
   if @boost(top.job) == 0 and not @holders.has(top.job.id) { @holders.push(top.job.id) }
 }
 

@@ -1,5 +1,7 @@
 import test_tabs { css }
 import ../helpers { open_paused, percent_filled, skip_quarters }
+import ../rules/audit { watch }
+import ../rules/events { Pace }
 
 with test_tabs
 
@@ -65,4 +67,25 @@ test "a finished job's bar shows how much of its request it used" {
   tab = open_paused()
   tab.click("#109 assemble, finished on B4–B5")
   expect percent_filled(tab, ".receipt") == 67
+}
+
+test "every start is measured from the first that was reserved for the job" (
+  seed: u32,
+  pace: Pace,
+) {
+  set_time_limit(120s)
+  books = watch(seed, pace)
+  for run in books.running + books.finished.map(done => done.run) {
+    saved = (books.promises.get(run.job.id) else run.start) - run.start
+    expected = match run.entry {
+      :gap(top) => "It slipped into a gap ahead of #{top}."
+      _ if run.job.is_boosted() => "The administrator boosted it to the top."
+      _ if saved == 0 => "It started when its turn came."
+      _ if saved > 0 => "It started {length(saved)} sooner than promised."
+      else =>
+        "It started {length(-saved)} later than promised, after a change by the administrator."
+    }
+
+    expect how_it_started(run) == expected
+  }
 }
