@@ -25,13 +25,6 @@ only been tried in Chromium.
 
 Nothing is saved. Each visit begins on the same Monday morning.
 
-## Open questions
-
-The brief is silent on these, so each is a decision that its owner may want to change.
-
-- **Which promise is "sooner than promised" measured from?** It's the latest start that the
-  reservation ever had, even if that came from a delay that the administrator then undid.
-
 ## The rules
 
 These are proved, for every order in which the scheduler's operations can be called. A proof says
@@ -91,6 +84,8 @@ No rule relies on a check at run time. These tests cover the last column, and th
   start that has room, unless a boosted job has it. The job that loses it has then given it up too.
   Such jobs rank in the order that they first gave it up. One that only had it by a boost has no
   such place.
+- "Sooner than promised" and "later than promised" are measured from the first start that was ever
+  reserved for the job, even if it lost the reservation in between, or only had it by a boost.
 - A drained machine finishes its job and takes no other. A job that needs more machines than are in
   service is passed over, even if it's boosted. If it has the latest boost, it takes the reservation
   from the top job once enough return.

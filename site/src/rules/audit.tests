@@ -126,25 +126,27 @@ fn audit_turn(scheduler: Scheduler, edit books: Books, job: Job) {
   expect (started is not none) == books.has_room_for(job)
 
   if started is some(run) {
-    expect Job { ..run.job, boost: 0, displaced: 0 } == job and run.start == books.now
+    expect as_submitted(run.job) == job and run.start == books.now
     expect open.count(machine => run.machines.has(machine)) == job.width
     if books.reserved is some(top) {
       expect run.entry == :gap(top.job.id)
     } else {
-      expect run.entry is :top(_)
+      expect run.entry == :top
     }
 
     books.waiting.retain(other => other.id != job.id)
     books.running.push(run)
   } else if books.reserved is none and job.width <= books.in_service() {
     top = scheduler.reserved else panic("the top job has no reservation")
-    expect Job { ..top.job, boost: 0, displaced: 0 } == job
+    expect as_submitted(top.job) == job
     expect books.free(top.start, job.requested).count(machine => top.machines.has(machine))
       == job.width
     expect books.free(top.start - 1, job.requested).size < job.width
     books.reserve(top)
   }
 }
+
+fn as_submitted(job: Job) -> Job { Job { ..job, boost: 0, displaced: 0, promised: none } }
 
 fn audit_records(scheduler: Scheduler, books: Books) {
   cluster = scheduler.cluster

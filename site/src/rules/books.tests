@@ -14,7 +14,8 @@ pub data Books {
   waiting: List<Job> = [],
   // The ids of boosted jobs. The latest is last.
   boosts: List<Int> = [],
-  // The ids of jobs that have had the reservation without a boost, in the order that they first did.
+  // The ids of jobs that have had the reservation without a boost, in the order that they first
+  // did.
   holders: List<Int> = [],
   reserved: Reservation? = none,
   // For each job's id, the first start that was ever reserved for it.

@@ -52,7 +52,9 @@ pub fn apply(edit scheduler: Scheduler, event: Event) {
 // If it's a new job, that gets this `id`.
 pub fn random_act(scheduler: Scheduler, edit rng: Rng, pace: Pace, id: Int) -> Event {
   // These leave one top job after another too wide, and then make room for them again.
-  if pace == :many_drains and rng.chance(0.5) { return :drain(rng.below(rack_size), rng.chance(0.5)) }
+  if pace == :many_drains and rng.chance(0.5) {
+    return :drain(rng.below(rack_size), rng.chance(0.5))
+  }
 
   // Now and then this is a job that has started or gone, or never was.
   someone = if rng.chance(0.1) {

@@ -25,7 +25,7 @@ pub fn maintenance(first: Machine, last: Machine, from: Int, to: Int) -> Mainten
 }
 
 pub fn start_on(edit cluster: Cluster, started: Job, machines: List<Machine>) {
-  run = Run { job: started, machines, start: cluster.now, entry: :top(cluster.now) }
+  run = Run { job: started, machines, start: cluster.now, entry: :top }
   cluster.start(run)
 }
 

@@ -34,6 +34,8 @@ pub data Job {
   // This is 0 unless the job has had to give up a reservation that it got without a boost. Of
   // the waiting jobs, the first to do so has the lowest number.
   displaced: Int = 0,
+  // The first start that was ever reserved for it.
+  promised: Minute? = none,
 }
 
 pub fn Job.name(self) -> Text { "#{@id} {@title}" }
@@ -46,10 +48,15 @@ pub fn Job.precedence(self) -> (Int, Bool, Int) { (-@boost, @displaced == 0, @di
 
 pub fn Job.span_from(self, start: Minute) -> Span { Span { from: start, to: start + @requested } }
 
+// A job keeps the first promise that it's made, wherever its reservation goes afterwards.
+pub fn Job.with_promise(self, start: Minute) -> Job {
+  Job { ..self, promised: @promised else start }
+}
+
 pub fn Job.using_full_request(self) -> Job { Job { ..self, needed: Work(@requested) } }
 
 // How a job came to start: from the top of the queue, or in a gap ahead of the top job.
-pub type Entry = top(promised: Int) | gap(ahead_of: Int)
+pub type Entry = top | gap(ahead_of: Int)
 
 pub data Run { job: Job, machines: List<Machine>, start: Minute, entry: Entry }
 

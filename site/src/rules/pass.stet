@@ -3,7 +3,6 @@
 import ./cluster { Cluster }
 import ./jobs { Job, Run }
 import ./machines { Machine, all_machines, no_fewer_machines }
-import ./minutes { Minute }
 import ./ranking { outranks, ranked }
 import ./room { Reservation, fits_now, is_open, is_too_wide }
 import ./work { Work }
@@ -124,7 +123,7 @@ pub fn schedule(edit cluster: Cluster, edit queue: List<Job>, held: Reservation?
   if held is some(top) {
     proof room.kept_reservation_has_room(cluster, top)
     proof turn_finds_its_room(turns, cluster, none, top.job)
-    reserved = lead(edit cluster, edit queue, top.job, top.promised)
+    reserved = lead(edit cluster, edit queue, top.job)
   }
 
   for at, job in line {
@@ -157,7 +156,7 @@ pub fn schedule(edit cluster: Cluster, edit queue: List<Job>, held: Reservation?
     if reserved is some(top) {
       if not slip_in(edit cluster, top, job) { queue.push(job) }
     } else {
-      reserved = lead(edit cluster, edit queue, job, 0)
+      reserved = lead(edit cluster, edit queue, job)
     }
 
     proof starts_make_no_room(turns, running, cluster.running)
@@ -234,7 +233,7 @@ pub fn requeue(edit queue: List<Job>, job: Job) {
 }
 
 // Starts the top job, or else reserves its earliest start. One that can never fit is passed over.
-fn lead(edit cluster: Cluster, edit queue: List<Job>, job: Job, promised: Minute) -> Reservation? {
+fn lead(edit cluster: Cluster, edit queue: List<Job>, job: Job) -> Reservation? {
   claim only_started(old cluster, cluster)
   claim every run in cluster.running { (old cluster.running).has(run) or run.job == job }
   claim identical(queue, if is_too_wide(old cluster, job) { old queue + [job] } else { old queue })
@@ -254,9 +253,9 @@ fn lead(edit cluster: Cluster, edit queue: List<Job>, job: Job, promised: Minute
     return none
   }
 
-  top = room.reserve(cluster, job, start, max(start, promised))
+  top = room.reserve(cluster, job, start)
   if start > cluster.now { return top }
-  cluster.start(Run { job, machines: top.machines, start, entry: :top(top.promised) })
+  cluster.start(Run { job, machines: top.machines, start, entry: :top })
   none
 }
 

@@ -6,15 +6,15 @@ import ./minutes { Minute, Span }
 
 part lemmas/room
 
-// `start` moves up when other jobs end early. `promised` is the latest that it has been, which is
-// the first unless the administrator has delayed the job.
-pub data Reservation { job: Job, machines: List<Machine>, start: Minute, promised: Minute }
+// `start` moves up when other jobs end early, and only the administrator can move it back.
+pub data Reservation { job: Job, machines: List<Machine>, start: Minute }
+  where job.promised is not none
 
 pub fn Reservation.span(self) -> Span { @job.span_from(@start) }
 
 // The job could really start then, on those machines, however long the running jobs take.
 pub spec fn Reservation.can_be_kept(self, cluster: Cluster) -> Bool {
-  cluster.now <= @start <= @promised
+  cluster.now <= @start
     and @machines.size == @job.width
     and are_distinct(@machines)
     and every machine in @machines { cluster.is_free(machine, @span()) }
@@ -127,16 +127,16 @@ fn next_end(cluster: Cluster, after: Minute) -> Int? {
 
 // A job that has to wait reserves the machines that are busy now, and then those with the soonest
 // maintenance. That leaves other jobs the ones that they could have for longest.
-pub fn reserve(cluster: Cluster, take job: Job, start: Minute, promised: Minute) -> Reservation {
-  proved require cluster.now <= start <= promised and has_room(cluster, job, start)
+pub fn reserve(cluster: Cluster, take job: Job, start: Minute) -> Reservation {
+  proved require cluster.now <= start and has_room(cluster, job, start)
   claim result.can_be_kept(cluster)
   claim if start > cluster.now { result.spares_the_best(cluster) }
-  claim result.job == old job and result.start == start and result.promised == promised
+  claim result.job == (old job).with_promise(start) and result.start == start
 
   var chosen = free_machines(cluster, job.span_from(start))
   if start > cluster.now { chosen.sort_by(machine => idle_until(cluster, machine)) }
   chosen.truncate(job.width)
-  Reservation { job, machines: chosen, start, promised }
+  Reservation { job: job.with_promise(start), machines: chosen, start }
 }
 
 // A job that started on this machine now would have to end by then.

@@ -30,7 +30,7 @@ test "a job has no start if too many machines are drained" {
 
 test "a short job goes on the reserved machines, and a long one on those left over" {
   cluster = half_full()
-  reserved = reserve(cluster, job(3, 10, 1), 120, 120)
+  reserved = reserve(cluster, job(3, 10, 1), 120)
   expect reserved.machines.sorted() == [0, 1, 2, 3, 4, 5, 8, 9, 10, 11]
   expect place_in_gap(cluster, reserved, job(4, 2, 2)) == some([0, 1])
   expect place_in_gap(cluster, reserved, job(4, 2, 3)) == some([6, 7])

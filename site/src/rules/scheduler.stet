@@ -118,7 +118,7 @@ pub fn Scheduler.placement(self, job: Job, requested: Request) -> List<Machine>?
   (top, shortened) = (try @reserved, Job { ..job, requested })
   if top.job.id != job.id { return room.place_in_gap(@cluster, top, shortened) }
   if not room.has_room(@cluster, shortened, @cluster.now) { return none }
-  room.reserve(@cluster, shortened, @cluster.now, top.promised).machines
+  room.reserve(@cluster, shortened, @cluster.now).machines
 }
 
 // Starts a waiting job with a new request. If there's no room for that, it changes nothing and
@@ -136,7 +136,7 @@ pub fn Scheduler.start_shortened(edit self, job: Job, requested: Request) -> Boo
   shortened = Job { ..job, requested }
   var top = @reserved.take() else panic("no job can start without a reservation")
   if top.job.id == job.id {
-    top = room.reserve(@cluster, shortened, @cluster.now, top.promised)
+    top = room.reserve(@cluster, shortened, @cluster.now)
   } else {
     prove places(job.id, @cluster, @queue, top) <= 1
     prove @queue.count(other => other.id == job.id) == 1

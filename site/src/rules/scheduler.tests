@@ -26,7 +26,7 @@ test "the reservation moves up when a job ends early, and remembers its promise"
   scheduler.submit(job(2, 8, 2))
   scheduler.submit(job(3, 16, 1))
   pass_time(edit scheduler, 30)
-  expect scheduler.reserved?.start == 120 and scheduler.reserved?.promised == 360
+  expect scheduler.reserved?.start == 120 and scheduler.reserved?.job.promised == 360
 }
 
 test "the lab that has used least goes first, and the older job wins a tie" {

@@ -52,10 +52,14 @@ fn twin_of(job: Job, scheduler: Scheduler) -> Job {
 }
 
 fn compare_schedules(first: Scheduler, second: Scheduler) {
-  expect first.cluster.running.map(run => (run.job.id, run.machines, run.span(), run.entry))
-    == second.cluster.running.map(run => (run.job.id, run.machines, run.span(), run.entry))
-  expect first.reserved.map(top => (top.job.id, top.machines, top.start, top.promised))
-    == second.reserved.map(top => (top.job.id, top.machines, top.start, top.promised))
+  expect first.cluster.running.map(
+    run => (run.job.id, run.machines, run.span(), run.entry, run.job.promised)
+  )
+    == second.cluster.running.map(
+      run => (run.job.id, run.machines, run.span(), run.entry, run.job.promised)
+    )
+  expect first.reserved.map(top => (top.job.id, top.machines, top.start, top.job.promised))
+    == second.reserved.map(top => (top.job.id, top.machines, top.start, top.job.promised))
 }
 
 fn compare_explanations(first: Scheduler, second: Scheduler) {

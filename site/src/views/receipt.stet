@@ -33,12 +33,14 @@ pub view Ended(done: Finished) {
 }
 
 fn how_it_started(run: Run) -> Text {
+  promised = run.job.promised else run.start
   match run.entry {
     :gap(top) => "It slipped into a gap ahead of #{top}."
-    :top(_) if run.job.is_boosted() => "The administrator boosted it to the top."
-    :top(promised) if promised > run.start =>
+    :top if run.job.is_boosted() => "The administrator boosted it to the top."
+    :top if promised > run.start =>
       "It started {length(promised - run.start)} sooner than promised."
-    :top(_) => "It started when its turn came."
+    :top if promised < run.start => "It started {length(run.start - promised)} later than promised, after a change by the administrator."
+    :top => "It started when its turn came."
   }
 }
 
