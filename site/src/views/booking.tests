@@ -40,6 +40,26 @@ test "the same maintenance can't be booked twice, and can be canceled" {
   expect tab.texts(css(".reserved small")) == ["Reserved for 15:00", "Reserved for 15:00"]
 }
 
+test "maintenance that's called off while under way ends then, and its past stays drawn" {
+  tab = open_paused()
+  skip_quarters(tab, 16)
+  tab.click("Book maintenance")
+  tab.click("Call off B7–B8 from 12:00 to 15:00")
+  expect tab.is_visible("Maintenance on B7–B8 from 12:00 to 13:00")
+  expect drawn_at(tab, ".maintenance") == "rows 14 to 15, minutes -60 to 0"
+  expect drawn_at(tab, ".running[aria-label^='#110']") == "rows 14 to 15, minutes 0 to 480"
+  expect tab.count(css(".bookings li")) == 0
+}
+
+test "maintenance that's called off at its first minute leaves nothing on the timeline" {
+  tab = open_paused()
+  skip_quarters(tab, 12)
+  expect tab.count(css(".maintenance")) == 1
+  tab.click("Book maintenance")
+  tab.click("Call off B7–B8 from 12:00 to 15:00")
+  expect tab.count(css(".maintenance")) == 0
+}
+
 test "a draft that the clock has overtaken is refused" {
   tab = open_paused()
   tab.click("Book maintenance")
