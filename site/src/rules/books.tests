@@ -38,7 +38,7 @@ pub fn Books.record(edit self, event: Event) {
     }
     :drain(machine, is_drained) => @is_drained[machine] = is_drained
     :book(booking) => if @may_book(booking) { @bookings.push(booking) }
-    :cancel(booking) => @bookings.retain(other => other != booking)
+    :cancel(booking) => @call_off(booking)
     :boost(id, is_boosted) => {
       @boosts.retain(other => other != id)
       if is_boosted and @waiting.any(job => job.id == id) { @boosts.push(id) }
@@ -65,6 +65,16 @@ fn Books.pass_a_minute(edit self) {
       @running.push(run)
     }
   }
+}
+
+// It loses its minutes from the last one back to the present, and goes if it has none left.
+fn Books.call_off(edit self, booking: Maintenance) {
+  for edit other in @bookings {
+    if other != booking { continue }
+    while other.span.to > max(@now, other.span.from) { other.span.to -= 1 }
+  }
+
+  @bookings.retain(other => other.span.from < other.span.to)
 }
 
 fn Books.may_book(self, booking: Maintenance) -> Bool {

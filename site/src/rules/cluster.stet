@@ -84,6 +84,10 @@ pub fn Cluster.is_free(self, machine: Machine, span: Span) -> Bool {
     and not @maintenance.any(booking => booking.blocks(machine, span))
 }
 
+pub spec fn Cluster.is_booked_at(self, machine: Machine, minute: Int) -> Bool {
+  any booking in @maintenance { booking.machines.has(machine) and booking.span.has(minute) }
+}
+
 pub fn Cluster.is_idle(self, machine: Machine) -> Bool {
   @is_free(machine, Span { from: @now, to: @now + 1 })
 }

@@ -26,13 +26,9 @@ pub data Explanation {
   shorter: Request?,
 }
 
-spec fn is_booked_at(cluster: Cluster, machine: Machine, minute: Int) -> Bool {
-  any booking in cluster.maintenance { booking.machines.has(machine) and booking.span.has(minute) }
-}
-
 spec fn stands_idle(cluster: Cluster, machine: Machine) -> Bool {
   not cluster.is_drained[machine]
-    and not is_booked_at(cluster, machine, cluster.now)
+    and not cluster.is_booked_at(machine, cluster.now)
     and every run in cluster.running { not run.machines.has(machine) }
 }
 
@@ -71,15 +67,15 @@ spec fn Obstacle.is_true(self, scheduler: Scheduler, job: Job, machine: Machine)
 }
 
 spec fn is_booked_until(cluster: Cluster, machine: Machine, until: Int) -> Bool {
-  not is_booked_at(cluster, machine, until)
-    and every minute in cluster.now..until { is_booked_at(cluster, machine, minute) }
+  not cluster.is_booked_at(machine, until)
+    and every minute in cluster.now..until { cluster.is_booked_at(machine, minute) }
 }
 
 // The machine has nothing on it before `until`, which comes partway through the job's request.
 spec fn is_idle_until(cluster: Cluster, job: Job, machine: Machine, until: Int) -> Bool {
   stands_idle(cluster, machine)
     and cluster.now < until < cluster.now + job.requested
-    and every minute in cluster.now..until { not is_booked_at(cluster, machine, minute) }
+    and every minute in cluster.now..until { not cluster.is_booked_at(machine, minute) }
 }
 
 pub fn explain(scheduler: Scheduler, job: Job) -> Explanation {
@@ -143,7 +139,7 @@ fn end_of_maintenance(cluster: Cluster, machine: Machine) -> Int {
     .map(booking => booking.span)
   var end: Int = cluster.now
   while spans.first_where(span => span.has(end)) is some(span) {
-    invariant every minute in cluster.now..end { is_booked_at(cluster, machine, minute) }
+    invariant every minute in cluster.now..end { cluster.is_booked_at(machine, minute) }
 
     end = span.to
   }

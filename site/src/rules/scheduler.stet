@@ -202,6 +202,17 @@ pub fn Scheduler.cancel(edit self, booking: Maintenance) {
   claim @does_not_delay(old self)
   claim @cluster.maintenance == (old @cluster.maintenance).filter(other => other != booking)
 
+  // The past stays as it was, and from now on only the other bookings hold machines.
+  claim every machine: Machine {
+    every minute: Int {
+      @cluster.is_booked_at(machine, minute) == any other in old @cluster.maintenance {
+        other.machines.has(machine)
+          and other.span.has(minute)
+          and (minute < @cluster.now or other != booking)
+      }
+    }
+  }
+
   @cluster.cancel(booking)
   @reserved = schedule(edit @cluster, edit @queue, @reserved)
 }
