@@ -93,6 +93,8 @@ No rule relies on a check at run time. These tests cover the last column, and th
   clock, which stays paused whatever the answer.
 - Maintenance over a running job's requested time is refused, and the form offers the first half
   hour that's clear.
+- Maintenance that's called off while under way ends at that minute, and the part that has passed
+  stays on the timeline. Called off at or before its first minute, it disappears.
 - Bookings may overlap. A machine is said to be in maintenance until none of them covers it.
 - A forecast supposes that no job arrives and that each uses its whole request. It isn't a promise.
 - Finished jobs are listed for a day, and their charges stay. The simulated researchers submit no

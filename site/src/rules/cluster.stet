@@ -207,8 +207,14 @@ pub fn Cluster.book(edit self, booking: Maintenance) -> Bool {
   true
 }
 
+// Maintenance that's under way ends now, and is then remembered like any that has finished.
 pub fn Cluster.cancel(edit self, booking: Maintenance) {
-  @maintenance.retain(other => other != booking)
+  if booking.span.from >= @now {
+    @maintenance.retain(other => other != booking)
+  } else {
+    past = Maintenance { ..booking, span: Span { ..booking.span, to: min(booking.span.to, @now) } }
+    @maintenance = @maintenance.map(other => if other == booking { past } else { other })
+  }
 }
 
 // A technician who opens a machine during its maintenance never finds a job on it.

@@ -200,7 +200,10 @@ pub fn Scheduler.book(edit self, booking: Maintenance) -> Bool {
 
 pub fn Scheduler.cancel(edit self, booking: Maintenance) {
   claim @does_not_delay(old self)
-  claim @cluster.maintenance == (old @cluster.maintenance).filter(other => other != booking)
+  claim every other in old @cluster.maintenance { other == booking or @cluster.maintenance.has(other) }
+  claim if booking.span.from >= @cluster.now {
+    @cluster.maintenance == (old @cluster.maintenance).filter(other => other != booking)
+  }
 
   // The past stays as it was, and from now on only the other bookings hold machines.
   claim every machine: Machine {
