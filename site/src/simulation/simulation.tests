@@ -1,5 +1,5 @@
 import ../rules/explain { explain }
-import ../rules/jobs { Lab }
+import ../rules/jobs { Job, Lab }
 import ../rules/machines { machine_count }
 import ../rules/minutes { day, hour }
 
@@ -22,6 +22,28 @@ test "a week keeps the machines busy, and most jobs ask for more than they need"
   expect Lab.all.sum(lab => cluster.charged(lab)) * 100 / (cluster.now * machine_count) >= 70
   padded = cluster.finished.count(done => done.run.job.needed.minutes() < done.run.job.requested)
   expect padded * 100 / cluster.finished.size >= 80
+}
+
+// The jobs that the researchers submit in this many minutes.
+fn arrivals(edit simulation: Simulation, minutes: Int) -> List<Job> {
+  var found = List<Job>()
+  for _ in 0..minutes {
+    id = simulation.scheduler.next_id
+    simulation.advance(1)
+    if simulation.scheduler.next_id == id { continue }
+    jobs = simulation.scheduler.waiting() + simulation.scheduler.cluster.running.map(run => run.job)
+    found.extend(jobs.filter(job => job.id == id))
+  }
+
+  found
+}
+
+test "with one machine drained for a week, large jobs that fit keep arriving" {
+  var simulation = Simulation(each(1..=4))
+  simulation.scheduler.set_drained(0, true)
+  jobs = arrivals(edit simulation, 7 * day)
+  expect jobs.any(job => job.submitted >= 6 * day + 9 * hour and 4 <= job.width <= 14)
+  expect jobs.all(job => job.width < 16)
 }
 
 test "the queue stops growing when every machine is drained" {

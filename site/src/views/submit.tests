@@ -40,3 +40,13 @@ test "a job needs a name, and canceling submits nothing" {
   tab.click("Cancel")
   expect tab.is_visible("Waiting (5)")
 }
+
+test "a visitor may submit a job that needs more machines than are in service" {
+  tab = open_paused()
+  tab.click("Drain A1")
+  tab.click("Submit a job")
+  tab.type("Machines needed", "16")
+  tab.click("Submit")
+  expect tab.texts(css(".inspector h2, .headline"))
+    == ["#114 my-experiment", "Too many machines are drained."]
+}
