@@ -1,6 +1,6 @@
 import ../rules/explain { explain }
 import ../rules/jobs { Job, Lab }
-import ../rules/machines { machine_count }
+import ../rules/machines { Machine, machine_count }
 import ../rules/minutes { day, hour }
 
 test "the page opens with a job waiting for each of the usual reasons" {
@@ -44,6 +44,42 @@ test "with one machine drained for a week, large jobs that fit keep arriving" {
   jobs = arrivals(edit simulation, 7 * day)
   expect jobs.any(job => job.submitted >= 6 * day + 9 * hour and 4 <= job.width <= 14)
   expect jobs.all(job => job.width < 16)
+}
+
+test "researchers submit only jobs that fit, and take no notice of waiting jobs that don't" (
+  seed: u32,
+  last_drained: Machine,
+) {
+  set_time_limit(120s)
+  var quiet = Simulation(seed)
+  quiet.advance(hour)
+  for machine in 0..=last_drained { quiet.scheduler.set_drained(machine, true) }
+
+  var crowded = copy quiet
+  width = machine_count - last_drained
+  for _ in 0..14 {
+    _ = crowded.submit(Submission {
+      lab: :climate,
+      title: "wide",
+      width,
+      requested: 60,
+      needed: 60,
+    })
+  }
+
+  jobs = arrivals(edit quiet, day)
+  expect jobs.all(job => job.width < width)
+  expect arrivals(edit crowded, day).map(job => (job.submitted, job.width))
+    == jobs.map(job => (job.submitted, job.width))
+}
+
+// These figures are from before the researchers took any notice of drains.
+test "with nothing drained, a seed gives the week that it always has" {
+  (seed, next_id, charge) = each((1, 380, 33654), (2, 417, 38429))
+  var simulation = Simulation(seed)
+  simulation.advance(7 * day)
+  expect simulation.scheduler.next_id == next_id
+  expect simulation.scheduler.cluster.charged(:climate) == charge
 }
 
 test "the queue stops growing when every machine is drained" {
