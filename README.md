@@ -98,8 +98,9 @@ No rule relies on a check at run time. These tests cover the last column, and th
 - Bookings may overlap. A machine is said to be in maintenance until none of them covers it.
 - A forecast supposes that no job arrives and that each uses its whole request. It isn't a promise.
 - Finished jobs are listed for a day, and their charges stay. The simulated researchers submit no
-  large job while 7 jobs wait, and none at all while 14 do. Jobs that drains leave too wide count,
-  so after a drain of several days only small jobs may be arriving.
+  large job while 7 jobs wait, and none at all while 14 do. After the scripted morning they submit
+  no job that needs more machines than are in service, and don't count such jobs. A visitor may
+  still submit one.
 
 ## The code
 

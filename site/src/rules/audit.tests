@@ -160,7 +160,7 @@ fn audit_records(scheduler: Scheduler, books: Books) {
   if books.reserved is some(top) { put_first(edit line, top.job) }
   expect scheduler.waiting().map(job => (job.id, job.is_boosted()))
     == line.map(job => (job.id, books.boost(job) > 0))
-  expect scheduler.waiting_count() == line.size
+  expect scheduler.contender_count() == line.count(job => job.width <= books.in_service())
   expect scheduler.reserved == books.reserved
   expect cluster.running == books.running
 

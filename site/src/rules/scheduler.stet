@@ -50,7 +50,11 @@ pub fn Scheduler.waiting(self) -> List<Job> {
   line
 }
 
-pub fn Scheduler.waiting_count(self) -> Int { @queue.size + Int(@reserved is not none) }
+// How many jobs are waiting, leaving out those that need more machines than are in service.
+pub fn Scheduler.contender_count(self) -> Int {
+  in_service = @cluster.in_service()
+  @queue.count(job => job.width <= in_service) + Int(@reserved is not none)
+}
 
 pub spec fn Scheduler.does_not_delay(self, before: Scheduler) -> Bool {
   if before.reserved is some(top) { is_honored(top, @cluster, @reserved) } else { true }

@@ -31,7 +31,7 @@ fn Simulation.take_arrival(edit self) {
   arrival = if now < opening.script_end {
     opening.arrival(now)
   } else {
-    workload.arrival(edit @rng, @scheduler.waiting_count())
+    workload.arrival(edit @rng, @scheduler.contender_count(), @scheduler.cluster.in_service())
   }
 
   if arrival is some(submission) { _ = @submit(submission) }

@@ -86,7 +86,9 @@ test "the queue stops growing when every machine is drained" {
   var simulation = Simulation(1)
   for machine in 0..machine_count { simulation.scheduler.set_drained(machine, true) }
   simulation.advance(7 * day)
-  expect simulation.scheduler.waiting().size == 14
+
+  // That's the five that were waiting, and the last of the scripted morning.
+  expect simulation.scheduler.waiting().size == 6
 }
 
 test "a visitor can often find a job that a shorter request would start" {

@@ -27,8 +27,16 @@ fn titles(lab: Lab) -> List<Text> {
   }
 }
 
-// The job, if any, that's submitted in one minute while this many are waiting.
-pub fn arrival(edit rng: Rng, waiting: Int) -> Submission? {
+// The job, if any, that's submitted in one minute while this many that can fit are waiting. A
+// researcher holds back one that needs more machines than are in service.
+pub fn arrival(edit rng: Rng, waiting: Int, in_service: Int) -> Submission? {
+  claim if result is some(submission) { submission.width <= in_service }
+
+  submission = try draw(edit rng, waiting)
+  if submission.width <= in_service { submission } else { none }
+}
+
+fn draw(edit rng: Rng, waiting: Int) -> Submission? {
   if waiting < queue_that_deters_large_jobs and rng.below(30) == 0 {
     width = [4, 6, 6, 8, 10, 12, 14, 16, 16][rng.below(9)]
     return invent(edit rng, width, 60, 4 * hour)
