@@ -72,7 +72,10 @@ pub view TrialBlocks(frame: Frame, job: Job, longest: Request) {
 
   for rows in stretches(placed) key rows.first {
     <Area frame={frame} rows={rows} span={Span { from: session.now, to: edge }}>
-      <div class="outline fits">"#{job.id} fits if it asks for {length(chosen)}"</div>
+      <div class="outline fits">
+        <span><span class="id">"#{job.id}"</span></span>
+        " fits if it asks for {length(chosen)}"
+      </div>
     </Area>
     if tried > chosen {
       <Area frame={frame} rows={rows} span={Span { from: edge, to: session.now + tried }}>

@@ -86,7 +86,8 @@ view RunBlocks(frame: Frame, run: Run, end: Int) {
         <i class="elapsed" style.width="{percent_through(shown, session.now)}%"></i>
         <b>
           if run.entry is :gap(_) { <Icon name={icons.zap}/> }
-          {run.job.name()}
+          <span class="id">"#{run.job.id}"</span>
+          " {run.job.title}"
         </b>
         if rows.count() > 1 { <small>{run.job.lab.title}</small> }
       </JobBlock>
@@ -98,7 +99,7 @@ view ReservedBlocks(frame: Frame, top: Reservation) {
   for rows in stretches(top.machines) key rows.first {
     <Area frame={frame} rows={rows} span={top.span()}>
       <JobBlock job={top.job} rows={rows} stage={:reserved}>
-        <b>{top.job.name()}</b>
+        <b><span class="id">"#{top.job.id}"</span>" {top.job.title}"</b>
         if rows.count() > 1 {
           <small>"Reserved for {minutes.moment(top.start, session.now)}"</small>
         }

@@ -1,4 +1,4 @@
-import test_tabs { css }
+import test_tabs { BoundingBox, BrowserTab, css }
 import ../helpers { drawn_at, open_paused, skip_quarters }
 
 with test_tabs
@@ -27,4 +27,42 @@ test "zooming out shows the next day" {
   tab = open_paused()
   tab.click("48 h")
   expect tab.texts(css(".mark")) == ["Mon", "06:00", "12:00", "18:00", "Tue", "06:00", "12:00"]
+}
+
+type Showing = whole | part | nothing
+
+// How much of each of these is in sight, between the line that holds it and its block's borders.
+fn showing(tab: BrowserTab, blocks: Str, item: Str) -> List<Showing> {
+  areas = tab.bounding_boxes(css("{blocks}:has({item})"))
+  lines = tab.bounding_boxes(css("{blocks} :has(> {item})"))
+  boxes = tab.bounding_boxes(css("{blocks} {item}"))
+  expect areas.size == boxes.size and lines.size == boxes.size
+  List.filled_by(boxes.size, at => {
+    (box, area) = (boxes[at], areas[at])
+    inside = BoundingBox { ..area, x: area.x + 2.0, width: area.width - 4.0 }
+    if not box.overlaps(lines[at]) or not box.overlaps(inside) { return Showing.nothing }
+    if encloses(lines[at], box) and encloses(inside, box) { :whole } else { :part }
+  })
+}
+
+// This allows for the browser's rounding.
+fn encloses(outer: BoundingBox, inner: BoundingBox) -> Bool {
+  outer.x - 0.1 <= inner.x
+    and outer.y - 0.1 <= inner.y
+    and inner.x + inner.width <= outer.x + outer.width + 0.1
+    and inner.y + inner.height <= outer.y + outer.height + 0.1
+}
+
+test "at 48 hours no block shows part of a number, and a number comes before the gap icon" {
+  set_time_limit(120s)
+  tab = open_paused()
+  skip_quarters(tab, 60)
+  tab.click("48 h")
+  tab.resize(1440, 900)
+  block = ".area:has([aria-label='#110 call-variants, finished on B7–B8'])"
+  expect tab.texts(css("{block} .id")) == ["#110"] and showing(tab, block, ".id") == [:whole]
+  expect showing(tab, block, "svg") == [:nothing]
+  expect not showing(tab, ".area", ".id").has(:part)
+  tab.resize(390, 844)
+  expect not showing(tab, ".area", ".id").has(:part)
 }
