@@ -66,3 +66,32 @@ test "at 48 hours no block shows part of a number, and a number comes before the
   tab.resize(390, 844)
   expect not showing(tab, ".area", ".id").has(:part)
 }
+
+test "no number is cut short or partly covered, at any zoom or width" {
+  set_time_limit(120s)
+  tab = open_paused()
+  (drains, quarters) = each((0, 9), (0, 35), (3, 0))
+
+  // With three drained, the reservation begins on a machine that a shorter request would get.
+  for machine in 1..=drains { tab.click("Drain A{machine}") }
+  skip_quarters(tab, quarters)
+  for _ in 0..3 {
+    tab.press("j")
+    for zoom in ["12 h", "24 h", "48 h"] {
+      tab.click(zoom)
+      for width in [360, 390, 600, 900, 1440] {
+        tab.resize(width, 900)
+        expect not showing(tab, ".area", ".id").has(:part)
+        if tab.count(css(".outline")) > 0 { expect_nothing_under_the_trial(tab) }
+      }
+    }
+  }
+}
+
+fn expect_nothing_under_the_trial(tab: BrowserTab) {
+  outlines = tab.bounding_boxes(css(".outline"))
+  shown = showing(tab, ".area:has(.block)", ".id")
+  for at, box in tab.bounding_boxes(css(".block .id")) {
+    expect shown[at] == :nothing or not outlines.any(outline => outline.overlaps(box))
+  }
+}
