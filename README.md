@@ -97,6 +97,8 @@ No rule relies on a check at run time. These tests cover the last column, and th
   stays on the timeline. Called off at or before its first minute, it disappears.
 - Bookings may overlap. A machine is said to be in maintenance until none of them covers it.
 - A forecast supposes that no job arrives and that each uses its whole request. It isn't a promise.
+- A block on the timeline shows its job's whole number or none of it. The number gets its room
+  before the gap icon does.
 - Finished jobs are listed for a day, and their charges stay. The simulated researchers submit no
   large job while 7 jobs wait, and none at all while 14 do. After the scripted morning they submit
   no job that needs more machines than are in service, and don't count such jobs. A visitor may

@@ -57,6 +57,12 @@ dialog h2 { margin-bottom: 0.75rem }
   .queue :is(td, th) { padding-inline: 0.25rem }
 }
 
+/* One line that shows each child whole or not at all, so that #110 is never read as #11. A child
+   that doesn't fit wraps out of sight, and the empty one in front lets even the first do so. */
+.whole { display: inline-flex; flex-wrap: wrap; max-width: 100%; height: 1lh; overflow: hidden; vertical-align: top }
+.whole::before { content: ""; height: 100% }
+.whole > * { flex: none }
+
 .bar { height: 0.5rem; overflow: hidden; border-radius: 1rem; background: var(--lab-soft) }
 .bar > i { display: block; height: 100%; background: var(--lab) }
 

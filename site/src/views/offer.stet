@@ -2,7 +2,7 @@
 import icons { Icon }
 import ../rules/explain { Explanation }
 import ../rules/jobs { Job, Request, request_step }
-import ../rules/machines { stretches }
+import ../rules/machines { Machine, stretches }
 import ../rules/minutes { Span, length }
 import ../session
 import ./frame { Frame, percent_through }
@@ -73,7 +73,7 @@ pub view TrialBlocks(frame: Frame, job: Job, longest: Request) {
   for rows in stretches(placed) key rows.first {
     <Area frame={frame} rows={rows} span={Span { from: session.now, to: edge }}>
       <div class="outline fits">
-        <span><span class="id">"#{job.id}"</span></span>
+        <span class="whole"><span class="id">"#{job.id}"</span></span>
         " fits if it asks for {length(chosen)}"
       </div>
     </Area>
@@ -83,4 +83,13 @@ pub view TrialBlocks(frame: Frame, job: Job, longest: Request) {
       </Area>
     }
   }
+}
+
+// Whether TrialBlocks draws over this machine at this minute.
+pub fn covers(machine: Machine, minute: Int) -> Bool {
+  :waiting(job, why) = session.inspected else return false
+  longest = why.shorter else return false
+  tried = session.trial else job.requested
+  placed = session.scheduler.placement(job, min(tried, longest)) else return false
+  placed.has(machine) and session.now <= minute < session.now + tried
 }

@@ -57,17 +57,16 @@
   line-height: 1rem;
   text-align: start;
 }
-.block b, .block small {
-  flex: none;
-  padding-inline: 5px;
+.block b, .block small { flex: none; padding-inline: 5px 2px; color: inherit; font-size: inherit }
+.block .title, .block small {
   overflow: hidden;
-  color: inherit;
-  font-size: inherit;
   mask-image: linear-gradient(to left, transparent, black 8px);
-  white-space: nowrap;
+  white-space: pre;
 }
 .block b { font-weight: 600 }
 .block :global(svg) { display: inline; width: 1em; height: 1em; margin-inline-end: 3px; vertical-align: -2px }
+.label .entry { flex: 1000 0 0; align-items: center; max-width: max-content }
+.label .title { flex: 1 0 0 }
 button.block { pointer-events: auto }
 
 .block.selected { z-index: 1; outline: 2px solid var(--foreground); outline-offset: -1px }

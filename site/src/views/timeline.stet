@@ -84,11 +84,7 @@ view RunBlocks(frame: Frame, run: Run, end: Int) {
         stage={if end <= session.now { :finished } else { :running }}
       >
         <i class="elapsed" style.width="{percent_through(shown, session.now)}%"></i>
-        <b>
-          if run.entry is :gap(_) { <Icon name={icons.zap}/> }
-          <span class="id">"#{run.job.id}"</span>
-          " {run.job.title}"
-        </b>
+        <Label job={run.job} has_icon={run.entry is :gap(_)}/>
         if rows.count() > 1 { <small>{run.job.lab.title}</small> }
       </JobBlock>
     </Area>
@@ -99,13 +95,23 @@ view ReservedBlocks(frame: Frame, top: Reservation) {
   for rows in stretches(top.machines) key rows.first {
     <Area frame={frame} rows={rows} span={top.span()}>
       <JobBlock job={top.job} rows={rows} stage={:reserved}>
-        <b><span class="id">"#{top.job.id}"</span>" {top.job.title}"</b>
+        // A request that's being tried is drawn on top, and could hide just part of the number.
+        <Label job={top.job} has_number={not offer.covers(rows.first, top.start)}/>
         if rows.count() > 1 {
           <small>"Reserved for {minutes.moment(top.start, session.now)}"</small>
         }
       </JobBlock>
     </Area>
   }
+}
+
+// The number gets its room first, then the gap icon, and the title has what's left.
+view Label(job: Job, has_number: Bool = true, has_icon: Bool = false) {
+  <b class="label whole">
+    if has_icon { <span class="entry whole"><Icon name={icons.zap}/></span> }
+    if has_number { <span class="id">"#{job.id}"</span> }
+    <span class="title">" {job.title}"</span>
+  </b>
 }
 
 type Stage = reserved | running | finished
@@ -133,7 +139,7 @@ view MaintenanceBlock(frame: Frame, work: Maintenance) {
       data-tip={label}
       on.click={booking.open()}
     >
-      <b><Icon name={icons.wrench}/>"Maintenance"</b>
+      <b class="title"><Icon name={icons.wrench}/>"Maintenance"</b>
     </button>
   </Area>
 }

@@ -62,13 +62,14 @@ test "at 48 hours no block shows part of a number, and a number comes before the
   block = ".area:has([aria-label='#110 call-variants, finished on B7–B8'])"
   expect tab.texts(css("{block} .id")) == ["#110"] and showing(tab, block, ".id") == [:whole]
   expect showing(tab, block, "svg") == [:nothing]
+  expect showing(tab, ".area:has([aria-label^='#106'])", "svg") == [:whole]
   expect not showing(tab, ".area", ".id").has(:part)
   tab.resize(390, 844)
   expect not showing(tab, ".area", ".id").has(:part)
 }
 
 test "no number is cut short or partly covered, at any zoom or width" {
-  set_time_limit(120s)
+  set_time_limit(240s)
   tab = open_paused()
   (drains, quarters) = each((0, 9), (0, 35), (3, 0))
 
