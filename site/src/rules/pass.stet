@@ -3,7 +3,8 @@
 import ./cluster { Cluster }
 import ./jobs { Job, Run }
 import ./machines { Machine, all_machines, no_fewer_machines }
-import ./ranking { outranks, ranked }
+import ./minutes { Minute }
+import ./ranking { goes_before, outranks, ranked }
 import ./room { Reservation, fits_now, is_open, is_too_wide }
 import ./work { Work }
 
@@ -28,30 +29,44 @@ pub spec fn is_settled(cluster: Cluster, queue: [Job], reserved: Reservation?) -
     }
 }
 
-// If this job is in the queue, either it's too wide or a job with a later boost has the
-// reservation.
-pub spec fn waits_only_for_a_boost(
-  id: Int,
+// No job that fits is waiting for a reservation that it should have taken.
+pub spec fn is_rightly_held(cluster: Cluster, queue: [Job], reserved: Reservation?) -> Bool {
+  top = reserved else return true
+  every job in queue { is_too_wide(cluster, job) or not goes_before(job, top.job) }
+}
+
+// If this job is in the queue, either it's too wide or the reservation is with one of the `others`
+// that goes before it.
+pub spec fn is_passed_fairly(
+  job: Job,
+  others: [Job],
   cluster: Cluster,
   queue: [Job],
   reserved: Reservation?,
 ) -> Bool {
-  every job in queue {
-    job.id != id
-      or is_too_wide(cluster, job)
-      or (reserved is some(top) and top.job.boost > job.boost)
+  every waiter in queue {
+    waiter.id != job.id
+      or is_too_wide(cluster, waiter)
+      or (reserved is some(top)
+        and goes_before(top.job, job)
+        and any other in others { other.with_promise(top.start) == top.job })
   }
 }
 
-// A pass changes no waiting job, and only sends the top one back to the queue if it's too wide.
-spec fn are_from(
+// A pass changes no waiting job, but for its first promise. It only sends the top one back to the
+// queue if it's too wide.
+pub spec fn are_from(
   before: [Job],
   held: Reservation?,
   cluster: Cluster,
   queue: [Job],
   reserved: Reservation?,
 ) -> Bool {
-  (if reserved is some(top) { before.has(top.job) or held?.job == top.job } else { true })
+  (if reserved is some(top) {
+    held?.job == top.job or any job in before { job.with_promise(top.start) == top.job }
+  } else {
+    true
+  })
     and every job in queue {
       before.has(job) or (held?.job == job and is_too_wide(cluster, job))
     }
@@ -104,6 +119,8 @@ pub fn schedule(edit cluster: Cluster, edit queue: List<Job>, held: Reservation?
   claim turns.were_kept(cluster.running, queue, result)
   claim is_settled(cluster, queue, result)
   claim are_from(old queue, held, cluster, queue, result)
+  claim if is_rightly_held(old cluster, old queue, held) { is_rightly_held(cluster, queue, result) }
+  claim if has_no_ties(old queue, held) { has_no_ties(queue, result) }
   claim never uses Work.minutes
   claim cluster.now == old cluster.now
   claim cluster.maintenance == old cluster.maintenance
@@ -157,6 +174,9 @@ pub fn schedule(edit cluster: Cluster, edit queue: List<Job>, held: Reservation?
       if not slip_in(edit cluster, top, job) { queue.push(job) }
     } else {
       reserved = lead(edit cluster, edit queue, job)
+      if reserved is some(top) {
+        proof promise_makes_no_room(turns, cluster.running, job, top.start)
+      }
     }
 
     proof starts_make_no_room(turns, running, cluster.running)
@@ -182,23 +202,21 @@ pub fn replan(edit cluster: Cluster, edit queue: List<Job>, held: Reservation?) 
 
   claim if held is some(top)
       and top.can_be_kept(old cluster)
-      and every job in old queue { job.boost <= top.job.boost } {
+      and is_rightly_held(old cluster, old queue, held) {
     is_honored(top, cluster, result)
   }
 
+  claim is_rightly_held(cluster, queue, result)
+  claim if has_no_ties(old queue, held) { has_no_ties(queue, result) }
+
   claim if held is some(top)
       and not top.job.is_boosted()
+      and has_no_ties(old queue, held)
       and places(top.job.id, old cluster, old queue, held) == 1 {
-    waits_only_for_a_boost(top.job.id, cluster, queue, result)
+    is_passed_fairly(top.job, old queue, cluster, queue, result)
   }
 
-  claim every id: Int {
-    if held is none
-        and is_last_displaced(id, old queue)
-        and places(id, old cluster, old queue, held) == 1 {
-      waits_only_for_a_boost(id, cluster, queue, result)
-    }
-  }
+  claim if held is none { are_from(old queue, none, cluster, queue, result) }
 
   if held is some(top) {
     proof room.kept_reservation_fits(cluster, top)
@@ -209,7 +227,10 @@ pub fn replan(edit cluster: Cluster, edit queue: List<Job>, held: Reservation?) 
       and (top.job.width > in_service
         or queue.any(job => job.precedence() < top.job.precedence() and job.width <= in_service)) {
     requeue(edit queue, top.job)
-    return schedule(edit cluster, edit queue, none)
+    spec line = queue
+    reserved = schedule(edit cluster, edit queue, none)
+    proof only_precedence_overtakes(top.job, old queue, line, cluster, queue, reserved)
+    return reserved
   }
 
   schedule(edit cluster, edit queue, held)
@@ -218,10 +239,7 @@ pub fn replan(edit cluster: Cluster, edit queue: List<Job>, held: Reservation?) 
 // Puts back the job that had the reservation. Unless it owed that to a boost, it stays ahead of
 // every unboosted job that hasn't had it before, whatever happens to its lab's usage.
 pub fn requeue(edit queue: List<Job>, job: Job) {
-  claim if not job.is_boosted() and not (old queue).any(other => other.id == job.id) {
-    is_last_displaced(job.id, queue)
-  }
-
+  claim is_requeued(job, old queue, queue)
   claim every id: Int {
     queue.count(other => other.id == id)
       == (old queue).count(other => other.id == id) + Int(job.id == id)
@@ -240,7 +258,9 @@ fn lead(edit cluster: Cluster, edit queue: List<Job>, job: Job) -> Reservation? 
   claim if result is some(top) { top.can_be_kept(cluster) and cluster.now < top.start }
   claim if result is some(top) { top.spares_the_best(cluster) }
   claim if result is some(top) {
-    top.job == job and identical(cluster, old cluster) and not fits_now(cluster, none, job)
+    top.job == job.with_promise(top.start)
+      and identical(cluster, old cluster)
+      and not fits_now(cluster, none, job)
   }
 
   claim every id: Int {

@@ -9,10 +9,14 @@ fn priority(cluster: Cluster, job: Job) -> ((Int, Bool, Int), Int, Int) {
 
 // The rule as README.md gives it. The older of two jobs has the lower id (scheduler.stet).
 pub spec fn outranks(cluster: Cluster, job: Job, other: Job) -> Bool {
-  if job.boost != other.boost { return job.boost > other.boost }
-  if job.displaced != other.displaced { return gave_up_first(job, other) }
+  if job.boost != other.boost or job.displaced != other.displaced { return goes_before(job, other) }
   (used, other_used) = (cluster.used_in_last_day(job.lab), cluster.used_in_last_day(other.lab))
   if used != other_used { used < other_used } else { job.id < other.id }
+}
+
+// Whatever their labs have used, the job is ahead of the other.
+pub spec fn goes_before(job: Job, other: Job) -> Bool {
+  if job.boost != other.boost { job.boost > other.boost } else { gave_up_first(job, other) }
 }
 
 // The job has had to give up the reservation, and the other did so later or never has.

@@ -4,9 +4,9 @@ import ./jobs { Job, Request }
 import ./machines { Machine, no_fewer_machines }
 import ./minutes { Span }
 import ./pass {
-  is_honored, is_settled, places, replan, requeue, schedule, slip_in, waits_only_for_a_boost,
+  has_no_ties, is_honored, is_rightly_held, is_settled, places, replan, requeue, schedule, slip_in,
 }
-import ./ranking { outranks, ranked }
+import ./ranking { gave_up_first, outranks, ranked }
 import ./room { Reservation, fits_now, is_open, is_room_for_both, is_too_wide }
 import ./work { Work }
 
@@ -28,6 +28,9 @@ pub type Scheduler {
   claim if @reserved is some(top) { top.spares_the_best(@cluster) }
   // No job waits while there's a gap that would hold it.
   claim is_settled(@cluster, @queue, @reserved)
+  // A job with a later boost, or that gave up the reservation first, has it as soon as it fits.
+  claim is_rightly_held(@cluster, @queue, @reserved)
+  claim has_no_ties(@queue, @reserved)
   // No job is lost or starts twice: each is either waiting, or has started just once.
   claim every id: Int {
     places(id, @cluster, @queue, @reserved) == Int(@accepted.has(id))
@@ -60,18 +63,21 @@ pub spec fn Scheduler.does_not_delay(self, before: Scheduler) -> Bool {
   if before.reserved is some(top) { is_honored(top, @cluster, @reserved) } else { true }
 }
 
-// Whatever the administrator does, the top job isn't passed over for one that she hasn't boosted.
-spec fn Scheduler.only_a_boost_overtakes(self, before: Scheduler) -> Bool {
+// Whatever the administrator does, an unboosted top job that still fits only loses the reservation
+// to a boosted job, or to one that had it earlier and that was too wide until now.
+spec fn Scheduler.is_only_overtaken_fairly(self, before: Scheduler) -> Bool {
   held = before.reserved else return true
-  held.job.is_boosted() or waits_only_for_a_boost(held.job.id, @cluster, @queue, @reserved)
-}
-
-spec fn Scheduler.has_later_boost(self) -> Bool {
-  @reserved is some(top) and any job in @queue { job.boost > top.job.boost }
+  held.job.is_boosted() or every job in @queue {
+    job.id != held.job.id
+      or is_too_wide(@cluster, job)
+      or (@reserved is some(top)
+        and (top.job.boost > job.boost
+          or (gave_up_first(top.job, held.job) and is_too_wide(before.cluster, top.job))))
+  }
 }
 
 pub fn Scheduler.submit(edit self, take job: Job) {
-  proved require job.id >= @next_id
+  proved require job.id >= @next_id and job.boost == 0 and job.displaced == 0
   claim @accepted == old @accepted + [old job.id]
   claim @does_not_delay(old self)
 
@@ -139,10 +145,11 @@ pub fn Scheduler.start_shortened(edit self, job: Job, requested: Request) -> Boo
   if not (@is_waiting(job) and @would_start(job, requested)) { return false }
   shortened = Job { ..job, requested }
   var top = @reserved.take() else panic("no job can start without a reservation")
+  prove places(job.id, @cluster, @queue, top) <= 1
   if top.job.id == job.id {
+    prove top.job == job
     top = room.reserve(@cluster, shortened, @cluster.now)
   } else {
-    prove places(job.id, @cluster, @queue, top) <= 1
     prove @queue.count(other => other.id == job.id) == 1
     proof removal_leaves_the_rest(@queue, job.id)
     @queue.retain(other => other.id != job.id)
@@ -178,9 +185,16 @@ pub fn Scheduler.set_drained(edit self, machine: Machine, is_drained: Bool) {
       == if other == machine { is_drained } else { old @cluster.is_drained[other] }
   }
 
-  // A machine's return can only cost the top job by making room for a job with a later boost.
-  claim if not is_drained and not old @has_later_boost() { @does_not_delay(old self) }
-  claim @only_a_boost_overtakes(old self)
+  // A machine's return can only cost the top job by making room for one that goes before it.
+  claim if not is_drained and is_rightly_held(@cluster, old @queue, old @reserved) {
+    @does_not_delay(old self)
+  }
+
+  claim @is_only_overtaken_fairly(old self)
+
+  if @reserved is some(top) {
+    prove places(top.job.id, @cluster, @queue, top) == 1
+  }
 
   @cluster.set_drained(machine, is_drained)
   @reserved = replan(edit @cluster, edit @queue, @reserved)
@@ -191,7 +205,7 @@ pub fn Scheduler.book(edit self, booking: Maintenance) -> Bool {
   claim result == not (old @cluster.running).any(run => booking.crosses(run))
   claim if result { @cluster.maintenance == old @cluster.maintenance + [booking] }
   claim if not result { identical(self, old self) }
-  claim @only_a_boost_overtakes(old self)
+  claim @is_only_overtaken_fairly(old self)
 
   if @reserved is some(top) {
     prove places(top.job.id, @cluster, @queue, top) == 1
@@ -204,7 +218,10 @@ pub fn Scheduler.book(edit self, booking: Maintenance) -> Bool {
 
 pub fn Scheduler.cancel(edit self, booking: Maintenance) {
   claim @does_not_delay(old self)
-  claim every other in old @cluster.maintenance { other == booking or @cluster.maintenance.has(other) }
+  claim every other in old @cluster.maintenance {
+    other == booking or @cluster.maintenance.has(other)
+  }
+
   claim if booking.span.from >= @cluster.now {
     @cluster.maintenance == (old @cluster.maintenance).filter(other => other != booking)
   }
@@ -225,7 +242,7 @@ pub fn Scheduler.cancel(edit self, booking: Maintenance) {
 }
 
 pub fn Scheduler.set_boosted(edit self, id: Int, is_boosted: Bool) {
-  claim @only_a_boost_overtakes(old self)
+  claim @is_only_overtaken_fairly(old self)
 
   if @reserved is some(top) {
     prove places(top.job.id, @cluster, @queue, top) == 1
@@ -234,17 +251,35 @@ pub fn Scheduler.set_boosted(edit self, id: Int, is_boosted: Bool) {
   latest = @waiting().map(job => job.boost).max() else 0
   boost = if is_boosted { latest + 1 } else { 0 }
   if @reserved is some(top) and top.job.id == id {
+    prove not @queue.any(job => job.id == id)
     requeue(edit @queue, top.job)
-    prove top.job.is_boosted() or pass.is_last_displaced(id, @queue)
+    prove top.job.is_boosted() or has_its_place(top.job, @queue)
     @reserved = none
   }
 
   spec unboosted = @queue
   @queue = @queue.map(job => if job.id == id { Job { ..job, boost } } else { job })
   proof same_ids_count_alike(@queue, unboosted)
-  prove if pass.is_last_displaced(id, unboosted) { pass.is_last_displaced(id, @queue) }
+  prove has_no_ties(unboosted, @reserved)
+  prove boost >= 0 and every job in unboosted { job.boost <= latest }
+  prove if @reserved is some(top) { top.job.boost <= latest }
+  prove has_no_ties(@queue, @reserved)
 
+  prove every job: Job {
+    if has_its_place(job, unboosted) { has_its_place(job, @queue) }
+  }
+
+  prove if old @reserved is some(held) and not held.job.is_boosted() {
+    if held.job.id == id {
+      has_its_place(held.job, @queue)
+    } else {
+      places(held.job.id, @cluster, @queue, @reserved) == 1
+    }
+  }
+
+  spec line = @queue
   @reserved = replan(edit @cluster, edit @queue, @reserved)
+  proof boosts_overtake_fairly(old self, line, self)
 }
 
 pub fn Scheduler.withdraw(edit self, id: Int) {

@@ -46,11 +46,66 @@ proof fn room_left_was_there_before(turns: Turns, after: Cluster) {
   }
 }
 
-// Of the jobs in the queue, this one was the last to give up the reservation.
-pub spec fn is_last_displaced(id: Int, queue: [Job]) -> Bool {
-  every job in queue {
-    every other in queue {
-      job.id != id or other.id == id or other.displaced < job.displaced
+// No two waiting jobs have the same boost, or the same place among those that gave up the
+// reservation.
+pub spec fn has_no_ties(queue: [Job], reserved: Reservation?) -> Bool {
+  (every job in queue {
+    every other in queue { are_untied(job, other) }
+  })
+    and if reserved is some(top) {
+      are_untied(top.job, top.job) and every job in queue { are_untied(job, top.job) }
+    } else {
+      true
     }
+}
+
+spec fn are_untied(job: Job, other: Job) -> Bool {
+  job.boost >= 0
+    and job.displaced >= 0
+    and (job.id == other.id
+      or ((job.boost == 0 or job.boost != other.boost)
+        and (job.displaced == 0 or job.displaced != other.displaced)))
+}
+
+proof fn promise_makes_no_room(turns: Turns, running: [Run], job: Job, start: Minute) {
+  claim if turns.had_room(running, none, job.with_promise(start)) {
+    turns.had_room(running, none, job)
+  }
+
+  no_fewer_machines(
+    machine => turns.was_open(running, none, job.with_promise(start), machine),
+    machine => turns.was_open(running, none, job, machine),
+  )
+}
+
+// The job has joined the end of the queue. Unless it's boosted or already had a place among those
+// that gave up the reservation, it now has the last.
+pub spec fn is_requeued(job: Job, before: [Job], after: [Job]) -> Bool {
+  back = after.last() else return false
+  after == before + [back]
+    and back == Job { ..job, displaced: back.displaced }
+    and if job.is_boosted() or job.displaced != 0 {
+      back.displaced == job.displaced
+    } else {
+      (back.displaced == 1 or any other in before { back.displaced == other.displaced + 1 })
+        and every other in before { other.displaced < back.displaced }
+    }
+}
+
+proof fn only_precedence_overtakes(
+  job: Job,
+  others: [Job],
+  line: [Job],
+  cluster: Cluster,
+  queue: [Job],
+  reserved: Reservation?,
+) {
+  require is_requeued(job, others, line) and are_from(line, none, cluster, queue, reserved)
+  require is_settled(cluster, queue, reserved) and is_rightly_held(cluster, queue, reserved)
+  claim if not job.is_boosted()
+      and has_no_ties(line, none)
+      and not others.any(other => other.id == job.id)
+      and places(job.id, cluster, queue, reserved) <= 1 {
+    is_passed_fairly(job, others, cluster, queue, reserved)
   }
 }

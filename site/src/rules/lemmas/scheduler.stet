@@ -81,3 +81,33 @@ pub proof fn no_waiting_job_fits(scheduler: Scheduler, job: Job) {
   open_to_is_what_is_open(scheduler, job)
   prove places(job.id, scheduler.cluster, scheduler.queue, scheduler.reserved) <= 1
 }
+
+// Wherever the job is in the line, it counts as having given up the reservation when it first did.
+spec fn has_its_place(job: Job, line: [Job]) -> Bool {
+  every other in line {
+    other.id != job.id
+      or (other.displaced != 0 and (job.displaced == 0 or other.displaced == job.displaced))
+  }
+}
+
+// `line` is the queue once a boost has been given or removed, and before the pass that follows.
+proof fn boosts_overtake_fairly(before: Scheduler, line: [Job], after: Scheduler) {
+  require after.cluster.is_drained == before.cluster.is_drained
+  require if before.reserved is some(held) and not held.job.is_boosted() {
+    every job in line {
+      job.id == held.job.id or not gave_up_first(job, held.job) or is_too_wide(before.cluster, job)
+    }
+  }
+
+  require if before.reserved is some(held) and not held.job.is_boosted() {
+    pass.is_passed_fairly(held.job, line, after.cluster, after.queue, after.reserved)
+      or (has_its_place(held.job, line)
+        and pass.are_from(line, none, after.cluster, after.queue, after.reserved))
+  }
+
+  claim after.is_only_overtaken_fairly(before)
+
+  if before.reserved is some(held) {
+    prove places(held.job.id, after.cluster, after.queue, after.reserved) <= 1
+  }
+}
