@@ -127,7 +127,7 @@ pub fn schedule(edit cluster: Cluster, edit queue: List<Job>, held: Reservation?
     and cluster.is_drained == old cluster.is_drained
   claim every run in old cluster.running { cluster.running.has(run) }
   claim if result is some(top) { top.can_be_kept(cluster) and cluster.now < top.start }
-  claim if result is some(top) { top.spares_the_best(cluster) }
+  claim if result is some(top) { top.spares_the_best(cluster) and top.is_earliest(cluster) }
   claim if held is some(top) and top.can_be_kept(old cluster) { is_honored(top, cluster, result) }
   claim every id: Int {
     places(id, cluster, queue, result) == places(id, old cluster, old queue, held)
@@ -155,7 +155,7 @@ pub fn schedule(edit cluster: Cluster, edit queue: List<Job>, held: Reservation?
 
     // The reservation stays good, and on the right machines, while jobs start round it.
     invariant if reserved is some(top) { top.can_be_kept(cluster) and cluster.now < top.start }
-    invariant if reserved is some(top) { top.spares_the_best(cluster) }
+    invariant if reserved is some(top) { top.spares_the_best(cluster) and top.is_earliest(cluster) }
     invariant only_started(old cluster, cluster)
     invariant are_from(old queue, held, cluster, queue, reserved)
 
@@ -206,6 +206,7 @@ pub fn replan(edit cluster: Cluster, edit queue: List<Job>, held: Reservation?) 
     is_honored(top, cluster, result)
   }
 
+  claim if result is some(top) { top.is_earliest(cluster) }
   claim is_rightly_held(cluster, queue, result)
   claim if has_no_ties(old queue, held) { has_no_ties(queue, result) }
 
@@ -256,7 +257,7 @@ fn lead(edit cluster: Cluster, edit queue: List<Job>, job: Job) -> Reservation? 
   claim every run in cluster.running { (old cluster.running).has(run) or run.job == job }
   claim identical(queue, if is_too_wide(old cluster, job) { old queue + [job] } else { old queue })
   claim if result is some(top) { top.can_be_kept(cluster) and cluster.now < top.start }
-  claim if result is some(top) { top.spares_the_best(cluster) }
+  claim if result is some(top) { top.spares_the_best(cluster) and top.is_earliest(cluster) }
   claim if result is some(top) {
     top.job == job.with_promise(top.start)
       and identical(cluster, old cluster)
@@ -287,6 +288,7 @@ pub fn slip_in(edit cluster: Cluster, top: Reservation, job: Job) -> Bool {
     top.spares_the_best(cluster)
   }
 
+  claim if top.is_earliest(old cluster) { top.is_earliest(cluster) }
   claim only_started(old cluster, cluster)
   claim every run in cluster.running {
     (old cluster.running).has(run) or (run.job == job and run.entry == :gap(top.job.id))
@@ -304,5 +306,6 @@ pub fn slip_in(edit cluster: Cluster, top: Reservation, job: Job) -> Bool {
 
   machines = room.place_in_gap(cluster, top, job) else return false
   cluster.start(Run { job, machines, start: cluster.now, entry: :gap(top.job.id) })
+  proof room.room_needs_freeing(old cluster, cluster, top.job)
   true
 }

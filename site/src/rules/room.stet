@@ -20,6 +20,13 @@ pub spec fn Reservation.can_be_kept(self, cluster: Cluster) -> Bool {
     and every machine in @machines { cluster.is_free(machine, @span()) }
 }
 
+// There's no room for the job any sooner.
+pub spec fn Reservation.is_earliest(self, cluster: Cluster) -> Bool {
+  every sooner: Minute {
+    if cluster.now <= sooner < @start { not fits_at(cluster, @job, sooner) }
+  }
+}
+
 // If a job could have a reserved machine from now until after the reserved start, it could as well
 // have any that the top job has left over. So no exchange of machines would make more room.
 pub spec fn Reservation.spares_the_best(self, cluster: Cluster) -> Bool {
@@ -48,6 +55,10 @@ pub spec fn fits_now(cluster: Cluster, reserved: Reservation?, job: Job) -> Bool
   all_machines().count(machine => is_open(cluster, reserved, job, machine)) >= job.width
 }
 
+pub spec fn fits_at(cluster: Cluster, job: Job, start: Minute) -> Bool {
+  all_machines().count(machine => cluster.is_free(machine, job.span_from(start))) >= job.width
+}
+
 // The job could start now and the top job at its reserved start, whichever machines are reserved.
 pub spec fn is_room_for_both(cluster: Cluster, top: Reservation, job: Job) -> Bool {
   span = job.span_from(cluster.now)
@@ -68,6 +79,7 @@ pub fn free_machines(cluster: Cluster, span: Span) -> List<Machine> {
 }
 
 pub fn has_room(cluster: Cluster, job: Job, start: Minute) -> Bool {
+  claim result == fits_at(cluster, job, start)
   claim if start == cluster.now { result == fits_now(cluster, none, job) }
 
   prove if start == cluster.now {

@@ -24,6 +24,8 @@ pub type Scheduler {
 }
   // Whatever has been started, the top job's machines will all be free at its reserved start.
   claim if @reserved is some(top) { top.can_be_kept(@cluster) and @cluster.now < top.start }
+  // It has no room to start any sooner.
+  claim if @reserved is some(top) { top.is_earliest(@cluster) }
   // No other choice of its machines would leave more room.
   claim if @reserved is some(top) { top.spares_the_best(@cluster) }
   // No job waits while there's a gap that would hold it.
@@ -95,6 +97,10 @@ pub fn Scheduler.tick(edit self) {
   // Until something ends, the gaps only shrink, so there's nothing new to start.
   has_released = @cluster.tick()
   proof gaps_only_shrink(old @cluster, @cluster)
+  if @reserved is some(top) {
+    proof room.room_needs_freeing(old @cluster, @cluster, top.job)
+  }
+
   if has_released or @reserved?.start == @cluster.now {
     @reserved = schedule(edit @cluster, edit @queue, @reserved)
   }
@@ -174,6 +180,9 @@ pub fn Scheduler.assume_full_requests(edit self) {
   @queue = @queue.map(job => job.using_full_request())
   @reserved = @reserved.map(top => Reservation { ..top, job: top.job.using_full_request() })
   proof work_makes_no_room(old @cluster, old @reserved, @cluster, @reserved)
+  if @reserved is some(top) {
+    proof room.room_needs_freeing(old @cluster, @cluster, top.job)
+  }
 }
 
 // The rest is what the administrator can do. Unlike a job in a gap, she may delay the top job, but

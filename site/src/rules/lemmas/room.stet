@@ -81,3 +81,25 @@ pub proof fn kept_reservation_fits(cluster: Cluster, top: Reservation) {
   kept_reservation_has_room(cluster, top)
   only_drains_are_forever(cluster, top.job, top.start)
 }
+
+// From now on, no machine is free that wasn't before.
+pub spec fn has_freed_nothing(before: Cluster, after: Cluster) -> Bool {
+  before.now <= after.now and every machine: Machine {
+    every span: Span {
+      if after.now <= span.from and after.is_free(machine, span) { before.is_free(machine, span) }
+    }
+  }
+}
+
+pub proof fn room_needs_freeing(before: Cluster, after: Cluster, job: Job) {
+  claim every start: Minute {
+    if has_freed_nothing(before, after) and after.now <= start and fits_at(after, job, start) {
+      fits_at(before, job, start)
+    }
+  } by {
+    no_fewer_machines(
+      machine => after.is_free(machine, job.span_from(start)),
+      machine => before.is_free(machine, job.span_from(start)),
+    )
+  }
+}
