@@ -133,6 +133,27 @@ pub fn schedule(edit cluster: Cluster, edit queue: List<Job>, held: Reservation?
     places(id, cluster, queue, result) == places(id, old cluster, old queue, held)
   }
 
+  claim if cluster.running.size == old cluster.running.size { identical(cluster, old cluster) }
+  claim if held is some(top)
+      and not is_too_wide(old cluster, top.job)
+      and not fits_now(old cluster, none, top.job) {
+    is_reserved_first(top.job, old cluster, result)
+  }
+
+  claim if held is some(top)
+      and not is_too_wide(old cluster, top.job)
+      and cluster.running.size == old cluster.running.size {
+    result?.job == top.job
+  }
+
+  claim every first in old queue {
+    if held is none
+        and heads(first, (old cluster).in_service(), old queue)
+        and not fits_now(old cluster, none, first) {
+      is_reserved_first(first, old cluster, result)
+    }
+  }
+
   line = ranked(cluster, queue)
   queue.clear()
 
@@ -158,6 +179,35 @@ pub fn schedule(edit cluster: Cluster, edit queue: List<Job>, held: Reservation?
     invariant if reserved is some(top) { top.spares_the_best(cluster) and top.is_earliest(cluster) }
     invariant only_started(old cluster, cluster)
     invariant are_from(old queue, held, cluster, queue, reserved)
+
+    invariant cluster.running.size >= old cluster.running.size
+    invariant if cluster.running.size == old cluster.running.size {
+      identical(cluster, old cluster)
+    }
+
+    invariant if held is some(top)
+        and not is_too_wide(old cluster, top.job)
+        and not fits_now(old cluster, none, top.job) {
+      is_reserved_first(top.job, old cluster, reserved)
+    }
+
+    invariant if held is some(top)
+        and not is_too_wide(old cluster, top.job)
+        and cluster.running.size == old cluster.running.size {
+      reserved?.job == top.job
+    }
+
+    invariant every first in old queue {
+      if held is none
+          and heads(first, (old cluster).in_service(), old queue)
+          and not fits_now(old cluster, none, first) {
+        if line[..at].has(first) {
+          is_reserved_first(first, old cluster, reserved)
+        } else {
+          reserved is none and identical(cluster, old cluster)
+        }
+      }
+    }
 
     // Nobody has jumped the queue so far, nor gone before a job whose turn is still to come.
     invariant turns.were_kept(cluster.running, queue, reserved)
@@ -219,6 +269,27 @@ pub fn replan(edit cluster: Cluster, edit queue: List<Job>, held: Reservation?) 
 
   claim if held is none { are_from(old queue, none, cluster, queue, result) }
 
+  claim every first: Job {
+    if is_first(first, cluster.in_service(), old queue, held)
+        and has_no_ties(old queue, held)
+        and not fits_now(old cluster, none, first) {
+      is_reserved_first(first, old cluster, result)
+    }
+  }
+
+  claim if cluster.running.size == old cluster.running.size { identical(cluster, old cluster) }
+  claim every most: Int {
+    if held is some(top)
+        and cluster.running.size == old cluster.running.size
+        and most >= cluster.in_service()
+        and top.job.width <= most
+        and has_no_ties(old queue, held)
+        and places(top.job.id, old cluster, old queue, held) == 1
+        and every job in old queue { job.width > most or not goes_before(job, top.job) } {
+      is_first(top.job, most, queue, result)
+    }
+  }
+
   if held is some(top) {
     proof room.kept_reservation_fits(cluster, top)
   }
@@ -231,6 +302,7 @@ pub fn replan(edit cluster: Cluster, edit queue: List<Job>, held: Reservation?) 
     spec line = queue
     reserved = schedule(edit cluster, edit queue, none)
     proof only_precedence_overtakes(top.job, old queue, line, cluster, queue, reserved)
+    proof requeued_job_stays_first(top.job, old queue, line, cluster, queue, reserved)
     return reserved
   }
 

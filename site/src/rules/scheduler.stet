@@ -203,6 +203,7 @@ pub fn Scheduler.set_drained(edit self, machine: Machine, is_drained: Bool) {
 
   if @reserved is some(top) {
     prove places(top.job.id, @cluster, @queue, top) == 1
+    proof room.kept_reservation_fits(@cluster, top)
   }
 
   @cluster.set_drained(machine, is_drained)
@@ -324,4 +325,49 @@ pub proof fn reservation_wastes_no_room(scheduler: Scheduler, job: Job) {
   }
 
   if scheduler.reserved is some(top) { room.spare_machines_suffice(scheduler.cluster, top, job) }
+}
+
+// A drain that starts no job can be taken back: if the machine is returned before anything else
+// happens, the same job has the reservation, for the same start. This is only here to be proved.
+pub fn return_undoes_drain(before: Scheduler, machine: Machine) -> Bool {
+  claim result
+
+  if before.cluster.is_drained[machine] { return true }
+  var after = copy before
+  after.set_drained(machine, true)
+  if after.cluster.running.size != before.cluster.running.size { return true }
+  spec drained = after
+  prove if before.reserved is some(top) {
+    pass.is_first(top.job, before.cluster.in_service(), drained.queue, drained.reserved)
+  }
+
+  proof no_fewer_machines(
+    other => not drained.cluster.is_drained[other],
+    other => not before.cluster.is_drained[other],
+  )
+  prove if before.reserved is none {
+    drained.reserved is none and every job in drained.queue { is_too_wide(before.cluster, job) }
+  } by {
+    if drained.reserved is some(top) { room.kept_reservation_fits(drained.cluster, top) }
+  }
+
+  after.set_drained(machine, false)
+  prove after.cluster.is_drained == before.cluster.is_drained
+  prove if before.reserved is none { after.reserved is none } by {
+    if after.reserved is some(top) { room.kept_reservation_fits(after.cluster, top) }
+  }
+
+  prove if before.reserved is some(top) {
+    pass.is_reserved_first(top.job, before.cluster, after.reserved)
+  }
+
+  if before.reserved is some(held) and after.reserved is some(top) {
+    proof room.kept_reservation_has_room(before.cluster, held)
+    proof room.kept_reservation_has_room(before.cluster, top)
+    prove room.fits_at(before.cluster, held.job, top.start)
+      and room.fits_at(before.cluster, top.job, held.start)
+  }
+
+  after.reserved?.job.id == before.reserved?.job.id
+    and after.reserved?.start == before.reserved?.start
 }

@@ -109,3 +109,66 @@ proof fn only_precedence_overtakes(
     is_passed_fairly(job, others, cluster, queue, reserved)
   }
 }
+
+spec fn is_same_request(job: Job, other: Job) -> Bool {
+  job.id == other.id and job.width == other.width and job.requested == other.requested
+}
+
+// With this many machines in service, the job goes before all the others in the line that fit.
+spec fn heads(job: Job, in_service: Int, line: [Job]) -> Bool {
+  line.has(job) and job.width <= in_service and every other in line {
+    other == job or other.width > in_service or goes_before(job, other)
+  }
+}
+
+// With this many machines in service, the job would have the first turn.
+pub spec fn is_first(first: Job, in_service: Int, queue: [Job], reserved: Reservation?) -> Bool {
+  (reserved is some(top)
+      and is_same_request(top.job, first)
+      and first.width <= in_service
+      and every job in queue { job.width > in_service or not goes_before(job, top.job) })
+    or any job in queue {
+      is_same_request(job, first)
+        and heads(job, in_service, queue)
+        and if reserved is some(top) { goes_before(job, top.job) } else { true }
+    }
+}
+
+// The job has the reservation, for the earliest start that had room in this cluster.
+pub spec fn is_reserved_first(job: Job, cluster: Cluster, reserved: Reservation?) -> Bool {
+  reserved is some(top)
+    and is_same_request(top.job, job)
+    and top.can_be_kept(cluster)
+    and top.is_earliest(cluster)
+}
+
+proof fn requeued_job_stays_first(
+  job: Job,
+  others: [Job],
+  line: [Job],
+  cluster: Cluster,
+  queue: [Job],
+  reserved: Reservation?,
+) {
+  require is_requeued(job, others, line) and are_from(line, none, cluster, queue, reserved)
+  require if reserved is some(top) { top.can_be_kept(cluster) }
+  claim every most: Int {
+    if cluster.in_service() < job.width <= most
+        and has_no_ties(line, none)
+        and not others.any(other => other.id == job.id)
+        and queue.count(other => other.id == job.id) + Int(reserved?.job.id == job.id) == 1
+        and every other in others { other.width > most or not goes_before(other, job) } {
+      is_first(job, most, queue, reserved)
+    }
+  } by {
+    back = line[line.size - 1]
+    prove heads(back, most, line)
+    if reserved is some(top) {
+      room.kept_reservation_fits(cluster, top)
+      prove top.job.id != job.id and goes_before(back, top.job)
+    }
+
+    prove queue.has(back)
+    prove heads(back, most, queue)
+  }
+}
