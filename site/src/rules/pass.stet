@@ -133,6 +133,7 @@ pub fn schedule(edit cluster: Cluster, edit queue: List<Job>, held: Reservation?
     places(id, cluster, queue, result) == places(id, old cluster, old queue, held)
   }
 
+  // The job whose turn is first either starts, or reserves before any other can take its room.
   claim if cluster.running.size == old cluster.running.size { identical(cluster, old cluster) }
   claim if held is some(top)
       and not is_too_wide(old cluster, top.job)
@@ -180,23 +181,7 @@ pub fn schedule(edit cluster: Cluster, edit queue: List<Job>, held: Reservation?
     invariant only_started(old cluster, cluster)
     invariant are_from(old queue, held, cluster, queue, reserved)
 
-    invariant cluster.running.size >= old cluster.running.size
-    invariant if cluster.running.size == old cluster.running.size {
-      identical(cluster, old cluster)
-    }
-
-    invariant if held is some(top)
-        and not is_too_wide(old cluster, top.job)
-        and not fits_now(old cluster, none, top.job) {
-      is_reserved_first(top.job, old cluster, reserved)
-    }
-
-    invariant if held is some(top)
-        and not is_too_wide(old cluster, top.job)
-        and cluster.running.size == old cluster.running.size {
-      reserved?.job == top.job
-    }
-
+    // Nothing happens before the turn of the job that goes before all the others.
     invariant every first in old queue {
       if held is none
           and heads(first, (old cluster).in_service(), old queue)
@@ -269,6 +254,8 @@ pub fn replan(edit cluster: Cluster, edit queue: List<Job>, held: Reservation?) 
 
   claim if held is none { are_from(old queue, none, cluster, queue, result) }
 
+  // These are the two halves of taking back a drain. The job whose turn is first gets the
+  // reservation. And if nothing starts, the top job is still first with `most` machines in service.
   claim every first: Job {
     if is_first(first, cluster.in_service(), old queue, held)
         and has_no_ties(old queue, held)
@@ -378,6 +365,5 @@ pub fn slip_in(edit cluster: Cluster, top: Reservation, job: Job) -> Bool {
 
   machines = room.place_in_gap(cluster, top, job) else return false
   cluster.start(Run { job, machines, start: cluster.now, entry: :gap(top.job.id) })
-  proof room.room_needs_freeing(old cluster, cluster, top.job)
   true
 }

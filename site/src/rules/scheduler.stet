@@ -261,9 +261,7 @@ pub fn Scheduler.set_boosted(edit self, id: Int, is_boosted: Bool) {
   latest = @waiting().map(job => job.boost).max() else 0
   boost = if is_boosted { latest + 1 } else { 0 }
   if @reserved is some(top) and top.job.id == id {
-    prove not @queue.any(job => job.id == id)
     requeue(edit @queue, top.job)
-    prove top.job.is_boosted() or has_its_place(top.job, @queue)
     @reserved = none
   }
 
@@ -272,20 +270,7 @@ pub fn Scheduler.set_boosted(edit self, id: Int, is_boosted: Bool) {
   proof same_ids_count_alike(@queue, unboosted)
   prove has_no_ties(unboosted, @reserved)
   prove boost >= 0 and every job in unboosted { job.boost <= latest }
-  prove if @reserved is some(top) { top.job.boost <= latest }
   prove has_no_ties(@queue, @reserved)
-
-  prove every job: Job {
-    if has_its_place(job, unboosted) { has_its_place(job, @queue) }
-  }
-
-  prove if old @reserved is some(held) and not held.job.is_boosted() {
-    if held.job.id == id {
-      has_its_place(held.job, @queue)
-    } else {
-      places(held.job.id, @cluster, @queue, @reserved) == 1
-    }
-  }
 
   spec line = @queue
   @reserved = replan(edit @cluster, edit @queue, @reserved)
@@ -345,11 +330,6 @@ pub fn return_undoes_drain(before: Scheduler, machine: Machine) -> Bool {
     other => not drained.cluster.is_drained[other],
     other => not before.cluster.is_drained[other],
   )
-  prove if before.reserved is none {
-    drained.reserved is none and every job in drained.queue { is_too_wide(before.cluster, job) }
-  } by {
-    if drained.reserved is some(top) { room.kept_reservation_fits(drained.cluster, top) }
-  }
 
   after.set_drained(machine, false)
   prove after.cluster.is_drained == before.cluster.is_drained

@@ -92,6 +92,7 @@ pub spec fn is_requeued(job: Job, before: [Job], after: [Job]) -> Bool {
     }
 }
 
+// With no ties, a job that has a place is never behind another because of its lab's usage.
 proof fn only_precedence_overtakes(
   job: Job,
   others: [Job],
@@ -142,6 +143,7 @@ pub spec fn is_reserved_first(job: Job, cluster: Cluster, reserved: Reservation?
     and top.is_earliest(cluster)
 }
 
+// A top job that has become too wide would be first again if there were room for it.
 proof fn requeued_job_stays_first(
   job: Job,
   others: [Job],
@@ -163,12 +165,8 @@ proof fn requeued_job_stays_first(
   } by {
     back = line[line.size - 1]
     prove heads(back, most, line)
-    if reserved is some(top) {
-      room.kept_reservation_fits(cluster, top)
-      prove top.job.id != job.id and goes_before(back, top.job)
-    }
+    if reserved is some(top) { room.kept_reservation_fits(cluster, top) }
 
     prove queue.has(back)
-    prove heads(back, most, queue)
   }
 }

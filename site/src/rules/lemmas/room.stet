@@ -96,10 +96,5 @@ pub proof fn room_needs_freeing(before: Cluster, after: Cluster, job: Job) {
     if has_freed_nothing(before, after) and after.now <= start and fits_at(after, job, start) {
       fits_at(before, job, start)
     }
-  } by {
-    no_fewer_machines(
-      machine => after.is_free(machine, job.span_from(start)),
-      machine => before.is_free(machine, job.span_from(start)),
-    )
   }
 }
