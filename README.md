@@ -33,16 +33,19 @@ as `Cluster.is_free` and `Reservation.blocks`, and the auditor below checks thos
 
 | Rule | Claims in site/src/rules | Where the proof stops, and tests take over |
 |-|-|-|
-| A job slipped into a gap never delays the reserved start of the top job. As time passes, jobs arrive, other jobs are shortened or withdrawn and maintenance is called off, that start can only move earlier, and the job starts by then. A refused booking changes nothing. | pass.stet, scheduler.stet | A machine's return is only proved harmless if no job with a later boost is waiting. |
-| After a drain, a booking or a boost, a top job that has no boost only loses the reservation to a boosted job, or because it's too wide. | scheduler.stet | That it's then next in line until it starts, and who has the reservation if the top job was itself boosted. |
+| A job slipped into a gap never delays the reserved start of the top job. As time passes, jobs arrive, other jobs are shortened or withdrawn and maintenance is called off, that start can only move earlier, and the job starts by then. A refused booking changes nothing. | pass.stet, scheduler.stet | A machine's return is only proved harmless if it makes room for no job that has a later boost or had the reservation earlier. |
+| After a drain, a return, a booking or a boost, an unboosted top job that still fits only loses the reservation to a boosted job, or to one that had it earlier and that the return has made room for. | scheduler.stet | That the jobs which count as having had it earlier are just those that did. |
+| A job that fits never waits while the reservation is with one that it goes before, by a boost or by having given it up first. | scheduler.stet | That a job keeps its place in that order until it starts, and gets none from a boost. |
+| If a drain starts no job, returning the machine as the next action in that minute leaves the same top job with the same reserved start. | scheduler.stet | That every other drain asks first. |
 | No machine runs two jobs. | cluster.stet | |
 | No running job's requested time crosses maintenance on its machines. A job ends just when its work is done or its request runs out. | cluster.stet | |
 | Each lab's total charge is exactly its jobs' machines times the minutes that they've run, and its recent usage is the part of that in the last 24 hours. | cluster.stet | The charge that's shown for a single job. |
 | As time passes, finished jobs and past maintenance are forgotten after exactly 24 hours. | cluster.stet | |
+| Calling off maintenance changes no minute that has passed, and frees its machines from then on unless another booking has them. | scheduler.stet | |
 | No job is lost or starts twice. Unless it's withdrawn, it's waiting in one place or has started once. | scheduler.stet | Jobs are counted by id, so that each keeps its lab, width and request is tested. |
 | No job waits while there's a gap that would hold it, or would if the top job reserved other machines. | scheduler.stet | Which machines a job starts on, and that a waiting job starts in the end. |
-| Jobs are listed, and get their turns, in this order: the one that holds the reservation, boosted jobs, any that had to give it up, and then by recent usage and age. In no pass over the queue does a job lose its turn to one behind it. | ranking.stet, pass.stet, scheduler.stet | That the latest boost counts most. Taking an offer needs no turn. |
-| The search for the top job's start finds the earliest minute that has room for it. | room.stet | That the reservation is kept at that minute. |
+| Jobs are listed, and get their turns, in this order: the one that holds the reservation, boosted jobs, any that had to give it up (earliest first), and then by recent usage and age. In no pass over the queue does a job lose its turn to one behind it. | ranking.stet, pass.stet, scheduler.stet | That the latest boost counts most. Taking an offer needs no turn. |
+| The reservation is always for the earliest minute that has room for the top job. | room.stet, scheduler.stet | |
 | A waiting job's reason is true, and so are the count of idle machines and what's said to keep it off each machine, with its time. | explain.stet | The sentences, and the other numbers in them. |
 | A waiting job is offered the longest shorter request that has room now, if there is one. Anything less fits too, and taking it starts the job. | explain.stet, scheduler.stet | That it gets the machines that were shown. |
 | How long a job really takes is only looked up to end the job, or to tell the visitor. A forecast first replaces it with the request. | ../app.stet, forecast.stet, scheduler.stet | Code could still learn of it by comparing jobs, or by running a copy ahead. So that it changes no decision is tested. |
@@ -56,12 +59,18 @@ No rule relies on a check at run time. These tests cover the last column, and th
 - **The words of a wait** are compared with those books: the reason, its numbers, each machine's
   state, the offer and who's ahead (views/wording.tests).
 - **What the administrator is told** has to name the job that had the reservation and the one that
-  has it now, after random changes (consequence.tests).
+  has it now, after random changes, and a drain's preview has to find the jobs that it starts
+  (consequence.tests).
+- **"Sooner" or "later than promised"** is compared with the first start that those books saw
+  reserved, for every job (views/receipt.tests).
+- **The simulated researchers** have to submit only jobs that fit, and the same ones however many
+  too-wide jobs are waiting (simulation/simulation.tests).
 - **Twin schedulers** that differ only in how long their jobs really take have to give the same
   starts, reservation, offers and forecasts until that ends a job (rules/twins.tests).
 - **Forecasts** have to come true when no job arrives and none ends early (rules/forecast.tests).
 - **All that the page draws** is only tested. Page tests read back its sentences, tables and blocks,
-  and compare them with answers worked out by hand.
+  and compare them with answers worked out by hand. They measure that no job's number is cut short,
+  at each zoom and in windows from 360 to 1440 pixels wide.
 
 ## Smaller rules
 
@@ -98,11 +107,11 @@ No rule relies on a check at run time. These tests cover the last column, and th
 - Bookings may overlap. A machine is said to be in maintenance until none of them covers it.
 - A forecast supposes that no job arrives and that each uses its whole request. It isn't a promise.
 - A block on the timeline shows its job's whole number or none of it. The number gets its room
-  before the gap icon does.
-- Finished jobs are listed for a day, and their charges stay. The simulated researchers submit no
-  large job while 7 jobs wait, and none at all while 14 do. After the scripted morning they submit
-  no job that needs more machines than are in service, and don't count such jobs. A visitor may
-  still submit one.
+  before the gap icon does. The draft of a booking is see-through, and may lie over part of one.
+- Finished jobs are listed for a day, and their charges stay.
+- After the scripted morning, the simulated researchers submit no large job while 7 jobs wait, and
+  none at all while 14 do. They submit no job that needs more machines than are in service, and
+  don't count such jobs in the queue. A visitor may still submit one.
 
 ## The code
 

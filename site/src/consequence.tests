@@ -1,4 +1,5 @@
 import random
+import ./rules/audit { watch_with }
 import ./rules/events { Pace, apply, random_act }
 import ./rules/helpers { pass_time }
 
@@ -24,4 +25,18 @@ test "whatever changes, she's told of every job that has the reservation before 
 
 fn names(sentence: Str, id: Int) -> Bool {
   sentence.contains("#{id} ") or sentence.contains("#{id}'")
+}
+
+test "a drain is found to start just the jobs that it does, which decides whether it asks" (
+  seed: u32,
+  pace: Pace,
+) {
+  set_time_limit(120s)
+  var rng = random.new(seed)
+  _ = watch_with(seed, pace, (scheduler, _) => {
+    var drained = copy scheduler
+    drained.set_drained(rng.below(16), true)
+    expect started_jobs(scheduler, drained).map(job => job.id).sorted()
+      == drained.cluster.running[scheduler.cluster.running.size..].map(run => run.job.id).sorted()
+  })
 }
