@@ -33,8 +33,8 @@ test "no request helps a job that needs more machines than are idle, or in servi
 test "the top job is offered the time before maintenance, and isn't in its own way" {
   var scheduler = Scheduler()
   expect scheduler.book(maintenance(0, 7, 100, 130))
-  waiter = job(1, 12, 4)
-  scheduler.submit(waiter)
+  scheduler.submit(job(1, 12, 4))
+  waiter = scheduler.waiting()[0]
   why = explain(scheduler, waiter)
   expect why.reason == :crosses_maintenance and why.shorter == 90
   expect why.obstacles[7] == :maintenance_ahead(100) and why.obstacles[8] == :nothing

@@ -68,8 +68,13 @@ test "started jobs can be paged to the last of them, as the old ones are forgott
   wait(24s)
   tab.type("Rows per page", "10")
   for rack in ["A", "B"] {
-    for number in 1..=8 { tab.click("Drain {rack}{number}") }
+    for number in 1..=8 {
+      tab.click("Drain {rack}{number}")
+      if tab.is_visible("Drain it") { tab.click("Drain it") }
+    }
   }
+
+  tab.click("1 h/s")
 
   // The list only goes without its pager once all that's left of it is on one page.
   expect becomes_true(48s, () => not tab.is_visible("Rows per page"))
