@@ -13,12 +13,16 @@ only been tried in Chromium.
 
 ## Using it
 
-- **Select a waiting job** to see what keeps it off each machine, who's ahead of it, when it might
-  start, and whether a shorter request would start now. If one would, try it with the slider and
-  take it. A running or finished job shows its charge.
+- **See when each job would start.** The timeline draws every waiting job where and when it's
+  forecast to run, until you switch *Forecast* off. The queue gives that time, and a likely start,
+  which is a guess.
+- **Select a waiting job** to see what keeps it off each machine, who's ahead of it, which machines
+  it would get and after which jobs, and whether a shorter request would start now, or at least
+  sooner. If one would, try it with the slider and take it. A running or finished job shows its
+  charge.
 - **Be the administrator.** Click a machine's name to drain it, and again to return it. Choose
   *Book maintenance* and drag across the schedule. Boost or withdraw the selected job. You're told
-  what each does to the reservation.
+  what each does to the reservation, and beforehand which jobs a boost would delay.
 - **Be a researcher** with *Submit a job*.
 - **Run the clock** at up to an hour a second. Selecting a job or opening a form pauses it, and `?`
   lists the keys.
@@ -106,8 +110,24 @@ No rule relies on a check at run time. These tests cover the last column, and th
   stays on the timeline. Called off at or before its first minute, it disappears.
 - Bookings may overlap. A machine is said to be in maintenance until none of them covers it.
 - A forecast supposes that no job arrives and that each uses its whole request. It isn't a promise.
-- A block on the timeline shows its job's whole number or none of it. The number gets its room
+  But if that's what happens, and nobody steps in, every job starts just when and where it's drawn.
+- With *Forecast* on, the reservation is drawn on the machines that the top job is forecast to get,
+  which needn't be those that are held for it now. The explanations name the ones that are held.
+- The likely start is a guess. It supposes that every job, running or waiting, ends halfway through
+  the requested time that it has left, rounded up to a minute. It's never later than the forecast.
+- A job that's too wide for what's in service has no block, no offer and no preview of a boost. It
+  shows "—" for both starts, and sorts as the latest.
+- A job is "after" those that are running or forecast on any of its machines before its start, in
+  the order that they'd end, lower number first on a tie, and then any maintenance in that time.
+- If no shorter request would start now, a job is offered the longest one that has an earlier
+  forecast. Taking it changes the request for good, and the job keeps its number, rank, boost and
+  first promise. That never delays the top job's reserved start, but may delay other jobs.
+- A boost's preview lists every job whose forecast would be later, in the queue's present order. A
+  job that's already boosted has none.
+- A job's block on the timeline shows its whole number or no text at all. The number gets its room
   before the gap icon does. The draft of a booking is see-through, and may lie over part of one.
+- The time that a machine stood drained, with no job or maintenance, stays drawn for a day.
+- On a wide screen, messages keep off the queue and the selected job's buttons.
 - Finished jobs are listed for a day, and their charges stay.
 - After the scripted morning, the simulated researchers submit no large job while 7 jobs wait, and
   none at all while 14 do. They submit no job that needs more machines than are in service, and
