@@ -132,27 +132,33 @@ pub fn Cluster.start(edit self, take run: Run) {
   @running.push(run)
 }
 
-// Lets one minute pass. Returns true if a job or some maintenance has ended.
-pub fn Cluster.tick(edit self) -> Bool {
+// Lets up to `most` minutes pass, and stops early at the end of a job or of some maintenance.
+// Returns true if one has ended.
+pub fn Cluster.tick(edit self, most: Int = 1) -> Bool {
+  require most >= 1
+  claim old @now < @now <= old @now + most
+  claim result or @now == old @now + most
+  claim every booking in old @maintenance { not (old @now < booking.span.to < @now) }
+
   // Maintenance is only forgotten a day after it's over, so no job can start across it unnoticed.
   claim @maintenance == (old @maintenance).filter(booking => booking.span.to > @now - 24 * 60)
   claim every id: Int { @times_started(id) == (old self).times_started(id) }
 
-  now: Minute = @now + 1
+  now: Minute = if most == 1 { @now + 1 } else { @first_end(@now + most) }
   ended = @running.filter(run => run.is_over(now)).map(run => Finished { run, end: now })
   has_released = not ended.is_empty() or @maintenance.any(booking => booking.span.to == now)
 
-  prove every lab: Lab { a_minute_adds_up(lab, @running, now) } by {
-    minute_adds_up(lab, @running, now)
+  prove every lab: Lab { the_minutes_add_up(lab, @running, @now, now) } by {
+    minutes_add_up(lab, @running, @now, now)
   }
 
   proof each_ends_or_goes_on(@running, now)
-  charge_one_minute(edit @charges, @running)
+  charge(edit @charges, @running, now - @now)
+  proof forgetting_adds_up(@all_finished, @now, now)
 
   @now = now
   @running.retain(run => not run.is_over(now))
   @maintenance.retain(booking => now - booking.span.to < memory)
-  proof forgetting_adds_up(@all_finished, now)
   @finished.retain(done => now - done.end < memory)
   prove identical(ended.filter(done => done.end > now - 24 * 60), ended)
   @all_finished = proof_only(@all_finished + ended)
@@ -160,22 +166,29 @@ pub fn Cluster.tick(edit self) -> Bool {
   has_released
 }
 
-fn charge_one_minute(edit charges: Map<Lab, Int>, running: [Run]) {
+// The next minute at which a job or some maintenance ends, unless `latest` comes first.
+fn Cluster.first_end(self, latest: Int) -> Int {
+  ends = @running.map(run => run.end()) + @maintenance.map(booking => booking.span.to)
+  min(ends.filter(end => end > @now).min() else latest, latest)
+}
+
+fn charge(edit charges: Map<Lab, Int>, running: [Run], minutes: Int) {
   claim every lab: Lab {
-    (charges.get(lab) else 0) == ((old charges).get(lab) else 0) + held_by(lab, running)
+    (charges.get(lab) else 0) == ((old charges).get(lab) else 0) + held_by(lab, running, minutes)
   }
 
   for at, run in running {
     invariant every lab: Lab {
-      (charges.get(lab) else 0) == ((old charges).get(lab) else 0) + held_by(lab, running[..at])
+      (charges.get(lab) else 0)
+        == ((old charges).get(lab) else 0) + held_by(lab, running[..at], minutes)
     }
 
-    charges.get_or_insert(run.job.lab, 0) += run.machines.size
+    charges.get_or_insert(run.job.lab, 0) += run.machines.size * minutes
   }
 }
 
-spec fn held_by(lab: Lab, running: [Run]) -> Int {
-  running.sum(run => if run.job.lab == lab { Int(run.machines.size) } else { 0 })
+spec fn held_by(lab: Lab, running: [Run], minutes: Int) -> Int {
+  running.sum(run => if run.job.lab == lab { run.machines.size * minutes } else { 0 })
 }
 
 pub fn Cluster.assume_full_requests(edit self) {

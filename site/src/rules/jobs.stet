@@ -63,9 +63,10 @@ pub data Run { job: Job, machines: List<Machine>, start: Minute, entry: Entry }
 // The time that the job asked for. It's stopped at the end of this, if it gets that far.
 pub fn Run.span(self) -> Span { @job.span_from(@start) }
 
-pub fn Run.is_over(self, now: Int) -> Bool {
-  now >= @start + min(@job.needed.minutes(), @job.requested)
-}
+// When it really ends. Even a job with no work has its machines for a minute.
+pub fn Run.end(self) -> Int { @start + max(1, min(@job.needed.minutes(), @job.requested)) }
+
+pub fn Run.is_over(self, now: Int) -> Bool { now >= @end() }
 
 pub fn Run.machine_minutes(self, until: Minute) -> Int { @job.width * (until - @start) }
 

@@ -89,13 +89,15 @@ pub fn Scheduler.submit(edit self, take job: Job) {
   @reserved = schedule(edit @cluster, edit @queue, @reserved)
 }
 
-// Lets one minute pass.
-pub fn Scheduler.tick(edit self) {
-  claim @cluster.now == old @cluster.now + 1
+// Lets one minute pass, or up to `most` for as long as nothing happens.
+pub fn Scheduler.tick(edit self, most: Int = 1) {
+  require most >= 1
+  claim old @cluster.now < @cluster.now <= old @cluster.now + most
   claim @does_not_delay(old self)
 
   // Until something ends, the gaps only shrink, so there's nothing new to start.
-  has_released = @cluster.tick()
+  until_reserved = @reserved.map(top => top.start - @cluster.now) else most
+  has_released = @cluster.tick(most: min(most, until_reserved))
   proof gaps_only_shrink(old @cluster, @cluster)
   if @reserved is some(top) {
     proof room.room_needs_freeing(old @cluster, @cluster, top.job)

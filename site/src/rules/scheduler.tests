@@ -1,4 +1,8 @@
+import random
+import ./audit { watch_with }
+import ./events { Pace }
 import ./helpers { job, maintenance, pass_time, started_at, with_a_gap }
+import ./jobs { Lab }
 
 fn line(scheduler: Scheduler) -> List<Int> { scheduler.waiting().map(waiter => waiter.id) }
 
@@ -158,4 +162,31 @@ test "withdrawing the top job frees the machines that were held for it" {
   scheduler.submit(job(3, 4, 9))
   scheduler.withdraw(2)
   expect line(scheduler) == [] and started_at(scheduler, 3) == 0
+}
+
+test "a long tick stops at the first end of a job or of maintenance" {
+  var scheduler = with_a_gap()
+  scheduler.submit(job(3, 1, 2, needed: 50))
+  expect scheduler.book(maintenance(15, 15, 10, 70))
+  for stop in [50, 70, 170, 240] {
+    scheduler.tick(most: 100)
+    expect scheduler.cluster.now == stop
+  }
+
+  expect started_at(scheduler, 2) == 240
+}
+
+test "a long tick does just what its minutes would do one by one" (seed: u32, pace: Pace) {
+  set_time_limit(120s)
+  var rng = random.new(seed)
+  _ = watch_with(seed, pace, (scheduler, _) => {
+    var leaping = copy scheduler, stepping = copy scheduler
+    leaping.tick(most: rng.between(1, 2000))
+    pass_time(edit stepping, leaping.cluster.now - scheduler.cluster.now)
+    (leapt, stepped) = (leaping.cluster, stepping.cluster)
+    expect leaping.waiting() == stepping.waiting() and leaping.reserved == stepping.reserved
+    expect leapt.running == stepped.running and leapt.finished == stepped.finished
+    expect leapt.maintenance == stepped.maintenance
+    expect Lab.all.all(lab => leapt.charged(lab) == stepped.charged(lab))
+  })
 }

@@ -16,12 +16,12 @@ proof fn same_ids_count_alike(a: [Job], b: [Job]) {
   if a.size > 0 { same_ids_count_alike(a[..a.size - 1], b[..b.size - 1]) }
 }
 
-spec fn is_quiet_minute(before: Cluster, after: Cluster) -> Bool {
-  after.now == before.now + 1
+spec fn is_quiet_time(before: Cluster, after: Cluster) -> Bool {
+  after.now > before.now
     and after.is_drained == before.is_drained
     and (every run in before.running { after.running.has(run) })
     and every booking in before.maintenance {
-      booking.span.to < after.now
+      booking.span.to <= before.now
         or (booking.span.to > after.now and after.maintenance.has(booking))
     }
 }
@@ -29,7 +29,7 @@ spec fn is_quiet_minute(before: Cluster, after: Cluster) -> Bool {
 proof fn gaps_only_shrink(before: Cluster, after: Cluster) {
   claim every reserved: Reservation? {
     every job: Job {
-      if is_quiet_minute(before, after) and fits_now(after, reserved, job) {
+      if is_quiet_time(before, after) and fits_now(after, reserved, job) {
         fits_now(before, reserved, job)
       }
     }
