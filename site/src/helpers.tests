@@ -11,13 +11,20 @@ pub fn skip_quarters(tab: BrowserTab, count: Int) {
   for _ in 0..count { tab.click("+15 min") }
 }
 
-// Measures where something is drawn on the 12-hour timeline, in rows and in minutes from now.
-pub fn drawn_at(tab: BrowserTab, selector: Str) -> Text {
+// Books A1–A8 from 17:30 for 2 h, which starts #110 and moves #107's reservation to 19:30.
+pub fn book_the_evening(tab: BrowserTab) {
+  tab.click("Book maintenance")
+  tab.type("From", "17:30")
+  tab.click("Book it")
+}
+
+// Measures where something is drawn with this many hours in view, in rows and in minutes from now.
+pub fn drawn_at(tab: BrowserTab, selector: Str, hours: Int = 12) -> Text {
   style = tab.attribute(css(".area:has({selector})"), "style") else panic("an area has a style")
-  from = share_of(720, style, "left") - 240
+  from = share_of(hours * 60, style, "left") - hours * 20
   first = share_of(16, style, "top")
   last = first + share_of(16, style, "height") - 1
-  "rows {first} to {last}, minutes {from} to {from + share_of(720, style, "width")}"
+  "rows {first} to {last}, minutes {from} to {from + share_of(hours * 60, style, "width")}"
 }
 
 pub fn percent_filled(tab: BrowserTab, selector: Str) -> Int {

@@ -2,6 +2,7 @@
 import widgets/dialog
 import widgets/toasts
 import ./rules/cluster { Maintenance }
+import ./rules/forecast
 import ./rules/jobs { Job, Request }
 import ./consequence { consequences, started_jobs }
 import ./rules/machines { Machine }
@@ -33,6 +34,7 @@ pub live scheduler = @simulation.scheduler
 pub live cluster = @scheduler.cluster
 pub live now = @cluster.now
 pub live waiting = @scheduler.waiting()
+pub live expected = forecast.expected(@scheduler)
 pub live inspected = look_up(@scheduler, @selected)
 
 task run_clock {

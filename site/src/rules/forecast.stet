@@ -1,20 +1,44 @@
-// Estimates when a waiting job will start, by running a copy of the scheduler ahead.
-import ./jobs { Job }
+// Estimates when and where the waiting jobs will start, by running a copy of the scheduler ahead.
+import ./jobs { Job, Run }
 import ./minutes { Minute }
 import ./scheduler { Scheduler }
 
-// Supposes that no other job arrives, and that each uses all the time that it asked for. Returns
-// none for a job that would wait forever.
+// The jobs that are running, and then each waiting job that would ever start, as it would run.
+pub data Forecast { runs: List<Run> }
+
+pub fn Forecast.run_of(self, id: Int) -> Run? { @runs.first_where(run => run.job.id == id) }
+
+// Supposes that no other job arrives, and that each uses all the time that it asked for.
+pub fn expected(scheduler: Scheduler) -> Forecast {
+  claim before Scheduler.tick(_, _) { Scheduler.assume_full_requests called }
+
+  var ahead = copy scheduler
+  ahead.assume_full_requests()
+  var runs = copy ahead.cluster.running
+
+  // Once nobody has the reservation, the only jobs that wait are those that never fit.
+  while ahead.reserved is some(top) {
+    ahead.tick(most: top.start - ahead.cluster.now)
+    runs.extend(ahead.cluster.running.filter(run => run.start == ahead.cluster.now))
+  }
+
+  Forecast { runs }
+}
+
+// One job's start in that forecast, found without looking any further ahead. Returns none for a job
+// that would wait forever.
 pub fn expected_start(scheduler: Scheduler, job: Job) -> Minute? {
   claim (result is none) == not (scheduler.is_waiting(job) and scheduler.can_ever_fit(job))
-  claim before Scheduler.tick(_) { Scheduler.assume_full_requests called }
+  claim before Scheduler.tick(_, _) { Scheduler.assume_full_requests called }
 
   if not scheduler.is_waiting(job) or not scheduler.can_ever_fit(job) { return none }
 
   var ahead = copy scheduler
   ahead.assume_full_requests()
   loop {
-    ahead.tick()
+    top = ahead.reserved else panic("a job that fits is waiting, so one has the reservation")
+    if top.job.id == job.id { return top.start }
+    ahead.tick(most: top.start - ahead.cluster.now)
     if ahead.cluster.is_running(job.id) { return ahead.cluster.now }
   }
 }

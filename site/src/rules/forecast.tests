@@ -1,6 +1,8 @@
 import random
+import ./audit { watch_with }
 import ./events { Pace, apply, random_act }
 import ./helpers { job, pass_time, started_at, with_a_gap }
+import ./machines { Machine }
 import ./work { Work }
 
 test "the forecast goes by what jobs ask for, and can't see what they need" {
@@ -18,8 +20,8 @@ test "there's no forecast for a job that can never fit, or isn't waiting" {
   expect expected_start(scheduler, scheduler.waiting()[0]) is none
 }
 
-test "every forecast comes true if no job arrives and none ends early" (seed: u32, pace: Pace) {
-  set_time_limit(120s)
+// A scheduler after some random acts, none of whose jobs will end early.
+fn with_no_early_ends(seed: Int, pace: Pace) -> Scheduler {
   var rng = random.new(seed), scheduler = Scheduler()
   for id in 0..30 {
     apply(edit scheduler, match random_act(scheduler, edit rng, pace, id) {
@@ -30,6 +32,12 @@ test "every forecast comes true if no job arrives and none ends early" (seed: u3
     pass_time(edit scheduler, pace.draw(edit rng, 0, pace.pause))
   }
 
+  scheduler
+}
+
+test "every forecast comes true if no job arrives and none ends early" (seed: u32, pace: Pace) {
+  set_time_limit(120s)
+  var scheduler = with_no_early_ends(seed, pace)
   forecasts = scheduler.waiting().map(waiter => (waiter, expected_start(scheduler, waiter)))
   for (waiter, forecast) in forecasts.sorted_by(entry => entry.1 else 0) {
     expect (forecast is none) == (waiter.width > scheduler.cluster.in_service())
@@ -37,4 +45,54 @@ test "every forecast comes true if no job arrives and none ends early" (seed: u3
     pass_time(edit scheduler, start - scheduler.cluster.now)
     expect started_at(scheduler, waiter.id) == start
   }
+}
+
+fn when_and_where(runs: [Run]) -> List<(Int, Int, List<Machine>)> {
+  runs.map(run => (run.job.id, run.start, run.machines))
+}
+
+// Lets the minutes pass one by one, until every waiting job that fits has started.
+fn play_out(take scheduler: Scheduler) -> List<Run> {
+  var runs = copy scheduler.cluster.running
+  while scheduler.contender_count() > 0 {
+    scheduler.tick()
+    for run in scheduler.cluster.running {
+      if not runs.any(seen => seen.job.id == run.job.id) { runs.push(run) }
+    }
+  }
+
+  runs
+}
+
+test "every job then starts just when and where it was forecast to" (seed: u32, pace: Pace) {
+  set_time_limit(120s)
+  scheduler = with_no_early_ends(seed, pace)
+  expect when_and_where(expected(scheduler).runs) == when_and_where(play_out(scheduler))
+}
+
+test "a forecast has each job that fits, and never two things on a machine" (
+  seed: u32,
+  pace: Pace,
+) {
+  set_time_limit(120s)
+  _ = watch_with(seed, pace, (scheduler, books) => {
+    forecast = expected(scheduler)
+    for waiter in scheduler.waiting() {
+      run = forecast.run_of(waiter.id)
+      expect (run is none) == (waiter.width > books.in_service())
+      expect run?.start == expected_start(scheduler, waiter)
+      if run is some(it) {
+        expect it.machines.all(machine => not books.is_drained[machine])
+      }
+    }
+
+    if books.reserved is some(top) { expect forecast.run_of(top.job.id)?.start == top.start }
+    for at, run in forecast.runs {
+      before = forecast.runs[..at].filter(other => other.start + other.job.requested > run.start)
+      for machine in run.machines {
+        expect not books.is_booked(machine, run.start, run.job.requested)
+        expect not before.any(other => other.machines.has(machine))
+      }
+    }
+  })
 }

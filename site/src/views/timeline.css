@@ -73,6 +73,11 @@ button.block { pointer-events: auto }
 
 .elapsed { position: absolute; inset: 0 auto 0 0; z-index: -1; background: var(--lab) }
 .reserved { border: 2px dashed var(--lab); background: color-mix(in oklab, var(--lab-soft) 60%, transparent) }
+.forecast {
+  border-style: dotted;
+  background: color-mix(in oklab, var(--lab-soft) 40%, transparent);
+  color: color-mix(in oklab, var(--lab-ink) 75%, var(--card));
+}
 .maintenance { border: 1px solid var(--warning-mark); background: var(--hazard); color: var(--foreground) }
 
 @media (width < 44rem) {

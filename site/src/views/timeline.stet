@@ -3,8 +3,7 @@ import icons { Icon }
 import ../rules/cluster { Maintenance }
 import ../rules/jobs { Job, Run }
 import ../rules/machines { Machine, Stretch, all_machines, stretches }
-import ../rules/minutes { Span, day }
-import ../rules/room { Reservation }
+import ../rules/minutes { Minute, Span, day }
 import ../session
 import ./booking
 import ./drains { DrainSwitch, DrainedRows }
@@ -12,7 +11,7 @@ import ./frame { Frame, percent_through }
 import ./offer { TrialBlocks }
 import ./sketch { Sketch }
 
-pub view Timeline(frame: Frame) {
+pub view Timeline(frame: Frame, shows_forecast: Bool) {
   <div class="timeline">
     <div class="machines">
       for machine in all_machines() { <DrainSwitch machine={machine}/> }
@@ -29,7 +28,14 @@ pub view Timeline(frame: Frame) {
       for run in session.cluster.running key run.job.id {
         <RunBlocks frame={frame} run={run} end={run.span().to}/>
       }
-      if session.scheduler.reserved is some(top) { <ReservedBlocks frame={frame} top={top}/> }
+      if shows_forecast {
+        for run in session.expected.runs key run.job.id {
+          if run.start <= session.now { continue }
+          <WaitingBlocks frame={frame} job={run.job} placed={run.machines} start={run.start}/>
+        }
+      } else if session.scheduler.reserved is some(top) {
+        <WaitingBlocks frame={frame} job={top.job} placed={top.machines} start={top.start}/>
+      }
       if session.inspected is :waiting(job, why) and why.shorter is some(longest) {
         <TrialBlocks frame={frame} job={job} longest={longest}/>
       }
@@ -91,14 +97,18 @@ view RunBlocks(frame: Frame, run: Run, end: Int) {
   }
 }
 
-view ReservedBlocks(frame: Frame, top: Reservation) {
-  for rows in stretches(top.machines) key rows.first {
-    <Area frame={frame} rows={rows} span={top.span()}>
-      <JobBlock job={top.job} rows={rows} stage={:reserved}>
+view WaitingBlocks(frame: Frame, job: Job, placed: List<Machine>, start: Minute) {
+  is_top = session.scheduler.reserved?.job.id == job.id
+
+  for rows in stretches(placed) key rows.first {
+    <Area frame={frame} rows={rows} span={job.span_from(start)}>
+      <JobBlock job={job} rows={rows} stage={if is_top { :reserved } else { :forecast }}>
         // A request that's being tried is drawn on top, and could hide just part of the number.
-        <Label job={top.job} has_number={not offer.covers(rows.first, top.start)}/>
+        <Label job={job} has_number={not offer.covers(rows.first, start)}/>
         if rows.count() > 1 {
-          <small>"Reserved for {minutes.moment(top.start, session.now)}"</small>
+          <small>
+            "{if is_top { "Reserved" } else { "Forecast" }} for {minutes.moment(start, session.now)}"
+          </small>
         }
       </JobBlock>
     </Area>
@@ -114,7 +124,7 @@ view Label(job: Job, has_number: Bool = true, has_icon: Bool = false) {
   </b>
 }
 
-type Stage = reserved | running | finished
+type Stage = forecast | reserved | running | finished
 
 view JobBlock(job: Job, rows: Stretch, stage: Stage, children: view()) {
   <button

@@ -1,5 +1,5 @@
-import test_tabs { BoundingBox, BrowserTab, css }
-import ../helpers { drawn_at, open_paused, skip_quarters }
+import test_tabs { BoundingBox, BrowserTab, css, role }
+import ../helpers { book_the_evening, drawn_at, open_paused, skip_quarters }
 
 with test_tabs
 
@@ -27,6 +27,37 @@ test "zooming out shows the next day" {
   tab = open_paused()
   tab.click("48 h")
   expect tab.texts(css(".mark")) == ["Mon", "06:00", "12:00", "18:00", "Tue", "06:00", "12:00"]
+}
+
+test "each waiting job is drawn where and when it's forecast to run, until that's switched off" {
+  tab = open_paused()
+  tab.click("48 h")
+  expect drawn_at(tab, ".reserved", hours: 48) == "rows 0 to 13, minutes 280 to 580"
+  expect [110, 111, 113, 112].map(id => drawn_at(tab, ".forecast[aria-label^='#{id}']", hours: 48))
+    == [
+      "rows 14 to 15, minutes 360 to 840", "rows 0 to 3, minutes 580 to 940",
+      "rows 4 to 11, minutes 580 to 760", "rows 4 to 9, minutes 760 to 1000",
+    ]
+  expect tab.count(css(".forecast")) == 4
+  expect tab.attribute(css(".forecast[aria-label^='#113']"), "data-lab") == "materials"
+  tab.click("#113 crack-growth, forecast on A5–B4")
+  expect tab.texts(css(".inspector h2")) == ["#113 crack-growth"]
+
+  tab.click(role(:switch, "Forecast"))
+  expect tab.count(css(".forecast")) == 0
+  expect drawn_at(tab, ".reserved", hours: 48) == "rows 0 to 13, minutes 280 to 580"
+}
+
+test "the reservation is drawn on the machines that the top job is forecast to get" {
+  tab = open_paused()
+  book_the_evening(tab)
+  tab.click("24 h")
+  expect drawn_at(tab, ".reserved", hours: 24) == "rows 0 to 13, minutes 630 to 930"
+  tab.click(role(:switch, "Forecast"))
+  expect tab.count(css(".reserved")) == 2
+  for held in ["A1–B4", "B7–B8"] {
+    expect tab.is_visible("#107 galaxy-merger, reserved on {held}")
+  }
 }
 
 type Showing = whole | part | nothing
