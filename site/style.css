@@ -51,10 +51,17 @@ dialog h2 { margin-bottom: 0.75rem }
   .panel thead th { padding-block: 0.125rem }
 }
 
+/* The queue has nine columns, so they're closer, and only a sorted one has room for an arrow. */
+.panel .queue :is(td, th) { padding-inline: 0.3rem }
+.queue thead th:not([aria-sort$="scending"]) svg { display: none }
+@media (width < 84rem) {
+  .queue tbody td { white-space: normal }
+}
+
 /* A phone's queue has just the rank, the job and why it waits. The inspector has the rest. */
 @media (width < 44rem) {
-  .queue tr > :nth-child(n + 3):nth-child(-n + 6) { display: none }
-  .queue :is(td, th) { padding-inline: 0.25rem }
+  .queue tr > :nth-child(n + 3):nth-child(-n + 8) { display: none }
+  .panel .queue :is(td, th) { padding-inline: 0.25rem }
 }
 
 /* One line that shows each child whole or not at all, so that #110 is never read as #11. A child

@@ -42,3 +42,11 @@ pub fn table_rows(tab: BrowserTab, selector: Str) -> List<Text> {
   cells = tab.texts(css("{selector} tbody tr > *"))
   cells.chunks(tab.count(css("{selector} thead th"))).map(row => row.join(" | "))
 }
+
+// Each job's number down the queue, and its time in the column "Likely" or "Forecast".
+pub fn starts(tab: BrowserTab, heading: Str) -> List<Text> {
+  column = tab.texts(css(".queue thead th")).find(heading) else panic("there's no such column")
+  tab.texts(css(".queue tbody tr > *"))
+    .chunks(tab.count(css(".queue thead th")))
+    .map(row => "{row[1].cut(' ').0} {row[column]}")
+}

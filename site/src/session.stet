@@ -35,6 +35,7 @@ pub live cluster = @scheduler.cluster
 pub live now = @cluster.now
 pub live waiting = @scheduler.waiting()
 pub live expected = forecast.expected(@scheduler)
+pub live likely = forecast.likely_starts(@scheduler, @expected)
 pub live inspected = look_up(@scheduler, @selected)
 
 task run_clock {

@@ -1,6 +1,6 @@
 // The machines, and what's running or booked on them. This file decides what may start, and
 // scheduler.stet decides what does.
-import ./jobs { Finished, Lab, Run }
+import ./jobs { Finished, Guess, Lab, Run }
 import ./machines { Machine, Stretch, all_machines, machine_count }
 import ./minutes { Minute, Span, day, moment }
 
@@ -191,8 +191,9 @@ spec fn held_by(lab: Lab, running: [Run], minutes: Int) -> Int {
   running.sum(run => if run.job.lab == lab { run.machines.size * minutes } else { 0 })
 }
 
-pub fn Cluster.assume_full_requests(edit self) {
-  @running = @running.map(run => Run { ..run, job: run.job.using_full_request() })
+pub fn Cluster.assume(edit self, guess: Guess) {
+  @running =
+    @running.map(run => Run { ..run, job: run.job.assuming(guess, elapsed: @now - run.start) })
 }
 
 // A drained machine finishes the job that it has, and takes no other.

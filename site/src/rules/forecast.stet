@@ -1,5 +1,5 @@
 // Estimates when and where the waiting jobs will start, by running a copy of the scheduler ahead.
-import ./jobs { Job, Run }
+import ./jobs { Guess, Job, Run }
 import ./minutes { Minute }
 import ./scheduler { Scheduler }
 
@@ -9,11 +9,13 @@ pub data Forecast { runs: List<Run> }
 pub fn Forecast.run_of(self, id: Int) -> Run? { @runs.first_where(run => run.job.id == id) }
 
 // Supposes that no other job arrives, and that each uses all the time that it asked for.
-pub fn expected(scheduler: Scheduler) -> Forecast {
-  claim before Scheduler.tick(_, _) { Scheduler.assume_full_requests called }
+pub fn expected(scheduler: Scheduler) -> Forecast { run_ahead(scheduler, :whole) }
+
+fn run_ahead(scheduler: Scheduler, guess: Guess) -> Forecast {
+  claim before Scheduler.tick(_, _) { Scheduler.assume called }
 
   var ahead = copy scheduler
-  ahead.assume_full_requests()
+  ahead.assume(guess)
   var runs = copy ahead.cluster.running
 
   // Once nobody has the reservation, the only jobs that wait are those that never fit.
@@ -25,20 +27,34 @@ pub fn expected(scheduler: Scheduler) -> Forecast {
   Forecast { runs }
 }
 
-// One job's start in that forecast, found without looking any further ahead. Returns none for a job
+// One job's expected start, found without looking any further ahead. Returns none for a job
 // that would wait forever.
 pub fn expected_start(scheduler: Scheduler, job: Job) -> Minute? {
   claim (result is none) == not (scheduler.is_waiting(job) and scheduler.can_ever_fit(job))
-  claim before Scheduler.tick(_, _) { Scheduler.assume_full_requests called }
+  claim before Scheduler.tick(_, _) { Scheduler.assume called }
 
   if not scheduler.is_waiting(job) or not scheduler.can_ever_fit(job) { return none }
 
   var ahead = copy scheduler
-  ahead.assume_full_requests()
+  ahead.assume(:whole)
   loop {
     top = ahead.reserved else panic("a job that fits is waiting, so one has the reservation")
     if top.job.id == job.id { return top.start }
     ahead.tick(most: top.start - ahead.cluster.now)
     if ahead.cluster.is_running(job.id) { return ahead.cluster.now }
   }
+}
+
+// A guess at the start of each job in the forecast, by its id, since jobs tend to end early.
+pub fn likely_starts(scheduler: Scheduler, forecast: Forecast) -> Map<Int, Minute> {
+  claim every run in forecast.runs { result.has(run.job.id) }
+  claim every id, start in result {
+    any run in forecast.runs { run.job.id == id and start <= run.start }
+  }
+
+  hopeful = run_ahead(scheduler, :half)
+  Map.of(forecast.runs, run => {
+    sooner = hopeful.run_of(run.job.id) else panic("whether a job fits doesn't depend on a guess")
+    (run.job.id, min(sooner.start, run.start))
+  })
 }

@@ -22,10 +22,14 @@ test "there's no forecast for a job that can never fit, or isn't waiting" {
 
 // A scheduler after some random acts, none of whose jobs will end early.
 fn with_no_early_ends(seed: Int, pace: Pace) -> Scheduler {
+  after_random_acts(seed, pace, _ => 9999)
+}
+
+fn after_random_acts(seed: Int, pace: Pace, work_for: fn(Job) -> Int) -> Scheduler {
   var rng = random.new(seed), scheduler = Scheduler()
   for id in 0..30 {
     apply(edit scheduler, match random_act(scheduler, edit rng, pace, id) {
-      :submit(arrival) => :submit(Job { ..arrival, needed: Work(9999) })
+      :submit(arrival) => :submit(Job { ..arrival, needed: Work(work_for(arrival)) })
       other => other
     })
 
@@ -95,4 +99,38 @@ test "a forecast has each job that fits, and never two things on a machine" (
       }
     }
   })
+}
+
+test "the likely start halves the time that each job has left, and rounds up" {
+  var scheduler = Scheduler()
+  scheduler.submit(job(1, 16, 4, needed: 200))
+  scheduler.submit(Job { ..job(2, 16, 1), requested: 45 })
+  scheduler.submit(job(3, 16, 1))
+  pass_time(edit scheduler, 99)
+  likely = likely_starts(scheduler, expected(scheduler))
+  expect likely.get(2) == 99 + 71 and likely.get(3) == 99 + 71 + 23
+}
+
+// The first run shows when each job starts. In the second, each ends halfway through what it has
+// left when the guess is made. Until then the two are the same.
+test "the likely start is when the job would start if that guess came true, or else the forecast" (
+  seed: u32,
+  pace: Pace,
+) {
+  set_time_limit(120s)
+  slow = with_no_early_ends(seed, pace)
+  now = slow.cluster.now
+  quick = after_random_acts(seed, pace, arrival => {
+    running = slow.cluster.running.first_where(run => run.job.id == arrival.id)
+    if running is some(run) { return now - run.start + (run.span().to - now + 1) / 2 }
+    waiter = slow.waiting().first_where(other => other.id == arrival.id) else return 9999
+    (waiter.requested + 1) / 2
+  })
+
+  (likely, latest) = (likely_starts(slow, expected(slow)), play_out(slow))
+  expect likely.size == latest.size
+  for run in play_out(quick) {
+    forecast = latest.first_where(other => other.job.id == run.job.id) else panic("it never starts")
+    expect likely.get(run.job.id) == min(run.start, forecast.start)
+  }
 }

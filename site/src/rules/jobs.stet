@@ -53,7 +53,20 @@ pub fn Job.with_promise(self, start: Minute) -> Job {
   Job { ..self, promised: @promised else start }
 }
 
-pub fn Job.using_full_request(self) -> Job { Job { ..self, needed: Work(@requested) } }
+// How much of the requested time that it has left a job is supposed to use. An estimate goes by
+// this, and not by how long the job really takes.
+pub type Guess = whole | half
+
+pub fn Guess.work(self, requested: Request, elapsed: Int) -> Work {
+  match self {
+    :whole => Work(requested)
+    :half => Work(elapsed + (requested - elapsed).ceil_div(2))
+  }
+}
+
+pub fn Job.assuming(self, guess: Guess, elapsed: Int = 0) -> Job {
+  Job { ..self, needed: guess.work(@requested, elapsed) }
+}
 
 // How a job came to start: from the top of the queue, or in a gap ahead of the top job.
 pub type Entry = top | gap(ahead_of: Int)

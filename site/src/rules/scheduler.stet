@@ -1,6 +1,6 @@
 // The queue, the top job's reservation, and everything that can change them.
 import ./cluster { Cluster, Maintenance }
-import ./jobs { Job, Request }
+import ./jobs { Guess, Job, Request }
 import ./machines { Machine, no_fewer_machines }
 import ./minutes { Span }
 import ./pass {
@@ -8,7 +8,6 @@ import ./pass {
 }
 import ./ranking { gave_up_first, outranks, ranked }
 import ./room { Reservation, fits_now, is_open, is_room_for_both, is_too_wide }
-import ./work { Work }
 
 part lemmas/scheduler
 
@@ -172,16 +171,19 @@ pub fn Scheduler.start_shortened(edit self, job: Job, requested: Request) -> Boo
 pub fn Scheduler.is_waiting(self, job: Job) -> Bool { @reserved?.job == job or @queue.has(job) }
 
 // This is for forecasts, which mustn't know how long the jobs really take.
-pub fn Scheduler.assume_full_requests(edit self) {
-  claim every run in @cluster.running { run.job.needed == Work(run.job.requested) }
-  claim every job: Job {
-    if @is_waiting(job) { job.needed == Work(job.requested) }
+pub fn Scheduler.assume(edit self, guess: Guess) {
+  claim every run in @cluster.running {
+    run.job.needed == guess.work(run.job.requested, @cluster.now - run.start)
   }
 
-  @cluster.assume_full_requests()
-  @queue = @queue.map(job => job.using_full_request())
-  @reserved = @reserved.map(top => Reservation { ..top, job: top.job.using_full_request() })
-  proof work_makes_no_room(old @cluster, old @reserved, @cluster, @reserved)
+  claim every job: Job {
+    if @is_waiting(job) { job.needed == guess.work(job.requested, 0) }
+  }
+
+  @cluster.assume(guess)
+  @queue = @queue.map(job => job.assuming(guess))
+  @reserved = @reserved.map(top => Reservation { ..top, job: top.job.assuming(guess) })
+  proof work_makes_no_room(guess, old @cluster, old @reserved, @cluster, @reserved)
   if @reserved is some(top) {
     proof room.room_needs_freeing(old @cluster, @cluster, top.job)
   }

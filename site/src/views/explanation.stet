@@ -1,7 +1,8 @@
 // Tells a waiting job's researcher what blocks it.
 import ../rules/explain { Explanation, Obstacle }
-import ../rules/jobs { Job }
+import ../rules/jobs { Job, Run }
 import ../rules/machines { all_machines }
+import ../rules/minutes { moment }
 import ../session
 import ./offer { ShorterRequest }
 import ./wording
@@ -46,8 +47,17 @@ view PlaceInLine(job: Job) {
   <section class="topic place">
     <h3>"Ranked {ahead + 1} of {session.waiting.size}"</h3>
     <p class="outlook">{wording.outlook(session.scheduler, job)}</p>
+    if session.expected.run_of(job.id) is some(run) { <Prospects run={run}/> }
     <ul aria-label="Jobs ahead of it">
       for line in wording.place_in_line(session.scheduler, job) { <li>{line}</li> }
     </ul>
   </section>
+}
+
+view Prospects(run: Run) {
+  if session.likely.get(run.job.id) is some(likely) and likely != run.start {
+    <p class="likely">
+      "Jobs tend to end early, so around {moment(likely, session.now)} is more likely."
+    </p>
+  }
 }

@@ -1,5 +1,5 @@
 import test_tabs { css }
-import ../helpers { open_paused }
+import ../helpers { book_the_evening, open_paused, starts }
 
 with test_tabs
 
@@ -87,4 +87,14 @@ test "a job isn't told that it would delay the top job when that could use other
   tab.click("Submit")
   expect tab.texts(css(".headline")) == ["It slipped into a gap ahead of #107."]
   expect tab.texts(css(".reserved small"))[0] == "Reserved for 15:00"
+}
+
+test "a job is given a likelier start, unless that's the same as its forecast" {
+  tab = open_paused()
+  tab.click("#112 sea-ice")
+  expect tab.texts(css(".likely")) == ["Jobs tend to end early, so around 15:20 is more likely."]
+  book_the_evening(tab)
+  tab.click("#107 galaxy-merger")
+  expect starts(tab, "Likely")[0] == "#107 19:30" and starts(tab, "Forecast")[0] == "#107 19:30"
+  expect tab.count(css(".likely")) == 0
 }

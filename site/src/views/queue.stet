@@ -8,6 +8,9 @@ import ../rules/scheduler { Scheduler }
 import ../session
 import ./labels { JobLink, LabName, Pager }
 
+// A job that's too wide to start has this for a time, so that it sorts as the latest.
+const no_start = Int.max_value()
+
 data Row {
   id: Int,
   place: Int,
@@ -16,6 +19,8 @@ data Row {
   width: Int,
   requested: Int,
   waited: Int,
+  likely: Int,
+  forecast: Int,
   why: Text,
   shorter: Int?,
   is_boosted: Bool,
@@ -39,6 +44,8 @@ fn row_for(scheduler: Scheduler, job: Job, place: Int) -> Row {
     width: job.width,
     requested: job.requested,
     waited: scheduler.cluster.now - job.submitted,
+    likely: session.likely.get(job.id) else no_start,
+    forecast: session.expected.run_of(job.id)?.start else no_start,
     why,
     shorter: explanation.shorter,
     is_boosted: job.is_boosted(),
@@ -50,6 +57,10 @@ table in_brief(reason: Reason) -> Str {
   :too_few_idle        => "Too few machines idle"
   :crosses_maintenance => "Would cross maintenance"
   :would_delay_top     => "Would delay the top job"
+}
+
+fn start_text(start: Int) -> Text {
+  if start == no_start { "—" } else { minutes.moment(start, session.now) }
 }
 
 pub view Queue() {
@@ -64,6 +75,8 @@ pub view Queue() {
     column("width", "Machines", numeric: true),
     column("requested", "Asks for", numeric: true),
     column("waited", "Waited", numeric: true),
+    column("likely", "Likely", numeric: true),
+    column("forecast", "Forecast", numeric: true),
     column("why", "Why it waits"),
   ]
   live table = data_table.table(@rows, row => "{row.id}", @columns, default_sort: "place")
@@ -81,6 +94,8 @@ pub view Queue() {
         "lab" => <LabName lab={row.lab}/>
         "requested" => "{minutes.length(row.requested)}"
         "waited" => "{minutes.length(row.waited)}"
+        "likely" => "{start_text(row.likely)}"
+        "forecast" => "{start_text(row.forecast)}"
         "why" => <Why row={row}/>
         else => "{@table.cell_text(row, field)}"
       }

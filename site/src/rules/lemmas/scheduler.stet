@@ -42,6 +42,7 @@ proof fn gaps_only_shrink(before: Cluster, after: Cluster) {
 }
 
 proof fn work_makes_no_room(
+  guess: Guess,
   before: Cluster,
   held: Reservation?,
   after: Cluster,
@@ -56,7 +57,7 @@ proof fn work_makes_no_room(
 
   require held?.start == reserved?.start and held?.machines == reserved?.machines
   claim every job: Job {
-    if fits_now(after, reserved, job.using_full_request()) { fits_now(before, held, job) }
+    if fits_now(after, reserved, job.assuming(guess)) { fits_now(before, held, job) }
   }
 }
 
