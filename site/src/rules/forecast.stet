@@ -1,12 +1,38 @@
 // Estimates when and where the waiting jobs will start, by running a copy of the scheduler ahead.
+import ./cluster { Cluster }
 import ./jobs { Guess, Job, Run }
-import ./minutes { Minute }
+import ./minutes { Minute, Span }
 import ./scheduler { Scheduler }
 
 // The jobs that are running, and then each waiting job that would ever start, as it would run.
 pub data Forecast { runs: List<Run> }
 
 pub fn Forecast.run_of(self, id: Int) -> Run? { @runs.first_where(run => run.job.id == id) }
+
+// The jobs that have any of this one's machines before it, in the order that they'd end.
+pub fn Forecast.runs_before(self, run: Run) -> List<Run> {
+  claim every other: Run {
+    result.has(other)
+      == (@runs.has(other)
+        and other.start < run.start
+        and any machine in run.machines { other.machines.has(machine) })
+  }
+
+  claim every at in 1..result.size {
+    (end, next_end) = (result[at - 1].span().to, result[at].span().to)
+    end < next_end or (end == next_end and result[at - 1].job.id <= result[at].job.id)
+  }
+
+  @runs
+    .filter(other => other.start < run.start and other.machines.any(it => run.machines.has(it)))
+    .sorted_by(other => (other.span().to, other.job.id))
+}
+
+// Whether any of its machines is booked between now and its start.
+pub fn follows_maintenance(cluster: Cluster, run: Run) -> Bool {
+  wait = Span { from: cluster.now, to: run.start }
+  cluster.maintenance.any(booking => run.machines.any(machine => booking.blocks(machine, wait)))
+}
 
 // Supposes that no other job arrives, and that each uses all the time that it asked for.
 pub fn expected(scheduler: Scheduler) -> Forecast { run_ahead(scheduler, :whole) }

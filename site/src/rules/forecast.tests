@@ -1,7 +1,7 @@
 import random
 import ./audit { watch_with }
 import ./events { Pace, apply, random_act }
-import ./helpers { job, pass_time, started_at, with_a_gap }
+import ./helpers { job, maintenance, pass_time, started_at, with_a_gap }
 import ./machines { Machine }
 import ./work { Work }
 
@@ -133,4 +133,23 @@ test "the likely start is when the job would start if that guess came true, or e
     forecast = latest.first_where(other => other.job.id == run.job.id) else panic("it never starts")
     expect likely.get(run.job.id) == min(run.start, forecast.start)
   }
+}
+
+test "of two jobs that would end together, the lower number is named first" {
+  var scheduler = with_a_gap()
+  scheduler.submit(job(3, 2, 4))
+  scheduler.submit(job(4, 2, 1))
+  forecast = expected(scheduler)
+  top = forecast.run_of(2) else panic("the top job has a forecast")
+  expect forecast.runs_before(top).map(run => run.job.id) == [4, 1, 3]
+}
+
+test "only maintenance on a job's own machines, between now and its start, comes before it" {
+  (from, to, is_before) = each((0, 10, false), (0, 11, true), (239, 240, true), (360, 400, false))
+  var scheduler = with_a_gap()
+  expect scheduler.book(maintenance(15, 15, from, to))
+  pass_time(edit scheduler, 10)
+  top = expected(scheduler).run_of(2) else panic("the top job has a forecast")
+  expect follows_maintenance(scheduler.cluster, top) == is_before
+  expect not follows_maintenance(scheduler.cluster, Run { ..top, machines: [14] })
 }

@@ -1,11 +1,12 @@
 // Tells a waiting job's researcher what blocks it.
 import ../rules/explain { Explanation, Obstacle }
+import ../rules/forecast { follows_maintenance }
 import ../rules/jobs { Job, Run }
 import ../rules/machines { all_machines }
 import ../rules/minutes { moment }
 import ../session
 import ./offer { ShorterRequest }
-import ./wording
+import ./wording { separator }
 
 pub view Waiting(job: Job, why: Explanation) {
   <div class="answer">
@@ -55,9 +56,22 @@ view PlaceInLine(job: Job) {
 }
 
 view Prospects(run: Run) {
+  earlier = session.expected.runs_before(run)
+  count = earlier.size + Int(follows_maintenance(session.cluster, run))
+
   if session.likely.get(run.job.id) is some(likely) and likely != run.start {
     <p class="likely">
       "Jobs tend to end early, so around {moment(likely, session.now)} is more likely."
     </p>
   }
+  <p class="behind">
+    "It would get {machines.names(run.machines)}"
+    if count > 0 { ", after " }
+    for at, other in earlier key other.job.id {
+      {separator(at, count)}
+      <button class="link" on.click={session.select(other.job.id)}>"#{other.job.id}"</button>
+    }
+    if count > earlier.size { "{separator(earlier.size, count)}maintenance" }
+    "."
+  </p>
 }

@@ -98,3 +98,23 @@ test "a job is given a likelier start, unless that's the same as its forecast" {
   expect starts(tab, "Likely")[0] == "#107 19:30" and starts(tab, "Forecast")[0] == "#107 19:30"
   expect tab.count(css(".likely")) == 0
 }
+
+test "a job is told which machines it would get and after what, and each number selects its job" {
+  tab = open_paused()
+  expect tab.texts(css(".behind")) == ["It would get B7–B8, after maintenance."]
+  tab.click("#111 cortex-model")
+  expect tab.texts(css(".behind")) == ["It would get A1–A4, after #104 and #107."]
+  tab.click("#112 sea-ice")
+  expect tab.texts(css(".behind")) == ["It would get A5–B2, after #106, #104, #107 and #113."]
+  (number, name) = each(("#106", "#106 phonons"), ("#113", "#113 crack-growth"))
+  tab.click(css(".behind button", text: number))
+  expect tab.texts(css(".inspector h2")) == [name]
+}
+
+test "maintenance comes after the jobs that the top job is behind" {
+  tab = open_paused()
+  book_the_evening(tab)
+  tab.click("#107 galaxy-merger")
+  expect tab.texts(css(".behind"))
+    == ["It would get A1–B6, after #106, #108, #104, #113, #110, #111 and maintenance."]
+}

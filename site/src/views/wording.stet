@@ -9,6 +9,11 @@ import ../rules/scheduler { Scheduler }
 
 pub fn count_machines(count: Int) -> Text { count.with_noun("machine", "machines") }
 
+// What goes before the item at this position, in a list such as "#104, #107 and maintenance".
+pub fn separator(at: Int, count: Int) -> Str {
+  if at == 0 { "" } else if at == count - 1 { " and " } else { ", " }
+}
+
 pub fn headline(scheduler: Scheduler, job: Job, why: Explanation) -> Text {
   if scheduler.reserved is some(top) and top.job.id == job.id {
     return "It's the top job, with room reserved for {moment(top.start, scheduler.cluster.now)}."
