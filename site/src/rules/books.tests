@@ -33,7 +33,7 @@ pub fn Books.record(edit self, event: Event) {
   match event {
     :minute => @pass_a_minute()
     :submit(job) => @waiting.push(job)
-    :shorten(job, requested) => for edit waiter in @waiting {
+    :shorten(job, requested) | :ask_for_less(job, requested) => for edit waiter in @waiting {
       if waiter.id == job.id { waiter.requested = requested }
     }
     :drain(machine, is_drained) => @is_drained[machine] = is_drained

@@ -12,6 +12,7 @@ pub type Event =
   | minute
   | submit(Job)
   | shorten(Job, Request)
+  | ask_for_less(Job, Request)
   | drain(Machine, Bool)
   | book(Maintenance)
   | cancel(Maintenance)
@@ -41,6 +42,7 @@ pub fn apply(edit scheduler: Scheduler, event: Event) {
       expect scheduler.cluster.running.first_where(run => run.job.id == waiter.id)?.machines
         == shown
     }
+    :ask_for_less(waiter, requested) => expect scheduler.shorten(waiter, requested)
     :drain(machine, is_drained) => scheduler.set_drained(machine, is_drained)
     :book(booking) => _ = scheduler.book(booking)
     :cancel(booking) => scheduler.cancel(booking)
@@ -63,13 +65,14 @@ pub fn random_act(scheduler: Scheduler, edit rng: Rng, pace: Pace, id: Int) -> E
     rng.choice(scheduler.waiting())?.id else -1
   }
 
-  match rng.below(18) {
+  match rng.below(19) {
     0 | 1 => :drain(rng.below(4), rng.chance(0.6))
     2 | 3 => :book(random_booking(edit rng, pace, scheduler.cluster))
     4 => :cancel(rng.choice(scheduler.cluster.maintenance) else maintenance(0, 0, 0, 1))
     5 | 6 => :boost(someone, rng.chance(0.7))
     7 => :withdraw(someone)
     8 => random_offer(scheduler, edit rng) else :minute
+    9 => random_cut(scheduler, edit rng) else :minute
     else => :submit(random_job(edit rng, pace, id, scheduler.cluster.now))
   }
 }
@@ -91,6 +94,12 @@ fn random_offer(scheduler: Scheduler, edit rng: Rng) -> Event? {
     scheduler.waiting().filter_map(waiter => (waiter, try explain(scheduler, waiter).shorter))
   (waiter, longest) = try rng.choice(offers)
   :shorten(waiter, if rng.chance(0.5) { longest } else { rng.between(1, longest / 15) * 15 })
+}
+
+// This may be any shorter request, and not just one that's offered.
+fn random_cut(scheduler: Scheduler, edit rng: Rng) -> Event? {
+  waiter = try rng.choice(scheduler.waiting().filter(other => other.requested > 15))
+  :ask_for_less(waiter, rng.between(1, waiter.requested / 15 - 1) * 15)
 }
 
 fn random_job(edit rng: Rng, pace: Pace, id: Int, now: Int) -> Job {

@@ -168,6 +168,35 @@ pub fn Scheduler.start_shortened(edit self, job: Job, requested: Request) -> Boo
   true
 }
 
+// Gives a waiting job a shorter request, with which it keeps its place. If the job isn't waiting or
+// the request isn't shorter, it changes nothing and returns false.
+pub fn Scheduler.shorten(edit self, job: Job, requested: Request) -> Bool {
+  spec shortened = Job { ..job, requested }
+  claim result == (old @is_waiting(job) and requested < job.requested)
+  claim if not result { identical(self, old self) }
+
+  // The top job's reserved start is never delayed, whether it's this job or another.
+  claim if old @reserved?.job.id != job.id { @does_not_delay(old self) }
+  claim if result and old @reserved is some(top) and top.job.id == job.id {
+    is_honored(Reservation { ..top, job: shortened }, @cluster, @reserved)
+  }
+
+  // Nothing but its request has changed, and no other waiting job has changed at all.
+  claim every other in @queue {
+    if result and other.id == job.id { other == shortened } else { (old @queue).has(other) }
+  }
+
+  if not @is_waiting(job) or requested >= job.requested { return false }
+  if @reserved is some(top) and top.job == job {
+    @reserved = Reservation { ..top, job: Job { ..job, requested } }
+  } else {
+    @queue = @queue.map(other => if other == job { Job { ..job, requested } } else { other })
+  }
+
+  @reserved = schedule(edit @cluster, edit @queue, @reserved)
+  true
+}
+
 pub fn Scheduler.is_waiting(self, job: Job) -> Bool { @reserved?.job == job or @queue.has(job) }
 
 // This is for forecasts, which mustn't know how long the jobs really take.

@@ -2,7 +2,7 @@ import random
 import ./audit { watch_with }
 import ./events { Pace }
 import ./helpers { job, maintenance, pass_time, started_at, with_a_gap }
-import ./jobs { Lab }
+import ./jobs { Job, Lab }
 
 fn line(scheduler: Scheduler) -> List<Int> { scheduler.waiting().map(waiter => waiter.id) }
 
@@ -162,6 +162,22 @@ test "withdrawing the top job frees the machines that were held for it" {
   scheduler.submit(job(3, 4, 9))
   scheduler.withdraw(2)
   expect line(scheduler) == [] and started_at(scheduler, 3) == 0
+}
+
+test "a job that asks for less keeps its rank, its boost and its first promise" {
+  var scheduler = with_a_gap()
+  scheduler.submit(job(3, 16, 4))
+  scheduler.set_boosted(3, true)
+  (before, at) = (scheduler.waiting(), each(0, 1))
+  expect scheduler.shorten(before[at], 15)
+  expect line(scheduler) == [3, 2] and scheduler.reserved?.start == 240
+  expect scheduler.waiting()[at] == Job { ..before[at], requested: 15 }
+}
+
+test "only a waiting job can be shortened, and its request can't grow" {
+  var scheduler = with_a_gap()
+  expect not scheduler.shorten(scheduler.waiting()[0], each(120, 135))
+  expect not scheduler.shorten(job(1, 12, 4), 15)
 }
 
 test "a long tick stops at the first end of a job or of maintenance" {

@@ -24,6 +24,7 @@ test "twins that differ only in the work that's left make the same decisions" (
     apply(edit second, match event {
       :submit(job) => :submit(Job { ..job, needed: Work(other_work(books, job, until, edit rng)) })
       :shorten(job, requested) => :shorten(twin_of(job, second), requested)
+      :ask_for_less(job, requested) => :ask_for_less(twin_of(job, second), requested)
       else => event
     })
 
