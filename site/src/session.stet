@@ -6,6 +6,7 @@ import ./rules/forecast
 import ./rules/jobs { Job, Request }
 import ./consequence { consequences, started_jobs }
 import ./rules/machines { Machine }
+import ./rules/minutes { length }
 import ./rules/scheduler { Scheduler }
 import ./selection { look_up }
 import ./simulation/opening
@@ -91,6 +92,13 @@ pub fn start_shortened(job: Job, requested: Request) {
   if not @simulation.scheduler.start_shortened(job, requested) {
     toasts.show("That gap has just closed.", kind: :warning)
   }
+}
+
+pub fn shorten(job: Job, requested: Request) {
+  @trial = none
+  administer("#{job.id} now asks for {length(requested)}.", (edit it) => {
+    if not it.shorten(job, requested) { panic("only a waiting job is offered a shorter request") }
+  })
 }
 
 // A job that has started can't be called back, so a drain that would start one asks first.

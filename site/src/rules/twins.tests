@@ -5,7 +5,7 @@ import ./audit { watch }
 import ./books { Books, a_day }
 import ./events { Event, Pace, apply }
 import ./explain { explain }
-import ./forecast { expected, expected_start, likely_starts }
+import ./forecast { expected, expected_start, likely_starts, sooner_start }
 import ./jobs { Job }
 import ./scheduler { Scheduler }
 import ./work { Work }
@@ -36,6 +36,7 @@ test "twins that differ only in the work that's left make the same decisions" (
   expect likely_starts(first, expected(first)) == likely_starts(second, expected(second))
   for job in first.waiting() {
     expect expected_start(first, job) == expected_start(second, twin_of(job, second))
+    expect sooner_start(first, job) == sooner_start(second, twin_of(job, second))
   }
 }
 

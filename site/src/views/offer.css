@@ -1,8 +1,9 @@
 .trial { display: grid; grid-template-columns: minmax(0, 1fr) 9.5rem; align-items: center; gap: 0.5rem }
+.trial.sooner { grid-template-columns: minmax(0, 1fr); gap: 0 }
 .trial span, .risk { font-size: 0.8125rem }
 .trial span { font-weight: 600; text-align: end }
 
-/* The track is green as far as a request fits. The view sets how far that is. */
+/* The track is green as far as a request helps. The view sets how far that is. */
 input {
   width: 100%;
   height: 1.5rem;

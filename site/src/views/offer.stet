@@ -1,9 +1,10 @@
-// Whether a shorter request would start now, with a slider for trying one out on the timeline.
+// Whether a shorter request would start now, or else sooner, with a slider for trying one out.
 import icons { Icon }
 import ../rules/explain { Explanation }
+import ../rules/forecast { Sooner, sooner_start, start_if_shortened }
 import ../rules/jobs { Job, Request, request_step }
 import ../rules/machines { Machine, stretches }
-import ../rules/minutes { Span, length }
+import ../rules/minutes { Span, length, moment }
 import ../session
 import ./frame { Frame, percent_through }
 import ./timeline { Area }
@@ -14,6 +15,8 @@ pub view ShorterRequest(job: Job, why: Explanation) {
     if why.shorter is some(longest) {
       <p><b class="success">"Yes."</b>" Anything up to {length(longest)} fits."</p>
       <Trial job={job} longest={longest}/>
+    } else if sooner_start(session.scheduler, job) is some(offer) {
+      <SoonerTrial job={job} offer={offer}/>
     } else if why.reason is :too_wide | :too_few_idle {
       <p><b>"No."</b>" It's short of machines, and asking for less time won't free any."</p>
     } else {
@@ -27,21 +30,9 @@ pub view ShorterRequest(job: Job, why: Explanation) {
 view Trial(job: Job, longest: Request) {
   tried = session.trial else job.requested
   chosen = min(tried, longest)
-  fits = percent_through(Span { from: request_step, to: job.requested }, longest)
 
   <div class="trial">
-    <input
-      type="range"
-      aria-label="Try a shorter request"
-      aria-valuetext={length(tried)}
-      min={request_step}
-      max={job.requested}
-      step={request_step}
-      value={tried}
-      key={job.id}
-      style.background-size="calc(8px + (100% - 16px) * {fits / 100.0}) 6px, 100% 6px"
-      on.input={session.try_request(value)}
-    />
+    <Slider job={job} tried={tried} longest={longest}/>
     <span class.success={tried <= longest} class.danger={tried > longest}>
       if tried <= longest { "{length(tried)} fits" } else { "{length(tried)} is too long" }
     </span>
@@ -51,6 +42,42 @@ view Trial(job: Job, longest: Request) {
     "Ask for {length(chosen)} and start now"
   </button>
   <Risk job={job} chosen={chosen}/>
+}
+
+view SoonerTrial(job: Job, offer: Sooner) {
+  tried = session.trial else job.requested
+  chosen = min(tried, offer.requested)
+  start = start_if_shortened(session.scheduler, job, tried) else panic("a job with an offer fits")
+  (sooner, later) = (moment(offer.start, session.now), moment(offer.instead_of, session.now))
+
+  <p><b>"No."</b>" But {length(offer.requested)} would start at {sooner}, not {later}."</p>
+  <div class="trial sooner">
+    <Slider job={job} tried={tried} longest={offer.requested}/>
+    <span class.success={start < offer.instead_of} class.danger={start >= offer.instead_of}>
+      "{length(tried)} would start at {moment(start, session.now)}"
+    </span>
+  </div>
+  <button class="primary" on.click={session.shorten(job, chosen)}>
+    "Ask for {length(chosen)}"
+  </button>
+  <Risk job={job} chosen={chosen}/>
+}
+
+view Slider(job: Job, tried: Request, longest: Request) {
+  helps = percent_through(Span { from: request_step, to: job.requested }, longest)
+
+  <input
+    type="range"
+    aria-label="Try a shorter request"
+    aria-valuetext={length(tried)}
+    min={request_step}
+    max={job.requested}
+    step={request_step}
+    value={tried}
+    key={(job.id, job.requested)}
+    style.background-size="calc(8px + (100% - 16px) * {helps / 100.0}) 6px, 100% 6px"
+    on.input={session.try_request(value)}
+  />
 }
 
 view Risk(job: Job, chosen: Int) {
