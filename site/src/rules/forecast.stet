@@ -121,3 +121,22 @@ pub fn sooner_start(scheduler: Scheduler, job: Job) -> Sooner? {
 
   best
 }
+
+// When a boosted job would start, and the jobs that would start later, in their present order.
+pub data BoostEffect { start: Minute, delayed: List<Job> }
+
+// `forecast` is the one without the boost. Returns none for a job that's boosted or too wide.
+pub fn boost_effect(scheduler: Scheduler, forecast: Forecast, job: Job) -> BoostEffect? {
+  if job.is_boosted() or not scheduler.can_ever_fit(job) { return none }
+
+  var changed = copy scheduler
+  changed.set_boosted(job.id, true)
+  boosted = expected(changed)
+  delayed = scheduler.waiting().filter(other => {
+    forecast.run_of(other.id) is some(was)
+      and boosted.run_of(other.id) is some(run)
+      and run.start > was.start
+  })
+
+  BoostEffect { start: (try boosted.run_of(job.id)).start, delayed }
+}

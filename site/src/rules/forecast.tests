@@ -191,3 +191,24 @@ test "a job that takes the offer starts when it was told, and the top job no lat
     expect runs.any(run => run.job.id == top.job.id and run.start <= top.start)
   }
 }
+
+test "a boost starts its job when the preview said, and delays just the jobs that it named" (
+  seed: u32,
+  pace: Pace,
+) {
+  set_time_limit(120s)
+  scheduler = with_no_early_ends(seed, pace)
+  unboosted = play_out(scheduler)
+  for waiter in scheduler.waiting() {
+    preview = boost_effect(scheduler, expected(scheduler), waiter)
+    expect (preview is none) == (waiter.boost > 0 or waiter.width > scheduler.cluster.in_service())
+    effect = preview else continue
+    var changed = copy scheduler
+    changed.set_boosted(waiter.id, true)
+    starts = Map.of(play_out(changed), run => (run.job.id, run.start))
+    expect starts.get(waiter.id) == effect.start
+    expect effect.delayed == scheduler.waiting().filter(other => {
+      unboosted.any(run => run.job.id == other.id and run.start < starts[other.id])
+    })
+  }
+}

@@ -5,7 +5,7 @@ import ./audit { watch }
 import ./books { Books, a_day }
 import ./events { Event, Pace, apply }
 import ./explain { explain }
-import ./forecast { expected, expected_start, likely_starts, sooner_start }
+import ./forecast { boost_effect, expected, expected_start, likely_starts, sooner_start }
 import ./jobs { Job }
 import ./scheduler { Scheduler }
 import ./work { Work }
@@ -37,7 +37,13 @@ test "twins that differ only in the work that's left make the same decisions" (
   for job in first.waiting() {
     expect expected_start(first, job) == expected_start(second, twin_of(job, second))
     expect sooner_start(first, job) == sooner_start(second, twin_of(job, second))
+    expect boost_preview(first, job) == boost_preview(second, twin_of(job, second))
   }
+}
+
+fn boost_preview(scheduler: Scheduler, job: Job) -> (Int, List<Int>)? {
+  effect = try boost_effect(scheduler, expected(scheduler), job)
+  (effect.start, effect.delayed.map(other => other.id))
 }
 
 // Any amount of work that can't have shown by `until`. Knowing how the run goes lets the twins stay

@@ -1,6 +1,7 @@
 .inspector { outline: none; scroll-margin: 1rem }
 .inspector > header { row-gap: 0.125rem }
 .byline { flex-basis: 100%; color: var(--muted-foreground); font-size: 0.8125rem }
+.preview { flex: 1 1 0; color: var(--muted-foreground); font-size: 0.8125rem; line-height: 1.25 }
 
 .inspector :global(.answer) { display: grid; gap: 0.25rem }
 .inspector :global(.headline) { font-size: 1.25rem; font-weight: 700; letter-spacing: -0.01em; line-height: 1.25 }

@@ -1,12 +1,13 @@
 // The panel about the selected job.
 import icons { Icon }
+import ../rules/forecast { boost_effect }
 import ../rules/jobs { Job }
 import ../rules/minutes { length }
 import ../session
 import ./explanation { Waiting }
 import ./labels { LabName }
 import ./receipt { Ended, Running }
-import ./wording { count_machines }
+import ./wording { boost_preview, count_machines }
 
 pub view Inspector() {
   <section id="inspector" class="panel inspector" aria-label="Selected job" tabindex="-1">
@@ -49,7 +50,10 @@ view Actions(job: Job) {
     <Icon name={icons.chevrons_up}/>
     if job.is_boosted() { "Remove boost" } else { "Boost" }
   </button>
-  <button class="ghost" on.click={session.withdraw(job.id)}>"Withdraw"</button>
+  if boost_effect(session.scheduler, session.expected, job) is some(effect) {
+    <p class="preview">{boost_preview(effect, session.now)}</p>
+  }
+  <button class="ghost end" on.click={session.withdraw(job.id)}>"Withdraw"</button>
 }
 
 // This is in the heading so that it stays under the pointer from one job to the next.

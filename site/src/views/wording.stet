@@ -1,6 +1,6 @@
 // Puts an explanation into words that are meant for the job's researcher.
 import ../rules/explain { Explanation, Obstacle }
-import ../rules/forecast { expected_start }
+import ../rules/forecast { BoostEffect, expected_start }
 import ../rules/jobs { Job }
 import ../rules/machines { Machine, all_machines }
 import ../rules/minutes { length, moment }
@@ -110,6 +110,13 @@ pub fn outlook(scheduler: Scheduler, job: Job) -> Text {
   start =
     expected_start(scheduler, job) else return "It can't start while so many machines are drained."
   "As it is, it would start at {moment(start, now)}, if no other job arrived and each used all its hours."
+}
+
+pub fn boost_preview(effect: BoostEffect, now: Int) -> Text {
+  start = if effect.start == now { "now" } else { "at {moment(effect.start, now)}" }
+  var delayed = if effect.delayed.is_empty() { "no job" } else { "" }
+  for at, job in effect.delayed { delayed += "{separator(at, effect.delayed.size)}#{job.id}" }
+  "A boost would start it {start}, and delay {delayed}."
 }
 
 // Says which jobs are ahead of this one, and why each is.
