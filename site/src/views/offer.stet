@@ -16,7 +16,8 @@ pub view ShorterRequest(job: Job, why: Explanation) {
       <p><b class="success">"Yes."</b>" Anything up to {length(longest)} fits."</p>
       <Trial job={job} longest={longest}/>
     } else if sooner_start(session.scheduler, job) is some(offer) {
-      <SoonerTrial job={job} offer={offer}/>
+      // One offer may lead to another. With the key, a double click can't take both.
+      <SoonerTrial job={job} offer={offer} key={job.requested}/>
     } else if why.reason is :too_wide | :too_few_idle {
       <p><b>"No."</b>" It's short of machines, and asking for less time won't free any."</p>
     } else {
@@ -74,7 +75,7 @@ view Slider(job: Job, tried: Request, longest: Request) {
     max={job.requested}
     step={request_step}
     value={tried}
-    key={(job.id, job.requested)}
+    key={job.id}
     style.background-size="calc(8px + (100% - 16px) * {helps / 100.0}) 6px, 100% 6px"
     on.input={session.try_request(value)}
   />

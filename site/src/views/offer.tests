@@ -122,6 +122,14 @@ test "the slider starts over if a still shorter request would be sooner again" {
   expect tab.texts(css(".trial span")) == ["1 h 15 min would start at 18:15"]
 }
 
+test "a double click takes one offer, and not the one that follows it too" {
+  tab = open_paused()
+  book_the_evening(tab)
+  tab.click("#112 sea-ice")
+  tab.double_click("Ask for 1 h 15 min")
+  expect tab.texts(css(".byline")) == ["Climate · Kofi asked for 6 machines for 1 h 15 min"]
+}
+
 test "a job that's too wide gets no offer" {
   tab = open_paused()
   for name in ["A1", "A2", "A3"] { tab.click("Drain {name}") }
