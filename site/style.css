@@ -73,7 +73,14 @@ dialog h2 { margin-bottom: 0.75rem }
 .bar { height: 0.5rem; overflow: hidden; border-radius: 1rem; background: var(--lab-soft) }
 .bar > i { display: block; height: 100%; background: var(--lab) }
 
-/* Toasts keep clear of both the drain switches and the inspector's buttons. */
-@media (width >= 72rem) {
-  .toasts { --toasts-inset: auto max(28rem, 50vw - 27rem) 1rem auto }
+/* Toasts lie over the title, clear of the drain switches, the clock and the inspector. A long queue
+   scrolls in its own box, so that the page never scrolls far enough to bring it under them. */
+@media screen and (width >= 72rem) {
+  .toasts {
+    --margin: max(0rem, 50vw - 55rem);
+    --toasts-inset: 0.25rem auto auto calc(var(--margin) + 5.25rem);
+    width: min(50rem, 100vw - 44rem);
+  }
+  .toast { padding-block: 0.25rem }
+  .queue { max-height: max(20rem, 100dvh - 18rem) }
 }
