@@ -57,7 +57,7 @@
   line-height: 1rem;
   text-align: start;
 }
-.block b, .block small { flex: none; padding-inline: 5px 2px; color: inherit; font-size: inherit }
+.block b, .caption { flex: none; padding-inline: 5px 2px; color: inherit; font-size: inherit }
 .block .title, .block small {
   overflow: hidden;
   mask-image: linear-gradient(to left, transparent, black 8px);
@@ -67,6 +67,13 @@
 .block :global(svg) { display: inline; width: 1em; height: 1em; margin-inline-end: 3px; vertical-align: -2px }
 .label .entry { flex: 1000 0 0; align-items: center; max-width: max-content }
 .label .title { flex: 1 0 0 }
+
+/* A caption asks for no room for its words, and only for an unseen copy of the number. So it wraps
+   out of sight just when the number does. */
+.caption small { flex: 1 0 auto; color: inherit; font-size: inherit }
+.caption small::before { content: attr(data-number); display: block; height: 0; visibility: hidden; font-weight: 600 }
+.caption small span { display: block; contain: inline-size }
+
 button.block { pointer-events: auto }
 
 .block.selected { z-index: 1; outline: 2px solid var(--foreground); outline-offset: -1px }

@@ -91,7 +91,7 @@ view RunBlocks(frame: Frame, run: Run, end: Int) {
       >
         <i class="elapsed" style.width="{percent_through(shown, session.now)}%"></i>
         <Label job={run.job} has_icon={run.entry is :gap(_)}/>
-        if rows.count() > 1 { <small>{run.job.lab.title}</small> }
+        if rows.count() > 1 { <Caption job={run.job} words={run.job.lab.title}/> }
       </JobBlock>
     </Area>
   }
@@ -99,16 +99,16 @@ view RunBlocks(frame: Frame, run: Run, end: Int) {
 
 view WaitingBlocks(frame: Frame, job: Job, placed: List<Machine>, start: Minute) {
   is_top = session.scheduler.reserved?.job.id == job.id
+  kind = if is_top { "Reserved" } else { "Forecast" }
+  caption = "{kind} for {minutes.moment(start, session.now)}"
 
   for rows in stretches(placed) key rows.first {
     <Area frame={frame} rows={rows} span={job.span_from(start)}>
       <JobBlock job={job} rows={rows} stage={if is_top { :reserved } else { :forecast }}>
         // A request that's being tried is drawn on top, and could hide just part of the number.
-        <Label job={job} has_number={not offer.covers(rows.first, start)}/>
-        if rows.count() > 1 {
-          <small>
-            "{if is_top { "Reserved" } else { "Forecast" }} for {minutes.moment(start, session.now)}"
-          </small>
+        if not offer.covers(rows.first, start) {
+          <Label job={job}/>
+          if rows.count() > 1 { <Caption job={job} words={caption}/> }
         }
       </JobBlock>
     </Area>
@@ -116,12 +116,17 @@ view WaitingBlocks(frame: Frame, job: Job, placed: List<Machine>, start: Minute)
 }
 
 // The number gets its room first, then the gap icon, and the title has what's left.
-view Label(job: Job, has_number: Bool = true, has_icon: Bool = false) {
+view Label(job: Job, has_icon: Bool = false) {
   <b class="label whole">
     if has_icon { <span class="entry whole"><Icon name={icons.zap}/></span> }
-    if has_number { <span class="id">"#{job.id}"</span> }
+    <span class="id">"#{job.id}"</span>
     <span class="title">" {job.title}"</span>
   </b>
+}
+
+// A second line, which is only in sight if the number is.
+view Caption(job: Job, words: Str) {
+  <span class="caption whole"><small data-number="#{job.id}"><span>{words}</span></small></span>
 }
 
 type Stage = forecast | reserved | running | finished

@@ -99,6 +99,33 @@ test "at 48 hours no block shows part of a number, and a number comes before the
   expect not showing(tab, ".area", ".id").has(:part)
 }
 
+// A block shows its title or its caption only if it shows its whole number.
+fn expect_no_scraps(tab: BrowserTab) {
+  for words in [".title", "small"] {
+    blocks = ".area:has([data-lab] {words})"
+    numbers = showing(tab, blocks, ".id")
+    expect numbers.size == tab.count(css(blocks))
+    for at, shown in showing(tab, blocks, words) {
+      expect numbers[at] == :whole or shown == :nothing
+    }
+  }
+}
+
+test "on Tuesday at 00:00 no two jobs overlap, and each shows its whole number or no text" {
+  set_time_limit(120s)
+  tab = open_paused()
+  skip_quarters(tab, 60)
+  tab.click("48 h")
+  for (width, height) in [(1440, 900), (390, 844)] {
+    tab.resize(width, height)
+    blocks = tab.bounding_boxes(css(".block[data-lab]"))
+    for at, block in blocks { expect not blocks[..at].any(other => other.overlaps(block)) }
+    expect_no_scraps(tab)
+    captions = showing(tab, ".area", "small")
+    expect captions.any(shown => shown != :nothing) and captions.has(:nothing)
+  }
+}
+
 test "no number is cut short or partly covered, at any zoom or width" {
   set_time_limit(240s)
   tab = open_paused()
@@ -114,6 +141,7 @@ test "no number is cut short or partly covered, at any zoom or width" {
       for width in [360, 390, 600, 900, 1440] {
         tab.resize(width, 900)
         expect not showing(tab, ".area", ".id").has(:part)
+        expect_no_scraps(tab)
         if tab.count(css(".outline")) > 0 { expect_nothing_under_the_trial(tab) }
       }
     }
