@@ -42,6 +42,24 @@ test "returning a machine at once undoes any drain that started no job" (seed: u
   })
 }
 
+test "the last day's drained minutes are just those that the books have" (seed: u32, pace: Pace) {
+  set_time_limit(120s)
+  var rng = random.new(seed)
+  _ = watch_with(seed, pace, (scheduler, books) => {
+    machine = rng.below(8)
+    var minutes = List<Int>(), in_the_books = List<Int>()
+    for span in scheduler.cluster.stood_drained(machine) {
+      for minute in span.from..span.to { minutes.push(minute) }
+    }
+
+    for minute in max(0, books.now - a_day)..books.now {
+      if books.stood_drained[minute][machine] { in_the_books.push(minute) }
+    }
+
+    expect minutes == in_the_books
+  })
+}
+
 test "a long run goes on until jobs and maintenance have been over for a day" {
   books = watch(each(1..=5), :days_long)
   expect books.finished.any(done => done.end + a_day < books.now)

@@ -24,6 +24,8 @@ pub data Books {
   finished: List<Finished> = [],
   bookings: List<Maintenance> = [],
   is_drained: [Bool; 16] = [false; 16],
+  // For each minute that has passed, which machines were drained, with no job or maintenance.
+  stood_drained: List<[Bool; 16]> = [],
   // For each minute, what each lab had used by then.
   totals: List<[Int; 5]> = [[0; 5]],
 }
@@ -48,13 +50,16 @@ pub fn Books.record(edit self, event: Event) {
 }
 
 fn Books.pass_a_minute(edit self) {
-  var used = @totals[@now]
+  var used = @totals[@now], stood = [false; 16]
   for machine in 0..16 {
     if @running.find_where(run => run.machines.has(machine)) is some(at) {
       used[Int(@running[at].job.lab)] += 1
+    } else {
+      stood[machine] = @is_drained[machine] and not @is_booked(machine, @now, 1)
     }
   }
 
+  @stood_drained.push(stood)
   @totals.push(used)
   @now += 1
   for run in take replace(edit @running, []) {

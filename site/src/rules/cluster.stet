@@ -6,7 +6,7 @@ import ./minutes { Minute, Span, day, moment }
 
 part lemmas/cluster
 
-// Finished jobs and past maintenance are remembered for this long.
+// Finished jobs, past maintenance and past drains are remembered for this long.
 pub const memory = day
 
 pub data Maintenance { machines: Stretch, span: Span }
@@ -23,12 +23,16 @@ pub fn Maintenance.crosses(self, run: Run) -> Bool {
   run.machines.any(machine => @blocks(machine, run.span()))
 }
 
+// `to` is none until the machine is returned.
+data Drain { machine: Machine, from: Minute, to: Minute? = none }
+
 pub type Cluster {
   pub readonly now: Minute = 0,
   pub readonly running: List<Run> = [],
   pub readonly finished: List<Finished> = [],
   pub readonly maintenance: List<Maintenance> = [],
   pub readonly is_drained: [Bool; machine_count] = [false; machine_count],
+  drains: List<Drain> = [],
   charges: Map<Lab, Int> = Map(),
   // Every job that has ever finished, which only the proofs need.
   all_finished: ProofOnly<List<Finished>> = proof_only([]),
@@ -198,7 +202,39 @@ pub fn Cluster.assume(edit self, guess: Guess) {
 
 // A drained machine finishes the job that it has, and takes no other.
 pub fn Cluster.set_drained(edit self, machine: Machine, is_drained: Bool) {
+  if is_drained == @is_drained[machine] { return }
   @is_drained[machine] = is_drained
+
+  @drains.retain(drain => @now - (drain.to else @now) < memory)
+  if is_drained {
+    @drains.push(Drain { machine, from: @now })
+  } else {
+    @drains = @drains.map(drain => if drain.machine == machine {
+      Drain { ..drain, to: drain.to else @now }
+    } else {
+      drain
+    })
+  }
+}
+
+// The times in the last day at which the machine stood drained, with no job or maintenance on it.
+pub fn Cluster.stood_drained(self, machine: Machine) -> List<Span> {
+  var spans = @drains
+    .filter(drain => drain.machine == machine)
+    .map(drain => Span { from: max(drain.from, @now - memory), to: drain.to else @now })
+    .filter(span => span.from < span.to)
+  if spans.is_empty() { return spans }
+
+  for busy in @occupied(machine) { spans = spans.flat_map(span => span.without(busy)) }
+  spans
+}
+
+fn Cluster.occupied(self, machine: Machine) -> List<Span> {
+  @running.filter(run => run.machines.has(machine)).map(run => run.span())
+    + @finished
+      .filter(done => done.run.machines.has(machine))
+      .map(done => Span { from: done.run.start, to: done.end })
+    + @maintenance.filter(booking => booking.machines.has(machine)).map(booking => booking.span)
 }
 
 // The first minute at which these machines are sure to have none of the running jobs on them.

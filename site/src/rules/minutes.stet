@@ -20,6 +20,18 @@ pub fn Span.overlaps(self, other: Span) -> Bool {
 
 pub fn Span.has(self, minute: Int) -> Bool { @from <= minute < @to }
 
+// What's left of it before and after the other.
+pub fn Span.without(self, other: Span) -> List<Span> {
+  claim every minute: Int {
+    (any part in result { part.has(minute) }) == (@has(minute) and not other.has(minute))
+  }
+
+  [
+    Span { from: @from, to: min(@to, other.from) },
+    Span { from: max(@from, other.to), to: @to },
+  ].filter(part => part.from < part.to)
+}
+
 pub fn weekday(minute: Int) -> Str { weekdays[minute / day % 7] }
 
 pub fn time_of_day(minute: Int) -> Text {

@@ -13,12 +13,12 @@
 .switch[aria-pressed="true"], .switch[aria-pressed="true"] :global(svg) { color: var(--destructive) }
 .switch[aria-pressed="true"] { background: var(--destructive-soft); text-decoration: line-through }
 
-.out {
+.out, .was-out {
   flex: 1;
   align-content: center;
   overflow: hidden;
   background: var(--out-of-service);
   color: var(--muted-foreground);
   font-weight: 600;
-  text-indent: 6px;
 }
+.out, .was-out span span { text-indent: 6px }

@@ -22,13 +22,20 @@ pub view DrainSwitch(machine: Machine) {
   </button>
 }
 
-// A drained machine's row is struck out from the end of its last job.
+// A drained machine's row is struck out from the end of its last job, and so is the time that it
+// has already stood drained.
 pub view DrainedRows(frame: Frame) {
   for machine in all_machines() {
+    rows = Stretch { first: machine, last: machine }
+    for index, past in session.cluster.stood_drained(machine) key index {
+      <Area frame={frame} rows={rows} span={past}>
+        <div class="was-out"><span class="whole"><span>"Drained"</span></span></div>
+      </Area>
+    }
     if not session.cluster.is_drained[machine] { continue }
     run = session.cluster.run_on(machine)
     span = Span { from: run?.span().to else session.now, to: frame.span.to }
-    <Area frame={frame} rows={Stretch { first: machine, last: machine }} span={span}>
+    <Area frame={frame} rows={rows} span={span}>
       <div class="out">
         if run is none { "Drained" } else { "Draining" }
       </div>
