@@ -156,6 +156,14 @@ fn shorter_request(scheduler: Scheduler, job: Job) -> Request? {
     }
   }
 
+  // Usually not even the shortest fits, and the queue asks this of every job at every minute.
+  prove every other: Request {
+    if scheduler.would_start(job, other) { scheduler.would_start(job, request_step) }
+  } by {
+    asking_for_less_never_hurts(scheduler, job, request_step, other)
+  }
+
+  if not scheduler.would_start(job, request_step) { return none }
   for steps in reverse 1..job.requested / request_step {
     if scheduler.would_start(job, steps * request_step) { return steps * request_step }
   }

@@ -47,7 +47,7 @@ view PlaceInLine(job: Job) {
 
   <section class="topic place">
     <h3>"Ranked {ahead + 1} of {session.waiting.size}"</h3>
-    <p class="outlook">{wording.outlook(session.scheduler, job)}</p>
+    <p class="outlook">{wording.outlook(session.scheduler, session.expected, job)}</p>
     if session.expected.run_of(job.id) is some(run) { <Prospects run={run}/> }
     <ul aria-label="Jobs ahead of it">
       for line in wording.place_in_line(session.scheduler, job) { <li>{line}</li> }

@@ -18,7 +18,6 @@ input::-webkit-slider-thumb { border-image: none; background: var(--primary) }
 input::-moz-range-track, input::-moz-range-progress { background: none }
 
 .outline {
-  z-index: 1;
   flex: 1;
   align-content: center;
   min-width: 0;

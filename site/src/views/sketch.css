@@ -1,7 +1,6 @@
 .sketch { position: absolute; inset: 0; z-index: 3; cursor: crosshair; touch-action: none }
 
 .draft {
-  z-index: 2;
   flex: 1;
   border: 2px solid var(--warning);
   border-radius: 5px;

@@ -34,7 +34,9 @@
   font-weight: 600;
 }
 
-.area { position: absolute; display: flex; padding: 1px; pointer-events: none }
+/* Each is contained, which makes them all much cheaper to paint as they slide. A later one lies
+   over an earlier one. */
+.area { position: absolute; display: flex; padding: 1px; contain: size layout style; pointer-events: none }
 
 .block {
   position: relative;
@@ -76,12 +78,12 @@
 
 button.block { pointer-events: auto }
 
-.block.selected { z-index: 1; outline: 2px solid var(--foreground); outline-offset: -1px }
+.block.selected { outline: 2px solid var(--foreground); outline-offset: -1px }
 
 .elapsed { position: absolute; inset: 0 auto 0 0; z-index: -1; background: var(--lab) }
 .reserved { border: 2px dashed var(--lab); background: color-mix(in oklab, var(--lab-soft) 60%, transparent) }
 .forecast {
-  border-style: dotted;
+  border-color: color-mix(in oklab, var(--lab) 55%, transparent);
   background: color-mix(in oklab, var(--lab-soft) 40%, transparent);
   color: color-mix(in oklab, var(--lab-ink) 75%, var(--card));
 }

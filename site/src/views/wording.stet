@@ -1,6 +1,6 @@
 // Puts an explanation into words that are meant for the job's researcher.
 import ../rules/explain { Explanation, Obstacle }
-import ../rules/forecast { BoostEffect, expected_start }
+import ../rules/forecast { BoostEffect, Forecast }
 import ../rules/jobs { Job }
 import ../rules/machines { Machine, all_machines }
 import ../rules/minutes { length, moment }
@@ -101,14 +101,14 @@ fn jobs_in_the_way(why: Explanation) -> List<Text> {
   found
 }
 
-pub fn outlook(scheduler: Scheduler, job: Job) -> Text {
+pub fn outlook(scheduler: Scheduler, forecast: Forecast, job: Job) -> Text {
   now = scheduler.cluster.now
   if scheduler.reserved is some(top) and top.job.id == job.id {
     return "It will start by {moment(top.start, now)}. Only the administrator can delay it."
   }
 
   start =
-    expected_start(scheduler, job) else return "It can't start while so many machines are drained."
+    forecast.run_of(job.id)?.start else return "It can't start while so many machines are drained."
   "As it is, it would start at {moment(start, now)}, if no other job arrived and each used all its hours."
 }
 
