@@ -148,7 +148,7 @@ pub fn Cluster.tick(edit self, most: Int = 1) -> Bool {
   claim @maintenance == (old @maintenance).filter(booking => booking.span.to > @now - 24 * 60)
   claim every id: Int { @times_started(id) == (old self).times_started(id) }
 
-  now: Minute = if most == 1 { @now + 1 } else { @first_end(@now + most) }
+  now: Minute = @first_end(@now + most)
   ended = @running.filter(run => run.is_over(now)).map(run => Finished { run, end: now })
   has_released = not ended.is_empty() or @maintenance.any(booking => booking.span.to == now)
 
@@ -172,8 +172,21 @@ pub fn Cluster.tick(edit self, most: Int = 1) -> Bool {
 
 // The next minute at which a job or some maintenance ends, unless `latest` comes first.
 fn Cluster.first_end(self, latest: Int) -> Int {
-  ends = @running.map(run => run.end()) + @maintenance.map(booking => booking.span.to)
-  min(ends.filter(end => end > @now).min() else latest, latest)
+  proved require latest > @now
+  claim @now < result <= latest
+  claim every run in @running { result <= due(run) }
+  claim every booking in @maintenance { not (@now < booking.span.to < result) }
+  claim result == latest
+    or (any run in @running { due(run) == result })
+    or any booking in @maintenance { booking.span.to == result }
+
+  var first = latest
+  for run in @running { first = min(first, run.end()) }
+  for booking in @maintenance {
+    if booking.span.to > @now { first = min(first, booking.span.to) }
+  }
+
+  first
 }
 
 fn charge(edit charges: Map<Lab, Int>, running: [Run], minutes: Int) {

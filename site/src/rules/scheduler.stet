@@ -95,11 +95,16 @@ pub fn Scheduler.tick(edit self, most: Int = 1) {
   claim @does_not_delay(old self)
 
   // Until something ends, the gaps only shrink, so there's nothing new to start.
-  until_reserved = @reserved.map(top => top.start - @cluster.now) else most
-  has_released = @cluster.tick(most: min(most, until_reserved))
+  limit = if @reserved is some(top) { min(most, top.start - @cluster.now) } else { most }
+  has_released = @cluster.tick(most: limit)
+  prove has_released or is_quiet_time(old @cluster, @cluster)
   proof gaps_only_shrink(old @cluster, @cluster)
   if @reserved is some(top) {
     proof room.room_needs_freeing(old @cluster, @cluster, top.job)
+    prove top.can_be_kept(@cluster)
+    prove has_released or top.spares_the_best(@cluster) by {
+      quiet_time_changes_no_choice(old @cluster, @cluster, top)
+    }
   }
 
   if has_released or @reserved?.start == @cluster.now {
@@ -176,21 +181,29 @@ pub fn Scheduler.shorten(edit self, job: Job, requested: Request) -> Bool {
   claim if not result { identical(self, old self) }
 
   // The top job's reserved start is never delayed, whether it's this job or another.
-  claim if old @reserved?.job.id != job.id { @does_not_delay(old self) }
-  claim if result and old @reserved is some(top) and top.job.id == job.id {
+  claim if old @reserved?.job != job { @does_not_delay(old self) }
+  claim if result and old @reserved is some(top) and top.job == job {
     is_honored(Reservation { ..top, job: shortened }, @cluster, @reserved)
   }
 
   // Nothing but its request has changed, and no other waiting job has changed at all.
-  claim every other in @queue {
-    if result and other.id == job.id { other == shortened } else { (old @queue).has(other) }
+  claim if result {
+    every other in @queue {
+      other == shortened or (other.id != job.id and (old @queue).has(other))
+    }
   }
 
   if not @is_waiting(job) or requested >= job.requested { return false }
+  prove places(job.id, @cluster, @queue, @reserved) <= 1
+  if @reserved is some(top) {
+    proof room.kept_reservation_fits(@cluster, top)
+  }
+
   if @reserved is some(top) and top.job == job {
     @reserved = Reservation { ..top, job: Job { ..job, requested } }
   } else {
     @queue = @queue.map(other => if other == job { Job { ..job, requested } } else { other })
+    proof same_ids_count_alike(@queue, old @queue)
   }
 
   @reserved = schedule(edit @cluster, edit @queue, @reserved)

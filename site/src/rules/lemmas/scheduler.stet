@@ -41,6 +41,28 @@ proof fn gaps_only_shrink(before: Cluster, after: Cluster) {
   }
 }
 
+// While nothing ends, the reserved machines stay the best ones to have reserved.
+proof fn quiet_time_changes_no_choice(before: Cluster, after: Cluster, top: Reservation) {
+  require top.spares_the_best(before) and after.now <= top.start
+  require every run in after.running { before.running.has(run) }
+  require every booking in after.maintenance { before.maintenance.has(booking) }
+  claim if is_quiet_time(before, after) { top.spares_the_best(after) }
+
+  if not is_quiet_time(before, after) { return }
+  prove every machine: Machine {
+    after.is_free(machine, top.span()) == before.is_free(machine, top.span())
+  }
+
+  prove every until: Int {
+    every machine: Machine {
+      if until > after.now {
+        after.is_free(machine, Span { from: after.now, to: until })
+          == before.is_free(machine, Span { from: before.now, to: until })
+      }
+    }
+  }
+}
+
 proof fn work_makes_no_room(
   guess: Guess,
   before: Cluster,
