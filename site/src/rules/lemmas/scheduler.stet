@@ -53,6 +53,7 @@ proof fn quiet_time_changes_no_choice(before: Cluster, after: Cluster, top: Rese
     after.is_free(machine, top.span()) == before.is_free(machine, top.span())
   }
 
+  // A machine that a job could have from now is one that it could have had from then.
   prove every until: Int {
     every machine: Machine {
       if until > after.now {
