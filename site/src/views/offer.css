@@ -28,7 +28,10 @@ input::-moz-range-track, input::-moz-range-progress { background: none }
   line-height: 1rem;
   text-align: center;
 }
-.fits { background: var(--success-soft); color: var(--success) }
+
+/* With no room for the number, which is the widest word, all the words wrap out of sight. */
+.fits { align-content: start; row-gap: 1rem; height: auto; background: var(--success-soft); color: var(--success) }
+.fits .words { flex: 1 0 min-content; align-self: center }
 
 /* The blur keeps the words of the block underneath from showing through. */
 .overrun {

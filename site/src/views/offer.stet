@@ -100,9 +100,10 @@ pub view TrialBlocks(frame: Frame, job: Job, longest: Request) {
 
   for rows in stretches(placed) key rows.first {
     <Area frame={frame} rows={rows} span={Span { from: session.now, to: edge }}>
-      <div class="outline fits">
-        <span class="whole"><span class="id">"#{job.id}"</span></span>
-        " fits if it asks for {length(chosen)}"
+      <div class="outline fits whole">
+        <span class="words">
+          <span class="id">"#{job.id}"</span>" fits if it asks for {length(chosen)}"
+        </span>
       </div>
     </Area>
     if tried > chosen {

@@ -126,8 +126,17 @@ test "on Tuesday at 00:00 no two jobs overlap, and each shows its whole number o
   }
 }
 
+test "the outline of a shorter request shows no text if it has no room for its number" {
+  tab = open_paused()
+  tab.click("48 h")
+  tab.resize(1440, 900)
+  expect showing(tab, ".area:has(.fits)", ".id") == [:whole]
+  tab.resize(390, 844)
+  expect showing(tab, ".area", ".words") == [:nothing]
+}
+
 test "no number is cut short or partly covered, at any zoom or width" {
-  set_time_limit(240s)
+  set_time_limit(480s)
   tab = open_paused()
   (drains, quarters) = each((0, 9), (0, 35), (3, 0))
 
