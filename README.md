@@ -48,18 +48,23 @@ as `Cluster.is_free` and `Reservation.blocks`, and the auditor below checks thos
 | Calling off maintenance changes no minute that has passed, and frees its machines from then on unless another booking has them. | scheduler.stet | |
 | No job is lost or starts twice. Unless it's withdrawn, it's waiting in one place or has started once. | scheduler.stet | Jobs are counted by id, so that each keeps its lab, width and request is tested. |
 | No job waits while there's a gap that would hold it, or would if the top job reserved other machines. | scheduler.stet | Which machines a job starts on, and that a waiting job starts in the end. |
-| Jobs are listed, and get their turns, in this order: the one that holds the reservation, boosted jobs, any that had to give it up (earliest first), and then by recent usage and age. In no pass over the queue does a job lose its turn to one behind it. | ranking.stet, pass.stet, scheduler.stet | That the latest boost counts most. Taking an offer needs no turn. |
+| Jobs are listed, and get their turns, in this order: the one that holds the reservation, boosted jobs, any that had to give it up (earliest first), and then by recent usage and age. In no pass over the queue does a job lose its turn to one behind it. | ranking.stet, pass.stet, scheduler.stet | That the latest boost counts most. Taking an offer to start now needs no turn. |
 | The reservation is always for the earliest minute that has room for the top job. | room.stet, scheduler.stet | |
 | A waiting job's reason is true, and so are the count of idle machines and what's said to keep it off each machine, with its time. | explain.stet | The sentences, and the other numbers in them. |
 | A waiting job is offered the longest shorter request that has room now, if there is one. Anything less fits too, and taking it starts the job. | explain.stet, scheduler.stet | That it gets the machines that were shown. |
-| How long a job really takes is only looked up to end the job, or to tell the visitor. A forecast first replaces it with the request. | ../app.stet, forecast.stet, scheduler.stet | Code could still learn of it by comparing jobs, or by running a copy ahead. So that it changes no decision is tested. |
+| Asking for less never delays the top job's reserved start, whether that job or another asks. A job that goes on waiting has nothing changed but its request. | scheduler.stet | |
+| A sooner start is only offered for a shorter request whose forecast is earlier, and the two times that it gives are those forecasts. | forecast.stet | That it's the longest such request, that there's an offer whenever one would help, and that the forecasts are right. |
+| A job's likely start is never later than its forecast. | forecast.stet | That it's the start which halving each job's time would give. It's still only a guess. |
+| The jobs that a job is said to be after are just those that the forecast has on any of its machines before it, in the order that they'd end. | forecast.stet | Whether maintenance is named. |
+| How long a job really takes is only looked up to end the job, or to tell the visitor. A forecast or a likely start first replaces it with a guess that's made from the request. | ../app.stet, forecast.stet, scheduler.stet | Code could still learn of it by comparing jobs, or by running a copy ahead. So that it changes no decision is tested. |
 
 No rule relies on a check at run time. These tests cover the last column, and the rest of the page:
 
-- **An auditor** with its own books watches random jobs, offers, drains, bookings, boosts and
-  withdrawals, in runs of up to about six days. After every event and minute it checks each job's
-  turn, the reservation, the charges and what's remembered (rules/audit.tests). Which
-  machines a job starts on has only examples (rules/room.tests).
+- **An auditor** with its own books watches random jobs, offers, shorter requests, drains, bookings,
+  boosts and withdrawals, in runs of up to about six days. After every event and minute it checks
+  each job's turn, the reservation, the charges and what's remembered. Its books also say when each
+  machine stood drained (rules/audit.tests). Which machines a job starts on has only examples
+  (rules/room.tests).
 - **The words of a wait** are compared with those books: the reason, its numbers, each machine's
   state, the offer and who's ahead (views/wording.tests).
 - **What the administrator is told** has to name the job that had the reservation and the one that
@@ -70,11 +75,16 @@ No rule relies on a check at run time. These tests cover the last column, and th
 - **The simulated researchers** have to submit only jobs that fit, and the same ones however many
   too-wide jobs are waiting (simulation/simulation.tests).
 - **Twin schedulers** that differ only in how long their jobs really take have to give the same
-  starts, reservation, offers and forecasts until that ends a job (rules/twins.tests).
-- **Forecasts** have to come true when no job arrives and none ends early (rules/forecast.tests).
+  starts, reservation, offers, forecasts, likely starts and previews of a boost until that ends a
+  job (rules/twins.tests).
+- **That forecasts come true** is tested, and not proved. A forecast runs a copy of the scheduler,
+  and skips the minutes in which nothing ends. When no job arrives and none ends early, the real one
+  has to start every job at that minute and on those machines. It also has to do what an offer or a
+  boost's preview said, and each offer is compared with trying every request (rules/forecast.tests).
 - **All that the page draws** is only tested. Page tests read back its sentences, tables and blocks,
-  and compare them with answers worked out by hand. They measure that no job's number is cut short,
-  at each zoom and in windows from 360 to 1440 pixels wide.
+  and compare them with answers worked out by hand. They measure that no job's number is cut short
+  and that no block has text without it, at each zoom and in windows from 360 to 1440 pixels wide.
+  At 1440 by 900 they measure what the messages cover.
 
 ## Smaller rules
 
@@ -90,8 +100,8 @@ No rule relies on a check at run time. These tests cover the last column, and th
   maintenance. Other jobs may run past its start on the rest.
 - A short job takes reserved machines first, and then the lowest numbers, even if that leaves the
   next job those that have maintenance soon.
-- Taking an offer needs no turn, so it can use up the gap that a job further up the queue was
-  offered too. Only the top job is protected.
+- Taking an offer to start now needs no turn, so it can use up the gap that a job further up the
+  queue was offered too. Only the top job is protected.
 - The latest boost goes first, and takes the reservation.
 - A job that has had to give up the reservation takes it back as soon as it fits, for the earliest
   start that has room, unless a boosted job has it. The job that loses it has then given it up too.
@@ -127,7 +137,9 @@ No rule relies on a check at run time. These tests cover the last column, and th
 - A job's block on the timeline shows its whole number or no text at all. The number gets its room
   before the gap icon does. The draft of a booking is see-through, and may lie over part of one.
 - The time that a machine stood drained, with no job or maintenance, stays drawn for a day.
-- On a wide screen, messages keep off the queue and the selected job's buttons.
+- On a wide screen, messages lie over the page's title, and keep off the queue and the selected
+  job's buttons. For that, a long queue scrolls in its own box.
+- A phone's queue has only the rank, the job and why it waits. The selected job gives both starts.
 - Finished jobs are listed for a day, and their charges stay.
 - After the scripted morning, the simulated researchers submit no large job while 7 jobs wait, and
   none at all while 14 do. They submit no job that needs more machines than are in service, and
