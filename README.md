@@ -52,7 +52,7 @@ as `Cluster.is_free` and `Reservation.blocks`, and the auditor below checks thos
 | The reservation is always for the earliest minute that has room for the top job. | room.stet, scheduler.stet | |
 | A waiting job's reason is true, and so are the count of idle machines and what's said to keep it off each machine, with its time. | explain.stet | The sentences, and the other numbers in them. |
 | A waiting job is offered the longest shorter request that has room now, if there is one. Anything less fits too, and taking it starts the job. | explain.stet, scheduler.stet | That it gets the machines that were shown. |
-| Asking for less never delays the top job's reserved start, whether that job or another asks. A job that goes on waiting has nothing changed but its request. | scheduler.stet | |
+| Asking for less never delays the top job's reserved start, whether that job or another asks. If the job that asked goes on waiting, nothing about it has changed but its request. | scheduler.stet | |
 | A sooner start is only offered for a shorter request whose forecast is earlier, and the two times that it gives are those forecasts. | forecast.stet | That it's the longest such request, that there's an offer whenever one would help, and that the forecasts are right. |
 | A job's likely start is never later than its forecast. | forecast.stet | That it's the start which halving each job's time would give. It's still only a guess. |
 | The jobs that a job is said to be after are just those that the forecast has on any of its machines before it, in the order that they'd end. | forecast.stet | Whether maintenance is named. |
