@@ -11,6 +11,13 @@ only been tried in Chromium.
     stet prove
     stet release        # writes the site to site/dist
 
+## A question for the owner
+
+Should a running job get more time even at the cost of maintenance, or of the top job's reserved
+start? The ticket lets any running job ask, and names only the limit of 24 hours. But no request may
+cross maintenance, and only the administrator can delay the top job, so the page refuses in just
+those two cases too. As it opens, #104 can have no more, and #108 can have more until 13:30.
+
 ## Using it
 
 - **See when each job would start.** The timeline draws every waiting job where and when it's
@@ -23,7 +30,7 @@ only been tried in Chromium.
 - **Be the administrator.** Click a machine's name to drain it, and again to return it. Choose
   *Book maintenance* and drag across the schedule. Boost or withdraw the selected job. You're told
   what each does to the reservation, and beforehand which jobs a boost would delay.
-- **Be a researcher** with *Submit a job*.
+- **Be a researcher** with *Submit a job*. Select a running job to ask for 15 minutes more.
 - **Run the clock** at up to an hour a second. Selecting a job or opening a form pauses it, and `?`
   lists the keys.
 
@@ -94,8 +101,16 @@ No rule relies on a check at run time. These tests cover the last column, and th
   delay it by lowering its rank. Only the administrator can delay it.
 - Requests are in quarters of an hour, up to 24 hours. A job that reaches the end of its request
   is cut off, and is charged for that time.
-- The scheduler never goes by how long a job really takes. The page shows that beside an offer, so
-  that you can tell whether it's safe.
+- The scheduler never goes by how long a job really takes. The page shows that beside an offer, and
+  for a running job, so that you can tell whether the request is enough.
+- A running job may ask for 15 minutes more as often as it likes, even on a drained machine. That
+  changes its request for good, and nothing else about it. Its lab still pays for the minutes that
+  it runs. The simulated researchers never ask.
+- It can't have more if it has 24 hours already, if that would cross maintenance on one of its
+  machines, or if the top job would then have no room at its reserved start. The page gives the
+  first of those reasons that's true, and names the soonest such maintenance.
+- If the top job can start as soon on other machines, the running job gets its time and the
+  reservation moves to those. More time may delay any other waiting job.
 - A reservation names its machines: those that are busy now, and then those with the soonest
   maintenance. Other jobs may run past its start on the rest.
 - A short job takes reserved machines first, and then the lowest numbers, even if that leaves the
