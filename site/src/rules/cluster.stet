@@ -136,6 +136,14 @@ pub fn Cluster.start(edit self, take run: Run) {
   @running.push(run)
 }
 
+// Puts `longer` in the place of a running job.
+pub fn Cluster.extend(edit self, run: Run, longer: Run) {
+  proved require run.extended() == longer
+  proved require every booking in @maintenance { not booking.crosses(longer) }
+
+  @running = @running.map(other => if other == run { longer } else { other })
+}
+
 // Lets up to `most` minutes pass, and stops early at the end of a job or of some maintenance.
 // Returns true if one has ended.
 pub fn Cluster.tick(edit self, most: Int = 1) -> Bool {

@@ -76,6 +76,12 @@ pub data Run { job: Job, machines: List<Machine>, start: Minute, entry: Entry }
 // The time that the job asked for. It's stopped at the end of this, if it gets that far.
 pub fn Run.span(self) -> Span { @job.span_from(@start) }
 
+// The same run with one step more of requested time, unless it has the longest request.
+pub fn Run.extended(self) -> Run? {
+  requested = try Request.of(@job.requested + request_step)
+  Run { ..self, job: Job { ..@job, requested } }
+}
+
 // When it really ends. Even a job with no work has its machines for a minute.
 pub fn Run.end(self) -> Int { @start + max(1, min(@job.needed.minutes(), @job.requested)) }
 

@@ -1,6 +1,6 @@
 // Finds room for jobs: the earliest start for the top job, and the gaps that it leaves for others.
 import ./cluster { Cluster }
-import ./jobs { Job }
+import ./jobs { Job, Run }
 import ./machines { Machine, all_machines, are_distinct, no_fewer_machines }
 import ./minutes { Minute, Span }
 
@@ -88,6 +88,13 @@ pub fn has_room(cluster: Cluster, job: Job, start: Minute) -> Bool {
   }
 
   free_machines(cluster, job.span_from(start)).size >= job.width
+}
+
+// Whether the top job would have room at its reserved start, on any machines, beside this run.
+pub fn leaves_room(cluster: Cluster, top: Reservation, run: Run) -> Bool {
+  left = free_machines(cluster, top.span())
+    .count(machine => run.span().to <= top.start or not run.machines.has(machine))
+  left >= top.job.width
 }
 
 // This is none if too many machines are drained for the job ever to fit.

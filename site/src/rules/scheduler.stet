@@ -1,6 +1,6 @@
 // The queue, the top job's reservation, and everything that can change them.
 import ./cluster { Cluster, Maintenance }
-import ./jobs { Guess, Job, Request }
+import ./jobs { Guess, Job, Request, Run }
 import ./machines { Machine, no_fewer_machines }
 import ./minutes { Span }
 import ./pass {
@@ -211,6 +211,33 @@ pub fn Scheduler.shorten(edit self, job: Job, requested: Request) -> Bool {
 }
 
 pub fn Scheduler.is_waiting(self, job: Job) -> Bool { @reserved?.job == job or @queue.has(job) }
+
+// What keeps a running job from having more time.
+pub type Limit = longest_request | maintenance(Maintenance) | reservation(job: Int, start: Int)
+
+// This is none if the job can have one step more.
+pub fn Scheduler.limit_on(self, run: Run) -> Limit? {
+  longer = run.extended() else return :longest_request
+  in_the_way = @cluster.maintenance.filter(booking => booking.crosses(longer))
+  if in_the_way.min_by(booking => booking.span.from) is some(booking) {
+    return :maintenance(booking)
+  }
+
+  top = try @reserved
+  if room.leaves_room(@cluster, top, longer) { none } else { :reservation(top.job.id, top.start) }
+}
+
+// Adds a step to a running job's request. If the job isn't running or can't have more, it changes
+// nothing and returns false.
+pub fn Scheduler.extend(edit self, run: Run) -> Bool {
+  if not @cluster.running.has(run) or @limit_on(run) is not none { return false }
+  longer = run.extended() else panic("the longest request is a limit")
+  @cluster.extend(run, longer)
+
+  // More time frees no room, so there's nothing to start. But the top job may need other machines.
+  if @reserved is some(top) { @reserved = room.reserve(@cluster, top.job, top.start) }
+  true
+}
 
 // This is for forecasts, which mustn't know how long the jobs really take.
 pub fn Scheduler.assume(edit self, guess: Guess) {

@@ -180,6 +180,73 @@ test "only a waiting job can be shortened, and its request can't grow" {
   expect not scheduler.shorten(job(1, 12, 4), 15)
 }
 
+fn running(scheduler: Scheduler, id: Int) -> Run {
+  scheduler.cluster.running.first_where(run => run.job.id == id) else panic("it isn't running")
+}
+
+fn ask_for_more(edit scheduler: Scheduler, id: Int) -> Bool {
+  scheduler.extend(running(scheduler, id))
+}
+
+test "a job that asks for more ends with its work or its new request, and pays for what it ran" {
+  (needed, end) = each((50, 50), (70, 70), (99, 75))
+  var scheduler = Scheduler()
+  scheduler.submit(job(1, 2, 1, needed: needed))
+  pass_time(edit scheduler, 49)
+  scheduler.set_drained(0, true)
+  before = running(scheduler, 1)
+  expect scheduler.extend(before)
+  expect scheduler.cluster.running == [Run { ..before, job: Job { ..before.job, requested: 75 } }]
+  pass_time(edit scheduler, 100)
+  expect scheduler.cluster.finished[0].end == end and scheduler.cluster.charged(:climate) == 2 * end
+}
+
+test "only a running job can have more, and only up to 24 hours" {
+  var scheduler = Scheduler()
+  scheduler.submit(Job { ..job(1, 1, 1, needed: 5), requested: 1425 })
+  scheduler.submit(job(2, 1, 1, needed: 1))
+  ended = running(scheduler, 2)
+  scheduler.tick()
+  expect not scheduler.extend(ended)
+  expect ask_for_more(edit scheduler, 1) and not ask_for_more(edit scheduler, 1)
+  expect scheduler.limit_on(running(scheduler, 1)) == :longest_request
+}
+
+test "a job can have more up to maintenance on one of its machines, and not a minute into it" {
+  (machine, from, is_allowed) = each((1, 75, true), (1, 74, false), (2, 60, true))
+  var scheduler = Scheduler()
+  scheduler.submit(job(1, 2, 1, needed: 5))
+  expect scheduler.book(maintenance(machine, machine, from, 200))
+  expect ask_for_more(edit scheduler, 1) == is_allowed
+}
+
+test "the soonest maintenance is the limit that's named, even if the top job is in the way too" {
+  var scheduler = with_a_gap()
+  for from in [250, 245, 248] { expect scheduler.book(maintenance(0, 0, from, 251)) }
+  expect scheduler.reserved?.start == 251
+  expect scheduler.limit_on(running(scheduler, 1)) == :maintenance(maintenance(0, 0, 245, 251))
+}
+
+test "a job can have more up to the reserved start, and not a minute past it" {
+  (delay, is_allowed) = each((0, true), (1, false))
+  var scheduler = with_a_gap()
+  pass_time(edit scheduler, delay)
+  scheduler.submit(Job { ..job(3, 1, 1, needed: 5), requested: 225 })
+  expect ask_for_more(edit scheduler, 3) == is_allowed
+  expect scheduler.limit_on(running(scheduler, each(1, 3))) == :reservation(2, 240)
+  expect scheduler.reserved?.start == 240
+}
+
+test "a job can keep a reserved machine for as long as the top job can do with another" {
+  var scheduler = Scheduler()
+  for id, width in [1, 1, 12, 15] { scheduler.submit(job(id, width, 4)) }
+  expect scheduler.reserved?.machines.has(0) == true and ask_for_more(edit scheduler, 0)
+  expect scheduler.reserved?.machines.has(0) == false and scheduler.reserved?.start == 240
+  expect not ask_for_more(edit scheduler, 1) and ask_for_more(edit scheduler, 0)
+  pass_time(edit scheduler, 240)
+  expect started_at(scheduler, 3) == 240
+}
+
 test "a long tick stops at the first end of a job or of maintenance" {
   var scheduler = with_a_gap()
   scheduler.submit(job(3, 1, 2, needed: 50))
