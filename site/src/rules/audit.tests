@@ -60,6 +60,29 @@ test "the last day's drained minutes are just those that the books have" (seed: 
   })
 }
 
+// One quarter of an hour seldom reaches a limit, so here the jobs go on asking.
+test "the books balance when every running job takes all the time that it can" (
+  seed: u32,
+  pace: Pace,
+) {
+  set_time_limit(120s)
+  var rng = random.new(seed)
+  _ = watch_with(seed, pace, (watched, its_books) => {
+    if not rng.chance(0.02) { return }
+
+    var scheduler = copy watched, books = copy its_books
+    for run in watched.cluster.running {
+      while books.may_have_more(run.job.id) {
+        audit(edit scheduler, edit books, :ask_for_more(run.job.id))
+      }
+
+      audit(edit scheduler, edit books, :ask_for_more(run.job.id))
+    }
+
+    for _ in 0..pace.pause { audit(edit scheduler, edit books, :minute) }
+  })
+}
+
 test "a long run goes on until jobs and maintenance have been over for a day" {
   books = watch(each(1..=5), :days_long)
   expect books.finished.any(done => done.end + a_day < books.now)
@@ -84,9 +107,10 @@ pub fn watch_with(seed: Int, pace: Pace, inspect: fn(Scheduler, Books)) -> Books
 }
 
 fn audit(edit scheduler: Scheduler, edit books: Books, event: Event) {
-  (held, bookings) = (books.reserved.take(), books.bookings.size)
+  bookings = books.bookings.size
   apply(edit scheduler, event)
   books.record(event)
+  held = books.reserved.take()
 
   var line = books.ranking()
   if held is some(top) and keeps_its_place(books, top.job, event) { put_first(edit line, top.job) }
@@ -132,6 +156,7 @@ fn may_delay(books: Books, top: Job, event: Event) -> Bool {
     :drain(_, false) | :boost(_, _) => not keeps_its_place(books, top, event)
     :withdraw(id) => id == top.id
     :minute | :submit(_) | :shorten(_, _) | :ask_for_less(_, _) | :cancel(_) => false
+    :ask_for_more(_) => false
   }
 }
 

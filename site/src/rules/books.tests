@@ -38,6 +38,7 @@ pub fn Books.record(edit self, event: Event) {
     :shorten(job, requested) | :ask_for_less(job, requested) => for edit waiter in @waiting {
       if waiter.id == job.id { waiter.requested = requested }
     }
+    :ask_for_more(id) => if @may_have_more(id) { @add_a_quarter(id) }
     :drain(machine, is_drained) => @is_drained[machine] = is_drained
     :book(booking) => if @may_book(booking) { @bookings.push(booking) }
     :cancel(booking) => @call_off(booking)
@@ -80,6 +81,25 @@ fn Books.call_off(edit self, booking: Maintenance) {
   }
 
   @bookings.retain(other => other.span.from < other.span.to)
+}
+
+fn Books.add_a_quarter(edit self, id: Int) {
+  for edit run in @running {
+    if run.job.id == id { run.job.requested += 15 }
+  }
+}
+
+pub fn Books.may_have_more(self, id: Int) -> Bool {
+  run = @running.first_where(run => run.job.id == id) else return false
+  if run.job.requested == a_day { return false }
+  if run.machines.any(machine => @is_booked(machine, run.start + run.job.requested, 15)) {
+    return false
+  }
+
+  top = @reserved else return true
+  var tried = Books { running: @running, bookings: @bookings, is_drained: @is_drained }
+  tried.add_a_quarter(id)
+  tried.free(top.start, top.job.requested).size >= top.job.width
 }
 
 fn Books.may_book(self, booking: Maintenance) -> Bool {

@@ -13,6 +13,7 @@ pub type Event =
   | submit(Job)
   | shorten(Job, Request)
   | ask_for_less(Job, Request)
+  | ask_for_more(Int)
   | drain(Machine, Bool)
   | book(Maintenance)
   | cancel(Maintenance)
@@ -43,6 +44,10 @@ pub fn apply(edit scheduler: Scheduler, event: Event) {
         == shown
     }
     :ask_for_less(waiter, requested) => expect scheduler.shorten(waiter, requested)
+    :ask_for_more(id) => {
+      run = scheduler.cluster.running.first_where(run => run.job.id == id)
+      _ = scheduler.extend(run else panic("only a running job asks for more"))
+    }
     :drain(machine, is_drained) => scheduler.set_drained(machine, is_drained)
     :book(booking) => _ = scheduler.book(booking)
     :cancel(booking) => scheduler.cancel(booking)
@@ -65,7 +70,7 @@ pub fn random_act(scheduler: Scheduler, edit rng: Rng, pace: Pace, id: Int) -> E
     rng.choice(scheduler.waiting())?.id else -1
   }
 
-  match rng.below(19) {
+  match rng.below(22) {
     0 | 1 => :drain(rng.below(4), rng.chance(0.6))
     2 | 3 => :book(random_booking(edit rng, pace, scheduler.cluster))
     4 => :cancel(rng.choice(scheduler.cluster.maintenance) else maintenance(0, 0, 0, 1))
@@ -73,6 +78,8 @@ pub fn random_act(scheduler: Scheduler, edit rng: Rng, pace: Pace, id: Int) -> E
     7 => :withdraw(someone)
     8 => random_offer(scheduler, edit rng) else :minute
     9 => random_cut(scheduler, edit rng) else :minute
+    10 | 11 =>
+      rng.choice(scheduler.cluster.running).map(run => Event.ask_for_more(run.job.id)) else :minute
     else => :submit(random_job(edit rng, pace, id, scheduler.cluster.now))
   }
 }

@@ -73,6 +73,8 @@ fn compare_schedules(first: Scheduler, second: Scheduler) {
 }
 
 fn compare_explanations(first: Scheduler, second: Scheduler) {
+  expect first.cluster.running.map(run => first.limit_on(run))
+    == second.cluster.running.map(run => second.limit_on(run))
   expect first.waiting().map(job => job.id) == second.waiting().map(job => job.id)
   for job in first.waiting() {
     (twin, why) = (twin_of(job, second), explain(first, job))
