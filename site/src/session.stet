@@ -3,7 +3,7 @@ import widgets/dialog
 import widgets/toasts
 import ./rules/cluster { Maintenance }
 import ./rules/forecast
-import ./rules/jobs { Job, Request }
+import ./rules/jobs { Job, Request, Run, request_step }
 import ./consequence { consequences, started_jobs }
 import ./rules/machines { Machine }
 import ./rules/minutes { length }
@@ -98,6 +98,12 @@ pub fn shorten(job: Job, requested: Request) {
   @trial = none
   administer("#{job.id} now asks for {length(requested)}.", (edit it) => {
     if not it.shorten(job, requested) { panic("only a waiting job is offered a shorter request") }
+  })
+}
+
+pub fn ask_for_more(run: Run) {
+  administer("#{run.job.id} now asks for {length(run.job.requested + request_step)}.", (edit it) => {
+    if not it.extend(run) { panic("the button is disabled for a job that can't have more") }
   })
 }
 

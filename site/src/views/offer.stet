@@ -81,7 +81,7 @@ view Slider(job: Job, tried: Request, longest: Request) {
   />
 }
 
-view Risk(job: Job, chosen: Int) {
+pub view Risk(job: Job, chosen: Int) {
   needed = job.needed.minutes()
 
   if needed <= chosen {

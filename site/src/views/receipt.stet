@@ -4,6 +4,7 @@ import ../rules/machines
 import ../rules/minutes { Minute, length, moment }
 import ../session
 import ./frame { percent_through }
+import ./more_time { MoreTime }
 import ./wording { count_machines }
 
 pub view Running(run: Run) {
@@ -11,6 +12,7 @@ pub view Running(run: Run) {
     <p class="headline">{how_it_started(run)}</p>
     <p>"{history(run, session.now)} It has until {moment(run.span().to, session.now)}."</p>
   </div>
+  <MoreTime run={run}/>
   <Charge run={run} until={session.now} heading="Charged so far"/>
 }
 

@@ -1,11 +1,11 @@
 // Puts an explanation into words that are meant for the job's researcher.
 import ../rules/explain { Explanation, Obstacle }
 import ../rules/forecast { BoostEffect, Forecast }
-import ../rules/jobs { Job }
+import ../rules/jobs { Job, longest_request }
 import ../rules/machines { Machine, all_machines }
 import ../rules/minutes { length, moment }
 import ../rules/room
-import ../rules/scheduler { Scheduler }
+import ../rules/scheduler { Limit, Scheduler }
 
 pub fn count_machines(count: Int) -> Text { count.with_noun("machine", "machines") }
 
@@ -117,6 +117,14 @@ pub fn boost_preview(effect: BoostEffect, now: Int) -> Text {
   var delayed = if effect.delayed.is_empty() { "no job" } else { "" }
   for at, job in effect.delayed { delayed += "{separator(at, effect.delayed.size)}#{job.id}" }
   "A boost would start it {start}, and delay {delayed}."
+}
+
+pub fn why_no_more(limit: Limit, now: Int) -> Text {
+  match limit {
+    :longest_request => "It has the longest request, {length(longest_request)}."
+    :maintenance(booking) => "More time would run into maintenance on {booking.name(now)}."
+    :reservation(top, start) => "More time would delay the top job, #{top}, which has room reserved for {moment(start, now)}."
+  }
 }
 
 // Says which jobs are ahead of this one, and why each is.

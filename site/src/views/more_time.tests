@@ -1,0 +1,144 @@
+import test_tabs { BrowserTab, css }
+import ../helpers { drawn_at, open_paused, percent_filled, skip_quarters, starts }
+
+with test_tabs
+
+const more = "Ask for 15 min more"
+
+fn select_108(tab: BrowserTab) { tab.click("#108 fit-scans, running on B3") }
+
+test "a running job gets 15 min more, and its block, its bar and the offers follow" {
+  tab = open_paused()
+  select_108(tab)
+  expect tab.texts(css(".more-time p"))
+    == ["That's enough, since its work really takes 3 h 20 min."]
+  expect percent_filled(tab, ".receipt") == 35
+  tab.click(more)
+  expect tab.is_visible("#108 now asks for 5 h 15 min. #107 keeps its reservation for 13:40.")
+  expect tab.is_visible("It got B3 at 07:15, with no wait. It has until 12:30.")
+  expect drawn_at(tab, ".running[aria-label^='#108']") == "rows 10 to 10, minutes -105 to 210"
+  expect percent_filled(tab, ".receipt") == 33
+  tab.click("#112 sea-ice")
+  expect tab.is_visible("No. But 1 h would start at 12:30, not 21:40.")
+  expect not tab.is_visible(more)
+}
+
+// Job 110 starts at 09:00 with 2 h, and has 15 min left at 10:45.
+fn open_with_110_short() -> BrowserTab {
+  tab = open_paused()
+  tab.type("Try a shorter request", "120")
+  tab.click("Ask for 2 h and start now")
+  expect tab.texts(css(".risk")) == ["Its work really takes 2 h 30 min, so it would be cut off."]
+  skip_quarters(tab, 7)
+  tab
+}
+
+test "a job that asks for enough more finishes" {
+  tab = open_with_110_short()
+  tab.click(more)
+  expect tab.has_text(css(".answer"), "It has until 11:15.")
+  expect tab.texts(css(".risk")) == ["Its work really takes 2 h 30 min, so it would be cut off."]
+  tab.click(more)
+  expect tab.has_text(css(".answer"), "It has until 11:30.")
+  expect tab.texts(css(".risk")) == ["That's enough, since its work really takes 2 h 30 min."]
+  skip_quarters(tab, 3)
+  expect tab.texts(css(".headline, .receipt b"))
+    == ["It finished just in time.", "300 machine-minutes"]
+  expect not tab.is_visible(more)
+}
+
+test "a job that asks for too little more is cut off at its new request" {
+  tab = open_with_110_short()
+  tab.click(more)
+  skip_quarters(tab, 2)
+  expect tab.texts(css(".headline, .receipt b"))
+    == ["It was cut off, 15 min short.", "270 machine-minutes"]
+}
+
+test "a lab doesn't pay for the added time that its job didn't use" {
+  tab = open_paused()
+  tab.click("#106 phonons, running on B1–B2")
+  for _ in 0..2 { tab.click(more) }
+  expect tab.has_text(css(".answer"), "It has until 12:30.")
+  skip_quarters(tab, 9)
+  expect tab.texts(css(".headline, .receipt b, .receipt .muted")) == [
+    "It finished with 1 h 20 min to spare.",
+    "620 machine-minutes",
+    "Materials pays for the 5 h 10 min used, out of 6 h 30 min requested.",
+  ]
+}
+
+test "more time may delay a job that isn't the top one" {
+  tab = open_paused()
+  tab.click("#112 sea-ice")
+  tab.click("Ask for 1 h 15 min")
+  expect starts(tab, "Forecast")[4] == "#112 12:15"
+  select_108(tab)
+  tab.click(more)
+  expect starts(tab, "Forecast")[4] == "#112 21:40"
+  tab.click("#112 sea-ice")
+  expect tab.is_visible("No. But 1 h would start at 12:30, not 21:40.")
+}
+
+test "a job on a drained machine can have more, and the machine drains later" {
+  tab = open_paused()
+  tab.click("Drain B3")
+  select_108(tab)
+  tab.click(more)
+  expect tab.is_visible("#108 now asks for 5 h 15 min. #107 keeps its reservation for 15:00.")
+  expect drawn_at(tab, ".out") == "rows 10 to 10, minutes 210 to 480"
+  expect tab.texts(css(".out")) == ["Draining"]
+}
+
+test "a request stops at 24 h" {
+  tab = open_paused()
+  for name in ["#110 call-variants", "#111 cortex-model"] {
+    tab.click(name)
+    tab.click("Withdraw")
+  }
+
+  tab.click("Book maintenance")
+  tab.click("Call off B7–B8 from 12:00 to 15:00")
+  tab.click("Submit a job")
+  tab.type("Machines needed", "1")
+  tab.type("Time to ask for", "1425")
+  tab.click("Submit")
+  tab.click(more)
+  expect tab.is_visible("#114 now asks for 24 h. #107 keeps its reservation for 13:40.")
+  expect tab.is_visible("It got B7 at 09:00, with no wait. It has until Tue 09:00.")
+  expect tab.is_disabled(more) and tab.texts(css(".limit")) == ["It has the longest request, 24 h."]
+}
+
+test "a job can't have time that would delay the top job, whether or not it started in a gap" {
+  refusal = "More time would delay the top job, #107, which has room reserved for 13:40."
+  tab = open_paused()
+  tab.click("#104 storm-ensemble, running on A1–A8")
+  expect tab.is_disabled(more) and tab.texts(css(".limit")) == [refusal]
+  select_108(tab)
+  for _ in 0..5 { tab.click(more) }
+  expect tab.has_text(css(".answer"), "It has until 13:30.")
+  expect tab.is_disabled(more) and tab.texts(css(".limit")) == [refusal]
+
+  // With B7 and B8 to spare, the top job can do without B3.
+  tab.click("#110 call-variants")
+  tab.click("Withdraw")
+  tab.click("Book maintenance")
+  tab.click("Call off B7–B8 from 12:00 to 15:00")
+  select_108(tab)
+  tab.click(more)
+  expect tab.is_visible("#108 now asks for 6 h 30 min. #107 keeps its reservation for 13:40.")
+}
+
+test "a job can't have time that would cross maintenance" {
+  tab = open_paused()
+  tab.click("Book maintenance")
+  tab.type("Last machine", "10")
+  tab.type("First machine", "10")
+  tab.type("From", "12:30")
+  tab.click("Book it")
+  select_108(tab)
+  tab.click(more)
+  expect tab.is_disabled(more)
+  expect tab.texts(css(".limit"))
+    == ["More time would run into maintenance on B3 from 12:30 to 14:30."]
+}
