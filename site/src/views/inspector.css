@@ -7,3 +7,8 @@
 .inspector :global(.headline) { font-size: 1.25rem; font-weight: 700; letter-spacing: -0.01em; line-height: 1.25 }
 .inspector :global(.topic) { display: grid; gap: 0.375rem; padding-top: 0.75rem; border-top: 1px solid var(--border) }
 .inspector :global(h3) { font-size: 0.875rem }
+
+/* On a phone, a request that grows may wrap, and mustn't move its button between two taps. */
+@media (width < 27rem) {
+  .inspector:has(:global(.more-time)) .byline { min-height: 2lh }
+}

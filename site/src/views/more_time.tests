@@ -1,4 +1,4 @@
-import test_tabs { BrowserTab, css }
+import test_tabs { BrowserTab, css, wait }
 import ../helpers { drawn_at, open_paused, percent_filled, skip_quarters, starts }
 
 with test_tabs
@@ -141,4 +141,48 @@ test "a job can't have time that would cross maintenance" {
   expect tab.is_disabled(more)
   expect tab.texts(css(".limit"))
     == ["More time would run into maintenance on B3 from 12:30 to 14:30."]
+}
+
+test "each click of a double click counts, until the job can have no more" {
+  tab = open_paused()
+  select_108(tab)
+  for until in ["12:45", "13:15", "13:30"] {
+    tab.double_click(more)
+    expect tab.has_text(css(".answer"), "It has until {until}.")
+  }
+
+  // The disabled button had the focus.
+  tab.press("s")
+  expect tab.texts(css(".clock")) == ["Mon 09:15"]
+}
+
+test "a job can ask while the clock runs, and the clock goes on" {
+  tab = open_paused()
+  select_108(tab)
+  tab.click("15 min/s")
+  wait(1.05s)
+  tab.click(more)
+  wait(1s)
+  expect tab.texts(css(".clock")) == ["Mon 09:30"]
+  expect tab.has_text(css(".answer"), "It has until 12:30.")
+}
+
+test "the button stays under the pointer and clear of the messages, and its reason is beside it" {
+  set_time_limit(120s)
+  (tab, width) = (open_paused(), each(360, 1160, 1440))
+  tab.resize(width, 900)
+  select_108(tab)
+  button = css(".more-time button")
+  first = tab.bounding_box(button)
+  for _ in 0..5 {
+    tab.click(more)
+    expect tab.bounding_box(button) == first
+  }
+
+  expect tab.bounding_box(css(".limit")).x >= first.x + first.width
+  expect not tab.overflows_horizontally(css(".inspector"))
+  if width > 360 {
+    messages = tab.bounding_boxes(css(".toast"))
+    expect messages.size == 3 and not messages.any(message => message.overlaps(first))
+  }
 }
