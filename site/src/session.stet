@@ -102,9 +102,14 @@ pub fn shorten(job: Job, requested: Request) {
 }
 
 pub fn ask_for_more(run: Run) {
-  administer("#{run.job.id} now asks for {length(run.job.requested + request_step)}.", (edit it) => {
-    if not it.extend(run) { panic("the button is disabled for a job that can't have more") }
-  })
+  administer(
+    "#{run.job.id} now asks for {length(run.job.requested + request_step)}.",
+    (edit it) => {
+      if not it.extend(run) {
+        panic("the button is disabled for a job that can't have more")
+      }
+    },
+  )
 }
 
 // A job that has started can't be called back, so a drain that would start one asks first.

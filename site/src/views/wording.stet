@@ -123,7 +123,8 @@ pub fn why_no_more(limit: Limit, now: Int) -> Text {
   match limit {
     :longest_request => "It has the longest request, {length(longest_request)}."
     :maintenance(booking) => "More time would run into maintenance on {booking.name(now)}."
-    :reservation(top, start) => "More time would delay the top job, #{top}, which has room reserved for {moment(start, now)}."
+    :reservation(top, start) =>
+      "More time would delay the top job, #{top}, which has room reserved for {moment(start, now)}."
   }
 }
 
