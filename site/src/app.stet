@@ -7,6 +7,7 @@ import ./rules/jobs { Finished }
 import ./rules/pass
 import ./rules/scheduler { Scheduler }
 import ./rules/work { Work }
+import ./session
 import ./views/help
 import ./views/inspector { Inspector }
 import ./views/masthead { Masthead }
@@ -22,6 +23,10 @@ claim never uses Work.minutes except [Cluster.tick, Finished.was_cut_off, offer.
 
 // A job only starts in its turn, or by taking an offer.
 claim never uses Cluster.start except [pass.schedule, Scheduler.start_shortened]
+
+// Only the visitor asks for more time, and only the scheduler grants it.
+claim never uses Scheduler.extend except [session.ask_for_more]
+claim never uses Cluster.extend except [Scheduler.extend]
 
 view Page() {
   <div class="app" on.keydown={help.press(event)}>

@@ -98,3 +98,57 @@ pub proof fn room_needs_freeing(before: Cluster, after: Cluster, job: Job) {
     }
   }
 }
+
+// If the only time that has been taken is this run's, the room that it leaves is really there.
+pub proof fn room_is_left(before: Cluster, after: Cluster, top: Reservation, run: Run) {
+  require after.maintenance == before.maintenance and after.is_drained == before.is_drained
+  require every other in after.running { other == run or before.running.has(other) }
+  claim if leaves_room(before, top, run) { has_room(after, top.job, top.start) }
+
+  no_fewer_machines(
+    machine => before.is_free(machine, top.span())
+      and (run.span().to <= top.start or not run.machines.has(machine)),
+    machine => after.is_free(machine, top.span()),
+  )
+}
+
+// The old reservation wasted no room, so moving it to other machines lets no job start.
+pub proof fn moving_makes_no_gap(
+  before: Cluster,
+  held: Reservation,
+  after: Cluster,
+  moved: Reservation,
+) {
+  require held.can_be_kept(before) and held.spares_the_best(before) and moved.can_be_kept(after)
+  require after.now == before.now and has_freed_nothing(before, after)
+  require moved.job == held.job and moved.start == held.start
+  claim every job: Job {
+    if fits_now(after, moved, job) { fits_now(before, held, job) }
+  } by {
+    span = job.span_from(before.now)
+    spare_machines_suffice(before, held, job)
+    no_fewer_machines(
+      machine => is_open(after, moved, job, machine),
+      machine => is_open(before, none, job, machine),
+    )
+    no_fewer_machines(
+      machine => is_open(after, moved, job, machine) or moved.machines.has(machine),
+      machine => before.is_free(machine, span) or before.is_free(machine, held.span()),
+    )
+    if span.to > held.start {
+      reserved_machines_are_extra(moved, machine => is_open(after, moved, job, machine))
+    }
+  }
+}
+
+proof fn reserved_machines_are_extra(top: Reservation, is_usable: fn(Machine) -> Bool) {
+  require are_distinct(top.machines) and every machine in top.machines { not is_usable(machine) }
+  claim all_machines().count(machine => is_usable(machine) or top.machines.has(machine))
+    >= all_machines().count(is_usable) + top.machines.size
+
+  prove every machine: Machine { all_machines()[machine] == machine }
+
+  reserved = all_machines().filter(machine => top.machines.has(machine))
+  prove every machine in top.machines { reserved.has(machine) }
+  pigeonhole(top.machines, machine => machine, reserved)
+}
