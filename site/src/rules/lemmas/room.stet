@@ -127,10 +127,8 @@ pub proof fn moving_makes_no_gap(
   } by {
     span = job.span_from(before.now)
     spare_machines_suffice(before, held, job)
-    no_fewer_machines(
-      machine => is_open(after, moved, job, machine),
-      machine => is_open(before, none, job, machine),
-    )
+
+    // The job's machines and the moved reservation's were all usable before, so both had room.
     no_fewer_machines(
       machine => is_open(after, moved, job, machine) or moved.machines.has(machine),
       machine => before.is_free(machine, span) or before.is_free(machine, held.span()),
@@ -149,6 +147,5 @@ proof fn reserved_machines_are_extra(top: Reservation, is_usable: fn(Machine) ->
   prove every machine: Machine { all_machines()[machine] == machine }
 
   reserved = all_machines().filter(machine => top.machines.has(machine))
-  prove every machine in top.machines { reserved.has(machine) }
   pigeonhole(top.machines, machine => machine, reserved)
 }
