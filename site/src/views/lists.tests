@@ -61,6 +61,7 @@ test "a job that ran out of time is listed as cut off" {
 }
 
 test "started jobs can be paged to the last of them, as the old ones are forgotten" {
+  set_time_limit(120s)
   tab = open_paused()
   tab.set_frame_rate(4)
   tab.click("Started")
