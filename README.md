@@ -60,6 +60,8 @@ as `Cluster.is_free` and `Reservation.blocks`, and the auditor below checks thos
 | A waiting job's reason is true, and so are the count of idle machines and what's said to keep it off each machine, with its time. | explain.stet | The sentences, and the other numbers in them. |
 | A waiting job is offered the longest shorter request that has room now, if there is one. Anything less fits too, and taking it starts the job. | explain.stet, scheduler.stet | That it gets the machines that were shown. |
 | Asking for less never delays the top job's reserved start, whether that job or another asks. If the job that asked goes on waiting, nothing about it has changed but its request. | scheduler.stet | |
+| Asking for more adds 15 minutes to a running job's request, and changes nothing else about it, any other job or any lab's charge. The same job has the reservation, for the same start. Only the visitor asks. | scheduler.stet, ../app.stet | That the button asks for the selected job, and what's reported. |
+| A running job is refused more time just when it has 24 hours, or would cross maintenance, or would leave the top job too few machines at its reserved start. The reason that's given is true. All three go by requests, and not by how long any job really takes. | scheduler.stet | Which reason is given when several are true, and its sentence. |
 | A sooner start is only offered for a shorter request whose forecast is earlier, and the two times that it gives are those forecasts. | forecast.stet | That it's the longest such request, that there's an offer whenever one would help, and that the forecasts are right. |
 | A job's likely start is never later than its forecast. | forecast.stet | That it's the start which halving each job's time would give. It's still only a guess. |
 | The jobs that a job is said to be after are just those that the forecast has on any of its machines before it, in the order that they'd end. | forecast.stet | Whether maintenance is named. |
@@ -67,11 +69,11 @@ as `Cluster.is_free` and `Reservation.blocks`, and the auditor below checks thos
 
 No rule relies on a check at run time. These tests cover the last column, and the rest of the page:
 
-- **An auditor** with its own books watches random jobs, offers, shorter requests, drains, bookings,
-  boosts and withdrawals, in runs of up to about six days. After every event and minute it checks
-  each job's turn, the reservation, the charges and what's remembered. Its books also say when each
-  machine stood drained (rules/audit.tests). Which machines a job starts on has only examples
-  (rules/room.tests).
+- **An auditor** with its own books watches random jobs, offers, shorter and longer requests,
+  drains, bookings, boosts and withdrawals, in runs of up to about six days. After every event and
+  minute it checks each job's turn, the reservation, the charges and what's remembered. Its books
+  also say who may have more time, and when each machine stood drained (rules/audit.tests). Which
+  machines a job starts on has only examples (rules/room.tests).
 - **The words of a wait** are compared with those books: the reason, its numbers, each machine's
   state, the offer and who's ahead (views/wording.tests).
 - **What the administrator is told** has to name the job that had the reservation and the one that
@@ -82,8 +84,8 @@ No rule relies on a check at run time. These tests cover the last column, and th
 - **The simulated researchers** have to submit only jobs that fit, and the same ones however many
   too-wide jobs are waiting (simulation/simulation.tests).
 - **Twin schedulers** that differ only in how long their jobs really take have to give the same
-  starts, reservation, offers, forecasts, likely starts and previews of a boost until that ends a
-  job (rules/twins.tests).
+  starts, reservation, offers, limits on more time, forecasts, likely starts and previews of a boost
+  until that ends a job (rules/twins.tests).
 - **That forecasts come true** is tested, and not proved. A forecast runs a copy of the scheduler,
   and skips the minutes in which nothing ends. When no job arrives and none ends early, the real one
   has to start every job at that minute and on those machines. It also has to do what an offer or a
