@@ -38,36 +38,43 @@ Nothing is saved. Each visit begins on the same Monday morning.
 
 ## The rules
 
-These are proved, for every order in which the scheduler's operations can be called. A proof says
-nothing of a call that panics or never ends. The claims share a few definitions with the code, such
-as `Cluster.is_free` and `Reservation.blocks`, and the auditor below checks those against its own.
+The *top job* is the waiting job that has the reservation. A job *fits* if enough machines are in
+service for it. These rules are proved of the scheduler, whatever is done to it and in any order,
+apart from what's in the last column. They all share three limits:
 
-| Rule | Claims in site/src/rules | Where the proof stops, and tests take over |
+- The page around the scheduler is only tested: its sentences, its drawing, and that each button
+  acts on the job or booking that you chose. REVIEWS.md has a case in which one doesn't.
+- A proof says nothing of a call that panics or never ends.
+- The claims share a few definitions with the code, such as when a machine is free
+  (`Cluster.is_free`) or held for the top job (`Reservation.blocks`). The auditor below tests those.
+
+| Rule | Claims in site/src/rules | What isn't proved |
 |-|-|-|
-| A job slipped into a gap never delays the reserved start of the top job. As time passes, jobs arrive, other jobs are shortened or withdrawn and maintenance is called off, that start can only move earlier, and the job starts by then. A refused booking changes nothing. | pass.stet, scheduler.stet | A machine's return is only proved harmless if it makes room for no job that has a later boost or had the reservation earlier. |
-| After a drain, a return, a booking or a boost, an unboosted top job that still fits only loses the reservation to a boosted job, or to one that had it earlier and that the return has made room for. | scheduler.stet | That the jobs which count as having had it earlier are just those that did. |
-| A job that fits never waits while the reservation is with one that it goes before, by a boost or by having given it up first. | scheduler.stet | That a job keeps its place in that order until it starts, and gets none from a boost. |
-| If a drain starts no job, returning the machine as the next action in that minute leaves the same top job with the same reserved start. | scheduler.stet | That every other drain asks first. |
+| A job slipped into a gap never delays the top job's reserved start. Nor does the clock, a new job, withdrawing another job, calling off maintenance or a refused booking. The top job starts by then, unless the administrator steps in some other way. | pass.stet, scheduler.stet | Returning a machine is only proved harmless if it makes room for no job that has a later boost or had the reservation earlier. Such a job takes the reservation. |
+| A top job that isn't boosted, and still fits, can lose the reservation in just two ways: to a boosted job, or to one that had it earlier and fits again when a machine returns. | scheduler.stet | That the record of who had it earlier is right. |
+| A boosted job that fits never waits behind a top job that has an earlier boost, or none. A job that had to give up the reservation, and fits, never waits behind an unboosted one that got it later. | scheduler.stet | That a job keeps that place until it starts, and earns none by holding the reservation while boosted. |
+| A drain that starts no job can be taken back. If returning the machine is the next thing that happens, the same job has the reservation, for the same start. | scheduler.stet | That a drain which would start a job asks first. |
 | No machine runs two jobs. | cluster.stet | |
 | No running job's requested time crosses maintenance on its machines. A job ends just when its work is done or its request runs out. | cluster.stet | |
 | Each lab's total charge is exactly its jobs' machines times the minutes that they've run, and its recent usage is the part of that in the last 24 hours. | cluster.stet | The charge that's shown for a single job. |
-| As time passes, finished jobs and past maintenance are forgotten after exactly 24 hours. | cluster.stet | |
+| Finished jobs and past maintenance are forgotten after exactly 24 hours. | cluster.stet | |
 | Calling off maintenance changes no minute that has passed, and frees its machines from then on unless another booking has them. | scheduler.stet | |
-| No job is lost or starts twice. Unless it's withdrawn, it's waiting in one place or has started once. | scheduler.stet | Jobs are counted by id, so that each keeps its lab, width and request is tested. |
+| No job is lost or starts twice. Unless it's withdrawn, it's waiting in one place or has started once. | scheduler.stet | That each job keeps its lab, its number of machines and its request. |
 | No job waits while there's a gap that would hold it, or would if the top job reserved other machines. | scheduler.stet | Which machines a job starts on, and that a waiting job starts in the end. |
-| Jobs are listed, and get their turns, in this order: the one that holds the reservation, boosted jobs, any that had to give it up (earliest first), and then by recent usage and age. In no pass over the queue does a job lose its turn to one behind it. | ranking.stet, pass.stet, scheduler.stet | That the latest boost counts most. Taking an offer to start now needs no turn. |
-| The reservation is always for the earliest minute that has room for the top job. | room.stet, scheduler.stet | |
-| A waiting job's reason is true, and so are the count of idle machines and what's said to keep it off each machine, with its time. | explain.stet | The sentences, and the other numbers in them. |
-| A waiting job is offered the longest shorter request that has room now, if there is one. Anything less fits too, and taking it starts the job. | explain.stet, scheduler.stet | That it gets the machines that were shown. |
-| Asking for less never delays the top job's reserved start, whether that job or another asks. If the job that asked goes on waiting, nothing about it has changed but its request. | scheduler.stet | |
-| Asking for more adds 15 minutes to a running job's request, and changes nothing else about it, any other job or any lab's charge. The same job has the reservation, for the same start. Only the visitor asks. | scheduler.stet, ../app.stet | That the button asks for the selected job, and what's reported. |
-| A running job is refused more time just when it has 24 hours, or would cross maintenance, or would leave the top job too few machines at its reserved start. The reason that's given is true. All three go by requests, and not by how long any job really takes. | scheduler.stet | Which reason is given when several are true, and its sentence. |
-| A sooner start is only offered for a shorter request whose forecast is earlier, and the two times that it gives are those forecasts. | forecast.stet | That it's the longest such request, that there's an offer whenever one would help, and that the forecasts are right. |
-| A job's likely start is never later than its forecast. | forecast.stet | That it's the start which halving each job's time would give. It's still only a guess. |
-| The jobs that a job is said to be after are just those that the forecast has on any of its machines before it, in the order that they'd end. | forecast.stet | Whether maintenance is named. |
-| How long a job really takes is only looked up to end the job, or to tell the visitor. A forecast or a likely start first replaces it with a guess that's made from the request. | ../app.stet, forecast.stet, scheduler.stet | Code could still learn of it by comparing jobs, or by running a copy ahead. So that it changes no decision is tested. |
+| Jobs are ranked in this order: the top job, boosted jobs, any that had to give up the reservation (earliest first), and then by recent usage and age. When the scheduler starts jobs, none loses its turn to one behind it. A job that takes an offer to start now needs no turn. | ranking.stet, pass.stet, scheduler.stet | That boosting a job really marks it as boosted, and that the latest boost counts most. |
+| The reservation is always for the earliest minute that has room for the top job, if running jobs use their whole requests. | room.stet, scheduler.stet | |
+| A waiting job's reason is true. So are the count of idle machines, and what keeps the job off each machine, and from or until when. | explain.stet | The other numbers in the explanation. |
+| A waiting job is offered the longest shorter request that has room now, if there is one. Anything less has room too, and taking it starts the job. | explain.stet, scheduler.stet | That it gets the machines that were shown. |
+| Asking for less never delays the top job's reserved start, whichever job asks, though it may delay other jobs. If the job goes on waiting, only its request has changed. | scheduler.stet | |
+| Asking for more adds 15 minutes to a running job's request, and changes nothing else about it. It starts no job, charges nothing, and keeps the top job's reserved start, though it may delay other waiting jobs. Only the visitor asks. | scheduler.stet, ../app.stet | Only one function may ask, but it isn't proved that only the button calls it. |
+| A running job is refused more time just when it has 24 hours, or would cross maintenance, or would leave the top job too few machines at its reserved start. The reason that's given is true. All three go by requests, and not by how long any job really takes. | scheduler.stet | Which reason is given when several are true. |
+| A sooner start is only offered for a shorter request whose forecast is earlier, and the offer's two times are the forecasts with and without it. | forecast.stet | That it's the longest such request, and that there's an offer whenever one would help. That those forecasts are right, and agree with the queue's, which are worked out separately. |
+| A job's likely start is never later than its forecast. | forecast.stet | That it's the start which halving each job's time would give, if that's sooner. It's still only a guess. |
+| A waiting job is said to be "after" just those jobs that the forecast has on any of its machines before it, in the order that they'd end. | forecast.stet | Whether maintenance is named. |
+| How long a job really takes is only looked up to end the job, or to tell the visitor. A forecast or a likely start first replaces it with a guess that's made from the request. | ../app.stet, forecast.stet, scheduler.stet | That it changes no decision, since code could still learn of it by comparing jobs, or by running a copy ahead. |
 
-No rule relies on a check at run time. These tests cover the last column, and the rest of the page:
+No rule relies on a check at run time. These tests cover nearly all of the last column, and the rest
+of the page:
 
 - **An auditor** with its own books watches random jobs, offers, shorter and longer requests,
   drains, bookings, boosts and withdrawals, in runs of up to about six days. After every event and
