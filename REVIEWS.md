@@ -54,3 +54,46 @@ None of these breaks a rule in README.md, but each could hurt a user.
 - **On a phone, messages can cover "Ask for 15 min more".** At 390 by 800, select #108 on the
   timeline and press five times, 0.6 s apart. The last two land on a message, so it has until 13:00,
   not 13:30.
+
+## 2027-01-08, at 4c03df5
+
+No new bug. The code hasn't changed since the review above, and its double click on "Call off" still
+calls off two bookings. I tried the built page in Chromium, where that review hadn't:
+
+- 12 random sessions of 600 steps, each over seven to nine simulated days. Each lab's charge, its
+  last 24 hours and its fair share always matched a ledger that I kept from the *Started* list. Some
+  2,800 explanations agreed with the queue and the timeline on rank, who's ahead, starts and
+  machines. On the sooner offers whose sliders I stepped through, just the offered requests helped.
+- 22 simulated days at 1 h/s, with no panic, slowing or growth in memory.
+- Sorting the queue by each column, job numbers past #1000, a list that shrinks under its second
+  page, and what a click on each cell would hit, in windows from 320 to 1440 pixels wide.
+- Draining all 16 machines for 30 hours, and returning them. Leaving the booking form open for ten
+  simulated hours, and dragging a booking off the timeline, by touch, and over 32 hours.
+- Rapid clicks for more time on a slowed processor, paused and with the clock running. Double taps
+  on jobs at three phone and tablet sizes. Shortcuts after the focused button has gone, and in a
+  dialog. What three messages cover at eight window sizes, and dark mode.
+
+### For the owner to decide
+
+None of these breaks a rule in README.md. Each begins on the page as it opens, paused on Monday at
+09:00.
+
+- **Returning a machine can cost the top job a day, with no warning.** Drain B8, submit a job of 16
+  machines for 24 h, and boost it. It has no preview, and the message says "#107 keeps its
+  reservation for 13:40." Return B8: #107 loses the reservation, and is forecast for Tue 15:00.
+  Should a too-wide job's boost, or the return, say so beforehand?
+- **"Call off" can start a job for good, with no preview or question.** Call off B7–B8 with one
+  click. #110 starts there and has until 17:00, so the maintenance can't be booked again for 12:00.
+  A drain that would start a job asks first.
+- **"Withdraw" takes one click, and can't be undone.** It drops even the top job, #107, without
+  asking. A job that's submitted again has a new number and no reservation.
+- **A short job can take the only machines that a long one could use.** Withdraw #112, #113, #110,
+  #111 and #107. Submit 2 machines for 3 h, which gets B4–B5, though B7–B8 are free for just that
+  long. Then submit 3 machines for 8 h. It's reserved for 12:00, where it could have started at once
+  on B4–B6.
+
+### For whoever next changes the page
+
+Calling `click()` on "Ask for 15 min more" three times in one script, before the page redraws,
+grants one request and throws two uncaught errors. No real clicks or keys that I tried did that, so
+I don't count it as a bug.
