@@ -11,6 +11,24 @@ pub fn skip_quarters(tab: BrowserTab, count: Int) {
   for _ in 0..count { tab.click("+15 min") }
 }
 
+pub type Hand = click | double_click | two_enters
+
+pub fn press(tab: BrowserTab, target: Str, hand: Hand) {
+  match hand {
+    :click => tab.click(target)
+    :double_click => tab.double_click(target)
+    :two_enters => {
+      tab.press_in(target, "enter")
+      tab.press("enter")
+    }
+  }
+}
+
+// The title, the detail and the buttons of the question that's being asked, if there is one.
+pub fn question(tab: BrowserTab) -> List<Text> {
+  tab.texts(css("dialog.confirm :is(h2, p, .confirm-buttons button)"))
+}
+
 // Books A1–A8 from 17:30 for 2 h, which starts #110 and moves #107's reservation to 19:30.
 pub fn book_the_evening(tab: BrowserTab) {
   tab.click("Book maintenance")

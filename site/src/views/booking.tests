@@ -1,5 +1,5 @@
 import test_tabs { css }
-import ../helpers { drawn_at, open_paused, skip_quarters }
+import ../helpers { Hand, drawn_at, open_paused, press, question, skip_quarters }
 
 with test_tabs
 
@@ -69,4 +69,21 @@ test "a draft that the clock has overtaken is refused" {
   expect not tab.is_disabled("Book it")
   skip_quarters(tab, 1)
   expect tab.is_visible("That time has passed.") and tab.is_disabled("Book it")
+}
+
+test "a double click or a second Enter calls off only the booking that was chosen" {
+  tab = open_paused()
+  tab.click("Book maintenance")
+  tab.click("Book it")
+  expect tab.is_visible("#110 call-variants, running on B5–B6")
+  tab.click("Book maintenance")
+  press(tab, "Call off B7–B8 from 12:00 to 15:00", each(Hand.double_click, Hand.two_enters))
+  expect tab.texts(css(".bookings span")) == ["Booked: A1–A8 from 14:00 to 16:00"]
+  expect tab.is_visible("Maintenance on B7–B8 is canceled. #107 keeps its reservation for 16:00.")
+  expect question(tab).is_empty()
+
+  tab.click("Call off A1–A8 from 14:00 to 16:00")
+  expect tab.is_visible(
+    "Maintenance on A1–A8 is canceled. #107's reservation moves from 16:00 to 13:40."
+  )
 }
