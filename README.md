@@ -43,7 +43,7 @@ service for it. These rules are proved of the scheduler, whatever is done to it 
 apart from what's in the last column. They all share three limits:
 
 - The page around the scheduler is only tested: its sentences, its drawing, and that each button
-  acts on the job or booking that you chose. REVIEWS.md has a case in which one doesn't.
+  acts on the job or booking that you chose.
 - A proof says nothing of a call that panics or never ends.
 - The claims share a few definitions with the code, such as when a machine is free
   (`Cluster.is_free`) or held for the top job (`Reservation.blocks`). The auditor below tests those.
@@ -142,6 +142,7 @@ of the page:
   hour that's clear.
 - Maintenance that's called off while under way ends at that minute, and the part that has passed
   stays on the timeline. Called off at or before its first minute, it disappears.
+- A double click or a second Enter calls off one booking, and gives or removes one boost.
 - Bookings may overlap. A machine is said to be in maintenance until none of them covers it.
 - A forecast supposes that no job arrives and that each uses its whole request. It isn't a promise.
   But if that's what happens, and nobody steps in, every job starts just when and where it's drawn.

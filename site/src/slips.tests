@@ -6,7 +6,7 @@ import ./helpers { Hand, open_paused, press }
 import ./rules/events { Event, apply }
 import ./rules/helpers as rules_helpers
 import ./rules/jobs { Job }
-import ./rules/machines { Stretch, all_machines, machine_count, stretches }
+import ./rules/machines { Stretch, machine_count, stretches }
 import ./rules/minutes { hour, moment }
 import ./rules/scheduler { Scheduler }
 import ./simulation/simulation { Simulation }
@@ -65,8 +65,13 @@ fn book_any(tab: BrowserTab, edit scheduler: Scheduler, edit rng: Rng) {
   tab.type("Last machine", "{last}")
   tab.type("First machine", "{first}")
   tab.type("From", moment(from, scheduler.cluster.now))
-  tab.click("Book it")
-  expect scheduler.book(rules_helpers.maintenance(first, last, from, from + 2 * hour))
+  booking = rules_helpers.maintenance(first, last, from, from + 2 * hour)
+  if scheduler.cluster.maintenance.has(booking) {
+    expect tab.is_disabled("Book it")
+  } else {
+    tab.click("Book it")
+    expect scheduler.book(booking)
+  }
 }
 
 fn expect_shown(tab: BrowserTab, scheduler: Scheduler) {

@@ -141,7 +141,8 @@ fn preview(scheduler: Scheduler, booking: Maintenance) -> Text {
 
 view Booked() {
   <ul class="bookings" aria-label="Booked maintenance">
-    for index, booking in session.cluster.maintenance key index {
+    // With this key, the next booking doesn't inherit a button that's being pressed twice.
+    for booking in session.cluster.maintenance key booking {
       if booking.span.to <= session.now { continue }
       <li>
         <span>"Booked: {booking.name(session.now)}"</span>

@@ -46,7 +46,8 @@ view Title(job: Job, stage: Str) {
 }
 
 view Actions(job: Job) {
-  <button on.click={session.set_boosted(job.id, not job.is_boosted())}>
+  // With the key, a second press can't remove the boost that the first one gave.
+  <button key={job.is_boosted()} on.click={session.set_boosted(job.id, not job.is_boosted())}>
     <Icon name={icons.chevrons_up}/>
     if job.is_boosted() { "Remove boost" } else { "Boost" }
   </button>
