@@ -29,6 +29,15 @@ pub fn question(tab: BrowserTab) -> List<Text> {
   tab.texts(css("dialog.confirm :is(h2, p, .confirm-buttons button)"))
 }
 
+// Submits a job for Astronomy, which is named "job".
+pub fn submit(tab: BrowserTab, width: Int, hours: Int) {
+  tab.click("Submit a job")
+  tab.type("Name", "job")
+  tab.type("Machines needed", "{width}")
+  tab.type("Time to ask for", "{hours * 60}")
+  tab.click("Submit")
+}
+
 // Books A1–A8 from 17:30 for 2 h, which starts #110 and moves #107's reservation to 19:30.
 pub fn book_the_evening(tab: BrowserTab) {
   tab.click("Book maintenance")
@@ -68,3 +77,9 @@ pub fn starts(tab: BrowserTab, heading: Str) -> List<Text> {
     .chunks(tab.count(css(".queue thead th")))
     .map(row => "{row[1].cut(' ').0} {row[column]}")
 }
+
+pub fn queue(tab: BrowserTab) -> Text {
+  tab.texts(css(".queue .row-link")).map(name => "{name.cut(' ').0}").join(" ")
+}
+
+pub fn reserved(tab: BrowserTab) -> Text { tab.texts(css(".queue .why"))[0] }

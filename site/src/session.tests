@@ -1,5 +1,5 @@
 import test_tabs { BrowserTab, css, open_tab, wait }
-import ./helpers { drawn_at, open_paused, skip_quarters }
+import ./helpers { drawn_at, open_paused, queue, reserved, skip_quarters }
 
 with test_tabs
 
@@ -24,12 +24,6 @@ test "a job that's too wide for what's left in service is told so" {
     "It can't start while so many machines are drained.",
   ]
 }
-
-fn queue(tab: BrowserTab) -> Text {
-  tab.texts(css(".queue .row-link")).map(name => "{name.cut(' ').0}").join(" ")
-}
-
-fn reserved(tab: BrowserTab) -> Text { tab.texts(css(".queue .why"))[0] }
 
 test "a job that drains made too wide takes the reservation back when the machines return" {
   tab = open_paused()

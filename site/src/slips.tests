@@ -2,7 +2,7 @@
 // what she chose, once.
 import random { Rng }
 import test_tabs { BrowserTab, css }
-import ./helpers { Hand, open_paused, press }
+import ./helpers { Hand, open_paused, press, submit }
 import ./rules/events { Event, apply }
 import ./rules/helpers as rules_helpers
 import ./rules/jobs { Job }
@@ -46,11 +46,7 @@ fn choose(tab: BrowserTab, scheduler: Scheduler, edit rng: Rng) -> (Event, Text)
 
 fn submit_any(tab: BrowserTab, edit scheduler: Scheduler, edit rng: Rng) {
   (width, hours) = (rng.between(2, 6), rng.between(4, 9))
-  tab.click("Submit a job")
-  tab.type("Name", "job")
-  tab.type("Machines needed", "{width}")
-  tab.type("Time to ask for", "{hours * hour}")
-  tab.click("Submit")
+  submit(tab, width, hours)
   job = rules_helpers.job(scheduler.next_id, width, hours, lab: :astronomy)
   scheduler.submit(Job { ..job, submitted: scheduler.cluster.now })
 }

@@ -1,5 +1,5 @@
 import test_tabs { css }
-import ../helpers { open_paused, starts }
+import ../helpers { open_paused, question, queue, reserved, starts, submit }
 
 with test_tabs
 
@@ -25,4 +25,47 @@ test "a job that's too wide has no preview" {
   for name in ["A1", "A2", "A3"] { tab.click("Drain {name}") }
   tab.click("#107 galaxy-merger")
   expect tab.is_visible("Boost") and tab.count(css(".preview")) == 0
+}
+
+test "a boost that would start another job says so, and asks first" {
+  tab = open_paused()
+  tab.click("#113 crack-growth")
+  expect tab.texts(css(".preview"))
+    == ["A boost would start it at 13:40, and delay #107 and #112. #110 would start now."]
+  tab.double_click("Boost")
+  expect question(tab) == [
+    "Boost #113?",
+    "#110 starts now. #107 loses its reservation for 13:40. #113 gets the reservation, for 13:40.",
+    "Cancel",
+    "Boost it",
+  ]
+
+  tab.click("Cancel")
+  expect queue(tab) == "#107 #111 #110 #113 #112" and reserved(tab) == "Reserved for 13:40"
+  expect tab.count(css(".queue .badge.primary")) == 0
+  tab.click("Boost")
+  tab.click("Boost it")
+  expect tab.is_visible("#110 call-variants, running on B4–B5")
+  expect queue(tab) == "#113 #107 #111 #112" and reserved(tab) == "Boosted Reserved for 13:40"
+}
+
+test "removing a boost asks first if that would start a job" {
+  tab = open_paused()
+  tab.click("#112 sea-ice")
+  tab.click("Boost")
+  expect question(tab).is_empty() and reserved(tab) == "Boosted Reserved for 12:15"
+  submit(tab, 3, 4)
+  expect queue(tab) == "#112 #107 #114 #111 #110 #113"
+  tab.click("#112 sea-ice")
+  tab.click("Remove boost")
+  expect question(tab) == [
+    "Remove #112's boost?",
+    "#114 starts now. #112 loses its reservation for 12:15. #107 gets the reservation, for 13:40.",
+    "Cancel",
+    "Remove it",
+  ]
+
+  tab.click("Remove it")
+  tab.click("#114 job, running on B4–B6")
+  expect tab.has_text(css(".answer"), "It has until 13:00.")
 }
