@@ -2,7 +2,9 @@
 import widgets/dialog
 import widgets/toasts
 import widgets/tooltips
+import ./consequence { consequences }
 import ./rules/cluster { Cluster }
+import ./rules/forecast
 import ./rules/jobs { Finished }
 import ./rules/pass
 import ./rules/scheduler { Scheduler }
@@ -27,6 +29,20 @@ claim never uses Cluster.start except [pass.schedule, Scheduler.start_shortened]
 // Only the visitor asks for more time, and only the scheduler grants it.
 claim never uses Scheduler.extend except [session.ask_for_more]
 claim never uses Cluster.extend except [Scheduler.extend]
+
+// A decision that starts or withdraws a job is only carried out once she's been told what it does
+// to the schedule, and has said yes.
+claim before session.carry_out(decision, from, to) {
+  decision.is_harmless(from, to)
+    or any dialog.confirm(_, detail) returned true { detail == consequences(from, to).join(" ") }
+}
+
+// There's no other way to make those changes.
+claim never uses session.adopt except [session.carry_out, session.administer]
+claim never uses Scheduler.set_drained except [session.decide, session.return_to_service]
+claim never uses Scheduler.set_boosted except [session.decide, forecast.boost_effect]
+claim never uses Scheduler.cancel except [session.decide]
+claim never uses Scheduler.withdraw except [session.decide]
 
 view Page() {
   <div class="app" on.keydown={help.press(event)}>

@@ -4,7 +4,8 @@ import widgets/toasts
 import ./rules/cluster { Maintenance }
 import ./rules/forecast
 import ./rules/jobs { Job, Request, Run, request_step }
-import ./consequence { consequences, started_jobs }
+import ./consequence { consequences }
+import ./decision { Decision }
 import ./rules/machines { Machine }
 import ./rules/minutes { length }
 import ./rules/scheduler { Scheduler }
@@ -112,20 +113,25 @@ pub fn ask_for_more(run: Run) {
   )
 }
 
-// A job that has started can't be called back, so a drain that would start one asks first.
-pub action drain(machine: Machine) {
+// Nothing can change the schedule while she's asked, since the clock is paused and the dialog is
+// modal. So a yes adopts the very schedule that the question described.
+pub action decide(decision: Decision) {
   skip if running
 
-  name = machines.name(machine)
-  var drained = copy @scheduler
-  drained.set_drained(machine, true)
-  if not started_jobs(@scheduler, drained).is_empty() {
+  before = copy @scheduler
+  var after = copy before
+  decision.apply(edit after)
+  if decision.question(before, after) is some(question) {
     pause()
-    detail = consequences(@scheduler, drained).join(" ")
-    if not await dialog.confirm("Drain {name}?", detail: detail, accept: "Drain it") { return }
+    detail = consequences(before, after).join(" ")
+    if not await dialog.confirm(question.title, detail: detail, accept: question.accept) { return }
   }
 
-  administer("{name} will take no more jobs.", (edit it) => it.set_drained(machine, true))
+  carry_out(decision, before, after)
+}
+
+fn carry_out(decision: Decision, before: Scheduler, take after: Scheduler) {
+  adopt(decision.summary(), before, after)
 }
 
 pub fn return_to_service(machine: Machine) {
@@ -135,34 +141,22 @@ pub fn return_to_service(machine: Machine) {
   )
 }
 
-pub fn set_boosted(id: Int, is_boosted: Bool) {
-  state = if is_boosted { "boosted" } else { "no longer boosted" }
-  administer("#{id} is {state}.", (edit it) => it.set_boosted(id, is_boosted))
-}
-
-pub fn withdraw(id: Int) {
-  administer("#{id} is withdrawn.", (edit it) => it.withdraw(id))
-}
-
 pub fn book(booking: Maintenance) {
   administer("Maintenance is booked on {booking.name(@now)}.", (edit it) => {
     if not it.book(booking) { panic("the form only sends maintenance that can be booked") }
   })
 }
 
-pub fn cancel(booking: Maintenance) {
-  administer(
-    "Maintenance on {booking.machines.name()} is canceled.",
-    (edit it) => it.cancel(booking),
-  )
-}
-
-// Makes a change, and reports it along with what it did to the schedule.
 fn administer(summary: Str, change: fn(edit Scheduler)) {
   var changed = copy @scheduler
   change(edit changed)
-  var sentences = consequences(@scheduler, changed)
+  adopt(summary, @scheduler, changed)
+}
+
+// Makes a change, and reports it along with what it did to the schedule.
+fn adopt(summary: Str, before: Scheduler, take after: Scheduler) {
+  var sentences = consequences(before, after)
   sentences.insert(0, summary)
-  @simulation.scheduler = changed
+  @simulation.scheduler = after
   toasts.show(sentences.join(" "), duration: 7s)
 }

@@ -2,11 +2,11 @@
 // what she chose, once.
 import random { Rng }
 import test_tabs { BrowserTab, css }
-import ./helpers { Hand, open_paused, press, submit }
+import ./helpers { Hand, open_paused, press, question, submit }
 import ./rules/events { Event, apply }
 import ./rules/helpers as rules_helpers
 import ./rules/jobs { Job }
-import ./rules/machines { Stretch, machine_count, stretches }
+import ./rules/machines { Stretch, all_machines, machine_count, stretches }
 import ./rules/minutes { hour, moment }
 import ./rules/scheduler { Scheduler }
 import ./simulation/simulation { Simulation }
@@ -25,23 +25,84 @@ test "however she presses, the page does just what she chose, to the job or book
 
   tab.click("Book maintenance")
   for _ in 0..8 {
-    (event, button) = choose(tab, chosen, edit rng)
-    press(tab, button, Hand.all[rng.below(Hand.all.size)])
-    apply(edit chosen, event)
+    event = choose(chosen, edit rng)
+    button = find_button(tab, chosen, event)
+    if not should_ask(chosen, event) {
+      // A drain switch is a toggle, so there each press counts.
+      press(tab, button, if event is :drain(_, _) { :click } else { any_hand(edit rng) })
+      apply(edit chosen, event)
+    } else if answer(tab, chosen, button, edit rng) {
+      apply(edit chosen, event)
+    }
+
     expect_shown(tab, chosen)
   }
 }
 
-// Returns what she wants, and the button for it.
-fn choose(tab: BrowserTab, scheduler: Scheduler, edit rng: Rng) -> (Event, Text) {
-  if rng.chance(0.3) and rng.choice(scheduler.cluster.maintenance) is some(booking) {
-    return (:cancel(booking), "Call off {booking.name(scheduler.cluster.now)}")
+fn any_hand(edit rng: Rng) -> Hand { Hand.all[rng.below(Hand.all.size)] }
+
+// Few changes start a job, so those are picked more often.
+fn choose(scheduler: Scheduler, edit rng: Rng) -> Event {
+  cluster = scheduler.cluster
+  in_service = all_machines().filter(machine => not cluster.is_drained[machine])
+  kinds = [
+    in_service.map(machine => Event.drain(machine, true)),
+    cluster.maintenance.map(booking => Event.cancel(booking)),
+    scheduler.waiting().filter(job => not job.is_boosted()).map(job => Event.boost(job.id, true)),
+    scheduler.waiting().filter(job => job.is_boosted()).map(job => Event.boost(job.id, false)),
+    scheduler.waiting().map(job => Event.withdraw(job.id)),
+  ].filter(kind => not kind.is_empty())
+  events = kinds[rng.below(kinds.size)]
+  starters = events.filter(event => not started_by(scheduler, event).is_empty())
+  if rng.chance(0.6) and rng.choice(starters) is some(event) { return event }
+  events[rng.below(events.size)]
+}
+
+fn started_by(scheduler: Scheduler, event: Event) -> List<Int> {
+  var after = copy scheduler
+  apply(edit after, event)
+  after.cluster.running[scheduler.cluster.running.size..].map(run => run.job.id)
+}
+
+fn should_ask(scheduler: Scheduler, event: Event) -> Bool {
+  event is :withdraw(_) or started_by(scheduler, event).any(id => event != :boost(id, true))
+}
+
+// This selects the job, if the event is about one.
+fn find_button(tab: BrowserTab, scheduler: Scheduler, event: Event) -> Text {
+  (id, button) = match event {
+    :drain(machine, _) => return "Drain {machines.name(machine)}"
+    :cancel(booking) => return "Call off {booking.name(scheduler.cluster.now)}"
+    :boost(id, is_boosted) => (id, if is_boosted { "Boost" } else { "Remove boost" })
+    :withdraw(id) => (id, "Withdraw")
+    else => panic("she never chooses that")
   }
 
-  job = rng.choice(scheduler.waiting()) else panic("the queue outlasts the session")
-  tab.click(css(".row-link", text: job.name()))
-  if job.is_boosted() { return (:boost(job.id, false), "Remove boost") }
-  if rng.chance(0.7) { (:boost(job.id, true), "Boost") } else { (:withdraw(job.id), "Withdraw") }
+  tab.click(css(".row-link", showing: "#{id} "))
+  button
+}
+
+// Presses a button that has to ask first, and returns whether she said yes.
+fn answer(tab: BrowserTab, scheduler: Scheduler, button: Str, edit rng: Rng) -> Bool {
+  hand = any_hand(edit rng)
+  press(tab, button, hand)
+
+  // The second Enter has chosen "Cancel".
+  if hand == :two_enters {
+    expect_shown(tab, scheduler)
+    tab.click(button)
+  }
+
+  expect question(tab).size == 4
+  (detail, accept) = (question(tab)[1], question(tab)[3])
+  if rng.chance(0.3) {
+    if rng.chance(0.5) { tab.click("Cancel") } else { tab.press("escape") }
+    return false
+  }
+
+  press(tab, accept, any_hand(edit rng))
+  expect tab.texts(css(".toast > span")).any(message => message.cut_text(". ").1 == detail)
+  true
 }
 
 fn submit_any(tab: BrowserTab, edit scheduler: Scheduler, edit rng: Rng) {
@@ -72,6 +133,9 @@ fn book_any(tab: BrowserTab, edit scheduler: Scheduler, edit rng: Rng) {
 
 fn expect_shown(tab: BrowserTab, scheduler: Scheduler) {
   cluster = scheduler.cluster
+  expect question(tab).is_empty()
+  expect tab.texts(css(".switch[aria-pressed='true']"))
+    == all_machines().filter(machine => cluster.is_drained[machine]).map(machines.name)
   expect tab.texts(css(".bookings span"))
     == cluster.maintenance.map(booking => "Booked: {booking.name(cluster.now)}")
   expect tab.texts(css(".queue .row-link")) == scheduler.waiting().map(job => job.name())

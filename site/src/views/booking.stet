@@ -149,7 +149,7 @@ view Booked() {
         <button
           class="small"
           aria-label="Call off {booking.name(session.now)}"
-          on.click={session.cancel(booking)}
+          on.click={session.decide(:call_off(booking))}
         >
           "Call off"
         </button>

@@ -15,7 +15,9 @@ pub view DrainSwitch(machine: Machine) {
     aria-label="Drain {name}"
     aria-pressed={is_drained}
     data-tip={if is_drained { "Return {name} to service" } else { "Drain {name}" }}
-    on.click={if is_drained { session.return_to_service(machine) } else { session.drain(machine) }}
+    on.click={
+      if is_drained { session.return_to_service(machine) } else { session.decide(:drain(machine)) }
+    }
   >
     <Icon name={icons.power}/>
     {name}
