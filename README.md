@@ -29,7 +29,7 @@ those two cases too. As it opens, #104 can have no more, and #108 can have more 
   charge.
 - **Be the administrator.** Click a machine's name to drain it, and again to return it. Choose
   *Book maintenance* and drag across the schedule. Boost or withdraw the selected job. You're told
-  what each does to the reservation, and beforehand which jobs a boost would delay.
+  what each does to the reservation, and beforehand which jobs a boost would delay or start.
 - **Be a researcher** with *Submit a job*. Select a running job to ask for 15 minutes more.
 - **Run the clock** at up to an hour a second. Selecting a job or opening a form pauses it, and `?`
   lists the keys.
@@ -136,8 +136,11 @@ of the page:
 - A drained machine finishes its job and takes no other. A job that needs more machines than are in
   service is passed over, even if it's boosted. If it has the latest boost, it takes the reservation
   from the top job once enough return.
-- A drain that would start a job asks first, since a start can't be called back. That pauses the
-  clock, which stays paused whatever the answer.
+- A start can't be called back. So a drain, or removing a boost, asks first if it would start any
+  job, and a boost asks if it would start any but the boosted one.
+- A question says what would happen to the schedule, in the words of the message that would follow.
+  It pauses the clock, which stays paused whatever the answer. *Cancel* or Escape changes nothing
+  else. The second half of a double click is ignored, and a second Enter chooses *Cancel*.
 - Maintenance over a running job's requested time is refused, and the form offers the first half
   hour that's clear.
 - Maintenance that's called off while under way ends at that minute, and the part that has passed
@@ -157,8 +160,8 @@ of the page:
 - If no shorter request would start now, a job is offered the longest one that has an earlier
   forecast. Taking it changes the request for good, and the job keeps its number, rank, boost and
   first promise. That never delays the top job's reserved start, but may delay other jobs.
-- A boost's preview lists every job whose forecast would be later, in the queue's present order. A
-  job that's already boosted has none.
+- A boost's preview lists every job whose forecast would be later, and then any others that would
+  start at once, both in the queue's present order. A job that's already boosted has none.
 - A job's block on the timeline shows its whole number or no text at all. The number gets its room
   before the gap icon does. The draft of a booking is see-through, and may lie over part of one.
 - The time that a machine stood drained, with no job or maintenance, stays drawn for a day.

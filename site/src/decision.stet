@@ -42,6 +42,14 @@ pub fn Decision.question(self, before: Scheduler, after: Scheduler) -> Question?
       title: "Drain {machines.name(machine)}?",
       accept: "Drain it",
     }
+    :boost(id) if started.any(job => job.id != id) => Question {
+      title: "Boost #{id}?",
+      accept: "Boost it",
+    }
+    :remove_boost(id) if not started.is_empty() => Question {
+      title: "Remove #{id}'s boost?",
+      accept: "Remove it",
+    }
     else => none
   }
 }

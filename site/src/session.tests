@@ -1,5 +1,5 @@
 import test_tabs { BrowserTab, css, open_tab, wait }
-import ./helpers { drawn_at, open_paused, queue, reserved, skip_quarters }
+import ./helpers { drawn_at, open_paused, question, queue, reserved, skip_quarters }
 
 with test_tabs
 
@@ -103,6 +103,7 @@ test "a boost takes the reservation, and removing it gives that back" {
   tab = open_paused()
   tab.click("#113 crack-growth")
   tab.click("Boost")
+  tab.click("Boost it")
   expect tab.texts(css(".queue .row-link"))[..2] == ["#113 crack-growth", "#107 galaxy-merger"]
   expect tab.has_text(css(".toast"), "#107 loses its reservation for 13:40.")
   expect tab.texts(css(".queue .badge.primary")) == ["Boosted"]
@@ -128,6 +129,7 @@ test "removing a boost gives the reservation back, though usage has shifted sinc
 test "a boosted job that fits starts at once, and the administrator is told the cost" {
   tab = open_paused()
   tab.click("Boost")
+  expect question(tab).is_empty()
   expect tab.is_visible(
     "#110 is boosted. #110 starts now. #107's reservation moves from 13:40 to 15:00."
   )

@@ -122,8 +122,9 @@ pub fn sooner_start(scheduler: Scheduler, job: Job) -> Sooner? {
   best
 }
 
-// When a boosted job would start, and the jobs that would start later, in their present order.
-pub data BoostEffect { start: Minute, delayed: List<Job> }
+// When a boosted job would start, the jobs that would start later, and the others that would start
+// at once. Both lists are in the queue's present order.
+pub data BoostEffect { start: Minute, delayed: List<Job>, also_started: List<Job> }
 
 // `forecast` is the one without the boost. Returns none for a job that's boosted or too wide.
 pub fn boost_effect(scheduler: Scheduler, forecast: Forecast, job: Job) -> BoostEffect? {
@@ -138,5 +139,7 @@ pub fn boost_effect(scheduler: Scheduler, forecast: Forecast, job: Job) -> Boost
       and run.start > was.start
   })
 
-  BoostEffect { start: (try boosted.run_of(job.id)).start, delayed }
+  also_started =
+    scheduler.waiting().filter(other => other.id != job.id and changed.cluster.is_running(other.id))
+  BoostEffect { start: (try boosted.run_of(job.id)).start, delayed, also_started }
 }

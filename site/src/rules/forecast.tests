@@ -192,7 +192,7 @@ test "a job that takes the offer starts when it was told, and the top job no lat
   }
 }
 
-test "a boost starts its job when the preview said, and delays just the jobs that it named" (
+test "a boost starts its job when the preview said, and delays or starts just the jobs that it named" (
   seed: u32,
   pace: Pace,
 ) {
@@ -209,6 +209,10 @@ test "a boost starts its job when the preview said, and delays just the jobs tha
     expect starts.get(waiter.id) == effect.start
     expect effect.delayed == scheduler.waiting().filter(other => {
       unboosted.any(run => run.job.id == other.id and run.start < starts[other.id])
+    })
+
+    expect effect.also_started == scheduler.waiting().filter(other => {
+      other != waiter and starts.get(other.id) == scheduler.cluster.now
     })
   }
 }

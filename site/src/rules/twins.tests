@@ -41,9 +41,9 @@ test "twins that differ only in the work that's left make the same decisions" (
   }
 }
 
-fn boost_preview(scheduler: Scheduler, job: Job) -> (Int, List<Int>)? {
+fn boost_preview(scheduler: Scheduler, job: Job) -> (Int, List<Int>, List<Int>)? {
   effect = try boost_effect(scheduler, expected(scheduler), job)
-  (effect.start, effect.delayed.map(other => other.id))
+  (effect.start, effect.delayed.map(other => other.id), effect.also_started.map(other => other.id))
 }
 
 // Any amount of work that can't have shown by `until`. Knowing how the run goes lets the twins stay

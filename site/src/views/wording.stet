@@ -114,9 +114,16 @@ pub fn outlook(scheduler: Scheduler, forecast: Forecast, job: Job) -> Text {
 
 pub fn boost_preview(effect: BoostEffect, now: Int) -> Text {
   start = if effect.start == now { "now" } else { "at {moment(effect.start, now)}" }
-  var delayed = if effect.delayed.is_empty() { "no job" } else { "" }
-  for at, job in effect.delayed { delayed += "{separator(at, effect.delayed.size)}#{job.id}" }
-  "A boost would start it {start}, and delay {delayed}."
+  delayed = if effect.delayed.is_empty() { "no job" } else { numbers(effect.delayed) }
+  preview = "A boost would start it {start}, and delay {delayed}."
+  if effect.also_started.is_empty() { return preview }
+  "{preview} {numbers(effect.also_started)} would start now."
+}
+
+fn numbers(listed: [Job]) -> Text {
+  var words = ""
+  for at, job in listed { words += "{separator(at, listed.size)}#{job.id}" }
+  words
 }
 
 pub fn why_no_more(limit: Limit, now: Int) -> Text {

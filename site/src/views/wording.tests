@@ -4,6 +4,7 @@ import ../rules/audit { watch_with }
 import ../rules/books { Books }
 import ../rules/events { Pace }
 import ../rules/explain { explain }
+import ../rules/helpers
 import ../rules/machines
 
 test "every reason that a job is given is true, and so is every number" (seed: u32, pace: Pace) {
@@ -145,4 +146,13 @@ fn who_is_ahead(books: Books, job: Job) -> List<Text> {
 
 fn listed(reason: Str, ahead: [Job]) -> List<Text> {
   if ahead.is_empty() { [] } else { ["{reason}: {ahead.map(job => "#{job.id}").join(", ")}"] }
+}
+
+test "a boost's preview ends with the other jobs that it starts, in the order given" {
+  others = [7, 3, 5, 1].map(id => helpers.job(id, 1, 1))
+  expect boost_preview(BoostEffect { start: 0, delayed: [], also_started: others[..2] }, 0)
+    == "A boost would start it now, and delay no job. #7 and #3 would start now."
+  effect = BoostEffect { start: 60, delayed: others[3..], also_started: others[..3] }
+  expect boost_preview(effect, 0)
+    == "A boost would start it at 01:00, and delay #1. #7, #3 and #5 would start now."
 }
