@@ -136,8 +136,8 @@ of the page:
 - A drained machine finishes its job and takes no other. A job that needs more machines than are in
   service is passed over, even if it's boosted. If it has the latest boost, it takes the reservation
   from the top job once enough return.
-- A start can't be called back. So a drain, or removing a boost, asks first if it would start any
-  job, and a boost asks if it would start any but the boosted one.
+- A start can't be called back. So a drain, removing a boost or calling off maintenance asks first
+  if it would start any job, and a boost asks if it would start any but the boosted one.
 - A question says what would happen to the schedule, in the words of the message that would follow.
   It pauses the clock, which stays paused whatever the answer. *Cancel* or Escape changes nothing
   else. The second half of a double click is ignored, and a second Enter chooses *Cancel*.

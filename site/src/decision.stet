@@ -50,6 +50,8 @@ pub fn Decision.question(self, before: Scheduler, after: Scheduler) -> Question?
       title: "Remove #{id}'s boost?",
       accept: "Remove it",
     }
+    :call_off(booking) if not started.is_empty() =>
+      Question { title: "Call off {booking.name(before.cluster.now)}?", accept: "Call it off" }
     else => none
   }
 }

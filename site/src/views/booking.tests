@@ -45,6 +45,7 @@ test "maintenance that's called off while under way ends then, and its past stay
   skip_quarters(tab, 16)
   tab.click("Book maintenance")
   tab.click("Call off B7–B8 from 12:00 to 15:00")
+  tab.click("Call it off")
   expect tab.is_visible("Maintenance on B7–B8 from 12:00 to 13:00")
   expect drawn_at(tab, ".maintenance") == "rows 14 to 15, minutes -60 to 0"
   expect drawn_at(tab, ".running[aria-label^='#110']") == "rows 14 to 15, minutes 0 to 480"
@@ -57,6 +58,7 @@ test "maintenance that's called off at its first minute leaves nothing on the ti
   expect tab.count(css(".maintenance")) == 1
   tab.click("Book maintenance")
   tab.click("Call off B7–B8 from 12:00 to 15:00")
+  tab.click("Call it off")
   expect tab.count(css(".maintenance")) == 0
 }
 
