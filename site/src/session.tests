@@ -1,5 +1,5 @@
 import test_tabs { BrowserTab, css, open_tab, wait }
-import ./helpers { drawn_at, open_paused, question, queue, reserved, skip_quarters }
+import ./helpers { drawn_at, open_paused, press, question, queue, reserved, skip_quarters }
 
 with test_tabs
 
@@ -160,4 +160,28 @@ test "withdrawing every job leaves an empty queue" {
   expect tab.is_visible("Nobody is waiting.") and tab.is_visible("Waiting (0)")
   expect tab.is_visible("Select a job in the queue or on the schedule to find out.")
   expect tab.count(css(".reserved")) == 0
+}
+
+test "a withdrawal always asks first, and stops the clock" {
+  tab = open_paused()
+  tab.click("#107 galaxy-merger")
+  tab.click("Play")
+  tab.click("Withdraw")
+  expect question(tab) == [
+    "Withdraw #107?",
+    "#107 loses its reservation for 13:40. #111 gets the reservation, for 12:00.",
+    "Cancel",
+    "Withdraw it",
+  ]
+
+  wait(5s)
+  tab.click("Cancel")
+  wait(5s)
+  expect queue(tab) == "#107 #111 #110 #113 #112"
+  expect tab.texts(css(".clock")) == ["Mon 09:00"] and tab.is_visible("Play")
+  press(tab, "Withdraw", :two_enters)
+  expect queue(tab) == "#107 #111 #110 #113 #112"
+  tab.click("Withdraw")
+  tab.click("Withdraw it")
+  expect queue(tab) == "#111 #110 #113 #112"
 }
