@@ -137,7 +137,8 @@ of the page:
   service is passed over, even if it's boosted. If it has the latest boost, it takes the reservation
   from the top job once enough return.
 - A start can't be called back. So a drain, removing a boost or calling off maintenance asks first
-  if it would start any job, and a boost asks if it would start any but the boosted one.
+  if it would start any job, and a boost asks if it would start any but the boosted one. A withdrawal
+  always asks. Returning a machine, booking, submitting, taking an offer and asking for more never do.
 - A question says what would happen to the schedule, in the words of the message that would follow.
   It pauses the clock, which stays paused whatever the answer. *Cancel* or Escape changes nothing
   else. The second half of a double click is ignored, and a second Enter chooses *Cancel*.

@@ -23,6 +23,11 @@ pub fn consequences(before: Scheduler, after: Scheduler) -> List<Text> {
 }
 
 pub fn started_jobs(before: Scheduler, after: Scheduler) -> List<Job> {
+  claim every job in result { before.is_waiting(job) and after.cluster.is_running(job.id) }
+  claim every job: Job {
+    if before.is_waiting(job) and after.cluster.is_running(job.id) { result.has(job) }
+  }
+
   before.waiting().filter(job => after.cluster.is_running(job.id))
 }
 

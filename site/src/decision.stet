@@ -50,8 +50,11 @@ pub fn Decision.question(self, before: Scheduler, after: Scheduler) -> Question?
       title: "Remove #{id}'s boost?",
       accept: "Remove it",
     }
-    :call_off(booking) if not started.is_empty() =>
-      Question { title: "Call off {booking.name(before.cluster.now)}?", accept: "Call it off" }
+    :call_off(booking) if not started.is_empty() => Question {
+      title: "Call off {booking.name(before.cluster.now)}?",
+      accept: "Call it off",
+    }
+    :withdraw(id) => Question { title: "Withdraw #{id}?", accept: "Withdraw it" }
     else => none
   }
 }

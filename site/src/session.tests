@@ -53,6 +53,7 @@ fn about_to_start_a_job() -> BrowserTab {
   tab = open_paused()
   tab.click("#111 cortex-model")
   tab.click("Withdraw")
+  tab.click("Withdraw it")
   for name in ["A1", "A2"] {
     tab.click("Drain {name}")
     expect not tab.is_visible("Drain it")
@@ -141,6 +142,7 @@ test "the administrator is told when a machine's return gives a job the reservat
   for name in ["#110 call-variants", "#111 cortex-model", "#112 sea-ice", "#113 crack-growth"] {
     tab.click(css(".row-link", text: name))
     tab.click("Withdraw")
+    tab.click("Withdraw it")
   }
 
   for name in ["A1", "A2", "A3", "A3"] { tab.click("Drain {name}") }
@@ -155,6 +157,7 @@ test "withdrawing every job leaves an empty queue" {
   ] {
     tab.click(css(".row-link", text: name))
     tab.click("Withdraw")
+    tab.click("Withdraw it")
   }
 
   expect tab.is_visible("Nobody is waiting.") and tab.is_visible("Waiting (0)")

@@ -95,6 +95,7 @@ test "a request stops at 24 h" {
   for name in ["#110 call-variants", "#111 cortex-model"] {
     tab.click(name)
     tab.click("Withdraw")
+    tab.click("Withdraw it")
   }
 
   tab.click("Book maintenance")
@@ -122,6 +123,7 @@ test "a job can't have time that would delay the top job, whether or not it star
   // With B7 and B8 to spare, the top job can do without B3.
   tab.click("#110 call-variants")
   tab.click("Withdraw")
+  tab.click("Withdraw it")
   tab.click("Book maintenance")
   tab.click("Call off B7–B8 from 12:00 to 15:00")
   select_108(tab)

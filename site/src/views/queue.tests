@@ -34,6 +34,7 @@ test "a queue that shrinks can still be paged to its end" {
 
   tab.type("Rows per page", "10")
   tab.click("Withdraw")
+  tab.click("Withdraw it")
   expect tab.is_visible("Waiting (25)") and tab.is_visible("1–10 of 25")
 }
 
