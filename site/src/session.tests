@@ -83,6 +83,14 @@ test "a job that a drain started runs on, and the reservation is taken back for 
   expect queue(tab) == "#107 #113 #112" and reserved(tab) == "Reserved for 17:00"
 }
 
+test "a second Enter on a drain's yes doesn't return the machine" {
+  tab = about_to_start_a_job()
+  tab.press_in("Drain A3", "enter")
+  press(tab, "Drain it", :two_enters)
+  expect tab.attribute("Drain A3", "aria-pressed") == "true"
+  expect queue(tab) == "#113 #107 #112" and reserved(tab) == "Reserved for 13:40"
+}
+
 test "the clock stands still while a drain asks, so that what it says stays true" {
   tab = about_to_start_a_job()
   tab.click("Play")
