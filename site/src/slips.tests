@@ -9,6 +9,7 @@ import ./rules/jobs { Job }
 import ./rules/machines { Stretch, all_machines, machine_count, stretches }
 import ./rules/minutes { hour, moment }
 import ./rules/scheduler { Scheduler }
+import ./simulation/opening
 import ./simulation/simulation { Simulation }
 
 with test_tabs
@@ -35,6 +36,33 @@ test "however she presses, the page does just what she chose, to the job or book
       apply(edit chosen, event)
     }
 
+    expect_shown(tab, chosen)
+  }
+}
+
+// Drawn sessions may miss a question, so this goes to each. In each list, the last event asks.
+test "every question's yes counts once, however it's pressed" {
+  set_time_limit(120s)
+  events: List<Event> = each(
+    [:withdraw(111), :drain(0, true), :drain(1, true), :drain(2, true)],
+    [:boost(113, true)],
+    [:boost(112, true), :submit(new_job(114, 3, 4)), :boost(112, false)],
+    [:cancel(opening.maintenance)],
+    [:withdraw(107)],
+  )
+  hand = each(Hand.double_click, Hand.two_enters)
+  var chosen = Simulation(1).scheduler
+  tab = open_paused()
+  tab.click("Book maintenance")
+  for event in events {
+    if event is :submit(job) {
+      submit(tab, job.width, job.requested / hour)
+    } else {
+      tab.click(find_button(tab, chosen, event))
+      if should_ask(chosen, event) { press(tab, question(tab)[3], hand) }
+    }
+
+    apply(edit chosen, event)
     expect_shown(tab, chosen)
   }
 }
@@ -108,8 +136,11 @@ fn answer(tab: BrowserTab, scheduler: Scheduler, button: Str, edit rng: Rng) -> 
 fn submit_any(tab: BrowserTab, edit scheduler: Scheduler, edit rng: Rng) {
   (width, hours) = (rng.between(2, 6), rng.between(4, 9))
   submit(tab, width, hours)
-  job = rules_helpers.job(scheduler.next_id, width, hours, lab: :astronomy)
-  scheduler.submit(Job { ..job, submitted: scheduler.cluster.now })
+  scheduler.submit(new_job(scheduler.next_id, width, hours))
+}
+
+fn new_job(id: Int, width: Int, hours: Int) -> Job {
+  Job { ..rules_helpers.job(id, width, hours, lab: :astronomy), submitted: opening.curtain_up }
 }
 
 fn book_any(tab: BrowserTab, edit scheduler: Scheduler, edit rng: Rng) {
