@@ -141,7 +141,8 @@ of the page:
   always asks. Returning a machine, booking, submitting, taking an offer and asking for more never do.
 - A question says what would happen to the schedule, in the words of the message that would follow.
   It pauses the clock, which stays paused whatever the answer. *Cancel* or Escape changes nothing
-  else. The second half of a double click is ignored, and a second Enter chooses *Cancel*.
+  else. The second half of a double click is ignored, and a second Enter chooses *Cancel*. A yes
+  counts once, however it's pressed.
 - Maintenance over a running job's requested time is refused, and the form offers the first half
   hour that's clear.
 - Maintenance that's called off while under way ends at that minute, and the part that has passed

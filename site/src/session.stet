@@ -125,6 +125,9 @@ pub action decide(decision: Decision) {
     pause()
     detail = consequences(before, after).join(" ")
     if not await dialog.confirm(question.title, detail: detail, accept: question.accept) { return }
+
+    // The focus would go back to the switch, where a second Enter would return the machine.
+    if decision is :drain(_) { Window.focus("machines") }
   }
 
   carry_out(decision, before, after)

@@ -13,7 +13,7 @@ import ./sketch { Sketch }
 
 pub view Timeline(frame: Frame, shows_forecast: Bool) {
   <div class="timeline">
-    <div class="machines">
+    <div id="machines" class="machines" role="group" aria-label="Drain switches" tabindex="-1">
       for machine in all_machines() { <DrainSwitch machine={machine}/> }
     </div>
     <div class="plot">
