@@ -83,3 +83,5 @@ pub fn queue(tab: BrowserTab) -> Text {
 }
 
 pub fn reserved(tab: BrowserTab) -> Text { tab.texts(css(".queue .why"))[0] }
+
+pub fn messages(tab: BrowserTab) -> List<Text> { tab.texts(css(".toast > span")) }

@@ -1,5 +1,5 @@
 import test_tabs { BrowserTab, css, wait }
-import ../helpers { drawn_at, open_paused, percent_filled, skip_quarters, starts }
+import ../helpers { drawn_at, messages, open_paused, percent_filled, skip_quarters, starts }
 
 with test_tabs
 
@@ -186,5 +186,27 @@ test "the button stays under the pointer and clear of the messages, and its reas
   if width > 360 {
     messages = tab.bounding_boxes(css(".toast"))
     expect messages.size == 3 and not messages.any(message => message.overlaps(first))
+  }
+}
+
+test "five presses in one place all count, and leave one message that's out of the way" {
+  (tab, (width, height)) = (open_paused(), each((390, 800), (1440, 900)))
+  tab.resize(width, height)
+  select_108(tab)
+  button = tab.bounding_box(more)
+  tab.point_at(more, button.width / 2.0, button.height * 0.85)
+  for _ in 0..5 {
+    tab.pointer_down()
+    tab.pointer_up()
+    wait(600ms)
+  }
+
+  expect tab.has_text(css(".answer"), "It has until 13:30.")
+  expect messages(tab) == ["#108 now asks for 6 h 15 min. #107 keeps its reservation for 13:40."]
+  expect tab.is_disabled(more) and tab.count(css(".limit, .risk")) == 2
+  message = tab.bounding_box(css(".toast"))
+  covered = if width == 390 { "" } else { ", .fair-share" }
+  for box in tab.bounding_boxes(css(".more-time button, .limit, .risk{covered}")) {
+    expect not message.overlaps(box)
   }
 }
