@@ -2,7 +2,7 @@
 // what she chose, once.
 import random { Rng }
 import test_tabs { BrowserTab, css }
-import ./helpers { Hand, open_paused, press, question, submit }
+import ./helpers { Hand, messages, open_paused, press, question, submit }
 import ./rules/events { Event, apply }
 import ./rules/helpers as rules_helpers
 import ./rules/jobs { Job }
@@ -129,7 +129,7 @@ fn answer(tab: BrowserTab, scheduler: Scheduler, button: Str, edit rng: Rng) -> 
   }
 
   press(tab, accept, any_hand(edit rng))
-  expect tab.texts(css(".toast > span")).any(message => message.cut_text(". ").1 == detail)
+  expect messages(tab).map(message => "{message.cut_text(". ").1 else ""}") == [detail]
   true
 }
 
@@ -164,7 +164,7 @@ fn book_any(tab: BrowserTab, edit scheduler: Scheduler, edit rng: Rng) {
 
 fn expect_shown(tab: BrowserTab, scheduler: Scheduler) {
   cluster = scheduler.cluster
-  expect question(tab).is_empty()
+  expect question(tab).is_empty() and messages(tab).size <= 1
   expect tab.texts(css(".switch[aria-pressed='true']"))
     == all_machines().filter(machine => cluster.is_drained[machine]).map(machines.name)
   expect tab.texts(css(".bookings span"))
