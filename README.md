@@ -167,8 +167,8 @@ of the page:
 - A job's block on the timeline shows its whole number or no text at all. The number gets its room
   before the gap icon does. The draft of a booking is see-through, and may lie over part of one.
 - The time that a machine stood drained, with no job or maintenance, stays drawn for a day.
-- On a wide screen, messages lie over the page's title, and keep off the queue and the selected
-  job's buttons. For that, a long queue scrolls in its own box.
+- A new message replaces the one that's showing. On a wide screen it lies over the page's title, and
+  keeps off the queue and the selected job's buttons. For that, a long queue scrolls in its own box.
 - A phone's queue has only the rank, the job and why it waits. The selected job gives both starts.
 - Finished jobs are listed for a day, and their charges stay.
 - After the scripted morning, the simulated researchers submit no large job while 7 jobs wait, and

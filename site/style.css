@@ -73,6 +73,9 @@ dialog h2 { margin-bottom: 0.75rem }
 .bar { height: 0.5rem; overflow: hidden; border-radius: 1rem; background: var(--lab-soft) }
 .bar > i { display: block; height: 100%; background: var(--lab) }
 
+/* A message's blank button is only there so that the next message can replace it. */
+.toast > :is(button:empty, kbd) { display: none }
+
 /* Toasts lie over the title, clear of the drain switches, the clock and the inspector. A long queue
    scrolls in its own box, so that the page never scrolls far enough to bring it under them. */
 @media screen and (width >= 72rem) {

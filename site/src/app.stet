@@ -44,6 +44,10 @@ claim never uses Scheduler.set_boosted except [session.decide, forecast.boost_ef
 claim never uses Scheduler.cancel except [session.decide]
 claim never uses Scheduler.withdraw except [session.decide]
 
+// Messages can't pile up, since each comes from the action that replaces the last.
+claim never uses toasts.show
+claim never uses toasts.show_with_button except [session.announce]
+
 view Page() {
   <div class="app" on.keydown={help.press(event)}>
     <Masthead/>

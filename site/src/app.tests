@@ -100,7 +100,7 @@ test "the widest name fits in each panel that shows it" {
 
 fn expect_messages_out_of_the_way(tab: BrowserTab) {
   messages = tab.bounding_boxes(css(".toast"))
-  expect messages.size == 3 and messages.all(message => 0.0 <= message.y <= 900.0 - message.height)
+  expect messages.size == 1 and messages.all(message => 0.0 <= message.y <= 900.0 - message.height)
   for box in tab.bounding_boxes(css(".queue, .inspector button, .switch, .controls")) {
     expect not messages.any(message => message.overlaps(box))
   }

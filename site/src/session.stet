@@ -91,7 +91,7 @@ pub fn try_request(requested: Request) { (@trial, @is_playing) = (requested, fal
 
 pub fn start_shortened(job: Job, requested: Request) {
   if not @simulation.scheduler.start_shortened(job, requested) {
-    toasts.show("That gap has just closed.", kind: :warning)
+    announce("That gap has just closed.", :warning)
   }
 }
 
@@ -161,5 +161,13 @@ fn adopt(summary: Str, before: Scheduler, take after: Scheduler) {
   var sentences = consequences(before, after)
   sentences.insert(0, summary)
   @simulation.scheduler = after
-  toasts.show(sentences.join(" "), duration: 7s)
+  announce(sentences.join(" "), :info)
+}
+
+// A new message replaces the last. Only a toast with a button goes when its caller is stopped, so
+// this has a blank one, which style.css hides.
+action announce(message: Text, kind: toasts.Kind) {
+  restart if running
+
+  _ = await toasts.show_with_button(message, "", kind: kind, duration: 7s)
 }

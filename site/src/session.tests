@@ -196,3 +196,15 @@ test "a withdrawal always asks first, and stops the clock" {
   tab.click("Withdraw it")
   expect queue(tab) == "#111 #110 #113 #112"
 }
+
+test "a message has only its ×, gets its full time, and never uncovers the one before" {
+  tab = open_paused()
+  tab.click("Drain B8")
+  wait(5s)
+  tab.click("Drain B8")
+  wait(6s)
+  expect tab.texts(css(".toast > *"))
+    == ["B8 is back in service. #107 keeps its reservation for 13:40.", "×"]
+  if each(true, false) { tab.click("Dismiss") } else { wait(2s) }
+  expect tab.count(css(".toast")) == 0
+}

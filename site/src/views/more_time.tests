@@ -183,10 +183,7 @@ test "the button stays under the pointer and clear of the messages, and its reas
 
   expect tab.bounding_box(css(".limit")).x >= first.x + first.width
   expect not tab.overflows_horizontally(css(".inspector"))
-  if width > 360 {
-    messages = tab.bounding_boxes(css(".toast"))
-    expect messages.size == 3 and not messages.any(message => message.overlaps(first))
-  }
+  expect not tab.bounding_box(css(".toast")).overlaps(first)
 }
 
 test "five presses in one place all count, and leave one message that's out of the way" {
