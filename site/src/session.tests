@@ -1,5 +1,7 @@
 import test_tabs { BrowserTab, css, open_tab, wait }
-import ./helpers { drawn_at, open_paused, press, question, queue, reserved, skip_quarters }
+import ./helpers {
+  drawn_at, messages, open_paused, press, question, queue, reserved, skip_quarters,
+}
 
 with test_tabs
 
@@ -207,4 +209,37 @@ test "a message has only its ×, gets its full time, and never uncovers the one 
     == ["B8 is back in service. #107 keeps its reservation for 13:40.", "×"]
   if each(true, false) { tab.click("Dismiss") } else { wait(2s) }
   expect tab.count(css(".toast")) == 0
+}
+
+test "a double click doesn't say yes, even when the yes appears under the pointer" {
+  tab = open_paused()
+  tab.resize(390, 800)
+  tab.click("#107 galaxy-merger")
+  tab.click("Withdraw")
+  yes = tab.bounding_box("Withdraw it")
+  tab.click("Cancel")
+  tab.scroll_by(css(".inspector"), 0.0, tab.bounding_box("Withdraw").y - yes.y)
+  button = tab.bounding_box("Withdraw")
+  (x, y) = (button.x + button.width / 2.0, button.y + button.height / 2.0)
+  expect yes.x < x < yes.x + yes.width and yes.y < y < yes.y + yes.height
+  tab.double_click("Withdraw")
+  expect question(tab)[0] == "Withdraw #107?"
+  tab.click("Cancel")
+  expect queue(tab) == "#107 #111 #110 #113 #112"
+}
+
+test "a withdrawal asks even when nothing else would change" {
+  tab = open_paused()
+  for name in ["#110 call-variants", "#111 cortex-model", "#112 sea-ice", "#113 crack-growth"] {
+    tab.click(css(".row-link", text: name))
+    tab.click("Withdraw")
+    tab.click("Withdraw it")
+  }
+
+  for name in ["A1", "A2", "A3"] { tab.click("Drain {name}") }
+  tab.click("#107 galaxy-merger")
+  tab.click("Withdraw")
+  expect question(tab) == ["Withdraw #107?", "Cancel", "Withdraw it"]
+  tab.click("Withdraw it")
+  expect messages(tab) == ["#107 is withdrawn."]
 }
