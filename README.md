@@ -11,13 +11,6 @@ only been tried in Chromium.
     stet prove
     stet release        # writes the site to site/dist
 
-## A question for the owner
-
-Should a running job get more time even at the cost of maintenance, or of the top job's reserved
-start? The ticket lets any running job ask, and names only the limit of 24 hours. But no request may
-cross maintenance, and only the administrator can delay the top job, so the page refuses in just
-those two cases too. As it opens, #104 can have no more, and #108 can have more until 13:30.
-
 ## Using it
 
 - **See when each job would start.** The timeline draws every waiting job where and when it's
@@ -42,8 +35,8 @@ The *top job* is the waiting job that has the reservation. A job *fits* if enoug
 service for it. These rules are proved of the scheduler, whatever is done to it and in any order,
 apart from what's in the last column. They all share three limits:
 
-- The page around the scheduler is only tested: its sentences, its drawing, and that each button
-  acts on the job or booking that you chose.
+- Apart from when it asks first, the page around the scheduler is only tested: its sentences, its
+  drawing, and that each button acts on the job or booking that you chose.
 - A proof says nothing of a call that panics or never ends.
 - The claims share a few definitions with the code, such as when a machine is free
   (`Cluster.is_free`) or held for the top job (`Reservation.blocks`). The auditor below tests those.
@@ -53,7 +46,8 @@ apart from what's in the last column. They all share three limits:
 | A job slipped into a gap never delays the top job's reserved start. Nor does the clock, a new job, withdrawing another job, calling off maintenance or a refused booking. The top job starts by then, unless the administrator steps in some other way. | pass.stet, scheduler.stet | Returning a machine is only proved harmless if it makes room for no job that has a later boost or had the reservation earlier. Such a job takes the reservation. |
 | A top job that isn't boosted, and still fits, can lose the reservation in just two ways: to a boosted job, or to one that had it earlier and fits again when a machine returns. | scheduler.stet | That the record of who had it earlier is right. |
 | A boosted job that fits never waits behind a top job that has an earlier boost, or none. A job that had to give up the reservation, and fits, never waits behind an unboosted one that got it later. | scheduler.stet | That a job keeps that place until it starts, and earns none by holding the reservation while boosted. |
-| A drain that starts no job can be taken back. If returning the machine is the next thing that happens, the same job has the reservation, for the same start. | scheduler.stet | That a drain which would start a job asks first. |
+| A drain that starts no job can be taken back. If returning the machine is the next thing that happens, the same job has the reservation, for the same start. | scheduler.stet | |
+| A withdrawal always asks first. A drain, a boost, removing a boost or calling off maintenance asks just when it would start a waiting job, other than the one that's being boosted. If it asks, it's only carried out after a yes, and the question's words were made from the schedule that's then adopted. | ../decision.stet, ../consequence.stet, ../app.stet | That those words are right, that the clock stands still meanwhile, and that no slip of the hand counts as a yes. One function, `session.decide`, is trusted to work out that schedule from the present one, and to change it in no other way. |
 | No machine runs two jobs. | cluster.stet | |
 | No running job's requested time crosses maintenance on its machines. A job ends just when its work is done or its request runs out. | cluster.stet | |
 | Each lab's total charge is exactly its jobs' machines times the minutes that they've run, and its recent usage is the part of that in the last 24 hours. | cluster.stet | The charge that's shown for a single job. |
@@ -86,6 +80,10 @@ of the page:
 - **What the administrator is told** has to name the job that had the reservation and the one that
   has it now, after random changes, and a drain's preview has to find the jobs that it starts
   (consequence.tests).
+- **Slips of the hand.** In six drawn sessions, the page gets drains, boosts and their removal,
+  callings off and withdrawals by a click, a double click or Enter twice, and its questions get a
+  yes, *Cancel* or Escape. It has to match a scheduler that's given each choice just once, with one
+  message at most, in the question's words. Each question's yes is also pressed twice (slips.tests).
 - **"Sooner" or "later than promised"** is compared with the first start that those books saw
   reserved, for every job (views/receipt.tests).
 - **The simulated researchers** have to submit only jobs that fit, and the same ones however many
@@ -100,12 +98,11 @@ of the page:
 - **All that the page draws** is only tested. Page tests read back its sentences, tables and blocks,
   and compare them with answers worked out by hand. They measure that no job's number is cut short
   and that no block has text without it, at each zoom and in windows from 360 to 1440 pixels wide.
-  At 1440 by 900 they measure what the messages cover.
+  At 1440 by 900, and for more time on a phone, they measure what a message covers.
 
 ## Smaller rules
 
-- Recent usage is a lab's machine-minutes in the last 24 hours. The older job wins a tie. Waiting
-  earns no rank, so a heavy lab's large job can wait for days.
+- Recent usage is a lab's machine-minutes in the last 24 hours. The older job wins a tie.
 - The top job keeps its place when usage shifts, since otherwise a gap job from its own lab could
   delay it by lowering its rank. Only the administrator can delay it.
 - Requests are in quarters of an hour, up to 24 hours. A job that reaches the end of its request
@@ -137,17 +134,19 @@ of the page:
   service is passed over, even if it's boosted. If it has the latest boost, it takes the reservation
   from the top job once enough return.
 - A start can't be called back. So a drain, removing a boost or calling off maintenance asks first
-  if it would start any job, and a boost asks if it would start any but the boosted one. A withdrawal
-  always asks. Returning a machine, booking, submitting, taking an offer and asking for more never do.
+  if it would start any job, and a boost asks if it would start any but the boosted one. A
+  withdrawal always asks. Returning a machine, booking, submitting, taking an offer and asking for
+  more ask nothing.
 - A question says what would happen to the schedule, in the words of the message that would follow.
   It pauses the clock, which stays paused whatever the answer. *Cancel* or Escape changes nothing
   else. The second half of a double click is ignored, and a second Enter chooses *Cancel*. A yes
   counts once, however it's pressed.
+- A double click, or Enter twice, calls off one booking, or gives or removes one boost. The focus
+  then goes to the button's panel. On a drain switch that asks nothing, each press counts.
 - Maintenance over a running job's requested time is refused, and the form offers the first half
   hour that's clear.
 - Maintenance that's called off while under way ends at that minute, and the part that has passed
   stays on the timeline. Called off at or before its first minute, it disappears.
-- A double click or a second Enter calls off one booking, and gives or removes one boost.
 - Bookings may overlap. A machine is said to be in maintenance until none of them covers it.
 - A forecast supposes that no job arrives and that each uses its whole request. It isn't a promise.
   But if that's what happens, and nobody steps in, every job starts just when and where it's drawn.
@@ -175,10 +174,28 @@ of the page:
   none at all while 14 do. They submit no job that needs more machines than are in service, and
   don't count such jobs in the queue. A visitor may still submit one.
 
+## Limits
+
+- Waiting earns no rank, so a heavy lab's large job can wait for days, and far past its forecast.
+- While a machine is drained, a running job can get more time up to the top job's new, later start.
+  Returning the machine then doesn't give the top job its earlier start back.
+- One researcher can cost another hours, by asking for more time or by taking an offer, and neither
+  is told. The message names only the top job and any that start.
+- Boosting a job that's too wide has no preview, and returning a machine gives no warning. So a
+  return can hand that job the reservation, and cost the top job a day.
+- A short job can take the only machines that a long one could use, which then waits for hours where
+  both could have started.
+- On a phone, the one message lies along the bottom of the window, and covers whatever is there for
+  7 seconds, or until it's dismissed.
+- Two taps that are half a second or more apart count as two, so the second can answer a question.
+- A script that clicks *Ask for 15 min more* several times before the page redraws gets one request,
+  and an error for each of the rest. No real clicks or keys have done that.
+
 ## The code
 
 In site/src, rules/ has the scheduler, with no vars or views. simulation/ has the researchers,
-session.stet has the running simulation, and views/ draws it.
+decision.stet says which changes ask first, session.stet has the running simulation, and views/ draws
+it.
 
 The page uses Stet's look, data table, tabs, dialogs, toasts, tooltips, shortcuts, range slider and
 icons. It leaves out these parts:
