@@ -1,5 +1,5 @@
 import test_tabs { BrowserTab, css, open_tab, wait }
-import ./helpers { open_paused }
+import ./helpers { draft_maintenance, drain_a1_to_a3, open_paused, submit_job }
 
 with test_tabs
 
@@ -64,9 +64,7 @@ test "the page and its queue fit a phone, a tablet and a small laptop" {
 test "a job with a long name doesn't push the queue's reasons off a phone" {
   tab = open_paused()
   tab.resize(360, 800)
-  tab.click("Submit a job")
-  tab.type("Name", "protein_folding_batch_02")
-  tab.click("Submit")
+  submit_job(tab, name: "protein_folding_batch_02")
   expect not tab.overflows_horizontally(css(".queue"))
 }
 
@@ -76,19 +74,9 @@ test "the widest name fits in each panel that shows it" {
   tab.resize(each(360, 1160), 800)
 
   // The first of these starts on B4, and the second is boosted to the top.
-  for machines in ["1", "14"] {
-    tab.click("Submit a job")
-    tab.type("Name", widest)
-    tab.type("Machines needed", machines)
-    tab.type("Time to ask for", "240")
-    tab.click("Submit")
-  }
-
+  for width in [1, 14] { submit_job(tab, name: widest, width: width, requested: 240) }
   tab.click("Boost")
-  tab.click("Book maintenance")
-  tab.type("Last machine", "11")
-  tab.type("First machine", "11")
-  tab.type("From", "09:00")
+  draft_maintenance(tab, "B4", "B4", "09:00")
   for (name, place) in [("#115 {widest}", ".inspector h2"), ("#110 call-variants", ".detail")] {
     tab.click(css(".row-link", text: name))
     expect tab.has_text(css(place), widest) and tab.has_text(css(".verdict"), widest)
@@ -110,12 +98,8 @@ test "messages keep off the queue and the selected job's buttons, however long t
   set_time_limit(120s)
   tab = open_paused()
   tab.resize(1440, 900)
-  for name in ["A1", "A2", "A3"] { tab.click("Drain {name}") }
-  for _ in 0..each(0, 21) {
-    tab.click("Submit a job")
-    tab.click("Submit")
-  }
-
+  drain_a1_to_a3(tab)
+  for _ in 0..each(0, 21) { submit_job(tab) }
   expect tab.is_visible("Boost") and tab.is_visible("Withdraw")
   expect_messages_out_of_the_way(tab)
   tab.scroll_by(css("html"), 0.0, 5000.0)

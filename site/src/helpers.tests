@@ -1,4 +1,6 @@
+// The steps that page tests share, and their ways of reading the page back.
 import test_tabs { BrowserTab, css, open_tab }
+import ./rules/machines { Machine, all_machines }
 
 // The page as it opens, on Monday at 09:00. simulation/opening.stet has its jobs.
 pub fn open_paused() -> BrowserTab {
@@ -29,21 +31,69 @@ pub fn question(tab: BrowserTab) -> List<Text> {
   tab.texts(css("dialog.confirm :is(h2, p, .confirm-buttons button)"))
 }
 
-// Submits a job for Astronomy, which is named "job".
-pub fn submit(tab: BrowserTab, width: Int, hours: Int) {
+// Whatever isn't given stays as the form has it: Astronomy's "my-experiment", which asks for 2
+// machines for 8 h and really takes 2 h. Times are in minutes.
+pub fn submit_job(
+  tab: BrowserTab,
+  name: Str? = none,
+  lab: Str? = none,
+  width: Int? = none,
+  requested: Int? = none,
+  needed: Int? = none,
+) {
   tab.click("Submit a job")
-  tab.type("Name", "job")
-  tab.type("Machines needed", "{width}")
-  tab.type("Time to ask for", "{hours * 60}")
+  if name is some(text) { tab.type("Name", text) }
+  if lab is some(title) { tab.type("Lab to charge", title) }
+  if width is some(count) { tab.type("Machines needed", "{count}") }
+  if requested is some(time) { tab.type("Time to ask for", "{time}") }
+  if needed is some(time) { tab.type("Time it really takes", "{time}") }
   tab.click("Submit")
 }
 
-// Books A1–A8 from 17:30 for 2 h, which starts #110 and moves #107's reservation to 19:30.
-pub fn book_the_evening(tab: BrowserTab) {
+// Selects a job by its row in the table that's showing.
+pub fn select(tab: BrowserTab, id: Int) { tab.click(css(".row-link", showing: "#{id} ")) }
+
+pub fn withdraw(tab: BrowserTab, ids: [Int]) {
+  for id in ids {
+    select(tab, id)
+    withdraw_selected(tab)
+  }
+}
+
+pub fn withdraw_selected(tab: BrowserTab) {
+  tab.click("Withdraw")
+  tab.click("Withdraw it")
+}
+
+// This leaves 13 machines in service, so the top job, #107, is too wide.
+pub fn drain_a1_to_a3(tab: BrowserTab) {
+  for name in ["A1", "A2", "A3"] { tab.click("Drain {name}") }
+}
+
+// Opens the form and fills it in, but doesn't book anything.
+pub fn draft_maintenance(tab: BrowserTab, first: Str, last: Str, from: Str) {
   tab.click("Book maintenance")
-  tab.type("From", "17:30")
+
+  // Neither end of the slider can pass the other, so the first is moved out of the way.
+  tab.type("First machine", "0")
+  tab.type("Last machine", "{machine_named(last)}")
+  tab.type("First machine", "{machine_named(first)}")
+  tab.type("From", from)
+}
+
+fn machine_named(name: Str) -> Machine {
+  all_machines().first_where(machine => machines.name(machine) == name)
+    else panic("no such machine")
+}
+
+// The form opens with a length of 2 h.
+pub fn book_maintenance(tab: BrowserTab, first: Str, last: Str, from: Str) {
+  draft_maintenance(tab, first, last, from)
   tab.click("Book it")
 }
+
+// Books A1–A8 from 17:30 for 2 h, which starts #110 and moves #107's reservation to 19:30.
+pub fn book_the_evening(tab: BrowserTab) { book_maintenance(tab, "A1", "A8", "17:30") }
 
 // Measures where something is drawn with this many hours in view, in rows and in minutes from now.
 pub fn drawn_at(tab: BrowserTab, selector: Str, hours: Int = 12) -> Text {

@@ -1,6 +1,7 @@
 import test_tabs { BrowserTab, css, open_tab, wait }
 import ./helpers {
-  drawn_at, messages, open_paused, press, question, queue, reserved, skip_quarters,
+  drain_a1_to_a3, drawn_at, messages, open_paused, press, question, queue, reserved, skip_quarters,
+  submit_job, withdraw, withdraw_selected,
 }
 
 with test_tabs
@@ -18,7 +19,7 @@ test "a drained machine finishes its job, and the reservation waits for another"
 
 test "a job that's too wide for what's left in service is told so" {
   tab = open_paused()
-  for name in ["A1", "A2", "A3"] { tab.click("Drain {name}") }
+  drain_a1_to_a3(tab)
   tab.click("#107 galaxy-merger")
   expect tab.texts(css(".answer p, .outlook")) == [
     "Too many machines are drained.",
@@ -29,7 +30,7 @@ test "a job that's too wide for what's left in service is told so" {
 
 test "a job that drains made too wide takes the reservation back when the machines return" {
   tab = open_paused()
-  for name in ["A1", "A2", "A3"] { tab.click("Drain {name}") }
+  drain_a1_to_a3(tab)
   expect queue(tab).starts_with("#111") and reserved(tab).starts_with("Reserved for 12:00")
   tab.click("Drain A3")
   expect tab.is_visible(
@@ -41,7 +42,7 @@ test "a job that drains made too wide takes the reservation back when the machin
 
 test "a boosted job keeps the reservation from one that had it earlier, until the boost is removed" {
   tab = open_paused()
-  for name in ["A1", "A2", "A3"] { tab.click("Drain {name}") }
+  drain_a1_to_a3(tab)
   tab.click("#111 cortex-model")
   tab.click("Boost")
   tab.click("Drain A3")
@@ -53,9 +54,7 @@ test "a boosted job keeps the reservation from one that had it earlier, until th
 // With #111 gone, the drain that leaves #107 too wide would let #110 start.
 fn about_to_start_a_job() -> BrowserTab {
   tab = open_paused()
-  tab.click("#111 cortex-model")
-  tab.click("Withdraw")
-  tab.click("Withdraw it")
+  withdraw(tab, [111])
   for name in ["A1", "A2"] {
     tab.click("Drain {name}")
     expect not tab.is_visible("Drain it")
@@ -125,11 +124,7 @@ test "a boost takes the reservation, and removing it gives that back" {
 // By 11:00 the gap job has taken Astronomy's usage past that of Neuroscience, whose job is #111.
 test "removing a boost gives the reservation back, though usage has shifted since it was made" {
   tab = open_paused()
-  tab.click("Submit a job")
-  tab.type("Machines needed", "3")
-  tab.type("Time to ask for", "240")
-  tab.type("Time it really takes", "240")
-  tab.click("Submit")
+  submit_job(tab, width: 3, requested: 240, needed: 240)
   skip_quarters(tab, 8)
   tab.click("#113 crack-growth")
   tab.click("Boost")
@@ -149,27 +144,15 @@ test "a boosted job that fits starts at once, and the administrator is told the 
 
 test "the administrator is told when a machine's return gives a job the reservation" {
   tab = open_paused()
-  for name in ["#110 call-variants", "#111 cortex-model", "#112 sea-ice", "#113 crack-growth"] {
-    tab.click(css(".row-link", text: name))
-    tab.click("Withdraw")
-    tab.click("Withdraw it")
-  }
-
-  for name in ["A1", "A2", "A3", "A3"] { tab.click("Drain {name}") }
+  withdraw(tab, [110, 111, 112, 113])
+  drain_a1_to_a3(tab)
+  tab.click("Drain A3")
   expect tab.is_visible("A3 is back in service. #107 gets the reservation, for 15:00.")
 }
 
 test "withdrawing every job leaves an empty queue" {
   tab = open_paused()
-  for name in [
-    "#110 call-variants", "#111 cortex-model", "#112 sea-ice", "#113 crack-growth",
-    "#107 galaxy-merger",
-  ] {
-    tab.click(css(".row-link", text: name))
-    tab.click("Withdraw")
-    tab.click("Withdraw it")
-  }
-
+  withdraw(tab, [110, 111, 112, 113, 107])
   expect tab.is_visible("Nobody is waiting.") and tab.is_visible("Waiting (0)")
   expect tab.is_visible("Select a job in the queue or on the schedule to find out.")
   expect tab.count(css(".reserved")) == 0
@@ -194,8 +177,7 @@ test "a withdrawal always asks first, and stops the clock" {
   expect tab.texts(css(".clock")) == ["Mon 09:00"] and tab.is_visible("Play")
   press(tab, "Withdraw", :two_enters)
   expect queue(tab) == "#107 #111 #110 #113 #112"
-  tab.click("Withdraw")
-  tab.click("Withdraw it")
+  withdraw_selected(tab)
   expect queue(tab) == "#111 #110 #113 #112"
 }
 
@@ -230,13 +212,8 @@ test "a double click doesn't say yes, even when the yes appears under the pointe
 
 test "a withdrawal asks even when nothing else would change" {
   tab = open_paused()
-  for name in ["#110 call-variants", "#111 cortex-model", "#112 sea-ice", "#113 crack-growth"] {
-    tab.click(css(".row-link", text: name))
-    tab.click("Withdraw")
-    tab.click("Withdraw it")
-  }
-
-  for name in ["A1", "A2", "A3"] { tab.click("Drain {name}") }
+  withdraw(tab, [110, 111, 112, 113])
+  drain_a1_to_a3(tab)
   tab.click("#107 galaxy-merger")
   tab.click("Withdraw")
   expect question(tab) == ["Withdraw #107?", "Cancel", "Withdraw it"]

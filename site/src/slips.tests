@@ -2,7 +2,9 @@
 // what she chose, once.
 import random { Rng }
 import test_tabs { BrowserTab, css }
-import ./helpers { Hand, messages, open_paused, press, question, submit }
+import ./helpers {
+  Hand, draft_maintenance, messages, open_paused, press, question, select, submit_job,
+}
 import ./rules/events { Event, apply }
 import ./rules/helpers as rules_helpers
 import ./rules/jobs { Job }
@@ -56,7 +58,7 @@ test "every question's yes counts once, however it's pressed" {
   tab.click("Book maintenance")
   for event in events {
     if event is :submit(job) {
-      submit(tab, job.width, job.requested / hour)
+      submit_as(tab, job)
     } else {
       tab.click(find_button(tab, chosen, event))
       if should_ask(chosen, event) { press(tab, question(tab)[3], hand) }
@@ -106,7 +108,7 @@ fn find_button(tab: BrowserTab, scheduler: Scheduler, event: Event) -> Text {
     else => panic("she never chooses that")
   }
 
-  tab.click(css(".row-link", showing: "#{id} "))
+  select(tab, id)
   button
 }
 
@@ -134,9 +136,13 @@ fn answer(tab: BrowserTab, scheduler: Scheduler, button: Str, edit rng: Rng) -> 
 }
 
 fn submit_any(tab: BrowserTab, edit scheduler: Scheduler, edit rng: Rng) {
-  (width, hours) = (rng.between(2, 6), rng.between(4, 9))
-  submit(tab, width, hours)
-  scheduler.submit(new_job(scheduler.next_id, width, hours))
+  job = new_job(scheduler.next_id, rng.between(2, 6), rng.between(4, 9))
+  submit_as(tab, job)
+  scheduler.submit(job)
+}
+
+fn submit_as(tab: BrowserTab, job: Job) {
+  submit_job(tab, name: job.title, width: job.width, requested: job.requested)
 }
 
 fn new_job(id: Int, width: Int, hours: Int) -> Job {
@@ -148,11 +154,8 @@ fn book_any(tab: BrowserTab, edit scheduler: Scheduler, edit rng: Rng) {
   last = min(first + rng.below(3), machine_count - 1)
   clear = scheduler.cluster.first_empty(Stretch { first, last })
   from = clear.round_up(30) + rng.below(8) * 30
-  tab.click("Book maintenance")
-  tab.type("First machine", "0")
-  tab.type("Last machine", "{last}")
-  tab.type("First machine", "{first}")
-  tab.type("From", moment(from, scheduler.cluster.now))
+  start = moment(from, scheduler.cluster.now)
+  draft_maintenance(tab, machines.name(first), machines.name(last), start)
   booking = rules_helpers.maintenance(first, last, from, from + 2 * hour)
   if scheduler.cluster.maintenance.has(booking) {
     expect tab.is_disabled("Book it")

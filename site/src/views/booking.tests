@@ -1,5 +1,8 @@
 import test_tabs { css }
-import ../helpers { Hand, drawn_at, open_paused, press, question, queue, skip_quarters, submit }
+import ../helpers {
+  Hand, book_maintenance, draft_maintenance, drawn_at, open_paused, press, question, queue,
+  skip_quarters, submit_job,
+}
 
 with test_tabs
 
@@ -19,8 +22,7 @@ test "the form suggests the first free time, and says what booking it would do" 
 
 test "time that a running job was given is refused, and a later time is offered" {
   tab = open_paused()
-  tab.click("Book maintenance")
-  tab.type("From", "13:30")
+  draft_maintenance(tab, "A1", "A8", "13:30")
   expect tab.texts(css(".verdict")) == ["#104 storm-ensemble was given A1–A8 until 13:40."]
   expect tab.is_disabled("Book it")
   tab.click("Move it to 14:00")
@@ -64,10 +66,7 @@ test "maintenance that's called off at its first minute leaves nothing on the ti
 
 test "a draft that the clock has overtaken is refused" {
   tab = open_paused()
-  tab.click("Book maintenance")
-  tab.type("Last machine", "15")
-  tab.type("First machine", "15")
-  tab.type("From", "09:00")
+  draft_maintenance(tab, "B8", "B8", "09:00")
   expect not tab.is_disabled("Book it")
   skip_quarters(tab, 1)
   expect tab.is_visible("That time has passed.") and tab.is_disabled("Book it")
@@ -111,12 +110,8 @@ test "calling off asks first if that would start a job" {
 
 test "a double click and a yes call off one booking, and leave the next" {
   tab = open_paused()
-  tab.click("Book maintenance")
-  tab.type("Last machine", "13")
-  tab.type("First machine", "11")
-  tab.type("From", "10:00")
-  tab.click("Book it")
-  submit(tab, 3, 2)
+  book_maintenance(tab, "B4", "B6", "10:00")
+  submit_job(tab, width: 3, requested: 120)
   tab.click("Book maintenance")
   tab.double_click("Call off B7–B8 from 12:00 to 15:00")
   tab.click("Call it off")

@@ -1,5 +1,5 @@
 import test_tabs { css }
-import ../helpers { book_the_evening, open_paused, starts }
+import ../helpers { book_the_evening, open_paused, starts, submit_job }
 
 with test_tabs
 
@@ -82,9 +82,7 @@ test "a job is told when the one that gave way to a boost is still ahead of it" 
 test "a job isn't told that it would delay the top job when that could use other machines" {
   tab = open_paused()
   tab.click("Drain A1")
-  tab.click("Submit a job")
-  tab.type("Machines needed", "1")
-  tab.click("Submit")
+  submit_job(tab, width: 1)
   expect tab.texts(css(".headline")) == ["It slipped into a gap ahead of #107."]
   expect tab.texts(css(".reserved small"))[0] == "Reserved for 15:00"
 }

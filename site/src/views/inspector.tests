@@ -1,5 +1,5 @@
 import test_tabs { css }
-import ../helpers { open_paused, question, queue, reserved, starts, submit }
+import ../helpers { drain_a1_to_a3, open_paused, question, queue, reserved, starts, submit_job }
 
 with test_tabs
 
@@ -22,7 +22,7 @@ test "a boost's preview says when the job would start, and which jobs it would d
 
 test "a job that's too wide has no preview" {
   tab = open_paused()
-  for name in ["A1", "A2", "A3"] { tab.click("Drain {name}") }
+  drain_a1_to_a3(tab)
   tab.click("#107 galaxy-merger")
   expect tab.is_visible("Boost") and tab.count(css(".preview")) == 0
 }
@@ -54,7 +54,7 @@ test "removing a boost asks first if that would start a job" {
   tab.click("#112 sea-ice")
   tab.click("Boost")
   expect question(tab).is_empty() and reserved(tab) == "Boosted Reserved for 12:15"
-  submit(tab, 3, 4)
+  submit_job(tab, name: "job", width: 3, requested: 240)
   expect queue(tab) == "#112 #107 #114 #111 #110 #113"
   tab.click("#112 sea-ice")
   tab.click("Remove boost")

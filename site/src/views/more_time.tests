@@ -1,5 +1,8 @@
 import test_tabs { BrowserTab, css, wait }
-import ../helpers { drawn_at, messages, open_paused, percent_filled, skip_quarters, starts }
+import ../helpers {
+  book_maintenance, drawn_at, messages, open_paused, percent_filled, skip_quarters, starts,
+  submit_job, withdraw,
+}
 
 with test_tabs
 
@@ -92,18 +95,10 @@ test "a job on a drained machine can have more, and the machine drains later" {
 
 test "a request stops at 24 h" {
   tab = open_paused()
-  for name in ["#110 call-variants", "#111 cortex-model"] {
-    tab.click(name)
-    tab.click("Withdraw")
-    tab.click("Withdraw it")
-  }
-
+  withdraw(tab, [110, 111])
   tab.click("Book maintenance")
   tab.click("Call off B7–B8 from 12:00 to 15:00")
-  tab.click("Submit a job")
-  tab.type("Machines needed", "1")
-  tab.type("Time to ask for", "1425")
-  tab.click("Submit")
+  submit_job(tab, width: 1, requested: 1425)
   tab.click(more)
   expect tab.is_visible("#114 now asks for 24 h. #107 keeps its reservation for 13:40.")
   expect tab.is_visible("It got B7 at 09:00, with no wait. It has until Tue 09:00.")
@@ -121,9 +116,7 @@ test "a job can't have time that would delay the top job, whether or not it star
   expect tab.is_disabled(more) and tab.texts(css(".limit")) == [refusal]
 
   // With B7 and B8 to spare, the top job can do without B3.
-  tab.click("#110 call-variants")
-  tab.click("Withdraw")
-  tab.click("Withdraw it")
+  withdraw(tab, [110])
   tab.click("Book maintenance")
   tab.click("Call off B7–B8 from 12:00 to 15:00")
   select_108(tab)
@@ -133,11 +126,7 @@ test "a job can't have time that would delay the top job, whether or not it star
 
 test "a job can't have time that would cross maintenance" {
   tab = open_paused()
-  tab.click("Book maintenance")
-  tab.type("Last machine", "10")
-  tab.type("First machine", "10")
-  tab.type("From", "12:30")
-  tab.click("Book it")
+  book_maintenance(tab, "B3", "B3", "12:30")
   select_108(tab)
   tab.click(more)
   expect tab.is_disabled(more)

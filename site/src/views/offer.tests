@@ -1,5 +1,8 @@
 import test_tabs { css, wait }
-import ../helpers { book_the_evening, drawn_at, open_paused, skip_quarters, starts, table_rows }
+import ../helpers {
+  book_maintenance, book_the_evening, drain_a1_to_a3, drawn_at, open_paused, skip_quarters, starts,
+  table_rows,
+}
 
 with test_tabs
 
@@ -45,11 +48,7 @@ test "a job that's short of machines gets no offer" {
 test "the offer shrinks with the gap, until there's none" {
   tab = open_paused()
   tab.click("#111 cortex-model")
-  tab.click("Book maintenance")
-  tab.type("Last machine", "15")
-  tab.type("First machine", "14")
-  tab.type("From", "09:30")
-  tab.click("Book it")
+  book_maintenance(tab, "B7", "B8", "09:30")
   expect tab.is_visible("Yes. Anything up to 30 min fits.")
   tab.click("+15 min")
   expect tab.is_visible("Yes. Anything up to 15 min fits.")
@@ -132,7 +131,7 @@ test "a double click takes one offer, and not the one that follows it too" {
 
 test "a job that's too wide gets no offer" {
   tab = open_paused()
-  for name in ["A1", "A2", "A3"] { tab.click("Drain {name}") }
+  drain_a1_to_a3(tab)
   tab.click("#107 galaxy-merger")
   expect tab.texts(css(".offer p, .offer button, .behind, .likely"))
     == ["No. It's short of machines, and asking for less time won't free any."]

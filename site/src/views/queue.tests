@@ -1,5 +1,5 @@
 import test_tabs { css }
-import ../helpers { open_paused, starts, table_rows }
+import ../helpers { drain_a1_to_a3, open_paused, starts, submit_job, table_rows, withdraw_selected }
 
 with test_tabs
 
@@ -27,20 +27,15 @@ test "selecting a job marks it in the queue and on the timeline, and pauses the 
 
 test "a queue that shrinks can still be paged to its end" {
   tab = open_paused()
-  for _ in 0..21 {
-    tab.click("Submit a job")
-    tab.click("Submit")
-  }
-
+  for _ in 0..21 { submit_job(tab) }
   tab.type("Rows per page", "10")
-  tab.click("Withdraw")
-  tab.click("Withdraw it")
+  withdraw_selected(tab)
   expect tab.is_visible("Waiting (25)") and tab.is_visible("1–10 of 25")
 }
 
 test "the queue sorts by either start, and a job that's too wide is the latest" {
   tab = open_paused()
-  for name in ["A1", "A2", "A3"] { tab.click("Drain {name}") }
+  drain_a1_to_a3(tab)
   expect starts(tab, "Likely")[1] == "#107 —" and starts(tab, "Forecast")[1] == "#107 —"
   expect tab.count(css(".block[aria-label^='#107']")) == 0
 

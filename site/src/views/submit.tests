@@ -1,15 +1,11 @@
 import test_tabs { css }
-import ../helpers { open_paused, skip_quarters }
+import ../helpers { open_paused, skip_quarters, submit_job }
 
 with test_tabs
 
 test "a submitted job is selected, and waits behind its lab's older job" {
   tab = open_paused()
-  tab.click("Submit a job")
-  tab.type("Name", " thesis ")
-  tab.type("Lab to charge", "Genomics")
-  tab.type("Machines needed", "3")
-  tab.click("Submit")
+  submit_job(tab, name: " thesis ", lab: "Genomics", width: 3)
   expect tab.texts(css(".inspector h2, .byline, .place h3, .place li")) == [
     "#114 thesis",
     "Genomics · Priya asked for 3 machines for 8 h",
@@ -22,10 +18,7 @@ test "a submitted job is selected, and waits behind its lab's older job" {
 
 test "a short job goes straight into the gap, and ends when its work does" {
   tab = open_paused()
-  tab.click("Submit a job")
-  tab.type("Time to ask for", "60")
-  tab.type("Time it really takes", "15")
-  tab.click("Submit")
+  submit_job(tab, requested: 60, needed: 15)
   expect tab.is_visible("It got B4–B5 at 09:00, with no wait. It has until 10:00.")
   skip_quarters(tab, 1)
   expect tab.is_visible("It finished with 45 min to spare.")
@@ -44,9 +37,7 @@ test "a job needs a name, and canceling submits nothing" {
 test "a visitor may submit a job that needs more machines than are in service" {
   tab = open_paused()
   tab.click("Drain A1")
-  tab.click("Submit a job")
-  tab.type("Machines needed", "16")
-  tab.click("Submit")
+  submit_job(tab, width: 16)
   expect tab.texts(css(".inspector h2, .headline"))
     == ["#114 my-experiment", "Too many machines are drained."]
 }
