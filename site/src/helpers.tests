@@ -26,9 +26,16 @@ pub fn press(tab: BrowserTab, target: Str, hand: Hand) {
   }
 }
 
-// The title, the detail and the buttons of the question that's being asked, if there is one.
-pub fn question(tab: BrowserTab) -> List<Text> {
-  tab.texts(css("dialog.confirm :is(h2, p, .confirm-buttons button)"))
+pub data Asked { title: Text, detail: Text?, yes: Text }
+
+// The question that's being asked, if there is one. Its other button has to be "Cancel".
+pub fn question(tab: BrowserTab) -> Asked? {
+  match tab.texts(css("dialog.confirm :is(h2, p, .confirm-buttons button)")) {
+    [] => none
+    [title, "Cancel", yes] => Asked { title, detail: none, yes }
+    [title, detail, "Cancel", yes] => Asked { title, detail, yes }
+    else => panic("a question has a title, at most one detail, and two buttons")
+  }
 }
 
 // Whatever isn't given stays as the form has it: Astronomy's "my-experiment", which asks for 2
@@ -115,17 +122,19 @@ fn share_of(whole: Int, style: Str, property: Str) -> Int {
   (percent * F64(whole) / 100.0).round().to_int() else panic("that isn't a finite number")
 }
 
-pub fn table_rows(tab: BrowserTab, selector: Str) -> List<Text> {
+fn table_cells(tab: BrowserTab, selector: Str) -> List<List<Text>> {
   cells = tab.texts(css("{selector} tbody tr > *"))
-  cells.chunks(tab.count(css("{selector} thead th"))).map(row => row.join(" | "))
+  cells.chunks(tab.count(css("{selector} thead th"))).map(row => row.list())
+}
+
+pub fn table_rows(tab: BrowserTab, selector: Str) -> List<Text> {
+  table_cells(tab, selector).map(row => row.join(" | "))
 }
 
 // Each job's number down the queue, and its time in the column "Likely" or "Forecast".
 pub fn starts(tab: BrowserTab, heading: Str) -> List<Text> {
   column = tab.texts(css(".queue thead th")).find(heading) else panic("there's no such column")
-  tab.texts(css(".queue tbody tr > *"))
-    .chunks(tab.count(css(".queue thead th")))
-    .map(row => "{row[1].cut(' ').0} {row[column]}")
+  table_cells(tab, ".queue").map(row => "{row[1].cut(' ').0} {row[column]}")
 }
 
 pub fn queue(tab: BrowserTab) -> Text {

@@ -1,7 +1,7 @@
 import test_tabs { BrowserTab, css, open_tab, wait }
 import ./helpers {
-  drain_a1_to_a3, drawn_at, messages, open_paused, press, question, queue, reserved, skip_quarters,
-  submit_job, withdraw, withdraw_selected,
+  Asked, drain_a1_to_a3, drawn_at, messages, open_paused, press, question, queue, reserved,
+  skip_quarters, submit_job, withdraw, withdraw_selected,
 }
 
 with test_tabs
@@ -135,7 +135,7 @@ test "removing a boost gives the reservation back, though usage has shifted sinc
 test "a boosted job that fits starts at once, and the administrator is told the cost" {
   tab = open_paused()
   tab.click("Boost")
-  expect question(tab).is_empty()
+  expect question(tab) is none
   expect tab.is_visible(
     "#110 is boosted. #110 starts now. #107's reservation moves from 13:40 to 15:00."
   )
@@ -163,12 +163,11 @@ test "a withdrawal always asks first, and stops the clock" {
   tab.click("#107 galaxy-merger")
   tab.click("Play")
   tab.click("Withdraw")
-  expect question(tab) == [
-    "Withdraw #107?",
-    "#107 loses its reservation for 13:40. #111 gets the reservation, for 12:00.",
-    "Cancel",
-    "Withdraw it",
-  ]
+  expect question(tab) == Asked {
+    title: "Withdraw #107?",
+    detail: "#107 loses its reservation for 13:40. #111 gets the reservation, for 12:00.",
+    yes: "Withdraw it",
+  }
 
   wait(5s)
   tab.click("Cancel")
@@ -205,7 +204,7 @@ test "a double click doesn't say yes, even when the yes appears under the pointe
   (x, y) = (button.x + button.width / 2.0, button.y + button.height / 2.0)
   expect yes.x < x < yes.x + yes.width and yes.y < y < yes.y + yes.height
   tab.double_click("Withdraw")
-  expect question(tab)[0] == "Withdraw #107?"
+  expect question(tab)?.title == "Withdraw #107?"
   tab.click("Cancel")
   expect queue(tab) == "#107 #111 #110 #113 #112"
 }
@@ -216,7 +215,7 @@ test "a withdrawal asks even when nothing else would change" {
   drain_a1_to_a3(tab)
   tab.click("#107 galaxy-merger")
   tab.click("Withdraw")
-  expect question(tab) == ["Withdraw #107?", "Cancel", "Withdraw it"]
+  expect question(tab) == Asked { title: "Withdraw #107?", detail: none, yes: "Withdraw it" }
   tab.click("Withdraw it")
   expect messages(tab) == ["#107 is withdrawn."]
 }

@@ -61,7 +61,10 @@ test "every question's yes counts once, however it's pressed" {
       submit_as(tab, job)
     } else {
       tab.click(find_button(tab, chosen, event))
-      if should_ask(chosen, event) { press(tab, question(tab)[3], hand) }
+      if should_ask(chosen, event) {
+        asked = question(tab) else panic("she wasn't asked")
+        press(tab, asked.yes, hand)
+      }
     }
 
     apply(edit chosen, event)
@@ -123,14 +126,14 @@ fn answer(tab: BrowserTab, scheduler: Scheduler, button: Str, edit rng: Rng) -> 
     tab.click(button)
   }
 
-  expect question(tab).size == 4
-  (detail, accept) = (question(tab)[1], question(tab)[3])
+  asked = question(tab) else panic("she wasn't asked")
+  detail = asked.detail else panic("she wasn't told what would happen")
   if rng.chance(0.3) {
     if rng.chance(0.5) { tab.click("Cancel") } else { tab.press("escape") }
     return false
   }
 
-  press(tab, accept, any_hand(edit rng))
+  press(tab, asked.yes, any_hand(edit rng))
   expect messages(tab).map(message => "{message.cut_text(". ").1 else ""}") == [detail]
   true
 }
@@ -167,7 +170,7 @@ fn book_any(tab: BrowserTab, edit scheduler: Scheduler, edit rng: Rng) {
 
 fn expect_shown(tab: BrowserTab, scheduler: Scheduler) {
   cluster = scheduler.cluster
-  expect question(tab).is_empty() and messages(tab).size <= 1
+  expect question(tab) is none and messages(tab).size <= 1
   expect tab.texts(css(".switch[aria-pressed='true']"))
     == all_machines().filter(machine => cluster.is_drained[machine]).map(machines.name)
   expect tab.texts(css(".bookings span"))

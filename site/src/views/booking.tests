@@ -1,6 +1,6 @@
 import test_tabs { css }
 import ../helpers {
-  Hand, book_maintenance, draft_maintenance, drawn_at, open_paused, press, question, queue,
+  Asked, Hand, book_maintenance, draft_maintenance, drawn_at, open_paused, press, question, queue,
   skip_quarters, submit_job,
 }
 
@@ -81,7 +81,7 @@ test "a double click or a second Enter calls off only the booking that was chose
   press(tab, "Call off B7–B8 from 12:00 to 15:00", each(Hand.double_click, Hand.two_enters))
   expect tab.texts(css(".bookings span")) == ["Booked: A1–A8 from 14:00 to 16:00"]
   expect tab.is_visible("Maintenance on B7–B8 is canceled. #107 keeps its reservation for 16:00.")
-  expect question(tab).is_empty()
+  expect question(tab) is none
 
   tab.click("Call off A1–A8 from 14:00 to 16:00")
   expect tab.is_visible(
@@ -93,12 +93,11 @@ test "calling off asks first if that would start a job" {
   tab = open_paused()
   tab.click("Book maintenance")
   tab.click("Call off B7–B8 from 12:00 to 15:00")
-  expect question(tab) == [
-    "Call off B7–B8 from 12:00 to 15:00?",
-    "#110 starts now. #107 keeps its reservation for 13:40.",
-    "Cancel",
-    "Call it off",
-  ]
+  expect question(tab) == Asked {
+    title: "Call off B7–B8 from 12:00 to 15:00?",
+    detail: "#110 starts now. #107 keeps its reservation for 13:40.",
+    yes: "Call it off",
+  }
 
   tab.press("escape")
   expect tab.texts(css(".bookings span")) == ["Booked: B7–B8 from 12:00 to 15:00"]

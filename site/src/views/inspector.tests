@@ -1,5 +1,7 @@
 import test_tabs { css }
-import ../helpers { drain_a1_to_a3, open_paused, question, queue, reserved, starts, submit_job }
+import ../helpers {
+  Asked, drain_a1_to_a3, open_paused, question, queue, reserved, starts, submit_job,
+}
 
 with test_tabs
 
@@ -33,12 +35,11 @@ test "a boost that would start another job says so, and asks first" {
   expect tab.texts(css(".preview"))
     == ["A boost would start it at 13:40, and delay #107 and #112. #110 would start now."]
   tab.double_click("Boost")
-  expect question(tab) == [
-    "Boost #113?",
-    "#110 starts now. #107 loses its reservation for 13:40. #113 gets the reservation, for 13:40.",
-    "Cancel",
-    "Boost it",
-  ]
+  expect question(tab) == Asked {
+    title: "Boost #113?",
+    detail: "#110 starts now. #107 loses its reservation for 13:40. #113 gets the reservation, for 13:40.",
+    yes: "Boost it",
+  }
 
   tab.click("Cancel")
   expect queue(tab) == "#107 #111 #110 #113 #112" and reserved(tab) == "Reserved for 13:40"
@@ -53,17 +54,16 @@ test "removing a boost asks first if that would start a job" {
   tab = open_paused()
   tab.click("#112 sea-ice")
   tab.click("Boost")
-  expect question(tab).is_empty() and reserved(tab) == "Boosted Reserved for 12:15"
+  expect question(tab) is none and reserved(tab) == "Boosted Reserved for 12:15"
   submit_job(tab, name: "job", width: 3, requested: 240)
   expect queue(tab) == "#112 #107 #114 #111 #110 #113"
   tab.click("#112 sea-ice")
   tab.click("Remove boost")
-  expect question(tab) == [
-    "Remove #112's boost?",
-    "#114 starts now. #112 loses its reservation for 12:15. #107 gets the reservation, for 13:40.",
-    "Cancel",
-    "Remove it",
-  ]
+  expect question(tab) == Asked {
+    title: "Remove #112's boost?",
+    detail: "#114 starts now. #112 loses its reservation for 12:15. #107 gets the reservation, for 13:40.",
+    yes: "Remove it",
+  }
 
   tab.click("Remove it")
   tab.click("#114 job, running on B4–B6")
