@@ -1,7 +1,7 @@
-import test_tabs { BrowserTab, css, open_tab, wait }
+import test_tabs { css, wait }
 import ./helpers {
-  Asked, drain_a1_to_a3, drawn_at, messages, open_paused, press, question, queue, reserved,
-  skip_quarters, submit_job, withdraw, withdraw_selected,
+  drain_a1_to_a3, drawn_at, open_paused, question, queue, reserved, skip_quarters, submit_job,
+  withdraw,
 }
 
 with test_tabs
@@ -49,64 +49,6 @@ test "a boosted job keeps the reservation from one that had it earlier, until th
   expect queue(tab).starts_with("#111 #107") and reserved(tab).contains("Reserved for 12:00")
   tab.click("Remove boost")
   expect queue(tab).starts_with("#107 #111") and reserved(tab) == "Reserved for 15:00"
-}
-
-// With #111 gone, the drain that leaves #107 too wide would let #110 start.
-fn about_to_start_a_job() -> BrowserTab {
-  tab = open_paused()
-  withdraw(tab, [111])
-  for name in ["A1", "A2"] {
-    tab.click("Drain {name}")
-    expect not tab.is_visible("Drain it")
-  }
-
-  tab
-}
-
-test "a drain that would start a job asks first, and changes nothing if it's declined" {
-  tab = about_to_start_a_job()
-  tab.click("Drain A3")
-  expect tab.is_visible("Drain A3?")
-    and tab.is_visible(
-      "#110 starts now. #107 loses its reservation for 15:00. #113 gets the reservation, for 13:40."
-    )
-  if each(true, false) { tab.click("Cancel") } else { tab.press("escape") }
-  expect not tab.is_visible("Drain it") and tab.attribute("Drain A3", "aria-pressed") == "false"
-  expect queue(tab) == "#107 #110 #113 #112" and reserved(tab) == "Reserved for 15:00"
-}
-
-test "a job that a drain started runs on, and the reservation is taken back for after it" {
-  tab = about_to_start_a_job()
-  tab.click("Drain A3")
-  tab.click("Drain it")
-  expect tab.is_visible("#110 call-variants, running on B4–B5")
-  tab.click("Drain A3")
-  expect queue(tab) == "#107 #113 #112" and reserved(tab) == "Reserved for 17:00"
-}
-
-test "a second Enter on a drain's yes doesn't return the machine" {
-  tab = about_to_start_a_job()
-  tab.press_in("Drain A3", "enter")
-  press(tab, "Drain it", :two_enters)
-  expect tab.attribute("Drain A3", "aria-pressed") == "true"
-  expect queue(tab) == "#113 #107 #112" and reserved(tab) == "Reserved for 13:40"
-}
-
-test "the clock stands still while a drain asks, so that what it says stays true" {
-  tab = about_to_start_a_job()
-  tab.click("Play")
-  tab.click("Drain A3")
-  for key in ["s", "p"] { tab.press(key) }
-  wait(5s)
-  expect tab.is_visible("Drain it")
-  tab.click("Cancel")
-  expect tab.texts(css(".clock")) == ["Mon 09:00"] and tab.is_visible("Play")
-}
-
-test "a drain that starts no job leaves the clock running" {
-  tab = open_tab("/")
-  tab.click("Drain A1")
-  expect tab.count(css(".out")) == 1 and tab.is_visible("Pause")
 }
 
 test "a boost takes the reservation, and removing it gives that back" {
@@ -158,28 +100,6 @@ test "withdrawing every job leaves an empty queue" {
   expect tab.count(css(".reserved")) == 0
 }
 
-test "a withdrawal always asks first, and stops the clock" {
-  tab = open_paused()
-  tab.click("#107 galaxy-merger")
-  tab.click("Play")
-  tab.click("Withdraw")
-  expect question(tab) == Asked {
-    title: "Withdraw #107?",
-    detail: "#107 loses its reservation for 13:40. #111 gets the reservation, for 12:00.",
-    yes: "Withdraw it",
-  }
-
-  wait(5s)
-  tab.click("Cancel")
-  wait(5s)
-  expect queue(tab) == "#107 #111 #110 #113 #112"
-  expect tab.texts(css(".clock")) == ["Mon 09:00"] and tab.is_visible("Play")
-  press(tab, "Withdraw", :two_enters)
-  expect queue(tab) == "#107 #111 #110 #113 #112"
-  withdraw_selected(tab)
-  expect queue(tab) == "#111 #110 #113 #112"
-}
-
 test "a message has only its ×, gets its full time, and never uncovers the one before" {
   tab = open_paused()
   tab.click("Drain B8")
@@ -190,32 +110,4 @@ test "a message has only its ×, gets its full time, and never uncovers the one 
     == ["B8 is back in service. #107 keeps its reservation for 13:40.", "×"]
   if each(true, false) { tab.click("Dismiss") } else { wait(2s) }
   expect tab.count(css(".toast")) == 0
-}
-
-test "a double click doesn't say yes, even when the yes appears under the pointer" {
-  tab = open_paused()
-  tab.resize(390, 800)
-  tab.click("#107 galaxy-merger")
-  tab.click("Withdraw")
-  yes = tab.bounding_box("Withdraw it")
-  tab.click("Cancel")
-  tab.scroll_by(css(".inspector"), 0.0, tab.bounding_box("Withdraw").y - yes.y)
-  button = tab.bounding_box("Withdraw")
-  (x, y) = (button.x + button.width / 2.0, button.y + button.height / 2.0)
-  expect yes.x < x < yes.x + yes.width and yes.y < y < yes.y + yes.height
-  tab.double_click("Withdraw")
-  expect question(tab)?.title == "Withdraw #107?"
-  tab.click("Cancel")
-  expect queue(tab) == "#107 #111 #110 #113 #112"
-}
-
-test "a withdrawal asks even when nothing else would change" {
-  tab = open_paused()
-  withdraw(tab, [110, 111, 112, 113])
-  drain_a1_to_a3(tab)
-  tab.click("#107 galaxy-merger")
-  tab.click("Withdraw")
-  expect question(tab) == Asked { title: "Withdraw #107?", detail: none, yes: "Withdraw it" }
-  tab.click("Withdraw it")
-  expect messages(tab) == ["#107 is withdrawn."]
 }

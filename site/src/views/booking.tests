@@ -1,8 +1,5 @@
 import test_tabs { css }
-import ../helpers {
-  Asked, Hand, book_maintenance, draft_maintenance, drawn_at, open_paused, press, question, queue,
-  skip_quarters, submit_job,
-}
+import ../helpers { Hand, draft_maintenance, drawn_at, open_paused, press, question, skip_quarters }
 
 with test_tabs
 
@@ -87,34 +84,4 @@ test "a double click or a second Enter calls off only the booking that was chose
   expect tab.is_visible(
     "Maintenance on A1–A8 is canceled. #107's reservation moves from 16:00 to 13:40."
   )
-}
-
-test "calling off asks first if that would start a job" {
-  tab = open_paused()
-  tab.click("Book maintenance")
-  tab.click("Call off B7–B8 from 12:00 to 15:00")
-  expect question(tab) == Asked {
-    title: "Call off B7–B8 from 12:00 to 15:00?",
-    detail: "#110 starts now. #107 keeps its reservation for 13:40.",
-    yes: "Call it off",
-  }
-
-  tab.press("escape")
-  expect tab.texts(css(".bookings span")) == ["Booked: B7–B8 from 12:00 to 15:00"]
-  expect queue(tab) == "#107 #111 #110 #113 #112"
-  tab.click("Call off B7–B8 from 12:00 to 15:00")
-  tab.click("Call it off")
-  expect drawn_at(tab, ".running[aria-label^='#110']") == "rows 14 to 15, minutes 0 to 480"
-}
-
-test "a double click and a yes call off one booking, and leave the next" {
-  tab = open_paused()
-  book_maintenance(tab, "B4", "B6", "10:00")
-  submit_job(tab, width: 3, requested: 120)
-  tab.click("Book maintenance")
-  tab.double_click("Call off B7–B8 from 12:00 to 15:00")
-  tab.click("Call it off")
-  expect tab.is_visible("#110 call-variants, running on B7–B8")
-  expect tab.texts(css(".bookings span")) == ["Booked: B4–B6 from 10:00 to 12:00"]
-  expect queue(tab) == "#107 #114 #111 #113 #112"
 }

@@ -2,17 +2,17 @@
 // what she chose, once.
 import random { Rng }
 import test_tabs { BrowserTab, css }
-import ./helpers {
+import ../helpers {
   Hand, draft_maintenance, messages, open_paused, press, question, select, submit_job,
 }
-import ./rules/events { Event, apply }
-import ./rules/helpers as rules_helpers
-import ./rules/jobs { Job }
-import ./rules/machines { Stretch, all_machines, machine_count, stretches }
-import ./rules/minutes { hour, moment }
-import ./rules/scheduler { Scheduler }
-import ./simulation/opening
-import ./simulation/simulation { Simulation }
+import ../rules/events { Event, apply }
+import ../rules/helpers as rules_helpers
+import ../rules/jobs { Job }
+import ../rules/machines { Stretch, all_machines, machine_count, stretches }
+import ../rules/minutes { hour, moment }
+import ../rules/scheduler { Scheduler }
+import ../simulation/opening
+import ../simulation/simulation { Simulation }
 
 with test_tabs
 
