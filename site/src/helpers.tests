@@ -137,9 +137,11 @@ pub fn starts(tab: BrowserTab, heading: Str) -> List<Text> {
   table_cells(tab, ".queue").map(row => "{row[1].cut(' ').0} {row[column]}")
 }
 
-pub fn queue(tab: BrowserTab) -> Text {
-  tab.texts(css(".queue .row-link")).map(name => "{name.cut(' ').0}").join(" ")
+pub fn job_numbers(tab: BrowserTab, selector: Str) -> Text {
+  tab.texts(css("{selector} .row-link")).map(name => "{name.cut(' ').0}").join(" ")
 }
+
+pub fn queue(tab: BrowserTab) -> Text { job_numbers(tab, ".queue") }
 
 pub fn reserved(tab: BrowserTab) -> Text { tab.texts(css(".queue .why"))[0] }
 

@@ -3,7 +3,7 @@
 import test_tabs { BrowserTab, css, open_tab, wait }
 import ../helpers {
   Asked, book_maintenance, drain_a1_to_a3, drawn_at, messages, open_paused, press, question, queue,
-  reserved, submit_job, withdraw, withdraw_selected,
+  reserved, select, skip_quarters, starts, submit_job, withdraw, withdraw_selected,
 }
 
 with test_tabs
@@ -185,4 +185,52 @@ test "a double click doesn't say yes, even when the yes appears under the pointe
   expect question(tab)?.title == "Withdraw #107?"
   tab.click("Cancel")
   expect queue(tab) == "#107 #111 #110 #113 #112"
+}
+
+test "a withdrawal's question names every job that it would start" {
+  tab = open_paused()
+  for _ in 0..2 { submit_job(tab, lab: "Astronomy", width: 1, requested: 480) }
+  expect queue(tab) == "#107 #114 #115 #111 #110 #113 #112"
+  select(tab, 107)
+  tab.click("Withdraw")
+  expect question(tab) == Asked {
+    title: "Withdraw #107?",
+    detail: "#114 and #115 start now. #107 loses its reservation for 13:40. #111 gets the reservation, for 12:15.",
+    yes: "Withdraw it",
+  }
+
+  tab.click("Withdraw it")
+  expect queue(tab) == "#111 #110 #113 #112"
+}
+
+test "a too-wide job's boost asks nothing, and nor does the return that hands it the reservation" {
+  tab = open_paused()
+  tab.click("Drain B8")
+  submit_job(tab, lab: "Astronomy", width: 16, requested: 1440)
+  expect tab.texts(css(".inspector h2, .preview")) == ["#114 my-experiment"]
+  tab.click("Boost")
+  expect question(tab) is none
+  expect messages(tab) == ["#114 is boosted. #107 keeps its reservation for 13:40."]
+  tab.click("Drain B8")
+  expect question(tab) is none
+  expect messages(tab) == [
+    "B8 is back in service. #107 loses its reservation for 13:40. #114 gets the reservation, for 15:00.",
+  ]
+  expect starts(tab, "Forecast")[1] == "#107 Tue 15:00"
+}
+
+test "starting over asks first, and changes nothing if it's declined" {
+  tab = open_paused()
+  tab.click("Drain A1")
+  skip_quarters(tab, 1)
+  tab.click("Start over")
+  expect question(tab) == Asked {
+    title: "Start over?",
+    detail: "The clock goes back to Monday at 09:00, and your changes are lost.",
+    yes: "Go back",
+  }
+
+  tab.click("Cancel")
+  expect tab.texts(css(".clock")) == ["Mon 09:15"] and reserved(tab) == "Reserved for 15:00"
+  expect tab.attribute("Drain A1", "aria-pressed") == "true"
 }

@@ -1,5 +1,7 @@
 import test_tabs { css }
-import ../helpers { Hand, draft_maintenance, drawn_at, open_paused, press, question, skip_quarters }
+import ../helpers {
+  Hand, draft_maintenance, drawn_at, messages, open_paused, press, question, skip_quarters,
+}
 
 with test_tabs
 
@@ -24,6 +26,26 @@ test "time that a running job was given is refused, and a later time is offered"
   expect tab.is_disabled("Book it")
   tab.click("Move it to 14:00")
   expect not tab.is_disabled("Book it")
+}
+
+test "closing the form books nothing, and it opens again with its machines and length" {
+  tab = open_paused()
+  draft_maintenance(tab, "B7", "B8", "23:00")
+  tab.type("For", "3 h")
+  tab.click("48 h")
+  expect drawn_at(tab, ".draft", hours: 48) == "rows 14 to 15, minutes 840 to 1020"
+  tab.click("Close")
+  expect tab.count(css(".draft")) == 0 and tab.count(css(".maintenance")) == 1
+  expect messages(tab).is_empty()
+
+  tab.click("Maintenance on B7–B8 from 12:00 to 15:00")
+  expect tab.is_visible("Machines: B7–B8")
+  expect tab.texts(css("#booking option:checked")) == ["09:00", "3 h"]
+  tab.type("From", "23:00")
+  tab.click("Book it")
+  expect messages(tab) == [
+    "Maintenance is booked on B7–B8 from 23:00 to Tue 02:00. #107 keeps its reservation for 13:40.",
+  ]
 }
 
 test "the same maintenance can't be booked twice, and can be canceled" {

@@ -1,5 +1,5 @@
 import test_tabs { becomes_true, css, wait }
-import ../helpers { open_paused, percent_filled, skip_quarters, table_rows }
+import ../helpers { job_numbers, open_paused, percent_filled, select, skip_quarters, table_rows }
 
 with test_tabs
 
@@ -15,6 +15,22 @@ test "every job that has started is listed with its charge, the latest first" {
     "#103 align-reads | Genomics | Finished | 02:00 | 2 | 6 h | 5 h 10 min | 620",
     "#102 alloy-relax | Materials | Finished | 00:30 | 4 | 8 h | 5 h 20 min | 1,280",
     "#101 ocean-spinup | Climate | Finished | 00:00 | 8 | 8 h | 6 h 40 min | 3,200",
+  ]
+}
+
+test "started jobs sort by their charge either way, and a row selects its job" {
+  tab = open_paused()
+  tab.click("Started")
+  heading = css(".history th button", text: "Machine-minutes")
+  tab.click(heading)
+  expect job_numbers(tab, ".history") == "#108 #109 #105 #106 #103 #104 #102 #101"
+  tab.click(heading)
+  expect job_numbers(tab, ".history") == "#101 #102 #104 #103 #106 #105 #109 #108"
+  select(tab, 103)
+  expect tab.texts(css(".answer p, .receipt p"))[..3] == [
+    "It finished with 50 min to spare.",
+    "It got B5–B6 at 02:00, with no wait. It ended at 07:10.",
+    "2 machines × 310 min = 620 machine-minutes",
   ]
 }
 

@@ -93,6 +93,17 @@ test "a job on a drained machine can have more, and the machine drains later" {
   expect tab.texts(css(".out")) == ["Draining"]
 }
 
+test "more time can use up a drain's delay, which the machine's return then doesn't give back" {
+  tab = open_paused()
+  tab.click("Drain B3")
+  select_108(tab)
+  for _ in 0..12 { tab.click(more) }
+  expect tab.has_text(css(".answer"), "It has until 15:15.")
+  expect messages(tab) == ["#108 now asks for 8 h. #107 keeps its reservation for 15:00."]
+  tab.click("Drain B3")
+  expect messages(tab) == ["B3 is back in service. #107 keeps its reservation for 15:00."]
+}
+
 test "a request stops at 24 h" {
   tab = open_paused()
   withdraw(tab, [110, 111])

@@ -1,7 +1,7 @@
 import test_tabs { css, wait }
 import ../helpers {
-  book_maintenance, book_the_evening, drain_a1_to_a3, drawn_at, open_paused, skip_quarters, starts,
-  table_rows,
+  book_maintenance, book_the_evening, drain_a1_to_a3, drawn_at, messages, open_paused, question,
+  queue, select, skip_quarters, starts, table_rows,
 }
 
 with test_tabs
@@ -15,6 +15,18 @@ test "taking the offer starts the job where it was drawn, and leaves the reserva
   expect drawn_at(tab, ".running[aria-label^='#110']") == "rows 11 to 12, minutes 0 to 270"
   expect tab.texts(css(".reserved small")) == ["Reserved for 13:40"]
   expect tab.count(css(".fits")) == 0
+}
+
+test "starting now asks nothing and says nothing, though it uses up another job's gap" {
+  tab = open_paused()
+  expect tab.texts(css(".queue .why"))[1] == "Would cross maintenance 3 h would fit"
+  tab.click("Ask for 4 h 30 min and start now")
+  expect question(tab) is none and messages(tab).is_empty()
+  expect queue(tab) == "#107 #111 #113 #112"
+  expect tab.texts(css(".queue .why"))[1] == "Too few machines idle"
+  select(tab, 111)
+  expect tab.is_visible("It needs 4 machines, and 3 are idle.")
+  expect tab.is_visible("No. But 1 h 15 min would start at 12:15, not 18:40.")
 }
 
 test "the slider tries a request, and warns when it's less than the work needs" {

@@ -1,5 +1,5 @@
 import test_tabs { css }
-import ../helpers { open_paused, skip_quarters, submit_job }
+import ../helpers { open_paused, skip_quarters, submit_job, withdraw }
 
 with test_tabs
 
@@ -22,6 +22,20 @@ test "a short job goes straight into the gap, and ends when its work does" {
   expect tab.is_visible("It got B4–B5 at 09:00, with no wait. It has until 10:00.")
   skip_quarters(tab, 1)
   expect tab.is_visible("It finished with 45 min to spare.")
+}
+
+test "a short job takes the lowest machines, even if a long one then has to wait for them" {
+  tab = open_paused()
+  withdraw(tab, [112, 113, 110, 111, 107])
+  submit_job(tab, width: 2, requested: 180)
+  expect tab.texts(css(".answer p")) == [
+    "It started when its turn came.",
+    "It got B4–B5 at 09:00, with no wait. It has until 12:00.",
+  ]
+
+  submit_job(tab, width: 3, requested: 480)
+  expect tab.texts(css(".headline")) == ["It's the top job, with room reserved for 12:00."]
+  expect tab.is_visible("Yes. Anything up to 3 h fits.")
 }
 
 test "a job needs a name, and canceling submits nothing" {
