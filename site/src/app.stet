@@ -23,8 +23,8 @@ import ./views/schedule { Schedule }
 // How long a job really takes is only looked up to end the job, or to tell the visitor.
 claim never uses Work.minutes except [Cluster.tick, Finished.was_cut_off, offer.Risk, receipt.Ended]
 
-// A job only starts in its turn, or by taking an offer.
-claim never uses Cluster.start except [pass.schedule, Scheduler.start_shortened]
+// A job only starts in its turn, or by taking an offer to start now.
+claim never uses Cluster.start except [pass.schedule, Scheduler.start_now]
 
 // Only the visitor asks for more time, and only the scheduler grants it.
 claim never uses Scheduler.extend except [session.ask_for_more]

@@ -89,16 +89,16 @@ pub fn submit(submission: Submission) { select(@simulation.submit(submission)) }
 
 pub fn try_request(requested: Request) { (@trial, @is_playing) = (requested, false) }
 
-pub fn start_shortened(job: Job, requested: Request) {
-  if not @simulation.scheduler.start_shortened(job, requested) {
+pub fn start_now(job: Job, requested: Request) {
+  if not @simulation.scheduler.start_now(job, requested) {
     announce("That gap has just closed.", :warning)
   }
 }
 
-pub fn shorten(job: Job, requested: Request) {
+pub fn wait_less(job: Job, requested: Request) {
   @trial = none
   administer("#{job.id} now asks for {length(requested)}.", (edit it) => {
-    if not it.shorten(job, requested) { panic("only a waiting job is offered a shorter request") }
+    if not it.wait_less(job, requested) { panic("only a waiting job gets an offer to wait less") }
   })
 }
 

@@ -155,7 +155,7 @@ fn may_delay(books: Books, top: Job, event: Event) -> Bool {
     :drain(_, true) | :book(_) => true
     :drain(_, false) | :boost(_, _) => not keeps_its_place(books, top, event)
     :withdraw(id) => id == top.id
-    :minute | :submit(_) | :shorten(_, _) | :ask_for_less(_, _) | :cancel(_) => false
+    :minute | :submit(_) | :start_now(_, _) | :wait_less(_, _) | :cancel(_) => false
     :ask_for_more(_) => false
   }
 }

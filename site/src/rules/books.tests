@@ -35,7 +35,7 @@ pub fn Books.record(edit self, event: Event) {
   match event {
     :minute => @pass_a_minute()
     :submit(job) => @waiting.push(job)
-    :shorten(job, requested) | :ask_for_less(job, requested) => for edit waiter in @waiting {
+    :start_now(job, requested) | :wait_less(job, requested) => for edit waiter in @waiting {
       if waiter.id == job.id { waiter.requested = requested }
     }
     :ask_for_more(id) => if @may_have_more(id) { @add_a_quarter(id) }

@@ -11,8 +11,8 @@ import ./scheduler { Scheduler }
 pub type Event =
   | minute
   | submit(Job)
-  | shorten(Job, Request)
-  | ask_for_less(Job, Request)
+  | start_now(Job, Request)
+  | wait_less(Job, Request)
   | ask_for_more(Int)
   | drain(Machine, Bool)
   | book(Maintenance)
@@ -37,13 +37,13 @@ pub fn apply(edit scheduler: Scheduler, event: Event) {
   match event {
     :minute => scheduler.tick()
     :submit(arrival) => scheduler.submit(arrival)
-    :shorten(waiter, requested) => {
+    :start_now(waiter, requested) => {
       shown = scheduler.placement(waiter, requested)
-      expect scheduler.start_shortened(waiter, requested)
+      expect scheduler.start_now(waiter, requested)
       expect scheduler.cluster.running.first_where(run => run.job.id == waiter.id)?.machines
         == shown
     }
-    :ask_for_less(waiter, requested) => expect scheduler.shorten(waiter, requested)
+    :wait_less(waiter, requested) => expect scheduler.wait_less(waiter, requested)
     :ask_for_more(id) => {
       run = scheduler.cluster.running.first_where(run => run.job.id == id)
       _ = scheduler.extend(run else panic("only a running job asks for more"))
@@ -76,8 +76,8 @@ pub fn random_act(scheduler: Scheduler, edit rng: Rng, pace: Pace, id: Int) -> E
     4 => :cancel(rng.choice(scheduler.cluster.maintenance) else maintenance(0, 0, 0, 1))
     5 | 6 => :boost(someone, rng.chance(0.7))
     7 => :withdraw(someone)
-    8 => random_offer(scheduler, edit rng) else :minute
-    9 => random_cut(scheduler, edit rng) else :minute
+    8 => random_start_now(scheduler, edit rng) else :minute
+    9 => random_wait_less(scheduler, edit rng) else :minute
     10 | 11 =>
       rng.choice(scheduler.cluster.running).map(run => Event.ask_for_more(run.job.id)) else :minute
     else => :submit(random_job(edit rng, pace, id, scheduler.cluster.now))
@@ -96,17 +96,18 @@ fn random_booking(edit rng: Rng, pace: Pace, cluster: Cluster) -> Maintenance {
   maintenance(first, last, from, from + pace.draw(edit rng, 1, pace.longest / 2))
 }
 
-fn random_offer(scheduler: Scheduler, edit rng: Rng) -> Event? {
-  offers =
-    scheduler.waiting().filter_map(waiter => (waiter, try explain(scheduler, waiter).shorter))
+fn random_start_now(scheduler: Scheduler, edit rng: Rng) -> Event? {
+  offers = scheduler.waiting()
+    .filter_map(waiter => { (waiter, try explain(scheduler, waiter).start_now_offer) })
+
   (waiter, longest) = try rng.choice(offers)
-  :shorten(waiter, if rng.chance(0.5) { longest } else { rng.between(1, longest / 15) * 15 })
+  :start_now(waiter, if rng.chance(0.5) { longest } else { rng.between(1, longest / 15) * 15 })
 }
 
 // This may be any shorter request, and not just one that's offered.
-fn random_cut(scheduler: Scheduler, edit rng: Rng) -> Event? {
+fn random_wait_less(scheduler: Scheduler, edit rng: Rng) -> Event? {
   waiter = try rng.choice(scheduler.waiting().filter(other => other.requested > 15))
-  :ask_for_less(waiter, rng.between(1, waiter.requested / 15 - 1) * 15)
+  :wait_less(waiter, rng.between(1, waiter.requested / 15 - 1) * 15)
 }
 
 fn random_job(edit rng: Rng, pace: Pace, id: Int, now: Int) -> Job {

@@ -23,7 +23,8 @@ pub data Explanation {
   idle: Int,
   // There's one of these for each machine.
   obstacles: List<Obstacle>,
-  shorter: Request?,
+  // The longest shorter request with which it could start now.
+  start_now_offer: Request?,
 }
 
 spec fn stands_idle(cluster: Cluster, machine: Machine) -> Bool {
@@ -83,7 +84,7 @@ pub fn explain(scheduler: Scheduler, job: Job) -> Explanation {
   claim result.idle == all_machines().count(machine => stands_idle(scheduler.cluster, machine))
   claim result.obstacles.size == machine_count
   claim every machine: Machine { result.obstacles[machine].is_true(scheduler, job, machine) }
-  claim result.shorter == shorter_request(scheduler, job)
+  claim result.start_now_offer == start_now_offer(scheduler, job)
   claim never uses Work.minutes
 
   cluster = scheduler.cluster
@@ -106,7 +107,7 @@ pub fn explain(scheduler: Scheduler, job: Job) -> Explanation {
   }
 
   obstacles = all_machines().map(machine => obstacle(scheduler, job, machine))
-  Explanation { reason, idle, obstacles, shorter: shorter_request(scheduler, job) }
+  Explanation { reason, idle, obstacles, start_now_offer: start_now_offer(scheduler, job) }
 }
 
 // Of several obstacles, this gives the one that the job would meet first.
@@ -148,24 +149,27 @@ fn end_of_maintenance(cluster: Cluster, machine: Machine) -> Int {
 }
 
 // The longest request, short of the job's own, with which it would start now.
-fn shorter_request(scheduler: Scheduler, job: Job) -> Request? {
-  claim if result is some(offer) { offer < job.requested and scheduler.would_start(job, offer) }
+fn start_now_offer(scheduler: Scheduler, job: Job) -> Request? {
+  claim if result is some(offer) {
+    offer < job.requested and scheduler.can_start_now(job, offer)
+  }
+
   claim every other: Request {
-    if other < job.requested and scheduler.would_start(job, other) {
+    if other < job.requested and scheduler.can_start_now(job, other) {
       result is some(offer) and other <= offer
     }
   }
 
   // Usually not even the shortest fits, and the queue asks this of every job at every minute.
   prove every other: Request {
-    if scheduler.would_start(job, other) { scheduler.would_start(job, request_step) }
+    if scheduler.can_start_now(job, other) { scheduler.can_start_now(job, request_step) }
   } by {
     asking_for_less_never_hurts(scheduler, job, request_step, other)
   }
 
-  if not scheduler.would_start(job, request_step) { return none }
+  if not scheduler.can_start_now(job, request_step) { return none }
   for steps in reverse 1..job.requested / request_step {
-    if scheduler.would_start(job, steps * request_step) { return steps * request_step }
+    if scheduler.can_start_now(job, steps * request_step) { return steps * request_step }
   }
 
   none
@@ -179,7 +183,7 @@ pub proof fn asking_for_less_never_hurts(
   more: Request,
 ) {
   require less <= more
-  claim if scheduler.would_start(job, more) { scheduler.would_start(job, less) }
+  claim if scheduler.can_start_now(job, more) { scheduler.can_start_now(job, less) }
 
   pigeonhole(
     scheduler.open_to(Job { ..job, requested: more }),
@@ -192,7 +196,7 @@ pub proof fn asking_for_less_never_hurts(
 pub proof fn less_time_frees_no_machine(scheduler: Scheduler, job: Job, requested: Request) {
   require scheduler.is_waiting(job)
   claim if Reason.too_wide.is_true(scheduler, job) or Reason.too_few_idle.is_true(scheduler, job) {
-    not scheduler.would_start(job, requested)
+    not scheduler.can_start_now(job, requested)
   }
 
   (cluster, against) = (scheduler.cluster, scheduler.reserved_against(job))

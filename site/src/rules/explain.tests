@@ -6,28 +6,28 @@ test "a job that's too long for the gap is offered all of the gap, in whole quar
   waiter = job(3, 4, 9)
   scheduler.submit(waiter)
   why = explain(scheduler, waiter)
-  expect why.reason == :would_delay_top and why.idle == 4 and why.shorter == 225
+  expect why.reason == :would_delay_top and why.idle == 4 and why.start_now_offer == 225
   expect why.obstacles[11] == :busy(1) and why.obstacles[12] == :reservation_ahead(240)
 
-  expect not scheduler.start_shortened(waiter, 240)
-  expect scheduler.start_shortened(waiter, 225)
+  expect not scheduler.start_now(waiter, 240)
+  expect scheduler.start_now(waiter, 225)
   expect started_at(scheduler, 3) == 1 and scheduler.reserved?.start == 240
 }
 
-test "an offer can't be taken twice" {
+test "an offer to start now can't be taken twice" {
   var scheduler = with_a_gap()
   scheduler.submit(job(3, 1, 9))
-  expect scheduler.start_shortened(job(3, 1, 9), 60)
-  expect not scheduler.start_shortened(job(3, 1, 9), 60)
+  expect scheduler.start_now(job(3, 1, 9), 60)
+  expect not scheduler.start_now(job(3, 1, 9), 60)
 }
 
 test "no request helps a job that needs more machines than are idle, or in service" {
   var scheduler = with_a_gap()
   expect explain(scheduler, job(3, 5, 9))
-    is Explanation { reason: :too_few_idle, shorter: none, .. }
+    is Explanation { reason: :too_few_idle, start_now_offer: none, .. }
   scheduler.set_drained(0, true)
   why = explain(scheduler, scheduler.waiting()[0])
-  expect why.reason == :too_wide and why.shorter is none and why.obstacles[0] == :drained
+  expect why.reason == :too_wide and why.start_now_offer is none and why.obstacles[0] == :drained
 }
 
 test "the top job is offered the time before maintenance, and isn't in its own way" {
@@ -36,9 +36,9 @@ test "the top job is offered the time before maintenance, and isn't in its own w
   scheduler.submit(job(1, 12, 4))
   waiter = scheduler.waiting()[0]
   why = explain(scheduler, waiter)
-  expect why.reason == :crosses_maintenance and why.shorter == 90
+  expect why.reason == :crosses_maintenance and why.start_now_offer == 90
   expect why.obstacles[7] == :maintenance_ahead(100) and why.obstacles[8] == :nothing
-  expect scheduler.start_shortened(waiter, 90) and scheduler.reserved is none
+  expect scheduler.start_now(waiter, 90) and scheduler.reserved is none
 }
 
 test "each machine shows the obstacle that comes first" {
@@ -49,7 +49,7 @@ test "each machine shows the obstacle that comes first" {
   why = explain(scheduler, job(3, 3, 9))
   expect why.obstacles[12..15]
     == [:under_maintenance(30), :maintenance_ahead(60), :reservation_ahead(240)]
-  expect why.idle == 3 and why.shorter == 60
+  expect why.idle == 3 and why.start_now_offer == 60
 }
 
 test "a machine is in maintenance until the last of the bookings that run together" {

@@ -86,34 +86,34 @@ pub fn likely_starts(scheduler: Scheduler, forecast: Forecast) -> Map<Int, Minut
 }
 
 // A waiting job's expected start if it asked for this long.
-pub fn start_if_shortened(scheduler: Scheduler, job: Job, requested: Request) -> Minute? {
+pub fn wait_less_start(scheduler: Scheduler, job: Job, requested: Request) -> Minute? {
   var changed = copy scheduler
-  _ = changed.shorten(job, requested)
+  _ = changed.wait_less(job, requested)
   if changed.cluster.is_running(job.id) { return changed.cluster.now }
   expected_start(changed, Job { ..job, requested })
 }
 
-pub data Sooner { requested: Request, start: Minute, instead_of: Minute }
+pub data WaitLessOffer { requested: Request, start: Minute, instead_of: Minute }
 
 // The longest request, short of the job's own, that has an earlier forecast.
-pub fn sooner_start(scheduler: Scheduler, job: Job) -> Sooner? {
+pub fn wait_less_offer(scheduler: Scheduler, job: Job) -> WaitLessOffer? {
   claim if result is some(offer) {
     offer.requested < job.requested
       and offer.start < offer.instead_of
-      and start_if_shortened(scheduler, job, offer.requested) == offer.start
+      and wait_less_start(scheduler, job, offer.requested) == offer.start
       and expected_start(scheduler, job) == offer.instead_of
   }
 
   // A request changes nothing until its job starts or reserves, and a shorter one can do either no
   // later. So those that are sooner are all below those that aren't, and a few tries find the edge.
   instead_of = try expected_start(scheduler, job)
-  var best: Sooner? = none, low = 1, high = job.requested / request_step
+  var best: WaitLessOffer? = none, low = 1, high = job.requested / request_step
   while low < high {
     // The shortest is tried first, since often not even that helps.
     steps = if best is none { low } else { (low + high) / 2 }
     requested = steps * request_step
-    if start_if_shortened(scheduler, job, requested) is some(start) and start < instead_of {
-      (best, low) = (Sooner { requested, start, instead_of }, steps + 1)
+    if wait_less_start(scheduler, job, requested) is some(start) and start < instead_of {
+      (best, low) = (WaitLessOffer { requested, start, instead_of }, steps + 1)
     } else {
       high = steps
     }

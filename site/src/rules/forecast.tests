@@ -154,20 +154,21 @@ test "only maintenance on a job's own machines, between now and its start, comes
   expect not follows_maintenance(scheduler.cluster, Run { ..top, machines: [14] })
 }
 
-test "the offer is the longest request with an earlier forecast, and anything less has one too" (
+test "the offer to wait less is the longest request with an earlier forecast, as all below it have" (
   seed: u32,
   pace: Pace,
 ) {
   set_time_limit(120s)
   scheduler = with_no_early_ends(seed, pace)
   for waiter in scheduler.waiting() {
-    (was, offer) = (expected(scheduler).run_of(waiter.id)?.start, sooner_start(scheduler, waiter))
+    (was, offer) =
+      (expected(scheduler).run_of(waiter.id)?.start, wait_less_offer(scheduler, waiter))
     if offer is some(it) { expect it.instead_of == was }
     for requested in 15..waiter.requested by 15 {
       var changed = copy scheduler
-      expect changed.shorten(waiter, requested)
+      expect changed.wait_less(waiter, requested)
       start = expected(changed).run_of(waiter.id)?.start
-      expect start_if_shortened(scheduler, waiter, requested) == start
+      expect wait_less_start(scheduler, waiter, requested) == start
       expect (start is none) == (was is none) and (start else 0) <= (was else 0)
       expect (start != was) == (requested <= (offer?.requested else 0))
       if offer is some(it) and it.requested == requested { expect start == it.start }
@@ -175,17 +176,17 @@ test "the offer is the longest request with an earlier forecast, and anything le
   }
 }
 
-test "a job that takes the offer starts when it was told, and the top job no later" (
+test "a job that takes the offer to wait less starts when it was told, and the top job no later" (
   seed: u32,
   pace: Pace,
 ) {
   set_time_limit(120s)
   scheduler = with_no_early_ends(seed, pace)
   for waiter in scheduler.waiting() {
-    offer = sooner_start(scheduler, waiter) else continue
+    offer = wait_less_offer(scheduler, waiter) else continue
     top = scheduler.reserved else panic("a job that fits is waiting")
     var changed = copy scheduler
-    expect changed.shorten(waiter, offer.requested)
+    expect changed.wait_less(waiter, offer.requested)
     runs = play_out(changed)
     expect runs.any(run => run.job.id == waiter.id and run.start == offer.start)
     expect runs.any(run => run.job.id == top.job.id and run.start <= top.start)

@@ -127,7 +127,7 @@ pub fn Scheduler.open_to(self, job: Job) -> List<Machine> {
 
 // Whether a waiting job would start this minute if it asked for this long. With no reservation,
 // the only jobs that wait are those that can never fit.
-pub fn Scheduler.would_start(self, job: Job, requested: Request) -> Bool {
+pub fn Scheduler.can_start_now(self, job: Job, requested: Request) -> Bool {
   claim if @is_waiting(job) {
     result == fits_now(@cluster, @reserved_against(job), Job { ..job, requested })
   }
@@ -146,8 +146,8 @@ pub fn Scheduler.placement(self, job: Job, requested: Request) -> List<Machine>?
 
 // Starts a waiting job with a new request. If there's no room for that, it changes nothing and
 // returns false.
-pub fn Scheduler.start_shortened(edit self, job: Job, requested: Request) -> Bool {
-  claim result == old (@is_waiting(job) and @would_start(job, requested))
+pub fn Scheduler.start_now(edit self, job: Job, requested: Request) -> Bool {
+  claim result == old (@is_waiting(job) and @can_start_now(job, requested))
   claim if not result { identical(self, old self) }
   claim if result {
     any run in @cluster.running { run.job == Job { ..job, requested } }
@@ -155,7 +155,7 @@ pub fn Scheduler.start_shortened(edit self, job: Job, requested: Request) -> Boo
 
   claim if old @reserved?.job.id != job.id { @does_not_delay(old self) }
 
-  if not (@is_waiting(job) and @would_start(job, requested)) { return false }
+  if not (@is_waiting(job) and @can_start_now(job, requested)) { return false }
   shortened = Job { ..job, requested }
   var top = @reserved.take() else panic("no job can start without a reservation")
   prove places(job.id, @cluster, @queue, top) <= 1
@@ -176,7 +176,7 @@ pub fn Scheduler.start_shortened(edit self, job: Job, requested: Request) -> Boo
 
 // Gives a waiting job a shorter request, with which it keeps its place. If the job isn't waiting or
 // the request isn't shorter, it changes nothing and returns false.
-pub fn Scheduler.shorten(edit self, job: Job, requested: Request) -> Bool {
+pub fn Scheduler.wait_less(edit self, job: Job, requested: Request) -> Bool {
   spec shortened = Job { ..job, requested }
   claim result == (old @is_waiting(job) and requested < job.requested)
   claim if not result { identical(self, old self) }

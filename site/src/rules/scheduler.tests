@@ -164,20 +164,20 @@ test "withdrawing the top job frees the machines that were held for it" {
   expect line(scheduler) == [] and started_at(scheduler, 3) == 0
 }
 
-test "a job that asks for less keeps its rank, its boost and its first promise" {
+test "a job that asks to wait less keeps its rank, its boost and its first promise" {
   var scheduler = with_a_gap()
   scheduler.submit(job(3, 16, 4))
   scheduler.set_boosted(3, true)
   (before, at) = (scheduler.waiting(), each(0, 1))
-  expect scheduler.shorten(before[at], 15)
+  expect scheduler.wait_less(before[at], 15)
   expect line(scheduler) == [3, 2] and scheduler.reserved?.start == 240
   expect scheduler.waiting()[at] == Job { ..before[at], requested: 15 }
 }
 
-test "only a waiting job can be shortened, and its request can't grow" {
+test "only a waiting job can ask to wait less, and its request can't grow" {
   var scheduler = with_a_gap()
-  expect not scheduler.shorten(scheduler.waiting()[0], each(120, 135))
-  expect not scheduler.shorten(job(1, 12, 4), 15)
+  expect not scheduler.wait_less(scheduler.waiting()[0], each(120, 135))
+  expect not scheduler.wait_less(job(1, 12, 4), 15)
 }
 
 fn running(scheduler: Scheduler, id: Int) -> Run {

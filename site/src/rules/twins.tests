@@ -5,7 +5,7 @@ import ./audit { watch }
 import ./books { Books, a_day }
 import ./events { Event, Pace, apply }
 import ./explain { explain }
-import ./forecast { boost_effect, expected, expected_start, likely_starts, sooner_start }
+import ./forecast { boost_effect, expected, expected_start, likely_starts, wait_less_offer }
 import ./jobs { Job }
 import ./scheduler { Scheduler }
 import ./work { Work }
@@ -23,8 +23,8 @@ test "twins that differ only in the work that's left make the same decisions" (
     apply(edit first, event)
     apply(edit second, match event {
       :submit(job) => :submit(Job { ..job, needed: Work(other_work(books, job, until, edit rng)) })
-      :shorten(job, requested) => :shorten(twin_of(job, second), requested)
-      :ask_for_less(job, requested) => :ask_for_less(twin_of(job, second), requested)
+      :start_now(job, requested) => :start_now(twin_of(job, second), requested)
+      :wait_less(job, requested) => :wait_less(twin_of(job, second), requested)
       else => event
     })
 
@@ -36,7 +36,7 @@ test "twins that differ only in the work that's left make the same decisions" (
   expect likely_starts(first, expected(first)) == likely_starts(second, expected(second))
   for job in first.waiting() {
     expect expected_start(first, job) == expected_start(second, twin_of(job, second))
-    expect sooner_start(first, job) == sooner_start(second, twin_of(job, second))
+    expect wait_less_offer(first, job) == wait_less_offer(second, twin_of(job, second))
     expect boost_preview(first, job) == boost_preview(second, twin_of(job, second))
   }
 }
@@ -79,7 +79,7 @@ fn compare_explanations(first: Scheduler, second: Scheduler) {
   for job in first.waiting() {
     (twin, why) = (twin_of(job, second), explain(first, job))
     expect why == explain(second, twin)
-    if why.shorter is some(offer) {
+    if why.start_now_offer is some(offer) {
       expect first.placement(job, offer) == second.placement(twin, offer)
     }
   }

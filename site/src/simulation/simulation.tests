@@ -96,7 +96,7 @@ test "a visitor can often find a job that a shorter request would start" {
   for _ in 0..200 {
     simulation.advance(hour)
     scheduler = simulation.scheduler
-    if scheduler.waiting().any(job => explain(scheduler, job).shorter is not none) {
+    if scheduler.waiting().any(job => explain(scheduler, job).start_now_offer is not none) {
       hours_with_an_offer += 1
     }
   }

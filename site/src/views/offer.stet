@@ -1,7 +1,8 @@
-// Whether a shorter request would start now, or else sooner, with a slider for trying one out.
+// Whether a shorter request would let a job start now, or else wait less, with a slider for trying
+// one out.
 import icons { Icon }
 import ../rules/explain { Explanation }
-import ../rules/forecast { Sooner, sooner_start, start_if_shortened }
+import ../rules/forecast { WaitLessOffer, wait_less_offer, wait_less_start }
 import ../rules/jobs { Job, Request, request_step }
 import ../rules/machines { Machine, stretches }
 import ../rules/minutes { Span, length, moment }
@@ -12,12 +13,12 @@ import ./timeline { Area }
 pub view ShorterRequest(job: Job, why: Explanation) {
   <section class="topic offer">
     <h3>"Would a shorter request start now?"</h3>
-    if why.shorter is some(longest) {
+    if why.start_now_offer is some(longest) {
       <p><b class="success">"Yes."</b>" Anything up to {length(longest)} fits."</p>
-      <Trial job={job} longest={longest}/>
-    } else if sooner_start(session.scheduler, job) is some(offer) {
+      <StartNow job={job} longest={longest}/>
+    } else if wait_less_offer(session.scheduler, job) is some(offer) {
       // One offer may lead to another. With the key, a double click can't take both.
-      <SoonerTrial job={job} offer={offer} key={job.requested}/>
+      <WaitLess job={job} offer={offer} key={job.requested}/>
     } else if why.reason is :too_wide | :too_few_idle {
       <p><b>"No."</b>" It's short of machines, and asking for less time won't free any."</p>
     } else {
@@ -28,7 +29,7 @@ pub view ShorterRequest(job: Job, why: Explanation) {
   </section>
 }
 
-view Trial(job: Job, longest: Request) {
+view StartNow(job: Job, longest: Request) {
   tried = session.trial else job.requested
   chosen = min(tried, longest)
 
@@ -38,27 +39,27 @@ view Trial(job: Job, longest: Request) {
       if tried <= longest { "{length(tried)} fits" } else { "{length(tried)} is too long" }
     </span>
   </div>
-  <button class="primary" on.click={session.start_shortened(job, chosen)}>
+  <button class="primary" on.click={session.start_now(job, chosen)}>
     <Icon name={icons.zap}/>
     "Ask for {length(chosen)} and start now"
   </button>
   <Risk job={job} chosen={chosen}/>
 }
 
-view SoonerTrial(job: Job, offer: Sooner) {
+view WaitLess(job: Job, offer: WaitLessOffer) {
   tried = session.trial else job.requested
   chosen = min(tried, offer.requested)
-  start = start_if_shortened(session.scheduler, job, tried) else panic("a job with an offer fits")
+  start = wait_less_start(session.scheduler, job, tried) else panic("a job with an offer fits")
   (sooner, later) = (moment(offer.start, session.now), moment(offer.instead_of, session.now))
 
   <p><b>"No."</b>" But {length(offer.requested)} would start at {sooner}, not {later}."</p>
-  <div class="trial sooner">
+  <div class="trial wait-less">
     <Slider job={job} tried={tried} longest={offer.requested}/>
     <span class.success={start < offer.instead_of} class.danger={start >= offer.instead_of}>
       "{length(tried)} would start at {moment(start, session.now)}"
     </span>
   </div>
-  <button class="primary" on.click={session.shorten(job, chosen)}>
+  <button class="primary" on.click={session.wait_less(job, chosen)}>
     "Ask for {length(chosen)}"
   </button>
   <Risk job={job} chosen={chosen}/>
@@ -117,7 +118,7 @@ pub view TrialBlocks(frame: Frame, job: Job, longest: Request) {
 // Whether TrialBlocks draws over this machine at this minute.
 pub fn covers(machine: Machine, minute: Int) -> Bool {
   :waiting(job, why) = session.inspected else return false
-  longest = why.shorter else return false
+  longest = why.start_now_offer else return false
   tried = session.trial else job.requested
   placed = session.scheduler.placement(job, min(tried, longest)) else return false
   placed.has(machine) and session.now <= minute < session.now + tried

@@ -6,7 +6,7 @@ import ../helpers {
 
 with test_tabs
 
-test "taking the offer starts the job where it was drawn, and leaves the reservation alone" {
+test "starting now puts the job where it was drawn, and leaves the reservation alone" {
   tab = open_paused()
   expect tab.is_visible("Yes. Anything up to 4 h 30 min fits.")
   expect drawn_at(tab, ".fits") == "rows 11 to 12, minutes 0 to 270"
@@ -57,7 +57,7 @@ test "a job that's short of machines gets no offer" {
     == ["No. It's short of machines, and asking for less time won't free any."]
 }
 
-test "the offer shrinks with the gap, until there's none" {
+test "the offer to start now shrinks with the gap, until there's none" {
   tab = open_paused()
   tab.click("#111 cortex-model")
   book_maintenance(tab, "B7", "B8", "09:30")
@@ -73,7 +73,7 @@ test "the offer shrinks with the gap, until there's none" {
   expect tab.is_visible("No. Even the shortest request, 15 min, is too long for the gap.")
 }
 
-test "a job that can't start now is offered a sooner start, and the slider gives each forecast" {
+test "a job that can't start now gets an offer to wait less, and the slider gives each forecast" {
   tab = open_paused()
   tab.click("#112 sea-ice")
   expect tab.texts(css(".offer p, .trial span, .offer button")) == [
@@ -92,7 +92,7 @@ test "a job that can't start now is offered a sooner start, and the slider gives
   expect starts(tab, "Forecast")[4] == "#112 12:15" and tab.has_text(css(".byline"), "for 30 min")
 }
 
-test "taking a sooner start changes the request for good, and the job goes on waiting" {
+test "asking to wait less changes the request for good, and the job goes on waiting" {
   tab = open_paused()
   tab.click("#112 sea-ice")
   tab.type("Try a shorter request", "90")
@@ -110,7 +110,7 @@ test "taking a sooner start changes the request for good, and the job goes on wa
     == ["It was cut off, 1 h 35 min short.", "450 machine-minutes"]
 }
 
-test "the top job can ask for less too, which moves its reservation up" {
+test "the top job can ask to wait less too, which moves its reservation up" {
   tab = open_paused()
   book_the_evening(tab)
   tab.click("#107 galaxy-merger")
@@ -122,7 +122,7 @@ test "the top job can ask for less too, which moves its reservation up" {
   expect starts(tab, "Forecast") == ["#107 15:00", "#111 17:30", "#113 19:30", "#112 22:30"]
 }
 
-test "the slider starts over if a still shorter request would be sooner again" {
+test "the slider starts over if a still shorter request would let the job wait less again" {
   tab = open_paused()
   book_the_evening(tab)
   tab.click("#112 sea-ice")
@@ -133,7 +133,7 @@ test "the slider starts over if a still shorter request would be sooner again" {
   expect tab.texts(css(".trial span")) == ["1 h 15 min would start at 18:15"]
 }
 
-test "a double click takes one offer, and not the one that follows it too" {
+test "a double click takes one offer to wait less, and not the one that follows it too" {
   tab = open_paused()
   book_the_evening(tab)
   tab.click("#112 sea-ice")

@@ -22,7 +22,7 @@ data Row {
   likely: Int,
   forecast: Int,
   why: Text,
-  shorter: Int?,
+  start_now_offer: Int?,
   is_boosted: Bool,
 }
 
@@ -47,7 +47,7 @@ fn row_for(scheduler: Scheduler, job: Job, place: Int) -> Row {
     likely: session.likely.get(job.id) else no_start,
     forecast: session.expected.run_of(job.id)?.start else no_start,
     why,
-    shorter: explanation.shorter,
+    start_now_offer: explanation.start_now_offer,
     is_boosted: job.is_boosted(),
   }
 }
@@ -111,7 +111,7 @@ view Why(row: Row) {
       " "
     }
     {row.why}
-    if row.shorter is some(offer) {
+    if row.start_now_offer is some(offer) {
       " "
       <span class="badge success">"{minutes.length(offer)} would fit"</span>
     }

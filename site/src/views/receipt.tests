@@ -5,7 +5,7 @@ import ../rules/events { Pace }
 
 with test_tabs
 
-test "a shortened job is followed to its end, and is charged only for what it used" {
+test "a job that asks to start now is followed to its end, and is charged only for what it used" {
   tab = open_paused()
   tab.click("Ask for 4 h 30 min and start now")
   skip_quarters(tab, 2)
@@ -24,7 +24,7 @@ test "a shortened job is followed to its end, and is charged only for what it us
   ]
 }
 
-test "a job that's shortened too far is cut off, as the warning said" {
+test "a job that starts now with too little time is cut off, as the warning said" {
   tab = open_paused()
   tab.type("Try a shorter request", "30")
   tab.click("Ask for 30 min and start now")

@@ -36,7 +36,7 @@ pub view Timeline(frame: Frame, shows_forecast: Bool) {
       } else if session.scheduler.reserved is some(top) {
         <WaitingBlocks frame={frame} job={top.job} placed={top.machines} start={top.start}/>
       }
-      if session.inspected is :waiting(job, why) and why.shorter is some(longest) {
+      if session.inspected is :waiting(job, why) and why.start_now_offer is some(longest) {
         <TrialBlocks frame={frame} job={job} longest={longest}/>
       }
       if booking.is_open { <Sketch frame={frame}/> }

@@ -14,7 +14,7 @@ test "every reason that a job is given is true, and so is every number" (seed: u
       why = explain(scheduler, job)
       audit_answer(books, job, headline(scheduler, job, why), detail(scheduler, job, why))
       audit_machines(books, job, groups(why, books.now))
-      expect why.shorter == longest_that_fits(books, job)
+      expect why.start_now_offer == longest_that_fits(books, job)
       expect place_in_line(scheduler, job) == who_is_ahead(books, job)
     }
   })
