@@ -1,5 +1,6 @@
 // The form for booking maintenance. Its draft is drawn on the timeline while it's open.
 import widgets/range_slider { Range }
+import ../clock
 import ../consequence { consequences }
 import ../rules/cluster { Maintenance }
 import ../rules/machines { Stretch, machine_count, rack_size }
@@ -26,7 +27,7 @@ live is_repeat = session.cluster.maintenance.has(@draft)
 pub live can_book = @from >= @earliest and not @is_repeat
 
 pub fn open() {
-  session.pause()
+  clock.pause()
   if not @is_open { move_to_earliest() }
   @is_open = true
   Window.focus("booking")

@@ -4,6 +4,7 @@ import ../rules/forecast { follows_maintenance }
 import ../rules/jobs { Job, Run }
 import ../rules/machines { all_machines }
 import ../rules/minutes { moment }
+import ../selection
 import ../session
 import ./offer { ShorterRequest }
 import ./wording { separator }
@@ -69,7 +70,7 @@ view Prospects(run: Run) {
     if count > 0 { ", after " }
     for at, other in earlier key other.job.id {
       {separator(at, count)}
-      <button class="link" on.click={session.select(other.job.id)}>"#{other.job.id}"</button>
+      <button class="link" on.click={selection.select(other.job.id)}>"#{other.job.id}"</button>
     }
     if count > earlier.size { "{separator(earlier.size, count)}maintenance" }
     "."

@@ -2,7 +2,8 @@
 import icons { Icon }
 import widgets/dialog
 import widgets/shortcuts { Command }
-import ../session
+import ../clock
+import ../selection
 
 type Shortcut = play | step | next_job | previous_job | help
 
@@ -20,10 +21,10 @@ var is_open = false
 pub fn press(key: KeyEvent) {
   shortcut = @listener.press(key, commands) else return
   match shortcut {
-    :play => session.toggle_play()
-    :step => session.step(15)
-    :next_job => session.select_neighbor(1)
-    :previous_job => session.select_neighbor(-1)
+    :play => clock.toggle_play()
+    :step => clock.step(15)
+    :next_job => selection.select_neighbor(1)
+    :previous_job => selection.select_neighbor(-1)
     :help => @is_open = true
   }
 }

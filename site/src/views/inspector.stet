@@ -3,6 +3,7 @@ import icons { Icon }
 import ../rules/forecast { boost_effect }
 import ../rules/jobs { Job }
 import ../rules/minutes { length }
+import ../selection
 import ../session
 import ./explanation { Waiting }
 import ./labels { LabName }
@@ -11,7 +12,7 @@ import ./wording { boost_preview, count_machines }
 
 pub view Inspector() {
   <section id="inspector" class="panel inspector" aria-label="Selected job" tabindex="-1">
-    match session.inspected {
+    match selection.inspected {
       :waiting(job, why) => {
         <Title job={job} stage="Waiting"/>
         <Waiting job={job} why={why}/>
@@ -66,7 +67,7 @@ view NextButton() {
     class="small"
     aria-label="Next in line"
     disabled={session.waiting.is_empty()}
-    on.click={session.select_neighbor(1)}
+    on.click={selection.select_neighbor(1)}
   >
     "Next"
     <Icon name={icons.arrow_right}/>

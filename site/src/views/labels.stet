@@ -2,7 +2,7 @@
 import fields
 import extra/data_table
 import ../rules/jobs { Lab }
-import ../session
+import ../selection
 
 pub view LabName(lab: Lab) {
   <span class="lab" data-lab={lab}>{lab.title}</span>
@@ -12,8 +12,8 @@ pub view LabName(lab: Lab) {
 pub view JobLink(id: Int, name: Str) {
   <button
     class="plain row-link"
-    aria-current={if session.selected == id { some("true") } else { none }}
-    on.click={session.select(id)}
+    aria-current={if selection.selected == id { some("true") } else { none }}
+    on.click={selection.select(id)}
   >
     {name}
   </button>

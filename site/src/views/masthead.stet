@@ -1,8 +1,10 @@
 // The page's title, and the clock with its controls.
 import icons { Icon }
 import widgets/dialog
+import ../clock { Speed }
 import ../rules/minutes
-import ../session { Speed }
+import ../selection
+import ../session
 import ./help { HelpButton }
 
 pub view Masthead() {
@@ -18,8 +20,8 @@ pub view Masthead() {
       <p class="clock">
         <span>"{minutes.weekday(session.now)} "</span>{minutes.time_of_day(session.now)}
       </p>
-      <button class="play" class.primary={not session.is_playing} on.click={session.toggle_play()}>
-        if session.is_playing {
+      <button class="play" class.primary={not clock.is_playing} on.click={clock.toggle_play()}>
+        if clock.is_playing {
           <Icon name={icons.pause}/>
           "Pause"
         } else {
@@ -27,10 +29,10 @@ pub view Masthead() {
           "Play"
         }
       </button>
-      <button on.click={session.step(15)}>"+15 min"</button>
+      <button on.click={clock.step(15)}>"+15 min"</button>
       <div class="segmented" role="group" aria-label="Speed">
         for speed in Speed.all {
-          <button aria-pressed={speed == session.speed} on.click={session.play_at(speed)}>
+          <button aria-pressed={speed == clock.speed} on.click={clock.play_at(speed)}>
             {speed.label}
           </button>
         }
@@ -48,6 +50,7 @@ view StartOverButton() {
     detail = "The clock goes back to Monday at 09:00, and your changes are lost."
     if await dialog.confirm("Start over?", detail: detail, accept: "Go back") {
       session.start_over()
+      selection.start_over()
     }
   }
 

@@ -6,6 +6,7 @@ import ../rules/forecast { WaitLessOffer, wait_less_offer, wait_less_start }
 import ../rules/jobs { Job, Request, request_step }
 import ../rules/machines { Machine, stretches }
 import ../rules/minutes { Span, length, moment }
+import ../selection
 import ../session
 import ./frame { Frame, percent_through }
 import ./timeline { Area }
@@ -30,7 +31,7 @@ pub view ShorterRequest(job: Job, why: Explanation) {
 }
 
 view StartNow(job: Job, longest: Request) {
-  tried = session.trial else job.requested
+  tried = selection.tried else job.requested
   chosen = min(tried, longest)
 
   <div class="trial">
@@ -47,7 +48,7 @@ view StartNow(job: Job, longest: Request) {
 }
 
 view WaitLess(job: Job, offer: WaitLessOffer) {
-  tried = session.trial else job.requested
+  tried = selection.tried else job.requested
   chosen = min(tried, offer.requested)
   start = wait_less_start(session.scheduler, job, tried) else panic("a job with an offer fits")
   (sooner, later) = (moment(offer.start, session.now), moment(offer.instead_of, session.now))
@@ -59,7 +60,13 @@ view WaitLess(job: Job, offer: WaitLessOffer) {
       "{length(tried)} would start at {moment(start, session.now)}"
     </span>
   </div>
-  <button class="primary" on.click={session.wait_less(job, chosen)}>
+  <button
+    class="primary"
+    on.click={
+      selection.reset_slider()
+      session.wait_less(job, chosen)
+    }
+  >
     "Ask for {length(chosen)}"
   </button>
   <Risk job={job} chosen={chosen}/>
@@ -78,7 +85,7 @@ view Slider(job: Job, tried: Request, longest: Request) {
     value={tried}
     key={job.id}
     style.background-size="calc(8px + (100% - 16px) * {helps / 100.0}) 6px, 100% 6px"
-    on.input={session.try_request(value)}
+    on.input={selection.try_request(value)}
   />
 }
 
@@ -94,7 +101,7 @@ pub view Risk(job: Job, chosen: Int) {
 
 // Shows on the timeline where the job would go, and how much of its request doesn't fit there.
 pub view TrialBlocks(frame: Frame, job: Job, longest: Request) {
-  tried = session.trial else job.requested
+  tried = selection.tried else job.requested
   chosen = min(tried, longest)
   placed = session.scheduler.placement(job, chosen) else return
   edge = session.now + chosen
@@ -117,9 +124,9 @@ pub view TrialBlocks(frame: Frame, job: Job, longest: Request) {
 
 // Whether TrialBlocks draws over this machine at this minute.
 pub fn covers(machine: Machine, minute: Int) -> Bool {
-  :waiting(job, why) = session.inspected else return false
+  :waiting(job, why) = selection.inspected else return false
   longest = why.start_now_offer else return false
-  tried = session.trial else job.requested
+  tried = selection.tried else job.requested
   placed = session.scheduler.placement(job, min(tried, longest)) else return false
   placed.has(machine) and session.now <= minute < session.now + tried
 }

@@ -2,9 +2,11 @@
 import icons { Icon }
 import unicode
 import widgets/dialog
+import ../clock
 import ../rules/jobs { Lab, longest_request, request_step }
 import ../rules/machines { machine_count }
 import ../rules/minutes { length }
+import ../selection
 import ../session
 import ../simulation/workload { Submission }
 
@@ -12,7 +14,7 @@ pub view SubmitButton() {
   var is_open = false
 
   fn open() {
-    session.pause()
+    clock.pause()
     @is_open = true
   }
 
@@ -31,7 +33,7 @@ view SubmitDialog(on.close) {
 
   fn submit() {
     if @name.is_empty() { return }
-    session.submit(Submission {
+    id = session.submit(Submission {
       lab: @lab,
       title: @name,
       width: @width,
@@ -39,6 +41,7 @@ view SubmitDialog(on.close) {
       needed: @needed,
     })
 
+    selection.select(id)
     on.close()
   }
 

@@ -4,6 +4,7 @@ import ../rules/cluster { Maintenance }
 import ../rules/jobs { Job, Run }
 import ../rules/machines { Machine, Stretch, all_machines, stretches }
 import ../rules/minutes { Minute, Span, day }
+import ../selection
 import ../session
 import ./booking
 import ./drains { DrainSwitch, DrainedRows }
@@ -36,7 +37,7 @@ pub view Timeline(frame: Frame, shows_forecast: Bool) {
       } else if session.scheduler.reserved is some(top) {
         <WaitingBlocks frame={frame} job={top.job} placed={top.machines} start={top.start}/>
       }
-      if session.inspected is :waiting(job, why) and why.start_now_offer is some(longest) {
+      if selection.inspected is :waiting(job, why) and why.start_now_offer is some(longest) {
         <TrialBlocks frame={frame} job={job} longest={longest}/>
       }
       if booking.is_open { <Sketch frame={frame}/> }
@@ -134,10 +135,10 @@ type Stage = forecast | reserved | running | finished
 view JobBlock(job: Job, rows: Stretch, stage: Stage, children: view()) {
   <button
     class="plain block {stage.name}"
-    class.selected={session.selected == job.id}
+    class.selected={selection.selected == job.id}
     data-lab={job.lab}
     data-tip="{job.name()} · {job.lab.title}"
-    on.click={session.select(job.id)}
+    on.click={selection.select(job.id)}
     aria-label="{job.name()}, {stage.name} on {rows.name()}"
   >
     children()
