@@ -1,7 +1,6 @@
-// Tells the administrator what a change of hers does to the schedule.
-import ./rules/jobs { Job }
+// Says what a change does to the schedule: which jobs start, and what becomes of the reservation.
 import ./rules/minutes { moment }
-import ./rules/scheduler { Scheduler }
+import ./rules/scheduler { Scheduler, started_jobs }
 
 pub fn consequences(before: Scheduler, after: Scheduler) -> List<Text> {
   var sentences = List<Text>()
@@ -20,15 +19,6 @@ pub fn consequences(before: Scheduler, after: Scheduler) -> List<Text> {
   }
 
   sentences
-}
-
-pub fn started_jobs(before: Scheduler, after: Scheduler) -> List<Job> {
-  claim every job in result { before.is_waiting(job) and after.cluster.is_running(job.id) }
-  claim every job: Job {
-    if before.is_waiting(job) and after.cluster.is_running(job.id) { result.has(job) }
-  }
-
-  before.waiting().filter(job => after.cluster.is_running(job.id))
 }
 
 fn for_top_job(before: Scheduler, after: Scheduler) -> Text? {

@@ -1,10 +1,9 @@
 // The administrator's changes that may have to ask first, since neither a start nor a withdrawal
 // can be called back.
-import ./consequence { started_jobs }
 import ./rules/cluster { Maintenance }
 import ./rules/jobs { Job }
 import ./rules/machines { Machine }
-import ./rules/scheduler { Scheduler }
+import ./rules/scheduler { Scheduler, started_jobs }
 
 pub type Decision =
   | drain(Machine)

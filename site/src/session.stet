@@ -59,8 +59,7 @@ pub action decide(decision: Decision) {
   skip if running
 
   before = copy @scheduler
-  var after = copy before
-  decision.apply(edit after)
+  after = before.what_if((edit it) => decision.apply(edit it))
   if decision.question(before, after) is some(question) {
     clock.pause()
     detail = consequences(before, after).join(" ")
@@ -91,9 +90,7 @@ pub fn book(booking: Maintenance) {
 }
 
 fn administer(summary: Str, change: fn(edit Scheduler)) {
-  var changed = copy @scheduler
-  change(edit changed)
-  adopt(summary, @scheduler, changed)
+  adopt(summary, @scheduler, @scheduler.what_if(change))
 }
 
 // Makes a change, and reports it along with what it did to the schedule.

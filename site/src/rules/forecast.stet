@@ -2,7 +2,7 @@
 import ./cluster { Cluster }
 import ./jobs { Guess, Job, Request, Run, request_step }
 import ./minutes { Minute, Span }
-import ./scheduler { Scheduler }
+import ./scheduler { Scheduler, started_jobs }
 
 // The jobs that are running, and then each waiting job that would ever start, as it would run.
 pub data Forecast { runs: List<Run> }
@@ -87,8 +87,7 @@ pub fn likely_starts(scheduler: Scheduler, forecast: Forecast) -> Map<Int, Minut
 
 // A waiting job's expected start if it asked for this long.
 pub fn wait_less_start(scheduler: Scheduler, job: Job, requested: Request) -> Minute? {
-  var changed = copy scheduler
-  _ = changed.wait_less(job, requested)
+  changed = scheduler.what_if((edit it) => { _ = it.wait_less(job, requested) })
   if changed.cluster.is_running(job.id) { return changed.cluster.now }
   expected_start(changed, Job { ..job, requested })
 }
@@ -130,8 +129,7 @@ pub data BoostEffect { start: Minute, delayed: List<Job>, also_started: List<Job
 pub fn boost_effect(scheduler: Scheduler, forecast: Forecast, job: Job) -> BoostEffect? {
   if job.is_boosted() or not scheduler.can_ever_fit(job) { return none }
 
-  var changed = copy scheduler
-  changed.set_boosted(job.id, true)
+  changed = scheduler.what_if((edit it) => it.set_boosted(job.id, true))
   boosted = expected(changed)
   delayed = scheduler.waiting().filter(other => {
     forecast.run_of(other.id) is some(was)
@@ -139,7 +137,6 @@ pub fn boost_effect(scheduler: Scheduler, forecast: Forecast, job: Job) -> Boost
       and run.start > was.start
   })
 
-  also_started =
-    scheduler.waiting().filter(other => other.id != job.id and changed.cluster.is_running(other.id))
+  also_started = started_jobs(scheduler, changed).filter(other => other.id != job.id)
   BoostEffect { start: (try boosted.run_of(job.id)).start, delayed, also_started }
 }

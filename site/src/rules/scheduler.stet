@@ -61,6 +61,23 @@ pub fn Scheduler.contender_count(self) -> Int {
   @queue.count(job => job.width <= in_service) + Int(@reserved is not none)
 }
 
+// The scheduler as a change would leave it. This one stays as it is.
+pub fn Scheduler.what_if(self, change: fn(edit Scheduler)) -> Scheduler {
+  var changed = copy self
+  change(edit changed)
+  changed
+}
+
+// The waiting jobs that a change starts, in the order that they had in the queue.
+pub fn started_jobs(before: Scheduler, after: Scheduler) -> List<Job> {
+  claim every job in result { before.is_waiting(job) and after.cluster.is_running(job.id) }
+  claim every job: Job {
+    if before.is_waiting(job) and after.cluster.is_running(job.id) { result.has(job) }
+  }
+
+  before.waiting().filter(job => after.cluster.is_running(job.id))
+}
+
 pub spec fn Scheduler.does_not_delay(self, before: Scheduler) -> Bool {
   if before.reserved is some(top) { is_honored(top, @cluster, @reserved) } else { true }
 }

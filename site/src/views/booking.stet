@@ -135,9 +135,8 @@ view Verdict() {
 }
 
 fn preview(scheduler: Scheduler, booking: Maintenance) -> Text {
-  var changed = copy scheduler
-  _ = changed.book(booking)
-  consequences(scheduler, changed).join(" ")
+  booked = scheduler.what_if((edit it) => { _ = it.book(booking) })
+  consequences(scheduler, booked).join(" ")
 }
 
 view Booked() {
