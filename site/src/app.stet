@@ -2,6 +2,7 @@
 import widgets/dialog
 import widgets/toasts
 import widgets/tooltips
+import ./change { Change }
 import ./consequence { consequences }
 import ./rules/cluster { Cluster }
 import ./rules/forecast
@@ -27,22 +28,22 @@ claim never uses Work.minutes except [Cluster.tick, Finished.was_cut_off, offer.
 claim never uses Cluster.start except [pass.schedule, Scheduler.start_now]
 
 // Only the visitor asks for more time, and only the scheduler grants it.
-claim never uses Scheduler.extend except [session.ask_for_more]
+claim never uses Scheduler.extend except [Change.apply]
 claim never uses Cluster.extend except [Scheduler.extend]
 
-// A decision that starts or withdraws a job is only carried out once she's been told what it does
-// to the schedule, and has said yes.
-claim before session.carry_out(decision, from, to) {
-  decision.is_harmless(from, to)
+// A change that needs a yes is only carried out once she's been told what it does to the schedule,
+// and has given one.
+claim before session.carry_out(change, from, to) {
+  not change.needs_a_yes(from, to)
     or any dialog.confirm(_, detail) returned true { detail == consequences(from, to).join(" ") }
 }
 
 // There's no other way to make those changes.
-claim never uses session.adopt except [session.carry_out, session.administer]
-claim never uses Scheduler.set_drained except [session.decide, session.return_to_service]
-claim never uses Scheduler.set_boosted except [session.decide, forecast.boost_effect]
-claim never uses Scheduler.cancel except [session.decide]
-claim never uses Scheduler.withdraw except [session.decide]
+claim never uses Change.apply except [session.make]
+claim never uses Scheduler.set_drained except [Change.apply]
+claim never uses Scheduler.set_boosted except [Change.apply, forecast.boost_effect]
+claim never uses Scheduler.cancel except [Change.apply]
+claim never uses Scheduler.withdraw except [Change.apply]
 
 // Messages can't pile up, since each comes from the action that replaces the last.
 claim never uses toasts.show

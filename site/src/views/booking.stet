@@ -49,7 +49,7 @@ fn move_to_earliest() { @from = next_slot(@earliest) }
 
 fn book() {
   if not @can_book { return }
-  session.book(@draft)
+  session.make(:book(@draft))
   close()
 }
 
@@ -149,7 +149,7 @@ view Booked() {
         <button
           class="small"
           aria-label="Call off {booking.name(session.now)}"
-          on.click={session.decide(:call_off(booking))}
+          on.click={session.make(:call_off(booking))}
         >
           "Call off"
         </button>

@@ -1,3 +1,5 @@
+.machines { display: grid; grid-auto-rows: var(--row); color: var(--muted-foreground) }
+
 .switch {
   display: flex;
   align-items: center;

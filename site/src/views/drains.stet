@@ -6,7 +6,18 @@ import ../session
 import ./frame { Frame }
 import ./timeline { Area }
 
-pub view DrainSwitch(machine: Machine) {
+const switches_id = "machines"
+
+pub view DrainSwitches() {
+  <div id={switches_id} class="machines" role="group" aria-label="Drain switches" tabindex="-1">
+    for machine in all_machines() { <DrainSwitch machine={machine}/> }
+  </div>
+}
+
+// After a yes, the focus mustn't go back to the switch, or a second Enter would return the machine.
+fn drain(machine: Machine) { session.make(:drain(machine), focus_after_yes: switches_id) }
+
+view DrainSwitch(machine: Machine) {
   is_drained = session.cluster.is_drained[machine]
   name = machines.name(machine)
 
@@ -15,9 +26,7 @@ pub view DrainSwitch(machine: Machine) {
     aria-label="Drain {name}"
     aria-pressed={is_drained}
     data-tip={if is_drained { "Return {name} to service" } else { "Drain {name}" }}
-    on.click={
-      if is_drained { session.return_to_service(machine) } else { session.decide(:drain(machine)) }
-    }
+    on.click={if is_drained { session.make(:return_to_service(machine)) } else { drain(machine) }}
   >
     <Icon name={icons.power}/>
     {name}

@@ -50,7 +50,7 @@ view Actions(job: Job) {
   // With the key, a second press can't remove the boost that the first one gave.
   <button
     key={job.is_boosted()}
-    on.click={session.decide(if job.is_boosted() { :remove_boost(job.id) } else { :boost(job.id) })}
+    on.click={session.make(if job.is_boosted() { :remove_boost(job.id) } else { :boost(job.id) })}
   >
     <Icon name={icons.chevrons_up}/>
     if job.is_boosted() { "Remove boost" } else { "Boost" }
@@ -58,7 +58,7 @@ view Actions(job: Job) {
   if boost_effect(session.scheduler, session.expected, job) is some(effect) {
     <p class="preview">{boost_preview(effect, session.now)}</p>
   }
-  <button class="ghost end" on.click={session.decide(:withdraw(job.id))}>"Withdraw"</button>
+  <button class="ghost end" on.click={session.make(:withdraw(job.id))}>"Withdraw"</button>
 }
 
 // This is in the heading so that it stays under the pointer from one job to the next.

@@ -10,7 +10,7 @@ pub view MoreTime(run: Run) {
 
   <section class="topic more-time">
     <div class="row">
-      <button disabled={limit is not none} on.click={session.ask_for_more(run)}>
+      <button disabled={limit is not none} on.click={session.make(:ask_for_more(run))}>
         "Ask for {length(request_step)} more"
       </button>
       if limit is some(reached) { <p class="limit">{why_no_more(reached, session.now)}</p> }

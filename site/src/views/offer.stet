@@ -40,7 +40,7 @@ view StartNow(job: Job, longest: Request) {
       if tried <= longest { "{length(tried)} fits" } else { "{length(tried)} is too long" }
     </span>
   </div>
-  <button class="primary" on.click={session.start_now(job, chosen)}>
+  <button class="primary" on.click={session.make(:start_now(job, chosen))}>
     <Icon name={icons.zap}/>
     "Ask for {length(chosen)} and start now"
   </button>
@@ -64,7 +64,7 @@ view WaitLess(job: Job, offer: WaitLessOffer) {
     class="primary"
     on.click={
       selection.reset_slider()
-      session.wait_less(job, chosen)
+      session.make(:wait_less(job, chosen))
     }
   >
     "Ask for {length(chosen)}"

@@ -8,8 +8,6 @@
   user-select: none;
 }
 
-.machines { display: grid; grid-auto-rows: var(--row); color: var(--muted-foreground) }
-
 .plot {
   position: relative;
   isolation: isolate;

@@ -2,21 +2,19 @@
 import icons { Icon }
 import ../rules/cluster { Maintenance }
 import ../rules/jobs { Job, Run }
-import ../rules/machines { Machine, Stretch, all_machines, stretches }
+import ../rules/machines { Machine, Stretch, stretches }
 import ../rules/minutes { Minute, Span, day }
 import ../selection
 import ../session
 import ./booking
-import ./drains { DrainSwitch, DrainedRows }
+import ./drains { DrainSwitches, DrainedRows }
 import ./frame { Frame, percent_through }
 import ./offer { TrialBlocks }
 import ./sketch { Sketch }
 
 pub view Timeline(frame: Frame, shows_forecast: Bool) {
   <div class="timeline">
-    <div id="machines" class="machines" role="group" aria-label="Drain switches" tabindex="-1">
-      for machine in all_machines() { <DrainSwitch machine={machine}/> }
-    </div>
+    <DrainSwitches/>
     <div class="plot">
       <Hours frame={frame}/>
       <DrainedRows frame={frame}/>
