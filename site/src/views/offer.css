@@ -1,5 +1,5 @@
 .trial { display: grid; grid-template-columns: minmax(0, 1fr) 9.5rem; align-items: center; gap: 0.5rem }
-.trial.wait-less { grid-template-columns: minmax(0, 1fr); gap: 0 }
+.trial.stacked { grid-template-columns: minmax(0, 1fr); gap: 0 }
 .trial span, .risk { font-size: 0.8125rem }
 .trial span { font-weight: 600; text-align: end }
 

@@ -6,16 +6,24 @@ import ../rules/forecast { WaitLessOffer, wait_less_offer, wait_less_start }
 import ../rules/jobs { Job, Request, request_step }
 import ../rules/machines { Machine, stretches }
 import ../rules/minutes { Span, length, moment }
-import ../selection
+import ../selection { Selection }
 import ../session
 import ./frame { Frame, percent_through }
 import ./timeline { Area }
+
+// `longest` is the most that's offered, and `tried` is what's on the slider, which may be more.
+// `chosen` is what the button would ask for.
+data Trial { job: Job, longest: Request, tried: Request, chosen: Request }
+
+fn trial_of(job: Job, longest: Request) -> Trial {
+  tried = selection.tried else job.requested
+  Trial { job, longest, tried, chosen: min(tried, longest) }
+}
 
 pub view ShorterRequest(job: Job, why: Explanation) {
   <section class="topic offer">
     <h3>"Would a shorter request start now?"</h3>
     if why.start_now_offer is some(longest) {
-      <p><b class="success">"Yes."</b>" Anything up to {length(longest)} fits."</p>
       <StartNow job={job} longest={longest}/>
     } else if wait_less_offer(session.scheduler, job) is some(offer) {
       // One offer may lead to another. With the key, a double click can't take both.
@@ -31,59 +39,71 @@ pub view ShorterRequest(job: Job, why: Explanation) {
 }
 
 view StartNow(job: Job, longest: Request) {
-  tried = selection.tried else job.requested
-  chosen = min(tried, longest)
+  trial = trial_of(job, longest)
+  fits = trial.tried <= longest
 
-  <div class="trial">
-    <Slider job={job} tried={tried} longest={longest}/>
-    <span class.success={tried <= longest} class.danger={tried > longest}>
-      if tried <= longest { "{length(tried)} fits" } else { "{length(tried)} is too long" }
-    </span>
-  </div>
-  <button class="primary" on.click={session.make(:start_now(job, chosen))}>
+  <p><b class="success">"Yes."</b>" Anything up to {length(longest)} fits."</p>
+  <TrialForm
+    trial={trial}
+    helps={fits}
+    verdict={if fits { "fits" } else { "is too long" }}
+    on.accept={session.make(:start_now(job, trial.chosen))}
+  >
     <Icon name={icons.zap}/>
-    "Ask for {length(chosen)} and start now"
-  </button>
-  <Risk job={job} chosen={chosen}/>
+    "Ask for {length(trial.chosen)} and start now"
+  </TrialForm>
 }
 
 view WaitLess(job: Job, offer: WaitLessOffer) {
-  tried = selection.tried else job.requested
-  chosen = min(tried, offer.requested)
-  start = wait_less_start(session.scheduler, job, tried) else panic("a job with an offer fits")
+  trial = trial_of(job, offer.requested)
+  start =
+    wait_less_start(session.scheduler, job, trial.tried) else panic("a job with an offer fits")
   (sooner, later) = (moment(offer.start, session.now), moment(offer.instead_of, session.now))
 
   <p><b>"No."</b>" But {length(offer.requested)} would start at {sooner}, not {later}."</p>
-  <div class="trial wait-less">
-    <Slider job={job} tried={tried} longest={offer.requested}/>
-    <span class.success={start < offer.instead_of} class.danger={start >= offer.instead_of}>
-      "{length(tried)} would start at {moment(start, session.now)}"
-    </span>
-  </div>
-  <button
-    class="primary"
-    on.click={
+  <TrialForm
+    trial={trial}
+    helps={start < offer.instead_of}
+    verdict="would start at {moment(start, session.now)}"
+    is_stacked
+    on.accept={
       selection.reset_slider()
-      session.make(:wait_less(job, chosen))
+      session.make(:wait_less(job, trial.chosen))
     }
   >
-    "Ask for {length(chosen)}"
-  </button>
-  <Risk job={job} chosen={chosen}/>
+    "Ask for {length(trial.chosen)}"
+  </TrialForm>
 }
 
-view Slider(job: Job, tried: Request, longest: Request) {
-  helps = percent_through(Span { from: request_step, to: job.requested }, longest)
+// The slider, a verdict on what it's set to, and the button, whose label is the children.
+view TrialForm(
+  trial: Trial,
+  helps: Bool,
+  verdict: Str,
+  is_stacked: Bool = false,
+  on.accept,
+  children: view(),
+) {
+  <div class="trial" class.stacked={is_stacked}>
+    <Slider trial={trial}/>
+    <span class.success={helps} class.danger={not helps}>"{length(trial.tried)} {verdict}"</span>
+  </div>
+  <button class="primary" on.click={on.accept()}>children()</button>
+  <Risk job={trial.job} chosen={trial.chosen}/>
+}
+
+view Slider(trial: Trial) {
+  helps = percent_through(Span { from: request_step, to: trial.job.requested }, trial.longest)
 
   <input
     type="range"
     aria-label="Try a shorter request"
-    aria-valuetext={length(tried)}
+    aria-valuetext={length(trial.tried)}
     min={request_step}
-    max={job.requested}
+    max={trial.job.requested}
     step={request_step}
-    value={tried}
-    key={job.id}
+    value={trial.tried}
+    key={trial.job.id}
     style.background-size="calc(8px + (100% - 16px) * {helps / 100.0}) 6px, 100% 6px"
     on.input={selection.try_request(value)}
   />
@@ -99,24 +119,32 @@ pub view Risk(job: Job, chosen: Int) {
   }
 }
 
+// The selected job's trial of starting now, if it has that offer, and the machines that it would
+// get.
+live placed_trial = place_trial(selection.inspected)
+
+fn place_trial(inspected: Selection) -> (Trial, List<Machine>)? {
+  :waiting(job, why) = inspected else return none
+  trial = trial_of(job, try why.start_now_offer)
+  (trial, try session.scheduler.placement(job, trial.chosen))
+}
+
 // Shows on the timeline where the job would go, and how much of its request doesn't fit there.
-pub view TrialBlocks(frame: Frame, job: Job, longest: Request) {
-  tried = selection.tried else job.requested
-  chosen = min(tried, longest)
-  placed = session.scheduler.placement(job, chosen) else return
-  edge = session.now + chosen
+pub view TrialBlocks(frame: Frame) {
+  (trial, placed) = @placed_trial else return
+  (edge, end) = (session.now + trial.chosen, session.now + trial.tried)
 
   for rows in stretches(placed) key rows.first {
     <Area frame={frame} rows={rows} span={Span { from: session.now, to: edge }}>
       <div class="outline fits whole">
         <span class="words">
-          <span class="id">"#{job.id}"</span>" fits if it asks for {length(chosen)}"
+          <span class="id">"#{trial.job.id}"</span>" fits if it asks for {length(trial.chosen)}"
         </span>
       </div>
     </Area>
-    if tried > chosen {
-      <Area frame={frame} rows={rows} span={Span { from: edge, to: session.now + tried }}>
-        <div class="outline overrun">"{length(tried - chosen)} too long"</div>
+    if end > edge {
+      <Area frame={frame} rows={rows} span={Span { from: edge, to: end }}>
+        <div class="outline overrun">"{length(end - edge)} too long"</div>
       </Area>
     }
   }
@@ -124,9 +152,6 @@ pub view TrialBlocks(frame: Frame, job: Job, longest: Request) {
 
 // Whether TrialBlocks draws over this machine at this minute.
 pub fn covers(machine: Machine, minute: Int) -> Bool {
-  :waiting(job, why) = selection.inspected else return false
-  longest = why.start_now_offer else return false
-  tried = selection.tried else job.requested
-  placed = session.scheduler.placement(job, min(tried, longest)) else return false
-  placed.has(machine) and session.now <= minute < session.now + tried
+  (trial, placed) = @placed_trial else return false
+  placed.has(machine) and session.now <= minute < session.now + trial.tried
 }

@@ -35,9 +35,7 @@ pub view Timeline(frame: Frame, shows_forecast: Bool) {
       } else if session.scheduler.reserved is some(top) {
         <WaitingBlocks frame={frame} job={top.job} placed={top.machines} start={top.start}/>
       }
-      if selection.inspected is :waiting(job, why) and why.start_now_offer is some(longest) {
-        <TrialBlocks frame={frame} job={job} longest={longest}/>
-      }
+      <TrialBlocks frame={frame}/>
       if booking.is_open { <Sketch frame={frame}/> }
       <div class="now" style.left="{frame.x(session.now)}%"><span>"Now"</span></div>
     </div>
