@@ -12,7 +12,7 @@ pub fn consequences(before: Scheduler, after: Scheduler) -> List<Text> {
   }
 
   if for_top_job(before, after) is some(sentence) { sentences.push(sentence) }
-  if after.reserved is some(top) and top.job.id != before.reserved?.job.id {
+  if after.reserved is some(top) and not before.is_top(top.job.id) {
     sentences.push(
       "#{top.job.id} gets the reservation, for {moment(top.start, after.cluster.now)}."
     )
@@ -26,9 +26,9 @@ fn for_top_job(before: Scheduler, after: Scheduler) -> Text? {
   if after.cluster.is_running(held.job.id) { return none }
 
   (name, was) = ("#{held.job.id}", moment(held.start, after.cluster.now))
-  if after.reserved is some(top) and top.job.id == held.job.id {
-    if top.start == held.start { return "{name} keeps its reservation for {was}." }
-    return "{name}'s reservation moves from {was} to {moment(top.start, after.cluster.now)}."
+  if after.reserved_start(held.job.id) is some(start) {
+    if start == held.start { return "{name} keeps its reservation for {was}." }
+    return "{name}'s reservation moves from {was} to {moment(start, after.cluster.now)}."
   }
 
   "{name} loses its reservation for {was}."

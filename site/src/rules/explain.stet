@@ -122,7 +122,9 @@ fn obstacle(scheduler: Scheduler, job: Job, machine: Machine) -> Obstacle {
   span = job.span_from(cluster.now)
   in_the_way = cluster.maintenance.filter(booking => booking.blocks(machine, span))
   soonest = in_the_way.min_by(booking => booking.span.from)?.span
-  if scheduler.reserved is some(top) and top.job.id != job.id and top.blocks(machine, span) {
+  if scheduler.reserved is some(top)
+      and not scheduler.is_top(job.id)
+      and top.blocks(machine, span) {
     if top.start < (soonest?.from else span.to) { return :reservation_ahead(top.start) }
   }
 

@@ -65,7 +65,7 @@ pub fn expected_start(scheduler: Scheduler, job: Job) -> Minute? {
   ahead.assume(:whole)
   loop {
     top = ahead.reserved else panic("a job that fits is waiting, so one has the reservation")
-    if top.job.id == job.id { return top.start }
+    if ahead.is_top(job.id) { return top.start }
     ahead.tick(most: top.start - ahead.cluster.now)
     if ahead.cluster.is_running(job.id) { return ahead.cluster.now }
   }

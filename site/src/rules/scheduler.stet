@@ -3,7 +3,7 @@
 import ./cluster { Cluster, Maintenance }
 import ./jobs { Guess, Job, Lab, Request, Run }
 import ./machines { Machine, all_machines, no_fewer_machines }
-import ./minutes { Span }
+import ./minutes { Minute, Span }
 import ./pass {
   has_no_ties, is_honored, is_rightly_held, is_settled, places, replan, requeue, schedule, slip_in,
 }
@@ -65,6 +65,15 @@ pub fn Scheduler.contender_count(self) -> Int {
 
 pub fn Scheduler.is_waiting(self, job: Job) -> Bool { @reserved?.job == job or @queue.has(job) }
 
+// Whether this is the top job, which is the one that has the reservation. The claims spell that out
+// for themselves, so that they check this too.
+pub fn Scheduler.is_top(self, id: Int) -> Bool { @reserved?.job.id == id }
+
+// This is none for any job but the top one.
+pub fn Scheduler.reserved_start(self, id: Int) -> Minute? {
+  if @is_top(id) { @reserved?.start } else { none }
+}
+
 pub fn Scheduler.can_ever_fit(self, job: Job) -> Bool { job.width <= @cluster.in_service() }
 
 // The top job isn't in its own way.
@@ -75,7 +84,7 @@ pub spec fn Scheduler.reserved_against(self, job: Job) -> Reservation? {
 // The machines that a waiting job could start on this minute.
 pub fn Scheduler.open_to(self, job: Job) -> List<Machine> {
   span = job.span_from(@cluster.now)
-  if @reserved is some(top) and top.job.id != job.id { return room.gap(@cluster, top, span) }
+  if @reserved is some(top) and not @is_top(job.id) { return room.gap(@cluster, top, span) }
   room.free_machines(@cluster, span)
 }
 

@@ -30,8 +30,8 @@ Row is fields.Fields
 
 fn row_for(scheduler: Scheduler, job: Job, place: Int) -> Row {
   explanation = explain(scheduler, job)
-  why = if scheduler.reserved is some(top) and top.job.id == job.id {
-    "Reserved for {minutes.moment(top.start, scheduler.cluster.now)}"
+  why = if scheduler.reserved_start(job.id) is some(start) {
+    "Reserved for {minutes.moment(start, scheduler.cluster.now)}"
   } else {
     "{in_brief(explanation.reason)}"
   }

@@ -95,7 +95,7 @@ view RunBlocks(frame: Frame, run: Run, end: Int) {
 }
 
 view WaitingBlocks(frame: Frame, job: Job, placed: List<Machine>, start: Minute) {
-  is_top = session.scheduler.reserved?.job.id == job.id
+  is_top = session.scheduler.is_top(job.id)
   kind = if is_top { "Reserved" } else { "Forecast" }
   caption = "{kind} for {minutes.moment(start, session.now)}"
 

@@ -15,8 +15,8 @@ pub fn separator(at: Int, count: Int) -> Str {
 }
 
 pub fn headline(scheduler: Scheduler, job: Job, why: Explanation) -> Text {
-  if scheduler.reserved is some(top) and top.job.id == job.id {
-    return "It's the top job, with room reserved for {moment(top.start, scheduler.cluster.now)}."
+  if scheduler.reserved_start(job.id) is some(start) {
+    return "It's the top job, with room reserved for {moment(start, scheduler.cluster.now)}."
   }
 
   match why.reason {
@@ -103,8 +103,8 @@ fn jobs_in_the_way(why: Explanation) -> List<Text> {
 
 pub fn outlook(scheduler: Scheduler, forecast: Forecast, job: Job) -> Text {
   now = scheduler.cluster.now
-  if scheduler.reserved is some(top) and top.job.id == job.id {
-    return "It will start by {moment(top.start, now)}. Only the administrator can delay it."
+  if scheduler.reserved_start(job.id) is some(start) {
+    return "It will start by {moment(start, now)}. Only the administrator can delay it."
   }
 
   start =
@@ -147,7 +147,7 @@ pub fn place_in_line(scheduler: Scheduler, job: Job) -> List<Text> {
 }
 
 fn why_ahead(scheduler: Scheduler, other: Job, job: Job) -> Text {
-  if scheduler.reserved?.job.id == other.id { return "Holds the reservation" }
+  if scheduler.is_top(other.id) { return "Holds the reservation" }
   if other.is_boosted() { return "Boosted by the administrator" }
   if other.displaced > 0 { return "Had to give up the reservation" }
   if scheduler.cluster.recent_usage(other.lab) < scheduler.cluster.recent_usage(job.lab) {

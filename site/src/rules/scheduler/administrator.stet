@@ -87,7 +87,7 @@ pub fn Scheduler.set_boosted(edit self, id: Int, is_boosted: Bool) {
 
   latest = @waiting().map(job => job.boost).max() else 0
   boost = if is_boosted { latest + 1 } else { 0 }
-  if @reserved is some(top) and top.job.id == id {
+  if @reserved is some(top) and @is_top(id) {
     requeue(edit @queue, top.job)
     @reserved = none
   }
@@ -109,7 +109,7 @@ pub fn Scheduler.withdraw(edit self, id: Int) {
   claim every other in old @accepted { other == id or @accepted.has(other) }
   claim @accepted.has(id) == ((old @cluster).times_started(id) > 0)
 
-  if @reserved?.job.id == id { @reserved = none }
+  if @is_top(id) { @reserved = none }
   @queue.retain(job => job.id != id)
   @accepted = proof_only(@accepted.filter(other => other != id or @cluster.times_started(id) > 0))
   @reserved = schedule(edit @cluster, edit @queue, @reserved)

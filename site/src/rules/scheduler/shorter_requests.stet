@@ -16,7 +16,7 @@ pub fn Scheduler.can_start_now(self, job: Job, requested: Request) -> Bool {
 // The machines that it would then get.
 pub fn Scheduler.placement(self, job: Job, requested: Request) -> List<Machine>? {
   (top, shortened) = (try @reserved, Job { ..job, requested })
-  if top.job.id != job.id { return room.place_in_gap(@cluster, top, shortened) }
+  if not @is_top(job.id) { return room.place_in_gap(@cluster, top, shortened) }
   if not room.has_room(@cluster, shortened, @cluster.now) { return none }
   room.reserve(@cluster, shortened, @cluster.now).machines
 }
@@ -33,10 +33,10 @@ pub fn Scheduler.start_now(edit self, job: Job, requested: Request) -> Bool {
   claim if old @reserved?.job.id != job.id { @does_not_delay(old self) }
 
   if not (@is_waiting(job) and @can_start_now(job, requested)) { return false }
-  shortened = Job { ..job, requested }
+  (shortened, was_top) = (Job { ..job, requested }, @is_top(job.id))
   var top = @reserved.take() else panic("no job can start without a reservation")
   prove places(job.id, @cluster, @queue, top) <= 1
-  if top.job.id == job.id {
+  if was_top {
     prove top.job == job
     top = room.reserve(@cluster, shortened, @cluster.now)
   } else {
@@ -77,7 +77,7 @@ pub fn Scheduler.wait_less(edit self, job: Job, requested: Request) -> Bool {
     proof room.kept_reservation_fits(@cluster, top)
   }
 
-  if @reserved is some(top) and top.job == job {
+  if @reserved is some(top) and @is_top(job.id) {
     @reserved = Reservation { ..top, job: Job { ..job, requested } }
   } else {
     @queue = @queue.map(other => if other == job { Job { ..job, requested } } else { other })
