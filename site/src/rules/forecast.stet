@@ -34,21 +34,37 @@ pub fn follows_maintenance(cluster: Cluster, run: Run) -> Bool {
   cluster.maintenance.any(booking => run.machines.any(machine => booking.blocks(machine, wait)))
 }
 
-// Supposes that no other job arrives, and that each uses all the time that it asked for.
-pub fn expected(scheduler: Scheduler) -> Forecast { run_ahead(scheduler, :whole) }
-
-fn run_ahead(scheduler: Scheduler, guess: Guess) -> Forecast {
+// Runs a copy ahead, in which each job takes as long as `guess` says, and returns it once it has
+// gone far enough or no job is left to start. `is_far_enough` sees the copy first as it is now, and
+// then at each minute in which a job could start.
+fn run_ahead(
+  scheduler: Scheduler,
+  guess: Guess,
+  is_far_enough: fn(Scheduler) -> Bool,
+) -> Scheduler {
   claim before Scheduler.tick(_, _) { Scheduler.assume called }
 
   var ahead = copy scheduler
   ahead.assume(guess)
-  var runs = copy ahead.cluster.running
 
   // Once nobody has the reservation, the only jobs that wait are those that never fit.
-  while ahead.reserved is some(top) {
+  while not is_far_enough(ahead) and ahead.reserved is some(top) {
     ahead.tick(most: top.start - ahead.cluster.now)
-    runs.extend(ahead.cluster.running.filter(run => run.start == ahead.cluster.now))
   }
+
+  ahead
+}
+
+// Supposes that no other job arrives, and that each uses all the time that it asked for.
+pub fn expected(scheduler: Scheduler) -> Forecast { run_to_the_end(scheduler, :whole) }
+
+fn run_to_the_end(scheduler: Scheduler, guess: Guess) -> Forecast {
+  var runs = List<Run>()
+  _ = run_ahead(scheduler, guess, ahead => {
+    (now, is_the_present) = (ahead.cluster.now, ahead.cluster.now == scheduler.cluster.now)
+    runs.extend(ahead.cluster.running.filter(run => is_the_present or run.start == now))
+    false
+  })
 
   Forecast { runs }
 }
@@ -61,14 +77,10 @@ pub fn expected_start(scheduler: Scheduler, job: Job) -> Minute? {
 
   if not scheduler.is_waiting(job) or not scheduler.can_ever_fit(job) { return none }
 
-  var ahead = copy scheduler
-  ahead.assume(:whole)
-  loop {
-    top = ahead.reserved else panic("a job that fits is waiting, so one has the reservation")
-    if ahead.is_top(job.id) { return top.start }
-    ahead.tick(most: top.start - ahead.cluster.now)
-    if ahead.cluster.is_running(job.id) { return ahead.cluster.now }
-  }
+  // No job ends early in a forecast, so a reserved start is the one that the job gets.
+  ahead = run_ahead(scheduler, :whole, it => it.is_top(job.id) or it.cluster.is_running(job.id))
+  if ahead.cluster.is_running(job.id) { return ahead.cluster.now }
+  ahead.reserved_start(job.id) else panic("a job that fits gets the reservation, if it has to wait")
 }
 
 // A guess at the start of each job in the forecast, by its id, since jobs tend to end early.
@@ -78,7 +90,7 @@ pub fn likely_starts(scheduler: Scheduler, forecast: Forecast) -> Map<Int, Minut
     any run in forecast.runs { run.job.id == id and start <= run.start }
   }
 
-  hopeful = run_ahead(scheduler, :half)
+  hopeful = run_to_the_end(scheduler, :half)
   Map.of(forecast.runs, run => {
     sooner = hopeful.run_of(run.job.id) else panic("whether a job fits doesn't depend on a guess")
     (run.job.id, min(sooner.start, run.start))
