@@ -4,7 +4,7 @@ import widgets/toasts
 import ./change { Change, Message }
 import ./clock
 import ./consequence { consequences }
-import ./rules/forecast
+import ./rules/forecast { Forecast, likely_starts }
 import ./rules/scheduler { Scheduler }
 import ./simulation/simulation { Simulation }
 import ./simulation/workload { Submission }
@@ -15,8 +15,8 @@ pub live scheduler = @simulation.scheduler
 pub live cluster = @scheduler.cluster
 pub live now = @cluster.now
 pub live waiting = @scheduler.waiting()
-pub live expected = forecast.expected(@scheduler)
-pub live likely = forecast.likely_starts(@scheduler, @expected)
+pub live forecast = Forecast(@scheduler)
+pub live likely = likely_starts(@scheduler, @forecast)
 
 pub fn advance(minutes: Int) { @simulation.advance(minutes) }
 

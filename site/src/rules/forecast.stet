@@ -56,7 +56,7 @@ fn run_ahead(
 }
 
 // Supposes that no other job arrives, and that each uses all the time that it asked for.
-pub fn expected(scheduler: Scheduler) -> Forecast { run_to_the_end(scheduler, :whole) }
+pub fn Forecast.new(scheduler: Scheduler) -> Forecast { run_to_the_end(scheduler, :whole) }
 
 fn run_to_the_end(scheduler: Scheduler, guess: Guess) -> Forecast {
   var runs = List<Run>()
@@ -69,9 +69,9 @@ fn run_to_the_end(scheduler: Scheduler, guess: Guess) -> Forecast {
   Forecast { runs }
 }
 
-// One job's expected start, found without looking any further ahead. Returns none for a job
+// One job's forecast start, found without looking any further ahead. Returns none for a job
 // that would wait forever.
-pub fn expected_start(scheduler: Scheduler, job: Job) -> Minute? {
+pub fn forecast_start(scheduler: Scheduler, job: Job) -> Minute? {
   claim (result is none) == not (scheduler.is_waiting(job) and scheduler.can_ever_fit(job))
   claim before Scheduler.tick(_, _) { Scheduler.assume called }
 
@@ -97,11 +97,11 @@ pub fn likely_starts(scheduler: Scheduler, forecast: Forecast) -> Map<Int, Minut
   })
 }
 
-// A waiting job's expected start if it asked for this long.
+// A waiting job's forecast start if it asked for this long.
 pub fn wait_less_start(scheduler: Scheduler, job: Job, requested: Request) -> Minute? {
   changed = scheduler.what_if((edit it) => { _ = it.wait_less(job, requested) })
   if changed.cluster.is_running(job.id) { return changed.cluster.now }
-  expected_start(changed, Job { ..job, requested })
+  forecast_start(changed, Job { ..job, requested })
 }
 
 pub data WaitLessOffer { requested: Request, start: Minute, instead_of: Minute }
@@ -112,12 +112,12 @@ pub fn wait_less_offer(scheduler: Scheduler, job: Job) -> WaitLessOffer? {
     offer.requested < job.requested
       and offer.start < offer.instead_of
       and wait_less_start(scheduler, job, offer.requested) == offer.start
-      and expected_start(scheduler, job) == offer.instead_of
+      and forecast_start(scheduler, job) == offer.instead_of
   }
 
   // A request changes nothing until its job starts or reserves, and a shorter one can do either no
   // later. So those that are sooner are all below those that aren't, and a few tries find the edge.
-  instead_of = try expected_start(scheduler, job)
+  instead_of = try forecast_start(scheduler, job)
   var best: WaitLessOffer? = none, low = 1, high = job.requested / request_step
   while low < high {
     // The shortest is tried first, since often not even that helps.
@@ -142,7 +142,7 @@ pub fn boost_effect(scheduler: Scheduler, forecast: Forecast, job: Job) -> Boost
   if job.is_boosted() or not scheduler.can_ever_fit(job) { return none }
 
   changed = scheduler.what_if((edit it) => it.set_boosted(job.id, true))
-  boosted = expected(changed)
+  boosted = Forecast(changed)
   delayed = scheduler.waiting().filter(other => {
     forecast.run_of(other.id) is some(was)
       and boosted.run_of(other.id) is some(run)

@@ -10,14 +10,14 @@ test "the forecast goes by what jobs ask for, and can't see what they need" {
   scheduler.submit(job(1, 16, 4, needed: 10))
   scheduler.submit(job(2, 16, 2, needed: 10))
   scheduler.submit(job(3, 1, 1))
-  expect expected_start(scheduler, job(3, 1, 1)) == 360
+  expect forecast_start(scheduler, job(3, 1, 1)) == 360
 }
 
 test "there's no forecast for a job that can never fit, or isn't waiting" {
   var scheduler = with_a_gap()
-  expect expected_start(scheduler, job(9, 1, 1)) is none
+  expect forecast_start(scheduler, job(9, 1, 1)) is none
   scheduler.set_drained(0, true)
-  expect expected_start(scheduler, scheduler.waiting()[0]) is none
+  expect forecast_start(scheduler, scheduler.waiting()[0]) is none
 }
 
 // A scheduler after some random acts, none of whose jobs will end early.
@@ -42,7 +42,7 @@ fn after_random_acts(seed: Int, pace: Pace, work_for: fn(Job) -> Int) -> Schedul
 test "every forecast comes true if no job arrives and none ends early" (seed: u32, pace: Pace) {
   set_time_limit(120s)
   var scheduler = with_no_early_ends(seed, pace)
-  forecasts = scheduler.waiting().map(waiter => (waiter, expected_start(scheduler, waiter)))
+  forecasts = scheduler.waiting().map(waiter => (waiter, forecast_start(scheduler, waiter)))
   for (waiter, forecast) in forecasts.sorted_by(entry => entry.1 else 0) {
     expect (forecast is none) == (waiter.width > scheduler.cluster.in_service())
     start = forecast else continue
@@ -71,7 +71,7 @@ fn play_out(take scheduler: Scheduler) -> List<Run> {
 test "every job then starts just when and where it was forecast to" (seed: u32, pace: Pace) {
   set_time_limit(120s)
   scheduler = with_no_early_ends(seed, pace)
-  expect when_and_where(expected(scheduler).runs) == when_and_where(play_out(scheduler))
+  expect when_and_where(Forecast(scheduler).runs) == when_and_where(play_out(scheduler))
 }
 
 test "a forecast has each job that fits, and never two things on a machine" (
@@ -80,11 +80,11 @@ test "a forecast has each job that fits, and never two things on a machine" (
 ) {
   set_time_limit(120s)
   _ = watch_with(seed, pace, (scheduler, books) => {
-    forecast = expected(scheduler)
+    forecast = Forecast(scheduler)
     for waiter in scheduler.waiting() {
       run = forecast.run_of(waiter.id)
       expect (run is none) == (waiter.width > books.in_service())
-      expect run?.start == expected_start(scheduler, waiter)
+      expect run?.start == forecast_start(scheduler, waiter)
       if run is some(it) {
         expect it.machines.all(machine => not books.is_drained[machine])
       }
@@ -107,7 +107,7 @@ test "the likely start halves the time that each job has left, and rounds up" {
   scheduler.submit(Job { ..job(2, 16, 1), requested: 45 })
   scheduler.submit(job(3, 16, 1))
   pass_time(edit scheduler, 99)
-  likely = likely_starts(scheduler, expected(scheduler))
+  likely = likely_starts(scheduler, Forecast(scheduler))
   expect likely.get(2) == 99 + 71 and likely.get(3) == 99 + 71 + 23
 }
 
@@ -127,7 +127,7 @@ test "the likely start is when the job would start if that guess came true, or e
     (waiter.requested + 1) / 2
   })
 
-  (likely, latest) = (likely_starts(slow, expected(slow)), play_out(slow))
+  (likely, latest) = (likely_starts(slow, Forecast(slow)), play_out(slow))
   expect likely.size == latest.size
   for run in play_out(quick) {
     forecast = latest.first_where(other => other.job.id == run.job.id) else panic("it never starts")
@@ -139,7 +139,7 @@ test "of two jobs that would end together, the lower number is named first" {
   var scheduler = with_a_gap()
   scheduler.submit(job(3, 2, 4))
   scheduler.submit(job(4, 2, 1))
-  forecast = expected(scheduler)
+  forecast = Forecast(scheduler)
   top = forecast.run_of(2) else panic("the top job has a forecast")
   expect forecast.runs_before(top).map(run => run.job.id) == [4, 1, 3]
 }
@@ -149,7 +149,7 @@ test "only maintenance on a job's own machines, between now and its start, comes
   var scheduler = with_a_gap()
   expect scheduler.book(maintenance(15, 15, from, to))
   pass_time(edit scheduler, 10)
-  top = expected(scheduler).run_of(2) else panic("the top job has a forecast")
+  top = Forecast(scheduler).run_of(2) else panic("the top job has a forecast")
   expect follows_maintenance(scheduler.cluster, top) == is_before
   expect not follows_maintenance(scheduler.cluster, Run { ..top, machines: [14] })
 }
@@ -162,12 +162,12 @@ test "the offer to wait less is the longest request with an earlier forecast, as
   scheduler = with_no_early_ends(seed, pace)
   for waiter in scheduler.waiting() {
     (was, offer) =
-      (expected(scheduler).run_of(waiter.id)?.start, wait_less_offer(scheduler, waiter))
+      (Forecast(scheduler).run_of(waiter.id)?.start, wait_less_offer(scheduler, waiter))
     if offer is some(it) { expect it.instead_of == was }
     for requested in 15..waiter.requested by 15 {
       var changed = copy scheduler
       expect changed.wait_less(waiter, requested)
-      start = expected(changed).run_of(waiter.id)?.start
+      start = Forecast(changed).run_of(waiter.id)?.start
       expect wait_less_start(scheduler, waiter, requested) == start
       expect (start is none) == (was is none) and (start else 0) <= (was else 0)
       expect (start != was) == (requested <= (offer?.requested else 0))
@@ -201,7 +201,7 @@ test "a boost starts its job when the preview said, and delays or starts just th
   scheduler = with_no_early_ends(seed, pace)
   unboosted = play_out(scheduler)
   for waiter in scheduler.waiting() {
-    preview = boost_effect(scheduler, expected(scheduler), waiter)
+    preview = boost_effect(scheduler, Forecast(scheduler), waiter)
     expect (preview is none) == (waiter.boost > 0 or waiter.width > scheduler.cluster.in_service())
     effect = preview else continue
     var changed = copy scheduler

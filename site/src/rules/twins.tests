@@ -5,7 +5,7 @@ import ./audit { watch }
 import ./books { Books, a_day }
 import ./events { Event, Pace, apply }
 import ./explain { explain }
-import ./forecast { boost_effect, expected, expected_start, likely_starts, wait_less_offer }
+import ./forecast { Forecast, boost_effect, forecast_start, likely_starts, wait_less_offer }
 import ./jobs { Job }
 import ./scheduler { Scheduler }
 import ./work { Work }
@@ -32,17 +32,17 @@ test "twins that differ only in the work that's left make the same decisions" (
     if event != :minute { compare_explanations(first, second) }
   }
 
-  expect expected(first) == expected(second)
-  expect likely_starts(first, expected(first)) == likely_starts(second, expected(second))
+  expect Forecast(first) == Forecast(second)
+  expect likely_starts(first, Forecast(first)) == likely_starts(second, Forecast(second))
   for job in first.waiting() {
-    expect expected_start(first, job) == expected_start(second, twin_of(job, second))
+    expect forecast_start(first, job) == forecast_start(second, twin_of(job, second))
     expect wait_less_offer(first, job) == wait_less_offer(second, twin_of(job, second))
     expect boost_preview(first, job) == boost_preview(second, twin_of(job, second))
   }
 }
 
 fn boost_preview(scheduler: Scheduler, job: Job) -> (Int, List<Int>, List<Int>)? {
-  effect = try boost_effect(scheduler, expected(scheduler), job)
+  effect = try boost_effect(scheduler, Forecast(scheduler), job)
   (effect.start, effect.delayed.map(other => other.id), effect.also_started.map(other => other.id))
 }
 

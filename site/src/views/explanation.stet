@@ -48,8 +48,8 @@ view PlaceInLine(job: Job) {
 
   <section class="topic place">
     <h3>"Ranked {ahead + 1} of {session.waiting.size}"</h3>
-    <p class="outlook">{wording.outlook(session.scheduler, session.expected, job)}</p>
-    if session.expected.run_of(job.id) is some(run) { <Prospects run={run}/> }
+    <p class="outlook">{wording.outlook(session.scheduler, session.forecast, job)}</p>
+    if session.forecast.run_of(job.id) is some(run) { <Prospects run={run}/> }
     <ul aria-label="Jobs ahead of it">
       for line in wording.place_in_line(session.scheduler, job) { <li>{line}</li> }
     </ul>
@@ -57,7 +57,7 @@ view PlaceInLine(job: Job) {
 }
 
 view Prospects(run: Run) {
-  earlier = session.expected.runs_before(run)
+  earlier = session.forecast.runs_before(run)
   count = earlier.size + Int(follows_maintenance(session.cluster, run))
 
   if session.likely.get(run.job.id) is some(likely) and likely != run.start {

@@ -47,7 +47,7 @@ test "the top job is told its reserved start" {
 }
 
 // B7 and B8 come out of maintenance at 15:00. The top job doesn't need them, and #111 needs more.
-test "a waiting job is told when to expect its start" {
+test "a waiting job is told when it's forecast to start" {
   tab = open_paused()
   expect tab.texts(css(".outlook"))
     == ["As it is, it would start at 15:00, if no other job arrived and each used all its hours."]

@@ -55,7 +55,7 @@ view Actions(job: Job) {
     <Icon name={icons.chevrons_up}/>
     if job.is_boosted() { "Remove boost" } else { "Boost" }
   </button>
-  if boost_effect(session.scheduler, session.expected, job) is some(effect) {
+  if boost_effect(session.scheduler, session.forecast, job) is some(effect) {
     <p class="preview">{boost_preview(effect, session.now)}</p>
   }
   <button class="ghost end" on.click={session.make(:withdraw(job.id))}>"Withdraw"</button>

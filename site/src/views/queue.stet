@@ -45,7 +45,7 @@ fn row_for(scheduler: Scheduler, job: Job, place: Int) -> Row {
     requested: job.requested,
     waited: scheduler.cluster.now - job.submitted,
     likely: session.likely.get(job.id) else no_start,
-    forecast: session.expected.run_of(job.id)?.start else no_start,
+    forecast: session.forecast.run_of(job.id)?.start else no_start,
     why,
     start_now_offer: explanation.start_now_offer,
     is_boosted: job.is_boosted(),

@@ -15,5 +15,5 @@ header label { margin-inline: 0.25rem; font-size: 0.8125rem }
 .used { background: var(--lab) }
 .requested { border: 1px solid var(--lab); background: var(--lab-soft) }
 .held { border: 2px dashed var(--lab) }
-.expected { border: 1px solid color-mix(in oklab, var(--lab) 55%, transparent); background: color-mix(in oklab, var(--lab-soft) 40%, transparent) }
+.forecast-key { border: 1px solid color-mix(in oklab, var(--lab) 55%, transparent); background: color-mix(in oklab, var(--lab-soft) 40%, transparent) }
 .booked { border: 1px solid var(--warning-mark); background: var(--hazard) }

@@ -42,7 +42,7 @@ view Legend(shows_forecast: Bool) {
     <li><i class="used"></i>"Used"</li>
     <li><i class="requested"></i>"Still requested"</li>
     <li><i class="held"></i>"Reserved for the top job"</li>
-    if shows_forecast { <li><i class="expected"></i>"Forecast"</li> }
+    if shows_forecast { <li><i class="forecast-key"></i>"Forecast"</li> }
     <li><Icon name={icons.zap}/>"Slipped into a gap"</li>
     <li><i class="booked"></i>"Maintenance"</li>
   </ul>

@@ -28,7 +28,7 @@ pub view Timeline(frame: Frame, shows_forecast: Bool) {
         <RunBlocks frame={frame} run={run} end={run.span().to}/>
       }
       if shows_forecast {
-        for run in session.expected.runs key run.job.id {
+        for run in session.forecast.runs key run.job.id {
           if run.start <= session.now { continue }
           <WaitingBlocks frame={frame} job={run.job} placed={run.machines} start={run.start}/>
         }
