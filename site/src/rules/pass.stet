@@ -8,109 +8,7 @@ import ./ranking { goes_before, outranks, ranked }
 import ./room { Reservation, fits_now, is_open, is_too_wide }
 import ./work { Work }
 
-part lemmas/pass
-
-// The job that had this reservation has started in time, or has one that's no later.
-pub spec fn is_honored(held: Reservation, cluster: Cluster, reserved: Reservation?) -> Bool {
-  (reserved is some(top) and top.job == held.job and top.start <= held.start)
-    or any run in cluster.running { run.job == held.job and run.start <= held.start }
-}
-
-// The places that a job is in: the queue, the reservation, and each run that it has ever had.
-pub spec fn places(id: Int, cluster: Cluster, queue: [Job], reserved: Reservation?) -> Int {
-  queue.count(job => job.id == id) + Int(reserved?.job.id == id) + cluster.times_started(id)
-}
-
-// No waiting job could start now, and unless all are too wide, one of them has the reservation.
-pub spec fn is_settled(cluster: Cluster, queue: [Job], reserved: Reservation?) -> Bool {
-  (if reserved is some(top) { not fits_now(cluster, none, top.job) } else { true })
-    and every job in queue {
-      is_too_wide(cluster, job) or (reserved is not none and not fits_now(cluster, reserved, job))
-    }
-}
-
-// No job that fits is waiting for a reservation that it should have taken.
-pub spec fn is_rightly_held(cluster: Cluster, queue: [Job], reserved: Reservation?) -> Bool {
-  top = reserved else return true
-  every job in queue { is_too_wide(cluster, job) or not goes_before(job, top.job) }
-}
-
-// If this job is in the queue, either it's too wide or the reservation is with one of the `others`
-// that goes before it.
-pub spec fn is_passed_fairly(
-  job: Job,
-  others: [Job],
-  cluster: Cluster,
-  queue: [Job],
-  reserved: Reservation?,
-) -> Bool {
-  every waiter in queue {
-    waiter.id != job.id
-      or is_too_wide(cluster, waiter)
-      or (reserved is some(top)
-        and goes_before(top.job, job)
-        and any other in others { other.with_promise(top.start) == top.job })
-  }
-}
-
-// A pass changes no waiting job, but for its first promise. It only sends the top one back to the
-// queue if it's too wide.
-pub spec fn are_from(
-  before: [Job],
-  held: Reservation?,
-  cluster: Cluster,
-  queue: [Job],
-  reserved: Reservation?,
-) -> Bool {
-  (if reserved is some(top) {
-    held?.job == top.job or any job in before { job.with_promise(top.start) == top.job }
-  } else {
-    true
-  })
-    and every job in queue {
-      before.has(job) or (held?.job == job and is_too_wide(cluster, job))
-    }
-}
-
-// How things stood as a pass began, which decides the order of its turns.
-spec data Turns { cluster: Cluster, held: Reservation? }
-
-spec fn Turns.is_ahead(self, job: Job, other: Job) -> Bool {
-  @held?.job != other and outranks(@cluster, job, other)
-}
-
-// The machine was open to the job, and wasn't taken by any that was due to go before it.
-spec fn Turns.was_open(
-  self,
-  running: [Run],
-  reserved: Reservation?,
-  job: Job,
-  machine: Machine,
-) -> Bool {
-  is_open(@cluster, reserved, job, machine)
-    and running.all(run => not run.machines.has(machine) or @is_ahead(job, run.job))
-}
-
-spec fn Turns.had_room(self, running: [Run], reserved: Reservation?, job: Job) -> Bool {
-  opaque
-  all_machines().count(machine => @was_open(running, reserved, job, machine)) >= job.width
-}
-
-// Nobody has jumped the queue.
-spec fn Turns.were_kept(self, running: [Run], queue: [Job], reserved: Reservation?) -> Bool {
-  top = reserved else return every job in queue { is_too_wide(@cluster, job) }
-
-  // The top job would wait even without the jobs behind it, which have only started in its gaps.
-  not @had_room(running, none, top.job)
-    and (every run in running {
-      @cluster.running.has(run) or not @is_ahead(top.job, run.job) or run.entry == :gap(top.job.id)
-    })
-    // The others rank behind it, and each would wait even without the jobs behind itself.
-    and every job in queue {
-      is_too_wide(@cluster, job)
-        or not (@is_ahead(job, top.job) or @had_room(running, reserved, job))
-    }
-}
+part pass/terms, lemmas/pass
 
 // Returns the new reservation. The job that `held` the last one goes first, whatever its rank is
 // now. Otherwise its own lab's gap jobs could raise that lab's usage, and so cost it its place.
@@ -138,7 +36,7 @@ pub fn schedule(edit cluster: Cluster, edit queue: List<Job>, held: Reservation?
   claim if held is some(top)
       and not is_too_wide(old cluster, top.job)
       and not fits_now(old cluster, none, top.job) {
-    is_reserved_first(top.job, old cluster, result)
+    is_reserved_soonest(top.job, old cluster, result)
   }
 
   claim if held is some(top)
@@ -149,9 +47,9 @@ pub fn schedule(edit cluster: Cluster, edit queue: List<Job>, held: Reservation?
 
   claim every first in old queue {
     if held is none
-        and heads(first, (old cluster).in_service(), old queue)
+        and precedes_all(first, (old cluster).in_service(), old queue)
         and not fits_now(old cluster, none, first) {
-      is_reserved_first(first, old cluster, result)
+      is_reserved_soonest(first, old cluster, result)
     }
   }
 
@@ -184,10 +82,10 @@ pub fn schedule(edit cluster: Cluster, edit queue: List<Job>, held: Reservation?
     // Nothing happens before the turn of the job that goes before all the others.
     invariant every first in old queue {
       if held is none
-          and heads(first, (old cluster).in_service(), old queue)
+          and precedes_all(first, (old cluster).in_service(), old queue)
           and not fits_now(old cluster, none, first) {
         if line[..at].has(first) {
-          is_reserved_first(first, old cluster, reserved)
+          is_reserved_soonest(first, old cluster, reserved)
         } else {
           reserved is none and identical(cluster, old cluster)
         }
@@ -257,10 +155,10 @@ pub fn replan(edit cluster: Cluster, edit queue: List<Job>, held: Reservation?) 
   // These are the two halves of taking back a drain. The job whose turn is first gets the
   // reservation. And if nothing starts, the top job is still first with `most` machines in service.
   claim every first: Job {
-    if is_first(first, cluster.in_service(), old queue, held)
+    if has_next_turn(first, cluster.in_service(), old queue, held)
         and has_no_ties(old queue, held)
         and not fits_now(old cluster, none, first) {
-      is_reserved_first(first, old cluster, result)
+      is_reserved_soonest(first, old cluster, result)
     }
   }
 
@@ -273,7 +171,7 @@ pub fn replan(edit cluster: Cluster, edit queue: List<Job>, held: Reservation?) 
         and has_no_ties(old queue, held)
         and places(top.job.id, old cluster, old queue, held) == 1
         and every job in old queue { job.width > most or not goes_before(job, top.job) } {
-      is_first(top.job, most, queue, result)
+      has_next_turn(top.job, most, queue, result)
     }
   }
 

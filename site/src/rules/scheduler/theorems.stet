@@ -34,7 +34,7 @@ pub fn return_undoes_drain(before: Scheduler, machine: Machine) -> Bool {
   if after.cluster.running.size != before.cluster.running.size { return true }
   spec drained = after
   prove if before.reserved is some(top) {
-    pass.is_first(top.job, before.cluster.in_service(), drained.queue, drained.reserved)
+    pass.has_next_turn(top.job, before.cluster.in_service(), drained.queue, drained.reserved)
   }
 
   proof no_fewer_machines(
@@ -49,7 +49,7 @@ pub fn return_undoes_drain(before: Scheduler, machine: Machine) -> Bool {
   }
 
   prove if before.reserved is some(top) {
-    pass.is_reserved_first(top.job, before.cluster, after.reserved)
+    pass.is_reserved_soonest(top.job, before.cluster, after.reserved)
   }
 
   if before.reserved is some(held) and after.reserved is some(top) {
