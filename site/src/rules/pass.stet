@@ -1,5 +1,6 @@
 // One pass of the scheduler. It goes down the ranking and starts jobs until one doesn't fit,
-// reserves room for that one, and slips the rest into whatever gaps are left.
+// reserves room for that one, and slips the rest into whatever gaps are left. pass/terms.stet
+// defines the terms that the claims use.
 import ./cluster { Cluster }
 import ./jobs { Job, Run }
 import ./machines { Machine, all_machines, no_fewer_machines }
@@ -14,35 +15,50 @@ part pass/terms, lemmas/pass
 // now. Otherwise its own lab's gap jobs could raise that lab's usage, and so cost it its place.
 pub fn schedule(edit cluster: Cluster, edit queue: List<Job>, held: Reservation?) -> Reservation? {
   spec turns = Turns { cluster: old cluster, held }
-  claim turns.were_kept(cluster.running, queue, result)
-  claim is_settled(cluster, queue, result)
-  claim are_from(old queue, held, cluster, queue, result)
-  claim if is_rightly_held(old cluster, old queue, held) { is_rightly_held(cluster, queue, result) }
-  claim if has_no_ties(old queue, held) { has_no_ties(queue, result) }
-  claim never uses Work.minutes
-  claim cluster.now == old cluster.now
-  claim cluster.maintenance == old cluster.maintenance
-    and cluster.is_drained == old cluster.is_drained
-  claim every run in old cluster.running { cluster.running.has(run) }
+
+  // The brief's main promise: nothing that starts in a pass delays the top job's reserved start.
+  claim if held is some(top) and top.can_be_kept(old cluster) { is_honored(top, cluster, result) }
+
+  // The new reservation can be kept. It's for the earliest start, and wastes no room.
   claim if result is some(top) { top.can_be_kept(cluster) and cluster.now < top.start }
   claim if result is some(top) { top.spares_the_best(cluster) and top.is_earliest(cluster) }
-  claim if held is some(top) and top.can_be_kept(old cluster) { is_honored(top, cluster, result) }
+
+  // No job loses its turn to one behind it, or is left waiting beside a gap that would hold it.
+  claim turns.were_kept(cluster.running, queue, result)
+  claim is_settled(cluster, queue, result)
+
+  // A boosted job, or one that had to give up the reservation, keeps its precedence.
+  claim if is_rightly_held(old cluster, old queue, held) { is_rightly_held(cluster, queue, result) }
+  claim if has_no_ties(old queue, held) { has_no_ties(queue, result) }
+
+  // No job is lost or starts twice.
   claim every id: Int {
     places(id, cluster, queue, result) == places(id, old cluster, old queue, held)
   }
 
-  // The job whose turn is first either starts, or reserves before any other can take its room.
-  claim if cluster.running.size == old cluster.running.size { identical(cluster, old cluster) }
-  claim if held is some(top)
-      and not is_too_wide(old cluster, top.job)
-      and not fits_now(old cluster, none, top.job) {
-    is_reserved_soonest(top.job, old cluster, result)
-  }
+  // A pass only starts jobs and reserves room. It changes nothing else.
+  claim only_started(old cluster, cluster)
+  claim are_from(old queue, held, cluster, queue, result)
 
+  // It goes by requests, and never by how long a job really takes.
+  claim never uses Work.minutes
+
+  // The rest are steps towards `return_undoes_drain`, in scheduler/theorems.stet. A pass that
+  // starts nothing leaves the cluster as it was, and the reservation with a top job that still
+  // fits.
+  claim if cluster.running.size == old cluster.running.size { identical(cluster, old cluster) }
   claim if held is some(top)
       and not is_too_wide(old cluster, top.job)
       and cluster.running.size == old cluster.running.size {
     result?.job == top.job
+  }
+
+  // If the job whose turn is first has to wait, it reserves before any other can take its room.
+  // That's the job that held the reservation, or else one that goes before the rest of the queue.
+  claim if held is some(top)
+      and not is_too_wide(old cluster, top.job)
+      and not fits_now(old cluster, none, top.job) {
+    is_reserved_soonest(top.job, old cluster, result)
   }
 
   claim every first in old queue {
@@ -122,27 +138,14 @@ pub fn schedule(edit cluster: Cluster, edit queue: List<Job>, held: Reservation?
 // A pass after the administrator's change. A job only gives up its reservation if it no longer fits
 // in the cluster, or to one that does, and that has a later boost or had the reservation earlier.
 pub fn replan(edit cluster: Cluster, edit queue: List<Job>, held: Reservation?) -> Reservation? {
-  claim is_settled(cluster, queue, result)
-  claim cluster.maintenance == old cluster.maintenance
-    and cluster.is_drained == old cluster.is_drained
-  claim if result is some(top) {
-    top.can_be_kept(cluster) and cluster.now < top.start and top.spares_the_best(cluster)
-  }
-
-  claim every id: Int {
-    places(id, cluster, queue, result) == places(id, old cluster, old queue, held)
-  }
-
+  // The top job isn't delayed, unless the change took its room or let another job go before it.
   claim if held is some(top)
       and top.can_be_kept(old cluster)
       and is_rightly_held(old cluster, old queue, held) {
     is_honored(top, cluster, result)
   }
 
-  claim if result is some(top) { top.is_earliest(cluster) }
-  claim is_rightly_held(cluster, queue, result)
-  claim if has_no_ties(old queue, held) { has_no_ties(queue, result) }
-
+  // An unboosted top job that still fits only loses the reservation to one that goes before it.
   claim if held is some(top)
       and not top.job.is_boosted()
       and has_no_ties(old queue, held)
@@ -150,10 +153,32 @@ pub fn replan(edit cluster: Cluster, edit queue: List<Job>, held: Reservation?) 
     is_passed_fairly(top.job, old queue, cluster, queue, result)
   }
 
+  // The new reservation can be kept. It's for the earliest start, and wastes no room.
+  claim if result is some(top) {
+    top.can_be_kept(cluster) and cluster.now < top.start and top.spares_the_best(cluster)
+  }
+
+  claim if result is some(top) { top.is_earliest(cluster) }
+
+  // No job is left waiting beside a gap that would hold it.
+  claim is_settled(cluster, queue, result)
+
+  // A boosted job, or one that had to give up the reservation, has it as soon as it's due to.
+  claim is_rightly_held(cluster, queue, result)
+  claim if has_no_ties(old queue, held) { has_no_ties(queue, result) }
+
+  // No job is lost or starts twice.
+  claim every id: Int {
+    places(id, cluster, queue, result) == places(id, old cluster, old queue, held)
+  }
+
+  // Her drains and bookings stand. If no job had the reservation, no waiting job is changed either.
+  claim cluster.maintenance == old cluster.maintenance
+    and cluster.is_drained == old cluster.is_drained
   claim if held is none { are_from(old queue, none, cluster, queue, result) }
 
-  // These are the two halves of taking back a drain. The job whose turn is first gets the
-  // reservation. And if nothing starts, the top job is still first with `most` machines in service.
+  // The rest are steps towards `return_undoes_drain`, in scheduler/theorems.stet. This one is for
+  // the return: if the job that has the next turn has to wait, it gets the reservation.
   claim every first: Job {
     if has_next_turn(first, cluster.in_service(), old queue, held)
         and has_no_ties(old queue, held)
@@ -162,6 +187,8 @@ pub fn replan(edit cluster: Cluster, edit queue: List<Job>, held: Reservation?) 
     }
   }
 
+  // These are for the drain: if it starts nothing, the cluster is as it was, and the top job would
+  // still have the next turn with `most` machines in service.
   claim if cluster.running.size == old cluster.running.size { identical(cluster, old cluster) }
   claim every most: Int {
     if held is some(top)

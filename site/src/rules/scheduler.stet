@@ -34,6 +34,7 @@ pub type Scheduler {
   claim is_settled(@cluster, @queue, @reserved)
   // A job with a later boost, or that gave up the reservation first, has it as soon as it fits.
   claim is_rightly_held(@cluster, @queue, @reserved)
+  // Boosts, and places among the jobs that gave up the reservation, are never tied.
   claim has_no_ties(@queue, @reserved)
   // No job is lost or starts twice: each is either waiting, or has started just once.
   claim every id: Int {
