@@ -78,6 +78,7 @@ pub fn Scheduler.wait_less(edit self, job: Job, requested: Request) -> Bool {
   }
 
   if @reserved is some(top) and @is_top(job.id) {
+    prove top.job == job
     @reserved = Reservation { ..top, job: Job { ..job, requested } }
   } else {
     @queue = @queue.map(other => if other == job { Job { ..job, requested } } else { other })
