@@ -1,7 +1,24 @@
 import test_tabs { css, open_tab, wait }
-import ./helpers { draft_maintenance, open_paused, submit_job }
+import ./helpers { draft_maintenance, open_paused, reserved, select, submit_job }
 
 with test_tabs
+
+test "the example in README.md runs as shown, however long the clock ran first" {
+  tab = open_tab("/")
+  wait(each(1s, 40s))
+  for button in ["Pause", "Start over", "Go back"] { tab.click(button) }
+  expect tab.texts(css(".clock")) == ["Mon 09:00"] and tab.is_visible("Play")
+  select(tab, 110)
+  expect tab.is_visible("It would delay the top job.")
+  expect tab.is_visible("Would a shorter request start now?")
+  expect tab.is_visible("Yes. Anything up to 4 h 30 min fits.")
+  tab.click("Ask for 4 h 30 min and start now")
+  expect tab.texts(css(".answer p")) == [
+    "It slipped into a gap ahead of #107.",
+    "It got B4–B5 at 09:00, after waiting 50 min. It has until 13:30.",
+  ]
+  expect reserved(tab) == "Reserved for 13:40"
+}
 
 test "the clock runs at the chosen speed, and stops when it's paused" {
   tab = open_tab("/")
