@@ -62,6 +62,16 @@ test "starting over undoes the administrator's changes" {
   expect tab.texts(css(".clock")) == ["Mon 09:00"] and tab.count(css(".out")) == 0
 }
 
+test "starting over goes back to the first job that was selected, with its own request" {
+  tab = open_paused()
+  select(tab, 111)
+  tab.type("Try a shorter request", "30")
+  tab.click("Start over")
+  tab.click("Go back")
+  expect tab.texts(css(".inspector h2")) == ["#110 call-variants"]
+  expect tab.value("Try a shorter request") == "480"
+}
+
 test "the inspector leads on from a job that has started to the top of the queue" {
   tab = open_paused()
   tab.click("Ask for 4 h 30 min and start now")
