@@ -163,7 +163,7 @@ pub fn replan(edit cluster: Cluster, edit queue: List<Job>, held: Reservation?) 
   // No job is left waiting beside a gap that would hold it.
   claim is_settled(cluster, queue, result)
 
-  // A boosted job, or one that had to give up the reservation, has it as soon as it's due to.
+  // A job with a later boost, or that gave up the reservation first, has it as soon as it fits.
   claim is_rightly_held(cluster, queue, result)
   claim if has_no_ties(old queue, held) { has_no_ties(queue, result) }
 
